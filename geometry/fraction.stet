@@ -1,0 +1,103 @@
+// Exact fractions of any size.
+
+import big { Integer, Nat }
+import ./ratio { Ratio }
+
+// A fraction is always in lowest terms, so `==` compares values.
+pub type Fraction { pub readonly numerator: Integer, pub readonly denominator: Integer }
+  claim @denominator.value() > 0
+
+Fraction is Equal
+
+pub Fraction is Shown {
+  fn text(self) -> Text {
+    if @denominator.to_int() == 1 { "{@numerator}" } else { "{@numerator}/{@denominator}" }
+  }
+}
+
+pub spec fn Fraction.value(self) -> Ratio {
+  Ratio { top: @numerator.value(), bottom: @denominator.value() }
+}
+
+pub fn Fraction.new(numerator: Int, denominator: Int = 1) -> Fraction {
+  require denominator != 0
+
+  Fraction.of(Integer.from_int(numerator), Integer.from_int(denominator))
+}
+
+pub fn Fraction.of(numerator: Integer, denominator: Integer) -> Fraction {
+  require not denominator.is_zero()
+  claim result.value().equals(Ratio { top: numerator.value(), bottom: denominator.value() })
+
+  common = numerator.magnitude.gcd(denominator.magnitude)
+  divisor = Integer.from_sign_and_magnitude(denominator.negative, common)
+  Fraction {
+    numerator: divide_exactly(numerator, divisor),
+    denominator: divide_exactly(denominator, divisor),
+  }
+}
+
+// Reads a whole number, a decimal or a fraction, such as "7", "-1.25" or "22/7". The time grows
+// faster than the text's length, so limit the length of text from outside.
+pub fn Fraction.parse(text: Str) -> Fraction? {
+  if text.cut('/') is (top, some(bottom)) {
+    denominator = (try Nat.parse_decimal(bottom, bottom.size)).to_integer()
+    if denominator.is_zero() { return none }
+    return Fraction.of(try Integer.parse_decimal(top, top.size), denominator)
+  }
+
+  (whole, after_point) = text.cut('.')
+  places = after_point else ""
+  if not places.bytes.all(byte => byte.is_digit()) { return none }
+  digits = try Integer.parse_decimal("{whole}{places}", text.size)
+  Fraction.of(digits, Integer.from_int(10).pow(places.size))
+}
+
+pub fn Fraction.add(self, other: Fraction) -> Fraction {
+  claim result.value().equals(@value().plus(other.value()))
+
+  numerator = @numerator.mul(other.denominator).add(other.numerator.mul(@denominator))
+  Fraction.of(numerator, @denominator.mul(other.denominator))
+}
+
+pub fn Fraction.sub(self, other: Fraction) -> Fraction { @add(other.neg()) }
+
+pub fn Fraction.mul(self, other: Fraction) -> Fraction {
+  Fraction.of(@numerator.mul(other.numerator), @denominator.mul(other.denominator))
+}
+
+// Returns none if `other` is zero.
+pub fn Fraction.div(self, other: Fraction) -> Fraction? {
+  if other.numerator.is_zero() { return none }
+  Fraction.of(@numerator.mul(other.denominator), @denominator.mul(other.numerator))
+}
+
+pub fn Fraction.neg(self) -> Fraction {
+  Fraction { numerator: @numerator.neg(), denominator: @denominator }
+}
+
+pub fn Fraction.abs(self) -> Fraction {
+  Fraction { numerator: @numerator.abs(), denominator: @denominator }
+}
+
+// Returns -1, 0 or 1, as this fraction is less than, equal to or greater than `other`.
+pub fn Fraction.compare(self, other: Fraction) -> Int {
+  @numerator.mul(other.denominator).compare(other.numerator.mul(@denominator))
+}
+
+// The fraction's size, which is the number of bits in the longer of its two parts.
+pub fn Fraction.bits(self) -> Int {
+  max(@numerator.magnitude.bit_length(), @denominator.magnitude.bit_length())
+}
+
+// Returns the nearest float, or none if that would be infinite.
+pub fn Fraction.to_float(self) -> F64? { @numerator.divide_to_float(@denominator) }
+
+// The library's gcd isn't proved, so this checks that what it returned really is a divisor.
+pub fn divide_exactly(number: Integer, divisor: Integer) -> Integer {
+  claim result.value() * divisor.value() == number.value() and divisor.value() != 0
+
+  division = number.div_rem_truncated(divisor) else panic("a common divisor is never zero")
+  if not division.remainder.is_zero() { panic("a common divisor leaves no remainder") }
+  division.quotient
+}
