@@ -3,8 +3,10 @@
 pub module
 
 import ./geometry/fraction
+import ./geometry/point
 import ./geometry/ratio
 
 pub type Ratio = ratio.Ratio
 
 pub type Fraction = fraction.Fraction
+pub type Point = point.Point

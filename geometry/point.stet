@@ -1,0 +1,77 @@
+// Points with exact coordinates, and the area of a ring of them.
+
+import big { Integer }
+import ./fraction { Fraction, divide_exactly }
+
+// The point (scaled_x / scale, scaled_y / scale). With one denominator for both coordinates,
+// geometry takes only whole numbers. The three have no common factor, so `==` compares places.
+pub type Point {
+  internal readonly scaled_x: Integer,
+  internal readonly scaled_y: Integer,
+  internal readonly scale: Integer,
+}
+  claim @scale.value() > 0
+
+Point is Equal
+
+pub Point is Shown {
+  fn text(self) -> Text { "({@x()}, {@y()})" }
+}
+
+pub fn Point.new(x: Int, y: Int) -> Point { Point.of(Fraction(x), Fraction(y)) }
+
+pub fn Point.of(x: Fraction, y: Fraction) -> Point {
+  scale = x.denominator.mul(y.denominator)
+  from_scaled(x.numerator.mul(y.denominator), y.numerator.mul(x.denominator), scale)
+}
+
+internal fn from_scaled(x: Integer, y: Integer, scale: Integer) -> Point {
+  require not scale.is_zero()
+
+  common = scale.magnitude.gcd(x.magnitude).gcd(y.magnitude)
+  divisor = Integer.from_sign_and_magnitude(scale.negative, common)
+  Point {
+    scaled_x: divide_exactly(x, divisor),
+    scaled_y: divide_exactly(y, divisor),
+    scale: divide_exactly(scale, divisor),
+  }
+}
+
+pub fn Point.x(self) -> Fraction { Fraction.of(@scaled_x, @scale) }
+pub fn Point.y(self) -> Fraction { Fraction.of(@scaled_y, @scale) }
+
+// Whether neither coordinate has a numerator or a denominator of more than `max_bits` bits.
+pub fn Point.fits(self, max_bits: Int) -> Bool {
+  @x().bits() <= max_bits and @y().bits() <= max_bits
+}
+
+// These two return -1, 0 or 1, as a's coordinate is less than, equal to or greater than b's.
+internal fn compare_x(a: Point, b: Point) -> Int {
+  a.scaled_x.mul(b.scale).compare(b.scaled_x.mul(a.scale))
+}
+
+internal fn compare_y(a: Point, b: Point) -> Int {
+  a.scaled_y.mul(b.scale).compare(b.scaled_y.mul(a.scale))
+}
+
+// Twice the signed area of the triangle, times the three points' scales.
+internal fn determinant(a: Point, b: Point, c: Point) -> Integer {
+  x_part = a.scaled_x.mul(b.scaled_y.mul(c.scale).sub(c.scaled_y.mul(b.scale)))
+  y_part = a.scaled_y.mul(c.scaled_x.mul(b.scale).sub(b.scaled_x.mul(c.scale)))
+  x_part.add(y_part).add(a.scale.mul(cross(b, c)))
+}
+
+fn cross(a: Point, b: Point) -> Integer {
+  a.scaled_x.mul(b.scaled_y).sub(b.scaled_x.mul(a.scaled_y))
+}
+
+// The area inside a ring, which is positive if the ring runs counterclockwise with y pointing up.
+pub fn signed_area(ring: [Point]) -> Fraction {
+  var doubled = Fraction(0)
+  for at, from in ring {
+    to = ring[(at + 1) % ring.size]
+    doubled = doubled.add(Fraction.of(cross(from, to), from.scale.mul(to.scale)))
+  }
+
+  doubled.mul(Fraction(1, 2))
+}
