@@ -1,0 +1,121 @@
+// Bounding boxes, and a tree that finds the boxes near a place.
+//
+// Boxes are in floats, but they only choose what to test exactly. Each side is an exact coordinate
+// rounded to the nearest float, and that never reverses the order of two numbers. So if two shapes
+// touch, their boxes do too, and no margin for error is needed.
+
+import big { Integer }
+import sorted
+import ./point { Point }
+
+pub data Bounds { left: F64, bottom: F64, right: F64, top: F64 }
+
+pub const nowhere = Bounds {
+  left: F64.infinity(),
+  bottom: F64.infinity(),
+  right: -F64.infinity(),
+  top: -F64.infinity(),
+}
+
+pub fn Bounds.of(points: [Point]) -> Bounds {
+  var bounds = nowhere
+  for point in points { bounds = bounds.union(Bounds.at(point)) }
+  bounds
+}
+
+pub fn Bounds.at(point: Point) -> Bounds {
+  x = nearest_float(point.scaled_x, point.scale)
+  y = nearest_float(point.scaled_y, point.scale)
+  Bounds { left: x, bottom: y, right: x, top: y }
+}
+
+// Rounds a quotient whose bottom is positive. The result is finite, and keeps quotients in order.
+pub fn nearest_float(top: Integer, bottom: Integer) -> F64 {
+  top.divide_to_float(bottom) else F64(top.sign()) * F64.max_value()
+}
+
+pub fn Bounds.union(self, other: Bounds) -> Bounds {
+  Bounds {
+    left: min(@left, other.left),
+    bottom: min(@bottom, other.bottom),
+    right: max(@right, other.right),
+    top: max(@top, other.top),
+  }
+}
+
+pub fn Bounds.overlaps(self, other: Bounds) -> Bool {
+  @left <= other.right and other.left <= @right and @bottom <= other.top and other.bottom <= @top
+}
+
+// Holds a box for each of a fixed number of items. Items are grouped once, by where they start, so
+// searches stay quick as long as the boxes stay in the same region.
+pub type BoundsTree {
+  // Node 1 is the root, node n covers nodes 2n and 2n + 1, and the second half are the leaves.
+  nodes: List<Bounds>,
+  item_at_leaf: List<Size>,
+  node_of_item: List<Size>,
+}
+
+pub fn BoundsTree.new(boxes: [Bounds]) -> BoundsTree {
+  var leaves: Size = 1
+  while leaves < boxes.size { leaves *= 2 }
+
+  var item_at_leaf = List<Size>.filled_by(boxes.size, item => item)
+  group_by_place(edit item_at_leaf, boxes, leaves)
+
+  var nodes = List.filled(2 * leaves, nowhere), node_of_item = List<Size>.filled(boxes.size, 0)
+  for leaf, item in item_at_leaf {
+    nodes[leaves + leaf] = boxes[item]
+    node_of_item[item] = leaves + leaf
+  }
+
+  for node in reverse 1..leaves { nodes[node] = nodes[2 * node].union(nodes[2 * node + 1]) }
+  BoundsTree { nodes, item_at_leaf, node_of_item }
+}
+
+// Orders the items under a node that has `leaves` leaves, so that each child gets one side of the
+// region.
+fn group_by_place(edit items: [Size], boxes: [Bounds], leaves: Size) {
+  if items.size <= 2 { return }
+  var region = nowhere
+  for item in items { region = region.union(boxes[item]) }
+
+  is_wide = region.right - region.left > region.top - region.bottom
+  half = min(leaves / 2, items.size)
+  if half < items.size {
+    sorted.select_nth(edit items, half, (a, b) => {
+      if is_wide { boxes[a].left < boxes[b].left } else { boxes[a].bottom < boxes[b].bottom }
+    })
+  }
+
+  group_by_place(edit items[..half], boxes, leaves / 2)
+  group_by_place(edit items[half..], boxes, leaves / 2)
+}
+
+pub fn BoundsTree.get(self, item: Size) -> Bounds { @nodes[@node_of_item[item]] }
+
+// Replaces an item's box. No search finds an item whose box is `nowhere`.
+pub fn BoundsTree.set(edit self, item: Size, bounds: Bounds) {
+  var node = @node_of_item[item]
+  @nodes[node] = bounds
+  while node > 1 {
+    node /= 2
+    @nodes[node] = @nodes[2 * node].union(@nodes[2 * node + 1])
+  }
+}
+
+// Returns the items whose boxes overlap or touch `region`, in no particular order.
+pub fn BoundsTree.near(self, region: Bounds) -> List<Size> {
+  leaves = @nodes.size / 2
+  var found = List<Size>(), pending: List<Size> = [1]
+  while pending.pop() is some(node) {
+    if not @nodes[node].overlaps(region) { continue }
+    if node >= leaves {
+      found.push(@item_at_leaf[node - leaves])
+    } else {
+      pending.extend([2 * node, 2 * node + 1])
+    }
+  }
+
+  found
+}
