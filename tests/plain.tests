@@ -1,0 +1,68 @@
+// Slow, plain geometry in fractions, for the tests to compare with. It uses none of the package's
+// geometry, and shouldn't be merged with it.
+
+import samearea { Fraction, Point }
+
+pub data Spot { x: Fraction, y: Fraction }
+
+pub fn spot(point: Point) -> Spot { Spot { x: point.x(), y: point.y() } }
+pub fn Spot.point(self) -> Point { Point.of(@x, @y) }
+
+pub fn sign(number: Fraction) -> Int { number.numerator.sign() }
+pub fn over(top: Fraction, bottom: Fraction) -> Fraction { top.div(bottom) else panic("by zero") }
+
+// The spot that's `share` of the way from a to b.
+pub fn along(a: Spot, b: Spot, share: Fraction) -> Spot {
+  Spot { x: a.x.add(b.x.sub(a.x).mul(share)), y: a.y.add(b.y.sub(a.y).mul(share)) }
+}
+
+pub fn edges(ring: [Spot]) -> List<(Spot, Spot)> {
+  List.filled_by(ring.size, at => (ring[at], ring[(at + 1) % ring.size]))
+}
+
+// The signed area, as a sum of trapezoids.
+pub fn area(ring: [Spot]) -> Fraction {
+  var doubled = Fraction(0)
+  for (a, b) in edges(ring) { doubled = doubled.add(a.x.sub(b.x).mul(a.y.add(b.y))) }
+  doubled.mul(Fraction(1, 2))
+}
+
+// The area that a closed path surrounds, counting both directions as positive. It cuts the plane
+// into upright strips in which no edges cross, and adds up the trapezoids in each.
+pub fn surrounded(path: [Spot]) -> Fraction {
+  sides = edges(path)
+  var cuts = path.map(corner => corner.x)
+  for at, (a, b) in sides {
+    for (c, d) in sides[..at] {
+      (from, to) = (area([c, d, a]), area([c, d, b]))
+      if sign(from) * sign(to) < 0 { cuts.push(along(a, b, over(from, from.sub(to))).x) }
+    }
+  }
+
+  cuts.sort_with((a, b) => a.compare(b) < 0)
+  cuts.dedup()
+  var total = Fraction(0)
+  for at in 1..cuts.size {
+    heights = heights_at(sides, cuts[at - 1].add(cuts[at]).mul(Fraction(1, 2)))
+    var turns = 0
+    for level in 1..heights.size {
+      turns += heights[level - 1].1
+      trapezoid = heights[level].0.sub(heights[level - 1].0).mul(cuts[at].sub(cuts[at - 1]))
+      total = total.add(trapezoid.mul(Fraction(turns.abs())))
+    }
+  }
+
+  total
+}
+
+// Where each edge passes x, from the lowest up, with 1 for one that goes right and -1 for left.
+pub fn heights_at(sides: [(Spot, Spot)], x: Fraction) -> List<(Fraction, Int)> {
+  var heights = List<(Fraction, Int)>()
+  for (a, b) in sides {
+    if (a.x.compare(x) > 0) == (b.x.compare(x) > 0) { continue }
+    heights.push((along(a, b, over(x.sub(a.x), b.x.sub(a.x))).y, b.x.compare(a.x)))
+  }
+
+  heights.sort_with((a, b) => a.0.compare(b.0) < 0)
+  heights
+}
