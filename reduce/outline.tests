@@ -1,0 +1,48 @@
+import ../tests/shapes { points }
+
+// The move at vertex 1 gains the triangle (12, 12), (16, 16), (21, 12), and loses the triangle
+// (21, 12), (24, 12), (36, 0).
+const hill = "0,0 12,12 24,12 36,0 18,-30"
+const frame = "-99,-99 99,-99 99,99 -99,99"
+
+fn obstacle(rings: [Str], ring: Size) -> Position? {
+  polygon = Polygon(points(rings[0]), rings[1..].map(points))
+  Outline(polygon).obstacle(Position { ring, vertex: 1 }, Point(16, 16))
+}
+
+test "a move that's clear of everything has no obstacle" {
+  expect obstacle([hill], 0) is none
+  expect obstacle([hill, "14,9 16,9 15,11"], 0) is none
+}
+
+test "a new edge can't cross or touch a hole" {
+  expect obstacle([hill, each("20,9 23,11 20,11", "20,8 26,8 20,11")], 0)?.ring == 1
+}
+
+test "a new edge can't cross its own ring" {
+  expect obstacle(["0,0 12,12 24,12 36,0 40,20 16,14 30,30 -9,30"], 0)?.ring == 0
+}
+
+test "a new edge can't run back along the edge before it" {
+  outline = Outline(Polygon(points("0,0 2,1 4,1 6,0 6,9 -4,9 -4,4")))
+  at = Position { ring: 0, vertex: 1 }
+  expect outline.obstacle(at, Point(-1, 1)) == Position { ring: 0, vertex: 6 }
+}
+
+test "the outer ring can't jump over a hole" {
+  expect obstacle([hill, "23,11 24,11 23,11.5"], 0)?.ring == 1
+}
+
+test "a hole can't swallow another" {
+  expect obstacle([frame, hill, "15,13 17,13 16,14"], 1)?.ring == 2
+}
+
+test "obstacles follow the edges as they move" {
+  var outline =
+    Outline(Polygon(points(frame), [points(hill), points("9,20 11,19 13,19 15,20 12,30")]))
+  (dip, e) = (Position { ring: 2, vertex: 1 }, Point(17, 13))
+  expect outline.obstacle(dip, e) is none
+  outline.collapse(Position { ring: 1, vertex: 1 }, Point(16, 16))
+  expect outline.rings[1].points() == points("0,0 16,16 36,0 18,-30")
+  expect outline.obstacle(dip, e)?.ring == 1
+}
