@@ -1,0 +1,88 @@
+// Makes the cheapest allowed move, again and again.
+
+import ../geometry/collapse { Placement }
+import ../geometry/fraction { Fraction }
+import ../geometry/point { Point }
+import ../geometry/polygon { Polygon, Position, from_rings, positions }
+import ./outline { Outline }
+import ./queue { Move, Queue }
+
+// Two neighboring vertices of a ring were replaced by one.
+pub data Step {
+  ring: Size,
+  // In the ring's order.
+  removed: (Point, Point),
+  // If the second removed vertex was on a straight side, this is just the first one again.
+  added: Point,
+  // The area that the ring gained, plus the equal area that it lost.
+  displacement: Fraction,
+}
+
+// Why there were no more steps. It's the first of these that's true.
+pub type Stop =
+  | target_reached
+  | only_triangles  // Every ring is down to three vertices.
+  | would_cross     // Every move would make edges touch, or carry a ring across another.
+
+pub data Simplified { polygon: Polygon, steps: List<Step>, stop: Stop }
+
+pub fn reduce(polygon: Polygon, target: Size) -> Simplified {
+  var outline = Outline(polygon), queue = Queue(), steps = List<Step>()
+  for at in positions(polygon.rings) { offer_moves(edit queue, outline, at) }
+
+  excess = polygon.vertex_count() - target
+  while steps.size < excess {
+    move = queue.pop() else break
+    if try_move(edit outline, edit queue, move) is some(step) { steps.push(step) }
+  }
+
+  stop = if steps.size >= excess { :target_reached } else { why_stuck(outline) }
+
+  // This checks the whole result as if it were an input, in case a step missed an obstacle.
+  reduced = from_rings(outline.rings.map(ring => ring.points())) catch flaw {
+    panic("simplifying broke the polygon: {flaw}")
+  }
+
+  Simplified { polygon: reduced, steps, stop }
+}
+
+// Replaces the queue's moves at a position with the ones that it has now.
+fn offer_moves(edit queue: Queue, outline: Outline, at: Position) {
+  queue.withdraw(at)
+  ring = outline.rings[at.ring]
+  if ring.size == 3 or not ring.has(at.vertex) { return }
+  window = ring.window(at.vertex)
+  for placement in Placement.all {
+    if window.allows(placement) { queue.offer(at, placement, window.displacement(placement)) }
+  }
+}
+
+// Makes a move, or returns none if it's refused.
+fn try_move(edit outline: Outline, edit queue: Queue, take move: Move) -> Step? {
+  at = move.at
+  ring = outline.rings[at.ring]
+  window = ring.window(at.vertex)
+  added = window.new_point(move.placement)
+  if outline.obstacle(at, added) is some(obstacle) {
+    queue.wait_for(obstacle, move)
+    return none
+  }
+
+  (a, b, c) = (ring.previous(at.vertex), at.vertex, ring.next(at.vertex))
+  changed_windows = [ring.previous(a), a, b, c, ring.next(c)]
+  step = Step {
+    ring: at.ring,
+    removed: (window.b, window.c),
+    added,
+    displacement: move.displacement.fraction(),
+  }
+
+  outline.collapse(at, step.added)
+  for vertex in changed_windows { offer_moves(edit queue, outline, Position { ..at, vertex }) }
+  for vertex in [a, b, c] { queue.wake(Position { ..at, vertex }) }
+  step
+}
+
+fn why_stuck(outline: Outline) -> Stop {
+  if outline.rings.all(ring => ring.size == 3) { :only_triangles } else { :would_cross }
+}

@@ -1,0 +1,44 @@
+import ./tests/shapes { points, square }
+
+const hill = "0,0 12,12 24,12 36,0 18,-30"
+
+test "the move that displaces the least is made, and reported" {
+  result = simplify(Polygon(points(hill)), target: 4)
+  expect result.polygon.outer() == points("0,0 16,16 36,0 18,-30")
+  removed = (Point(12, 12), Point(24, 12))
+  expect result.steps
+    == [Step { ring: 0, removed, added: Point(16, 16), displacement: Fraction(36) }]
+  expect result.stop == :target_reached
+}
+
+test "a polygon that's already within the target is left alone" {
+  polygon = Polygon(points(hill))
+  expect simplify(polygon, target: each(5, 99))
+    == Simplified { polygon, steps: [], stop: :target_reached }
+}
+
+test "vertices on straight sides go first, and cost nothing" {
+  result = simplify(Polygon(points("1,0 2,0 3,0 3,1 3,3 0,3 0,0")), target: 4)
+  expect result.polygon.outer() == points("3,0 3,3 0,3 0,0")
+  expect result.steps.all(step => step.displacement == Fraction(0))
+}
+
+test "a ring never has fewer than three vertices" {
+  polygon = Polygon(square(0, 0, 90), [square(40, 40, 2)])
+  result = simplify(polygon, target: 0)
+  expect result.polygon.rings.map(ring => ring.size) == [3, 3]
+  expect result.polygon.ring_area(0) == Fraction(8100)
+    and result.polygon.ring_area(1) == Fraction(4)
+  expect result.stop == :only_triangles
+  expect simplify(polygon, target: 6).stop == :target_reached
+}
+
+test "the other point is used if the best one would leave a hole outside" {
+  result = simplify(Polygon(points(hill), [points("23,11 24,11 23,11.5")]), target: 7)
+  expect result.polygon.outer() == points("0,0 20,16 36,0 18,-30")
+}
+
+test "a thin frame can't be simplified" {
+  polygon = Polygon(square(0, 0, 20), [square(1, 1, 18)])
+  expect simplify(polygon, target: 6) == Simplified { polygon, steps: [], stop: :would_cross }
+}
