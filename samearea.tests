@@ -42,3 +42,29 @@ test "a thin frame can't be simplified" {
   polygon = Polygon(square(0, 0, 20), [square(1, 1, 18)])
   expect simplify(polygon, target: 6) == Simplified { polygon, steps: [], stop: :would_cross }
 }
+
+test "a pinned vertex stays, so a dearer move is made" {
+  result = simplify(Polygon(points(hill)), target: 4, pins: points("12,12 12,12"))
+  expect result.polygon.outer().has(Point(12, 12)) and result.stop == :target_reached
+  expect result.steps[0].displacement.compare(Fraction(36)) > 0
+}
+
+test "a vertex between two pins is dropped only if it's on a straight side" {
+  pins = square(0, 0, 4)
+  result = simplify(Polygon(points("0,0 2,0 4,0 5,2 4,4 0,4")), target: 0, pins: pins)
+  expect result.polygon.outer() == points("0,0 4,0 5,2 4,4 0,4")
+  expect result.stop == :all_pinned
+}
+
+test "a pin on a straight side is kept" {
+  result = simplify(Polygon(points("0,0 2,0 4,0 0,4")), target: 3, pins: points("2,0"))
+  expect result.polygon.outer().has(Point(2, 0))
+}
+
+test "a pin has to be a vertex" {
+  expect simplify(
+    Polygon(points(hill)),
+    target: 9,
+    pins: points("0,0 6,6"),
+  ) fails :pin_is_not_a_vertex(_)
+}

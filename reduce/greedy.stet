@@ -1,6 +1,6 @@
 // Makes the cheapest allowed move, again and again.
 
-import ../geometry/collapse { Placement }
+import ../geometry/collapse { Placement, Window }
 import ../geometry/fraction { Fraction }
 import ../geometry/point { Point }
 import ../geometry/polygon { Polygon, Position, from_rings, positions }
@@ -22,21 +22,22 @@ pub data Step {
 pub type Stop =
   | target_reached
   | only_triangles  // Every ring is down to three vertices.
-  | would_cross     // Every move would make edges touch, or carry a ring across another.
+  | all_pinned      // Every move would take away a pinned vertex.
+  | would_cross     // Every other move would make edges touch, or carry a ring across another.
 
 pub data Simplified { polygon: Polygon, steps: List<Step>, stop: Stop }
 
-pub fn reduce(polygon: Polygon, target: Size) -> Simplified {
+pub fn reduce(polygon: Polygon, target: Size, pins: Set<Point>) -> Simplified {
   var outline = Outline(polygon), queue = Queue(), steps = List<Step>()
-  for at in positions(polygon.rings) { offer_moves(edit queue, outline, at) }
+  for at in positions(polygon.rings) { offer_moves(edit queue, outline, pins, at) }
 
   excess = polygon.vertex_count() - target
   while steps.size < excess {
     move = queue.pop() else break
-    if try_move(edit outline, edit queue, move) is some(step) { steps.push(step) }
+    if try_move(edit outline, edit queue, pins, move) is some(step) { steps.push(step) }
   }
 
-  stop = if steps.size >= excess { :target_reached } else { why_stuck(outline) }
+  stop = if steps.size >= excess { :target_reached } else { why_stuck(outline, pins) }
 
   // This checks the whole result as if it were an input, in case a step missed an obstacle.
   reduced = from_rings(outline.rings.map(ring => ring.points())) catch flaw {
@@ -47,18 +48,29 @@ pub fn reduce(polygon: Polygon, target: Size) -> Simplified {
 }
 
 // Replaces the queue's moves at a position with the ones that it has now.
-fn offer_moves(edit queue: Queue, outline: Outline, at: Position) {
+fn offer_moves(edit queue: Queue, outline: Outline, pins: Set<Point>, at: Position) {
   queue.withdraw(at)
   ring = outline.rings[at.ring]
-  if ring.size == 3 or not ring.has(at.vertex) { return }
+  if not ring.can_collapse(at.vertex) { return }
   window = ring.window(at.vertex)
-  for placement in Placement.all {
-    if window.allows(placement) { queue.offer(at, placement, window.displacement(placement)) }
+  for placement in placements(window, pins) {
+    queue.offer(at, placement, window.displacement(placement))
   }
 }
 
+// The window's moves that leave every pin where it is.
+fn placements(window: Window, pins: Set<Point>) -> List<Placement> {
+  Placement.all.filter(
+    placement => window.allows(placement) and spares_pins(window, placement, pins)
+  )
+}
+
+fn spares_pins(window: Window, placement: Placement, pins: Set<Point>) -> Bool {
+  not pins.has(window.c) and (placement == :at_b or not pins.has(window.b))
+}
+
 // Makes a move, or returns none if it's refused.
-fn try_move(edit outline: Outline, edit queue: Queue, take move: Move) -> Step? {
+fn try_move(edit outline: Outline, edit queue: Queue, pins: Set<Point>, take move: Move) -> Step? {
   at = move.at
   ring = outline.rings[at.ring]
   window = ring.window(at.vertex)
@@ -78,11 +90,22 @@ fn try_move(edit outline: Outline, edit queue: Queue, take move: Move) -> Step? 
   }
 
   outline.collapse(at, step.added)
-  for vertex in changed_windows { offer_moves(edit queue, outline, Position { ..at, vertex }) }
+  for vertex in changed_windows {
+    offer_moves(edit queue, outline, pins, Position { ..at, vertex })
+  }
+
   for vertex in [a, b, c] { queue.wake(Position { ..at, vertex }) }
   step
 }
 
-fn why_stuck(outline: Outline) -> Stop {
-  if outline.rings.all(ring => ring.size == 3) { :only_triangles } else { :would_cross }
+fn why_stuck(outline: Outline, pins: Set<Point>) -> Stop {
+  if outline.rings.all(ring => ring.size == 3) { return :only_triangles }
+  for at in outline.edges {
+    ring = outline.rings[at.ring]
+    if ring.can_collapse(at.vertex) and not placements(ring.window(at.vertex), pins).is_empty() {
+      return :would_cross
+    }
+  }
+
+  :all_pinned
 }

@@ -11,7 +11,7 @@ import ./ring { Ring }
 pub type Outline {
   pub readonly rings: List<Ring>,
   // The tree has an item for each of these, which is the edge that starts there.
-  edges: List<Position>,
+  pub readonly edges: List<Position>,
   first_edge_of_ring: List<Size>,
   tree: BoundsTree,
 }

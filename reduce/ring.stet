@@ -33,9 +33,11 @@ pub fn Ring.window(self, b: Size) -> Window {
   Window(@point(@previous(b)), @point(b), @point(c), @point(@next(c)))
 }
 
+pub fn Ring.can_collapse(self, b: Size) -> Bool { @has(b) and @size > 3 }
+
 // Replaces the vertex in slot `b`, and the one after it, with `e`, which takes over the slot.
 pub fn Ring.collapse(edit self, b: Size, take e: Point) {
-  require @has(b) and @size > 3
+  require @can_collapse(b)
 
   c = @next(b)
   d = @next(c)
