@@ -21,20 +21,32 @@ pub type Stop = greedy.Stop
 pub type Ratio = ratio.Ratio
 
 // Why `simplify` couldn't start.
-pub type BadRequest = pin_is_not_a_vertex(Point)
+pub type BadRequest = pin_is_not_a_vertex(Point) | vertex_over_limit(Position)
 
 pub BadRequest is Shown {
   fn text(self) -> Text {
     match self {
       :pin_is_not_a_vertex(pin) => "the pin {pin} isn't a vertex of the polygon"
+      :vertex_over_limit(at) => "{at} already has a fraction that's longer than max_bits"
     }
   }
 }
 
 // Removes vertices until all the rings together have `target`, or no move is allowed. Each of
-// `pins` is a vertex that has to stay where it is.
-pub fn simplify(polygon: Polygon, target: Size, pins: [Point] = []) -> Simplified fails BadRequest {
-  greedy.reduce(polygon, target, checked_pins(polygon, pins))
+// `pins` is a vertex that has to stay where it is. No coordinate gets a numerator or a denominator
+// of more than `max_bits` bits.
+pub fn simplify(polygon: Polygon, target: Size, max_bits: Size, pins: [Point] = []) -> Simplified
+    fails BadRequest {
+  check_limit(polygon, max_bits)
+  greedy.reduce(polygon, target, greedy.Rules { pins: checked_pins(polygon, pins), max_bits })
+}
+
+fn check_limit(polygon: Polygon, max_bits: Size) fails BadRequest {
+  for ring, points in polygon.rings {
+    if points.find_where(each => not each.fits(max_bits)) is some(vertex) {
+      fail :vertex_over_limit(Position { ring, vertex })
+    }
+  }
 }
 
 // A pin that misses is a mistake, and the vertex that it was meant for would be free to move.

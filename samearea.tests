@@ -3,7 +3,7 @@ import ./tests/shapes { points, square }
 const hill = "0,0 12,12 24,12 36,0 18,-30"
 
 test "the move that displaces the least is made, and reported" {
-  result = simplify(Polygon(points(hill)), target: 4)
+  result = simplify(Polygon(points(hill)), target: 4, max_bits: 64)
   expect result.polygon.outer() == points("0,0 16,16 36,0 18,-30")
   removed = (Point(12, 12), Point(24, 12))
   expect result.steps
@@ -13,51 +13,53 @@ test "the move that displaces the least is made, and reported" {
 
 test "a polygon that's already within the target is left alone" {
   polygon = Polygon(points(hill))
-  expect simplify(polygon, target: each(5, 99))
+  expect simplify(polygon, target: each(5, 99), max_bits: 64)
     == Simplified { polygon, steps: [], stop: :target_reached }
 }
 
 test "vertices on straight sides go first, and cost nothing" {
-  result = simplify(Polygon(points("1,0 2,0 3,0 3,1 3,3 0,3 0,0")), target: 4)
+  result = simplify(Polygon(points("1,0 2,0 3,0 3,1 3,3 0,3 0,0")), target: 4, max_bits: 64)
   expect result.polygon.outer() == points("3,0 3,3 0,3 0,0")
   expect result.steps.all(step => step.displacement == Fraction(0))
 }
 
 test "a ring never has fewer than three vertices" {
   polygon = Polygon(square(0, 0, 90), [square(40, 40, 2)])
-  result = simplify(polygon, target: 0)
+  result = simplify(polygon, target: 0, max_bits: 64)
   expect result.polygon.rings.map(ring => ring.size) == [3, 3]
   expect result.polygon.ring_area(0) == Fraction(8100)
     and result.polygon.ring_area(1) == Fraction(4)
   expect result.stop == :only_triangles
-  expect simplify(polygon, target: 6).stop == :target_reached
+  expect simplify(polygon, target: 6, max_bits: 64).stop == :target_reached
 }
 
 test "the other point is used if the best one would leave a hole outside" {
-  result = simplify(Polygon(points(hill), [points("23,11 24,11 23,11.5")]), target: 7)
+  result = simplify(Polygon(points(hill), [points("23,11 24,11 23,11.5")]), target: 7, max_bits: 64)
   expect result.polygon.outer() == points("0,0 20,16 36,0 18,-30")
 }
 
 test "a thin frame can't be simplified" {
   polygon = Polygon(square(0, 0, 20), [square(1, 1, 18)])
-  expect simplify(polygon, target: 6) == Simplified { polygon, steps: [], stop: :would_cross }
+  expect simplify(polygon, target: 6, max_bits: 64)
+    == Simplified { polygon, steps: [], stop: :would_cross }
 }
 
 test "a pinned vertex stays, so a dearer move is made" {
-  result = simplify(Polygon(points(hill)), target: 4, pins: points("12,12 12,12"))
+  result = simplify(Polygon(points(hill)), target: 4, max_bits: 64, pins: points("12,12 12,12"))
   expect result.polygon.outer().has(Point(12, 12)) and result.stop == :target_reached
   expect result.steps[0].displacement.compare(Fraction(36)) > 0
 }
 
 test "a vertex between two pins is dropped only if it's on a straight side" {
   pins = square(0, 0, 4)
-  result = simplify(Polygon(points("0,0 2,0 4,0 5,2 4,4 0,4")), target: 0, pins: pins)
+  result = simplify(Polygon(points("0,0 2,0 4,0 5,2 4,4 0,4")), target: 0, max_bits: 64, pins: pins)
   expect result.polygon.outer() == points("0,0 4,0 5,2 4,4 0,4")
   expect result.stop == :all_pinned
 }
 
 test "a pin on a straight side is kept" {
-  result = simplify(Polygon(points("0,0 2,0 4,0 0,4")), target: 3, pins: points("2,0"))
+  result =
+    simplify(Polygon(points("0,0 2,0 4,0 0,4")), target: 3, max_bits: 64, pins: points("2,0"))
   expect result.polygon.outer().has(Point(2, 0))
 }
 
@@ -65,6 +67,29 @@ test "a pin has to be a vertex" {
   expect simplify(
     Polygon(points(hill)),
     target: 9,
+    max_bits: 64,
     pins: points("0,0 6,6"),
   ) fails :pin_is_not_a_vertex(_)
+}
+
+test "a move whose point is over the limit is passed over for one that fits" {
+  polygon = Polygon(points("0,0 1,1 2,1 3,0 3,-2 0,-2"))
+  expect simplify(polygon, target: 5, max_bits: 3).steps[0].added == points("4/3,4/3")[0]
+  expect simplify(polygon, target: 5, max_bits: 2).steps[0].added == points("0,1/2")[0]
+}
+
+test "the limit is named as the reason only if a higher one would help" {
+  polygon = Polygon(square(-3, -3, 6))
+  expect simplify(polygon, target: 3, max_bits: 3).stop == :fraction_limit
+  expect simplify(polygon, target: 3, max_bits: 4).stop == :target_reached
+  frame = Polygon(square(-7, -7, 14), [square(-6, -6, 12)])
+  expect simplify(frame, target: 6, max_bits: 3).stop == :would_cross
+}
+
+test "a polygon that's already over the limit is refused" {
+  polygon = Polygon(square(0, 0, 7), [points("1,1 2,1 1,9/8")])
+  expect simplify(polygon, target: 99, max_bits: 3) fails :vertex_over_limit(Position {
+    ring: 1,
+    vertex: 2,
+  })
 }

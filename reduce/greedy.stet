@@ -24,20 +24,24 @@ pub type Stop =
   | only_triangles  // Every ring is down to three vertices.
   | all_pinned      // Every move would take away a pinned vertex.
   | would_cross     // Every other move would make edges touch, or carry a ring across another.
+  | fraction_limit  // Some move is refused only because its point would be over the limit.
 
 pub data Simplified { polygon: Polygon, steps: List<Step>, stop: Stop }
 
-pub fn reduce(polygon: Polygon, target: Size, pins: Set<Point>) -> Simplified {
+// What the caller asks of every step.
+pub data Rules { pins: Set<Point>, max_bits: Size }
+
+pub fn reduce(polygon: Polygon, target: Size, rules: Rules) -> Simplified {
   var outline = Outline(polygon), queue = Queue(), steps = List<Step>()
-  for at in positions(polygon.rings) { offer_moves(edit queue, outline, pins, at) }
+  for at in positions(polygon.rings) { offer_moves(edit queue, outline, rules.pins, at) }
 
   excess = polygon.vertex_count() - target
   while steps.size < excess {
     move = queue.pop() else break
-    if try_move(edit outline, edit queue, pins, move) is some(step) { steps.push(step) }
+    if try_move(edit outline, edit queue, rules, move) is some(step) { steps.push(step) }
   }
 
-  stop = if steps.size >= excess { :target_reached } else { why_stuck(outline, pins) }
+  stop = if steps.size >= excess { :target_reached } else { why_stuck(outline, rules.pins) }
 
   // This checks the whole result as if it were an input, in case a step missed an obstacle.
   reduced = from_rings(outline.rings.map(ring => ring.points())) catch flaw {
@@ -70,11 +74,12 @@ fn spares_pins(window: Window, placement: Placement, pins: Set<Point>) -> Bool {
 }
 
 // Makes a move, or returns none if it's refused.
-fn try_move(edit outline: Outline, edit queue: Queue, pins: Set<Point>, take move: Move) -> Step? {
+fn try_move(edit outline: Outline, edit queue: Queue, rules: Rules, take move: Move) -> Step? {
   at = move.at
   ring = outline.rings[at.ring]
   window = ring.window(at.vertex)
   added = window.new_point(move.placement)
+  if not added.fits(rules.max_bits) { return none }
   if outline.obstacle(at, added) is some(obstacle) {
     queue.wait_for(obstacle, move)
     return none
@@ -91,21 +96,26 @@ fn try_move(edit outline: Outline, edit queue: Queue, pins: Set<Point>, take mov
 
   outline.collapse(at, step.added)
   for vertex in changed_windows {
-    offer_moves(edit queue, outline, pins, Position { ..at, vertex })
+    offer_moves(edit queue, outline, rules.pins, Position { ..at, vertex })
   }
 
   for vertex in [a, b, c] { queue.wake(Position { ..at, vertex }) }
   step
 }
 
+// The queue is empty, so a move that has no obstacle must have been over the limit.
 fn why_stuck(outline: Outline, pins: Set<Point>) -> Stop {
   if outline.rings.all(ring => ring.size == 3) { return :only_triangles }
+  var stop = Stop.all_pinned
   for at in outline.edges {
     ring = outline.rings[at.ring]
-    if ring.can_collapse(at.vertex) and not placements(ring.window(at.vertex), pins).is_empty() {
-      return :would_cross
+    if not ring.can_collapse(at.vertex) { continue }
+    window = ring.window(at.vertex)
+    for placement in placements(window, pins) {
+      if outline.obstacle(at, window.new_point(placement)) is none { return :fraction_limit }
+      stop = :would_cross
     }
   }
 
-  :all_pinned
+  stop
 }
