@@ -66,3 +66,55 @@ pub fn heights_at(sides: [(Spot, Spot)], x: Fraction) -> List<(Fraction, Int)> {
   heights.sort_with((a, b) => a.0.compare(b.0) < 0)
   heights
 }
+
+// Whether two segments have a point in common, found by solving for where their lines meet.
+fn meet(a: Spot, b: Spot, c: Spot, d: Spot) -> Bool {
+  if is_apart([a.x, b.x], [c.x, d.x]) or is_apart([a.y, b.y], [c.y, d.y]) { return false }
+  (from, to) = (area([c, d, a]), area([c, d, b]))
+  if from == to { return sign(from) == 0 }
+  crossing = along(a, b, over(from, from.sub(to)))
+  is_within(a, b, crossing) and is_within(c, d, crossing)
+}
+
+fn is_apart(these: [Fraction], those: [Fraction]) -> Bool {
+  [-1, 1].any(side => these.all(one => those.all(other => one.compare(other) == side)))
+}
+
+fn is_within(a: Spot, b: Spot, middle: Spot) -> Bool {
+  not is_apart([a.x, b.x], [middle.x]) and not is_apart([a.y, b.y], [middle.y])
+}
+
+fn is_on(a: Spot, b: Spot, middle: Spot) -> Bool {
+  is_within(a, b, middle) and sign(area([a, b, middle])) == 0
+}
+
+fn is_inside(ring: [Spot], place: Spot) -> Bool {
+  heights_at(edges(ring), place.x).count(height => height.0.compare(place.y) < 0) % 2 == 1
+}
+
+fn is_simple(ring: [Spot]) -> Bool {
+  sides = edges(ring)
+  for at, (a, b) in sides {
+    after = sides[(at + 1) % ring.size].1
+    if is_on(a, b, after) or is_on(b, after, a) { return false }
+    for other in at + 2..ring.size - Int(at == 0) {
+      if meet(a, b, sides[other].0, sides[other].1) { return false }
+    }
+  }
+
+  ring.size >= 3
+}
+
+// Whether an outer ring and its holes are a polygon, by trying every pair of edges.
+pub fn is_polygon(rings: [List<Spot>]) -> Bool {
+  if not rings.all(ring => is_simple(ring)) { return false }
+  for at, ring in rings {
+    for earlier, other in rings[..at] {
+      if is_inside(other, ring[0]) != (earlier == 0) or is_inside(ring, other[0]) { return false }
+      sides = edges(other)
+      if edges(ring).any(((a, b)) => sides.any(((c, d)) => meet(a, b, c, d))) { return false }
+    }
+  }
+
+  true
+}

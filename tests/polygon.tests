@@ -1,5 +1,7 @@
+import random
 import samearea { Fraction, Polygon, Position }
-import ./shapes { points, square }
+import ./plain { is_polygon, spot }
+import ./shapes { points, scribbled, square, tangle }
 
 test "a polygon's area leaves out its holes, whichever way they run" {
   polygon = Polygon(square(0, 0, 10), [square(1, 1, 2), points("5,5 5,6 11/2,5")])
@@ -51,4 +53,15 @@ test "a hole can't be inside another, but may be in its bay" {
 test "a flaw says where it is" {
   message = "{Polygon(points("0,0 4,4 4,0 0,4")).area()}" catch flaw { "{flaw}" }
   expect message == "the edges from vertex 0 of ring 0 and from vertex 2 of ring 0 cross or touch"
+}
+
+test "rings are accepted exactly when a plain check accepts them" (seed: u64) {
+  set_time_limit(120s)
+  var rng = random.new(seed)
+  rings = scribbled(edit rng, tangle(edit rng), 12)
+  if is_polygon(rings.map(ring => ring.map(spot))) {
+    expect Polygon(rings[0], rings[1..]) succeeds
+  } else {
+    expect Polygon(rings[0], rings[1..]) fails _
+  }
 }
