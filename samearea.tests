@@ -93,3 +93,22 @@ test "a polygon that's already over the limit is refused" {
     vertex: 2,
   })
 }
+
+test "of equal moves, the one in the earliest ring and at the earliest vertex is made" {
+  polygon = Polygon(square(0, 0, 99), [square(60, 60, 2), square(30, 30, 2)])
+  step = simplify(polygon, target: 11, max_bits: 64).steps[0]
+  expect step.ring == 1 and step.removed == (Point(60, 60), Point(62, 60))
+  expect step.added == Point(60, 58)
+}
+
+test "shapes too large or too small for floats are simplified in the same way" {
+  zeros = "0".repeat(400)
+  scale = Fraction.parse(each("1{zeros}", "1/1{zeros}")) else panic("it's a fraction")
+  rings = [points(hill), points("23,11 24,11 23,11.5")].map(ring => scaled(ring, scale))
+  result = simplify(Polygon(rings[0], rings[1..]), target: 7, max_bits: 2000)
+  expect result.polygon.outer() == scaled(points("0,0 20,16 36,0 18,-30"), scale)
+}
+
+fn scaled(ring: [Point], scale: Fraction) -> List<Point> {
+  ring.map(each => Point.of(each.x().mul(scale), each.y().mul(scale)))
+}

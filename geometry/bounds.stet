@@ -76,7 +76,9 @@ pub fn BoundsTree.new(boxes: [Bounds]) -> BoundsTree {
 // Orders the items under a node that has `leaves` leaves, so that each child gets one side of the
 // region.
 fn group_by_place(edit items: [Size], boxes: [Bounds], leaves: Size) {
-  if items.size <= 2 { return }
+  decreases leaves
+
+  if items.size <= 2 or leaves <= 2 { return }
   var region = nowhere
   for item in items { region = region.union(boxes[item]) }
 

@@ -46,3 +46,9 @@ test "obstacles follow the edges as they move" {
   expect outline.rings[1].points() == points("0,0 16,16 36,0 18,-30")
   expect outline.obstacle(dip, e)?.ring == 1
 }
+
+test "a new edge can't run back along the edge after it" {
+  outline = Outline(Polygon(points("6,0 4,1 2,1 0,0 -4,4 -4,9 6,9")))
+  at = Position { ring: 0, vertex: 1 }
+  expect outline.obstacle(at, Point(-1, 1)) == Position { ring: 0, vertex: 3 }
+}

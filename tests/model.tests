@@ -3,7 +3,7 @@
 import random
 import samearea { Fraction, Point, Polygon, Step, Stop, simplify }
 import ./plain { Spot, along, area, is_polygon, over, sign, spot, surrounded }
-import ./shapes { tangle }
+import ./shapes { points, tangle }
 
 type Rings = List<List<Spot>>
 
@@ -103,4 +103,17 @@ test "every step is the cheapest allowed move, and the reason for stopping is tr
   pin_odds = [0, 0, 1, 4][rng.below(4)]
   pins = polygon.rings.join([]).filter(_ => rng.below(8) < pin_odds)
   check(polygon, target: rng.below(14), max_bits: [6, 8, 16, 60][rng.below(4)], pinned: pins)
+}
+
+// Few random polygons depend on this. In each of these, a step changes an edge that another move
+// is waiting for, or moves it into another move's way.
+test "moves are judged by where the edges are now" {
+  text = each(
+    "0,0 1,0 2,2 7,2 13,0 13,10 13,13 3,8 8,10 1,1 2,7 6,12 0,13 | 9.5,6.5 9,5 10.5,5",
+    "2,9 0,0 7,7 9,6 17,0 14,15 17,17 0,17 0,8 11,16 15,16 | 2.5,13.5 2,13.5 1.5,13 | 6,9 5.5,8 6.5,9",
+    "4,4 1,7 0,0 11,0 9,8 11,7 11,11 0,11 2,7 9,6 9,2 | 5.5,2.5 6.5,2.5 5,2 1,1 | 2,8 2.5,8 2,7.5",
+  )
+
+  rings = text.split('|').map(points)
+  check(Polygon(rings[0], rings[1..]), target: 0, max_bits: 60, pinned: [])
 }
