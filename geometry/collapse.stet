@@ -4,7 +4,10 @@
 // ground is where that meets the line ab or the line cd (Kronenfeld and others, "Simplification of
 // polylines by segment collapse", 2020).
 
+part proofs/collapse
+
 import big { Integer }
+import ./area { keeps_area, scaled_term, scaled_triangle }
 import ./bounds { nearest_float }
 import ./fraction { Fraction }
 import ./point { Point, determinant, from_scaled }
@@ -27,6 +30,8 @@ pub type Window {
   acd: Integer,
   bcd: Integer,
 }
+  claim @abc.value() == scaled_triangle(@a, @b, @c) and @abd.value() == scaled_triangle(@a, @b, @d)
+  claim @acd.value() == scaled_triangle(@a, @c, @d) and @bcd.value() == scaled_triangle(@b, @c, @d)
 
 pub fn Window.new(a: Point, b: Point, c: Point, d: Point) -> Window {
   Window {
@@ -57,6 +62,8 @@ pub fn Window.allows(self, placement: Placement) -> Bool {
 
 pub fn Window.new_point(self, placement: Placement) -> Point {
   require @allows(placement)
+  claim keeps_area(@a, @b, @c, @d, result)
+  claim if placement == :at_b { result == @b }
 
   match placement {
     :at_b => @b
@@ -67,21 +74,30 @@ pub fn Window.new_point(self, placement: Placement) -> Point {
 }
 
 fn midpoint(a: Point, d: Point) -> Point {
+  claim scaled_triangle(a, result, d) == 0
+
   x = a.scaled_x.mul(d.scale).add(d.scaled_x.mul(a.scale))
   y = a.scaled_y.mul(d.scale).add(d.scaled_y.mul(a.scale))
-  from_scaled(x, y, a.scale.mul(d.scale).mul_int(2))
+  scale = a.scale.mul(d.scale).mul_int(2)
+  e = from_scaled(x, y, scale)
+  proof rescaled_triangle(a, e, d, x.value(), y.value(), scale.value())
+  e
 }
 
 // Slides c parallel to bd, which keeps the area of bcd, until it's on the line ab. Then b is no
 // longer a corner. In plain coordinates that's c + (b - d) * area(abc) / area(abd).
 fn slide(a: Point, b: Point, c: Point, d: Point) -> Point {
+  claim keeps_area(a, b, c, d, result)
+
   distance = determinant(a, b, c)
   weight = determinant(a, b, d).mul(b.scale)
   along_x = b.scaled_x.mul(d.scale).sub(d.scaled_x.mul(b.scale))
   along_y = b.scaled_y.mul(d.scale).sub(d.scaled_y.mul(b.scale))
   x = c.scaled_x.mul(weight).add(along_x.mul(distance))
   y = c.scaled_y.mul(weight).add(along_y.mul(distance))
-  from_scaled(x, y, c.scale.mul(weight))
+  e = from_scaled(x, y, c.scale.mul(weight))
+  proof slide_keeps_area(a, b, c, d, e, x.value(), y.value(), weight.value())
+  e
 }
 
 // The ground that a move gains, plus the equal amount that it loses. These are two side triangles

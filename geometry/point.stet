@@ -1,6 +1,7 @@
 // Points with exact coordinates, and the area of a ring of them.
 
 import big { Integer }
+import ./area { scaled_term, scaled_triangle }
 import ./fraction { Fraction, divide_exactly }
 
 // The point (scaled_x / scale, scaled_y / scale). With one denominator for both coordinates,
@@ -27,6 +28,8 @@ pub fn Point.of(x: Fraction, y: Fraction) -> Point {
 
 internal fn from_scaled(x: Integer, y: Integer, scale: Integer) -> Point {
   require not scale.is_zero()
+  claim result.scaled_x.value() * scale.value() == x.value() * result.scale.value()
+  claim result.scaled_y.value() * scale.value() == y.value() * result.scale.value()
 
   common = scale.magnitude.gcd(x.magnitude).gcd(y.magnitude)
   divisor = Integer.from_sign_and_magnitude(scale.negative, common)
@@ -56,12 +59,16 @@ internal fn compare_y(a: Point, b: Point) -> Int {
 
 // Twice the signed area of the triangle, times the three points' scales.
 internal fn determinant(a: Point, b: Point, c: Point) -> Integer {
+  claim result.value() == scaled_triangle(a, b, c)
+
   x_part = a.scaled_x.mul(b.scaled_y.mul(c.scale).sub(c.scaled_y.mul(b.scale)))
   y_part = a.scaled_y.mul(c.scaled_x.mul(b.scale).sub(b.scaled_x.mul(c.scale)))
   x_part.add(y_part).add(a.scale.mul(cross(b, c)))
 }
 
 fn cross(a: Point, b: Point) -> Integer {
+  claim result.value() == scaled_term(a, b)
+
   a.scaled_x.mul(b.scaled_y).sub(b.scaled_x.mul(a.scaled_y))
 }
 
