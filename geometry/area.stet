@@ -1,7 +1,9 @@
 // What the package's claims mean by area. None of this is compiled.
 
+part proofs/area
+
 import ./point { Point }
-import ./ratio { Ratio }
+import ./ratio { Ratio, equality_chains, sums_of_equals, sums_commute, total, totals_join }
 
 // An edge's term in the shoelace formula, x1 * y2 - x2 * y1. A ring's terms add up to twice its
 // signed area.
@@ -27,4 +29,29 @@ pub spec fn scaled_triangle(a: Point, b: Point, c: Point) -> Int {
 pub spec fn keeps_area(a: Point, b: Point, c: Point, d: Point, e: Point) -> Bool {
   before = scaled_triangle(a, b, c) * d.scale.value() + scaled_triangle(a, c, d) * b.scale.value()
   before * e.scale.value() == scaled_triangle(a, e, d) * b.scale.value() * c.scale.value()
+}
+
+// The positions on either side of `at`, in a ring of `size`.
+pub spec fn before(at: Int, size: Int) -> Int {
+  if at == 0 { size - 1 } else { at - 1 }
+}
+
+pub spec fn after(at: Int, size: Int) -> Int {
+  if at == size - 1 { 0 } else { at + 1 }
+}
+
+pub spec fn shoelace_terms(ring: [Point]) -> [Ratio] {
+  claim result.size == ring.size
+  claim every at in 0..ring.size {
+    result[at] == shoelace_term(ring[at], ring[after(at, ring.size)])
+  }
+
+  range_list(0, ring.size).map(at => shoelace_term(ring[at], ring[after(at, ring.size)]))
+}
+
+// Twice the ring's signed area.
+pub spec fn doubled_area(ring: [Point]) -> Ratio {
+  claim result.bottom > 0
+
+  total(shoelace_terms(ring))
 }

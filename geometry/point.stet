@@ -1,7 +1,8 @@
 // Points with exact coordinates, and the area of a ring of them.
 
 import big { Integer }
-import ./area { scaled_term, scaled_triangle }
+import ./area { doubled_area, scaled_term, scaled_triangle, shoelace_term, shoelace_terms }
+import ./ratio { Ratio, equality_chains, sums_of_equals, total }
 import ./fraction { Fraction, divide_exactly }
 
 // The point (scaled_x / scale, scaled_y / scale). With one denominator for both coordinates,
@@ -40,8 +41,17 @@ internal fn from_scaled(x: Integer, y: Integer, scale: Integer) -> Point {
   }
 }
 
-pub fn Point.x(self) -> Fraction { Fraction.of(@scaled_x, @scale) }
-pub fn Point.y(self) -> Fraction { Fraction.of(@scaled_y, @scale) }
+pub fn Point.x(self) -> Fraction {
+  claim result.value().equals(Ratio { top: @scaled_x.value(), bottom: @scale.value() })
+
+  Fraction.of(@scaled_x, @scale)
+}
+
+pub fn Point.y(self) -> Fraction {
+  claim result.value().equals(Ratio { top: @scaled_y.value(), bottom: @scale.value() })
+
+  Fraction.of(@scaled_y, @scale)
+}
 
 // Whether neither coordinate has a numerator or a denominator of more than `max_bits` bits.
 pub fn Point.fits(self, max_bits: Int) -> Bool {
@@ -74,11 +84,28 @@ fn cross(a: Point, b: Point) -> Integer {
 
 // The area inside a ring, which is positive if the ring runs counterclockwise with y pointing up.
 pub fn signed_area(ring: [Point]) -> Fraction {
+  claim Ratio { top: 2 * result.value().top, bottom: result.value().bottom }.equals(
+    doubled_area(ring)
+  )
+
   var doubled = Fraction(0)
   for at, from in ring {
-    to = ring[(at + 1) % ring.size]
-    doubled = doubled.add(Fraction.of(cross(from, to), from.scale.mul(to.scale)))
+    invariant doubled.value().equals(total(shoelace_terms(ring)[..at]))
+
+    to = ring[if at + 1 == ring.size { 0 } else { at + 1 }]
+    term = Fraction.of(cross(from, to), from.scale.mul(to.scale))
+    spec (so_far, exact) = (doubled.value(), shoelace_terms(ring))
+    doubled = doubled.add(term)
+    prove total(exact[..at + 1]) == total(exact[..at]).plus(exact[at])
+    proof sums_of_equals(so_far, term.value(), total(exact[..at]), exact[at])
+    proof equality_chains(doubled.value(), so_far.plus(term.value()), total(exact[..at + 1]))
   }
 
-  doubled.mul(Fraction(1, 2))
+  area = Fraction.of(doubled.numerator, doubled.denominator.mul_int(2))
+  proof equality_chains(
+    Ratio { top: 2 * area.value().top, bottom: area.value().bottom },
+    doubled.value(),
+    doubled_area(ring),
+  )
+  area
 }
