@@ -17,6 +17,9 @@ pub type Outline {
 }
 
 pub fn Outline.new(polygon: Polygon) -> Outline {
+  claim result.rings.size == polygon.rings.size
+  claim every at, ring in result.rings { ring.vertices == polygon.rings[at] }
+
   edges = positions(polygon.rings)
   var first_edge_of_ring = List<Size>()
   for item, edge in edges {
@@ -71,7 +74,12 @@ fn changes_sides(a: Point, b: Point, c: Point, d: Point, e: Point, spot: Point) 
 }
 
 // Makes a move, which has to be one that has no obstacle.
-pub fn Outline.collapse(edit self, at: Position, take e: Point) {
+pub fn Outline.collapse(edit self, at: Position, e: Point) {
+  proved require at.ring < @rings.size and @rings[at.ring].keeps_area_with(at.vertex, e)
+  claim @rings.size == old @rings.size
+  claim identical(@rings, (old @rings).with_item_at(at.ring, @rings[at.ring]))
+  claim @rings[at.ring].is_collapse_of((old @rings)[at.ring], at.vertex, e)
+
   a = @rings[at.ring].previous(at.vertex)
   c = @rings[at.ring].next(at.vertex)
   @rings[at.ring].collapse(at.vertex, e)

@@ -1,15 +1,37 @@
 // A ring that can lose vertices in constant time.
 
+import ../geometry/area { after, before, collapse_keeps_area, doubled_area, keeps_area }
 import ../geometry/collapse { Window }
 import ../geometry/point { Point }
 
 // A vertex keeps the slot that it started in, so the slots in use are in the ring's order.
 type Slot { point: Point, previous: Size, next: Size, is_used: Bool }
 
-pub type Ring { slots: List<Slot>, pub readonly size: Size }
+pub type Ring {
+  slots: List<Slot>,
+  first: Size,
+  pub readonly size: Size,
+  // The ring as a plain list, and the slot of each of its vertices.
+  pub readonly vertices: ProofOnly<List<Point>>,
+  order: ProofOnly<List<Size>>,
+}
+  claim @size >= 3 and @vertices.size == @size and @order.size == @size and @order[0] == @first
+  claim every at in 0..@size {
+    @slots.get(@order[at]) is some(slot)
+      and slot.point == @vertices[at]
+      and slot.previous == @order[before(at, @size)]
+      and slot.next == @order[after(at, @size)]
+  }
+  claim every j in 0..@size {
+    every i in 0..j { @order[i] < @order[j] }
+  }
+  claim every at, slot in @slots {
+    if slot.is_used { @order.has(at) }
+  }
 
 pub fn Ring.new(points: [Point]) -> Ring {
   require points.size >= 3
+  claim result.vertices == points
 
   last = points.size - 1
   slots = List.filled_by(points.size, at => Slot {
@@ -19,7 +41,15 @@ pub fn Ring.new(points: [Point]) -> Ring {
     is_used: true,
   })
 
-  Ring { slots, size: points.size }
+  spec order = range_list(0, points.size)
+  prove every at in 0..points.size { order[at] == at }
+  Ring {
+    slots,
+    first: 0,
+    size: points.size,
+    vertices: proof_only(points),
+    order: proof_only(order),
+  }
 }
 
 pub fn Ring.has(self, slot: Size) -> Bool { slot < @slots.size and @slots[slot].is_used }
@@ -36,23 +66,60 @@ pub fn Ring.window(self, b: Size) -> Window {
 pub fn Ring.can_collapse(self, b: Size) -> Bool { @has(b) and @size > 3 }
 
 // Replaces the vertex in slot `b`, and the one after it, with `e`, which takes over the slot.
-pub fn Ring.collapse(edit self, b: Size, take e: Point) {
+pub fn Ring.collapse(edit self, b: Size, e: Point) {
   require @can_collapse(b)
+  proved require @keeps_area_with(b, e)
+  claim @is_collapse_of(old self, b, e)
 
   c = @next(b)
   d = @next(c)
+  spec at = @order.find(b) else 0
+  spec gone = after(at, @size)
+  prove @order[at] == b and @order[gone] == c and @order[after(gone, @size)] == d
+  proof collapse_keeps_area(@vertices, at, e)
+
   @slots[b].point = e
   @slots[b].next = d
   @slots[c].is_used = false
   @slots[d].previous = b
+  if @first == c { @first = d }
   @size -= 1
+  @vertices = proof_only(@vertices.with_item_at(at, e).without(gone))
+  @order = proof_only(@order.without(gone))
 }
 
 pub fn Ring.points(self) -> List<Point> {
-  var points = List<Point>()
-  for slot in @slots {
-    if slot.is_used { points.push(slot.point) }
+  claim result == @vertices
+
+  var points = List<Point>(), slot = @first
+  for at in 0..@size {
+    invariant points == @vertices[..at] and (at == @size or slot == @order[at])
+
+    points.push(@point(slot))
+    slot = @next(slot)
   }
 
   points
+}
+
+pub spec fn Ring.keeps_area_with(self, b: Size, e: Point) -> Bool {
+  @slots.get(b) is some(at_b)
+    and @slots.get(at_b.previous) is some(at_a)
+    and @slots.get(at_b.next) is some(at_c)
+    and @slots.get(at_c.next) is some(at_d)
+    and keeps_area(at_a.point, at_b.point, at_c.point, at_d.point, e)
+}
+
+// The ring has one vertex fewer and the same area. It gained only `e`, and lost only the vertex in
+// slot `b` and the next.
+pub spec fn Ring.is_collapse_of(self, earlier: Ring, b: Size, e: Point) -> Bool {
+  earlier.slots.get(b) is some(at_b)
+    and earlier.slots.get(at_b.next) is some(at_c)
+    and @size == earlier.size - 1
+    and doubled_area(@vertices).equals(doubled_area(earlier.vertices))
+    and @vertices.has(e)
+    and (every vertex in @vertices { vertex == e or earlier.vertices.has(vertex) })
+    and every vertex in earlier.vertices {
+      @vertices.has(vertex) or vertex == at_b.point or vertex == at_c.point
+    }
 }
