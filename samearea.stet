@@ -2,6 +2,7 @@
 
 pub module
 
+import ./geometry/area { doubled_area }
 import ./geometry/fraction
 import ./geometry/point
 import ./geometry/polygon as polygons
@@ -37,11 +38,54 @@ pub BadRequest is Shown {
 // of more than `max_bits` bits.
 pub fn simplify(polygon: Polygon, target: Size, max_bits: Size, pins: [Point] = []) -> Simplified
     fails BadRequest {
+  // It fails only for a pin that misses, or a polygon that's over the limit already.
+  claim succeeds
+    == ((every pin in pins {
+      any ring in polygon.rings { ring.has(pin) }
+    })
+      and every ring in polygon.rings {
+        every vertex in ring { vertex.fits(max_bits) }
+      })
+
+  // Each ring has the area that it had, and runs the same way.
+  claim if succeeds {
+    result.polygon.rings.size == polygon.rings.size and every at, ring in result.polygon.rings {
+      doubled_area(ring).equals(doubled_area(polygon.rings[at]))
+    }
+  }
+
+  // Each pin is still a vertex of its ring.
+  claim if succeeds {
+    every at, ring in result.polygon.rings {
+      every pin in pins {
+        if polygon.rings[at].has(pin) { ring.has(pin) }
+      }
+    }
+  }
+
+  // Each step removed one vertex, and there was none after the target was reached.
+  claim if succeeds {
+    result.polygon.exact_count() == polygon.exact_count() - result.steps.size
+      and result.polygon.exact_count() >= min(target, polygon.exact_count())
+      and (result.stop == :target_reached) == (result.polygon.exact_count() <= target)
+  }
+
+  // No point is over the limit, in the result or on the way to it.
+  claim if succeeds {
+    (every ring in result.polygon.rings {
+      every vertex in ring { vertex.fits(max_bits) }
+    }) and every step in result.steps { step.added.fits(max_bits) }
+  }
+
   check_limit(polygon, max_bits)
   greedy.reduce(polygon, target, greedy.Rules { pins: checked_pins(polygon, pins), max_bits })
 }
 
 fn check_limit(polygon: Polygon, max_bits: Size) fails BadRequest {
+  claim succeeds == every ring in polygon.rings {
+    every vertex in ring { vertex.fits(max_bits) }
+  }
+
   for ring, points in polygon.rings {
     if points.find_where(each => not each.fits(max_bits)) is some(vertex) {
       fail :vertex_over_limit(Position { ring, vertex })
@@ -51,6 +95,14 @@ fn check_limit(polygon: Polygon, max_bits: Size) fails BadRequest {
 
 // A pin that misses is a mistake, and the vertex that it was meant for would be free to move.
 fn checked_pins(polygon: Polygon, pins: [Point]) -> Set<Point> fails BadRequest {
+  claim succeeds == every pin in pins {
+    any ring in polygon.rings { ring.has(pin) }
+  }
+
+  claim if succeeds {
+    every pin in pins { result.has(pin) }
+  }
+
   var vertices = Set<Point>()
   for ring in polygon.rings { vertices.extend(ring) }
   for pin in pins {

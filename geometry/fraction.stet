@@ -87,6 +87,8 @@ pub fn Fraction.compare(self, other: Fraction) -> Int {
 
 // The fraction's size, which is the number of bits in the longer of its two parts.
 pub fn Fraction.bits(self) -> Int {
+  claim result == max(big.bit_size(@numerator.value().abs()), big.bit_size(@denominator.value()))
+
   max(@numerator.magnitude.bit_length(), @denominator.magnitude.bit_length())
 }
 

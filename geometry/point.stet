@@ -23,6 +23,9 @@ pub Point is Shown {
 pub fn Point.new(x: Int, y: Int) -> Point { Point.of(Fraction(x), Fraction(y)) }
 
 pub fn Point.of(x: Fraction, y: Fraction) -> Point {
+  claim x.value().equals(Ratio { top: result.scaled_x.value(), bottom: result.scale.value() })
+  claim y.value().equals(Ratio { top: result.scaled_y.value(), bottom: result.scale.value() })
+
   scale = x.denominator.mul(y.denominator)
   from_scaled(x.numerator.mul(y.denominator), y.numerator.mul(x.denominator), scale)
 }
@@ -55,6 +58,11 @@ pub fn Point.y(self) -> Fraction {
 
 // Whether neither coordinate has a numerator or a denominator of more than `max_bits` bits.
 pub fn Point.fits(self, max_bits: Int) -> Bool {
+  claim result
+    == every part in [@x().numerator, @x().denominator, @y().numerator, @y().denominator] {
+      big.bit_size(part.value().abs()) <= max_bits
+    }
+
   @x().bits() <= max_bits and @y().bits() <= max_bits
 }
 

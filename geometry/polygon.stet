@@ -58,7 +58,15 @@ pub fn from_rings(take rings: List<List<Point>>) -> Polygon fails Flaw {
 
 pub fn Polygon.outer(self) -> [Point] { @rings[0] }
 pub fn Polygon.holes(self) -> [List<Point>] { @rings[1..] }
-pub fn Polygon.vertex_count(self) -> Int { @rings.sum(ring => ring.size) }
+
+// The number of vertices in all the rings.
+pub fn Polygon.vertex_count(self) -> Int {
+  claim result == @exact_count()
+
+  @rings.sum(ring => ring.size)
+}
+
+pub spec fn Polygon.exact_count(self) -> Int { @rings.sum(ring => ring.size) }
 
 // The area that one ring encloses, whichever way it runs.
 pub fn Polygon.ring_area(self, ring: Size) -> Fraction {
