@@ -3,6 +3,7 @@
 ## Open questions
 - **Which fractions does the limit cover?** We take it to mean the coordinates: each numerator and denominator, in lowest terms, is under 2^`max_bits`. A step's displacement is reported exactly, and may be longer than that.
 - **May rings touch?** Some map formats let a hole touch the outer ring at one point. We count touching as crossing, in the input and in every step.
+- **Should a refused point be nudged?** For the edges a-b-c-d, we try only the area-preserving points on the lines ab and cd, one of which displaces the least of any. If they cross or are over the limit, some other point with the same area might be allowed, but we don't look for one. "Every move", in the reasons for stopping, means the moves that we try.
 
 ## What must always hold
 1. Every ring encloses exactly the area that it did before.
@@ -12,3 +13,11 @@
 5. No coordinate is longer than my limit.
 6. Each step is the allowed move that displaces the least ground, and reports how much that was.
 7. The reason for stopping is true.
+
+## Other rules
+- A vertex on a straight side is dropped with no displacement, even between two pins. The step lists it and the vertex before it as removed, and that earlier vertex as added.
+- If the three edges make a Z with equal halves, as on a staircase, the new point is midway between its ends.
+- Of moves that displace the same ground, the one in the earliest ring is made, then the one at the earliest vertex, and then the one on the line ab.
+- Rings keep their order, and so do their vertices. A new point takes the place of the first of the two that it replaces.
+- A step's displacement is measured against the shape just before that step, and not against the input.
+- A pin may be listed twice.

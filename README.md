@@ -1,2 +1,79 @@
 # samearea
-Reduces a polygon's corners without changing the area of any of its rings. SPEC.md describes it.
+Reduces a polygon's corners without changing its area. Each step replaces two neighboring vertices with one new point, placed so that the ring encloses exactly what it did, and takes the move that displaces the least ground. Coordinates are exact fractions, so "exactly" has no rounding in it.
+
+Add it with `stet add PATH_TO_THIS_FOLDER maps/samearea`, and then:
+
+```stet
+import maps/samearea { Point, Polygon, simplify }
+
+fn ring(corners: [(Int, Int)]) -> List<Point> { corners.map(((x, y)) => Point(x, y)) }
+
+fn main() {
+  fence = ring([(0, 0), (6, -1), (12, 0), (13, 5), (12, 9), (7, 10), (3, 9), (-1, 6)])
+  pond = ring([(4, 3), (7, 3), (8, 5), (6, 6), (4, 5)])
+  field = Polygon(fence, [pond])
+
+  result = simplify(field, target: 9, max_bits: 64, pins: [Point(0, 0)])
+
+  for step in result.steps {
+    (first, second) = step.removed
+    Console.print("{first} and {second} became {step.added}, displacing {step.displacement}")
+  }
+
+  Console.print("stopped: {result.stop}")
+  Console.print("fence: {result.polygon.outer()}")
+  Console.print("area: {field.area()} before, {result.polygon.area()} after")
+}
+```
+That's demo/main.stet, and it prints:
+```
+(6, 6) and (4, 5) became (5, 13/2), displacing 4/3
+(7, 10) and (3, 9) became (39/7, 72/7), displacing 72/37
+(7, 3) and (8, 5) became (19/2, 17/4), displacing 30/13
+(13, 5) and (12, 9) became (13, 44/5), displacing 171/64
+stopped: target_reached
+fence: [(0, 0), (6, -1), (12, 0), (13, 44/5), (39/7, 72/7), (-1, 6)]
+area: 114 before, 114 after
+```
+
+## The calls
+| Call | What it does |
+|-|-|
+| `Fraction(22, 7)`, `Fraction.parse("-1.25")` | Makes an exact number. It has `add`, `sub`, `mul`, `div`, `compare`, `bits` and `to_float`. |
+| `Point(3, 4)`, `Point.of(x, y)` | Makes a point from whole numbers or from fractions. `x()` and `y()` read it. |
+| `Polygon(outer, holes)` | Checks the rings, and fails with a `Flaw` that says where they go wrong. A ring may run either way, and doesn't repeat its first vertex. It has `outer()`, `holes()`, `vertex_count()`, `area()` and `ring_area(n)`, where ring 0 is the outer one. |
+| `simplify(polygon, target, max_bits, pins)` | Removes vertices until all the rings together have `target`. No coordinate gets a numerator or a denominator of more than `max_bits` bits. It fails with a `BadRequest` if a pin isn't a vertex, or a vertex is over the limit already. |
+
+The result has the reduced `polygon`, the `steps` and a `stop`. A step's `displacement` is the area that its ring gained plus the equal area that it lost. **The target may not be reached,** so look at `stop`:
+
+| `stop` | Why it ended |
+|-|-|
+| `:target_reached` | The polygon has no more vertices than the target. |
+| `:only_triangles` | Every ring is down to three vertices. |
+| `:all_pinned` | Every move would take away a pinned vertex. |
+| `:would_cross` | Every move that the pins allow would make edges cross or touch, carry a hole outside, or put one hole in another. |
+| `:fraction_limit` | A higher `max_bits` would allow another step. |
+
+## Choosing the limit
+A new point is made from four earlier ones, so fractions grow as points are replaced again and again. A move that's over the limit is passed over for one that displaces more, so a generous limit also gives a closer shape. This is how far a ragged coast of 10,000 vertices, in whole numbers of 27 bits, can be reduced (bench/main.stet):
+
+| `max_bits` | Vertices left | Time |
+|-:|-:|-:|
+| 64 | 4,675 | 0.2 s |
+| 256 | 1,328 | 0.4 s |
+| 1,024 | 571 | 0.6 s |
+| 4,096 | 193 | 1.7 s |
+
+With 1,024 bits, going from 100,000 vertices to 10,000 takes about 6 s and 250 MB, and from a million to 200,000 about 46 s and 1.8 GB. Where many long edges lie close together, as in a comb, the time can grow with the square of their number. To total many displacements, use `to_float()`, since their exact sum has a huge denominator.
+
+## What's proved
+For every call of `simplify` that returns:
+- Each ring has exactly the area that it had, and runs in the same direction.
+- Each pinned vertex is still a vertex of its ring, in the same place.
+- The polygon has lost exactly one vertex for each step, and no step took it below the target. The reason is `:target_reached` exactly when it's within the target.
+- No vertex of the result, and no point that a step added, is over the limit.
+- It fails only for a pin that isn't a vertex, or a vertex that's over the limit already.
+
+**Checked on every call:** the result goes through the same check as a caller's polygon, so if a bug made edges cross or left a hole outside, the call would panic and not return it. That check itself is only tested.
+
+**Only tested,** against a slow model that tries every move on small, crowded polygons: that each step is the cheapest allowed one, that what it reports is right, that edges don't cross after any step, and that a run stops short only when no move is left and gives the true reason. Also only tested are that no other area-preserving point displaces less than the better of the two that are tried, and parsing fractions and keeping them in lowest terms.

@@ -112,3 +112,10 @@ test "shapes too large or too small for floats are simplified in the same way" {
 fn scaled(ring: [Point], scale: Fraction) -> List<Point> {
   ring.map(each => Point.of(each.x().mul(scale), each.y().mul(scale)))
 }
+
+test "a bad request says what's wrong" {
+  expect "{BadRequest.pin_is_not_a_vertex(Point(6, 6))}"
+    == "the pin (6, 6) isn't a vertex of the polygon"
+  expect "{BadRequest.vertex_over_limit(Position { ring: 1, vertex: 2 })}"
+    == "vertex 2 of ring 1 already has a fraction that's longer than max_bits"
+}
