@@ -1,10 +1,10 @@
 # samearea
 Reduces a polygon's corners without changing its area. Each step replaces two neighboring vertices with one new point, placed so that the ring encloses exactly what it did, and takes the move that displaces the least ground. Coordinates are exact fractions, so "exactly" has no rounding in it.
 
-Add it with `stet add PATH_TO_THIS_FOLDER maps/samearea`, and then:
+Add it with `stet add PATH_TO_THIS_FOLDER local/samearea`, and then:
 
 ```stet
-import maps/samearea { Point, Polygon, simplify }
+import local/samearea { Point, Polygon, simplify }
 
 fn ring(corners: [(Int, Int)]) -> List<Point> { corners.map(((x, y)) => Point(x, y)) }
 

@@ -104,7 +104,6 @@ pub fn signed_area(ring: [Point]) -> Fraction {
     term = Fraction.of(cross(from, to), from.scale.mul(to.scale))
     spec (so_far, exact) = (doubled.value(), shoelace_terms(ring))
     doubled = doubled.add(term)
-    prove total(exact[..at + 1]) == total(exact[..at]).plus(exact[at])
     proof sums_of_equals(so_far, term.value(), total(exact[..at]), exact[at])
     proof equality_chains(doubled.value(), so_far.plus(term.value()), total(exact[..at + 1]))
   }

@@ -27,18 +27,8 @@ pub proof fn sums_of_equals(a: Ratio, b: Ratio, other_a: Ratio, other_b: Ratio) 
   claim a.plus(b).equals(other_a.plus(other_b))
 }
 
-pub proof fn sums_regroup(a: Ratio, b: Ratio, c: Ratio) {
-  claim a.plus(b).plus(c) == a.plus(b.plus(c))
-}
-
-pub proof fn sums_commute(a: Ratio, b: Ratio) { claim a.plus(b) == b.plus(a) }
-
 pub proof fn totals_join(front: [Ratio], back: [Ratio]) {
   claim total(front + back) == total(front).plus(total(back))
 
-  if back.last() is some(last) {
-    totals_join(front, back[..back.size - 1])
-    prove (front + back)[..front.size + back.size - 1] == front + back[..back.size - 1]
-    sums_regroup(total(front), total(back[..back.size - 1]), last)
-  }
+  if not back.is_empty() { totals_join(front, back[..back.size - 1]) }
 }

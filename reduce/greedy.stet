@@ -161,6 +161,4 @@ fn why_stuck(outline: Outline, pins: Set<Point>) -> Stop {
 proof fn allowed_twice(rules: Rules, first: [Point], second: [Point], third: [Point]) {
   require rules.allow(first, second), rules.allow(second, third)
   claim rules.allow(first, third)
-
-  equality_chains(doubled_area(third), doubled_area(second), doubled_area(first))
 }

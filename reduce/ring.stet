@@ -42,7 +42,6 @@ pub fn Ring.new(points: [Point]) -> Ring {
   })
 
   spec order = range_list(0, points.size)
-  prove every at in 0..points.size { order[at] == at }
   Ring {
     slots,
     first: 0,

@@ -17,14 +17,11 @@ proof fn terms_agree(a: Point, b: Point, c: Point, d: Point, e: Point) {
   spec aed = Ratio { top: ae.top * sd + ed.top * sa, bottom: sa * se * sd }
   spec abc = Ratio { top: ab.top * sc + bc.top * sa, bottom: sa * sb * sc }
   spec abcd = Ratio { top: abc.top * sd + cd.top * sa * sb, bottom: sa * sb * sc * sd }
-  shared_factor(ae.top, ed.top, sa, se, sd)
-  shared_factor(ab.top, bc.top, sa, sb, sc)
   shared_factor(abc.top, cd.top, sa * sb, sc, sd)
   spec closing = scaled_term(d, a)
   prove scaled_term(c, a) == -scaled_term(a, c)
   prove scaled_triangle(a, b, c) * sd + scaled_triangle(a, c, d) * sb
     == abcd.top + closing * sb * sc
-  prove scaled_triangle(a, e, d) == aed.top + closing * se
   closing_edge_cancels(
     abcd.top,
     aed.top,
@@ -35,12 +32,9 @@ proof fn terms_agree(a: Point, b: Point, c: Point, d: Point, e: Point) {
     sc,
     se,
   )
-  multiply_both_sides(aed.top * sb * sc, abcd.top * se, sa * sd)
-  prove aed.equals(abcd)
   sums_of_equals(abc, cd, ab.plus(bc), cd)
   equality_chains(abcd, abc.plus(cd), ab.plus(bc).plus(cd))
   equality_chains(ae.plus(ed), aed, abcd)
-  equality_chains(ae.plus(ed), abcd, ab.plus(bc).plus(cd))
   total_of_few(ab, bc, cd)
   total_of_few(ae, ed, cd)
 }
@@ -68,8 +62,6 @@ proof fn shared_factor(first: Int, second: Int, a: Int, b: Int, c: Int) {
 proof fn total_of_few(a: Ratio, b: Ratio, c: Ratio) {
   claim total([a, b]) == a.plus(b)
   claim total([a, b, c]) == a.plus(b).plus(c)
-
-  prove total([a]) == a
 }
 
 // A ring has the same area whichever vertex it starts at.
@@ -79,10 +71,8 @@ proof fn start_is_free(ring: [Point], start: Int) {
 
   spec terms = shoelace_terms(ring)
   prove shoelace_terms(ring[start..] + ring[..start]) == terms[start..] + terms[..start]
-  prove terms == terms[..start] + terms[start..]
   totals_join(terms[start..], terms[..start])
   totals_join(terms[..start], terms[start..])
-  sums_commute(total(terms[..start]), total(terms[start..]))
 }
 
 proof fn collapse_at_front(ring: [Point], e: Point) {
@@ -119,10 +109,5 @@ pub proof fn collapse_keeps_area(ring: [Point], b: Int, e: Point) {
   spec start = if c < a { a - 1 } else { a }
   start_is_free(ring, a)
   start_is_free(collapsed, start)
-  prove turned[0] == ring[a]
-    and turned[1] == ring[b]
-    and turned[2] == ring[c]
-    and turned[3] == ring[after(c, ring.size)]
   collapse_at_front(turned, e)
-  prove collapsed[start..] + collapsed[..start] == [turned[0], e] + turned[3..]
 }

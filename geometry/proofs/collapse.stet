@@ -13,17 +13,6 @@ proof fn rescaled_triangle(a: Point, e: Point, d: Point, x: Int, y: Int, scale: 
   require e.scaled_x.value() * scale == x * e.scale.value()
   require e.scaled_y.value() * scale == y * e.scale.value()
   claim scaled_triangle(a, e, d) * scale == triangle_through(a, d, x, y, scale) * e.scale.value()
-
-  multiply_both_sides(
-    e.scaled_x.value() * scale,
-    x * e.scale.value(),
-    d.scaled_y.value() * a.scale.value() - a.scaled_y.value() * d.scale.value(),
-  )
-  multiply_both_sides(
-    e.scaled_y.value() * scale,
-    y * e.scale.value(),
-    a.scaled_x.value() * d.scale.value() - d.scaled_x.value() * a.scale.value(),
-  )
 }
 
 proof fn slide_keeps_area(
@@ -70,5 +59,4 @@ proof fn slide_keeps_area(
 proof fn cancel_weight(abc: Int, abd: Int, acd: Int, aed: Int, b: Int, c: Int, d: Int, e: Int) {
   require abd != 0, aed * (c * (abd * b)) == (abd * b * acd + abc * d * abd) * e
   claim (abc * d + acd * b) * e == aed * b * c
-  prove ((abc * d + acd * b) * e - aed * b * c) * abd == 0
 }
