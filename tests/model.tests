@@ -2,18 +2,24 @@
 
 import random
 import samearea { Fraction, Point, Polygon, Step, Stop, simplify }
-import ./plain { Spot, along, area, is_polygon, over, sign, spot, surrounded }
-import ./shapes { points, tangle }
+import ./plain { Spot, along, area, edges, is_polygon, meet, over, sign, spot, surrounded }
+import ./shapes { battlements, points, restarted, tangle }
 
 type Rings = List<List<Spot>>
 
-data Move { ring: Size, at: Size, path: List<Spot>, added: Spot }
+data Move { ring: Size, at: Size, path: List<Spot>, added: Spot, displacement: Fraction }
+
+// The new spots for each path that has been seen, with their displacements. Measuring those takes
+// most of the model's time.
+type Measured = Map<List<Spot>, List<(Spot, Fraction)>>
 
 // The points on the lines ab and cd that keep the area, and the middle of ad if that does.
 fn new_spots(a: Spot, b: Spot, c: Spot, d: Spot) -> List<Spot> {
   wanted = area([a, b, c, d])
   if sign(area([b, c, d])) == 0 { return [b] }
-  if sign(area([a, b, c])) == 0 { return [c] }
+
+  // Dropping b counts as a move of the vertex before it.
+  if sign(area([a, b, c])) == 0 { return [] }
   if sign(wanted) == 0 { return [along(a, d, Fraction(1, 2))] }
   [(a, b), (d, c)].filter_map(((end, toward)) => {
     whole = area([a, toward, d])
@@ -21,14 +27,19 @@ fn new_spots(a: Spot, b: Spot, c: Spot, d: Spot) -> List<Spot> {
   })
 }
 
-fn all_moves(rings: Rings) -> List<Move> {
+fn measure(path: [Spot]) -> List<(Spot, Fraction)> {
+  new_spots(path[0], path[1], path[2], path[3]).map(added => (added, surrounded(path + [added])))
+}
+
+// Lists the moves in the order that settles ties: by ring, then by vertex, and then ab before cd.
+fn all_moves(rings: Rings, edit measured: Measured) -> List<Move> {
   var moves = List<Move>()
   for ring, spots in rings {
     if spots.size == 3 { continue }
     for at in 0..spots.size {
       path = List.filled_by(4, k => spots[(at + k - 1).floor_mod(spots.size)])
-      for added in new_spots(path[0], path[1], path[2], path[3]) {
-        moves.push(Move { ring, at, path, added })
+      for (added, displacement) in measured.get_or_insert_by(path, () => measure(path)) {
+        moves.push(Move { ring, at, path, added, displacement })
       }
     }
   }
@@ -43,7 +54,15 @@ fn Move.applied(self, rings: Rings) -> Rings {
   after
 }
 
-fn Move.displacement(self) -> Fraction { surrounded(@path + [@added]) }
+// Most refused moves are settled by their new edges, which saves trying every pair.
+fn Move.leaves_a_polygon(self, rings: Rings) -> Bool {
+  is_crossed = rings.any(ring => edges(ring).any(((from, to)) => {
+    not (@path.has(from) or @path.has(to))
+      and (meet(@path[0], @added, from, to) or meet(@added, @path[3], from, to))
+  }))
+
+  not is_crossed and is_polygon(@applied(rings))
+}
 
 fn Move.keeps(self, pins: [Spot]) -> Bool {
   @path[1..3].all(gone => gone == @added or not pins.has(gone))
@@ -54,55 +73,76 @@ fn Move.fits(self, max_bits: Int) -> Bool {
   parts.all(part => part.magnitude.shr(max_bits).is_zero())
 }
 
-fn Move.matches(self, step: Step) -> Bool {
-  @ring == step.ring
-    and (@path[1].point(), @path[2].point()) == step.removed
-    and @added.point() == step.added
+fn Move.step(self) -> Step {
+  removed = (@path[1].point(), @path[2].point())
+  Step { ring: @ring, removed, added: @added.point(), displacement: @displacement }
 }
 
-fn true_reason(rings: Rings, target: Int, pins: [Spot]) -> Stop {
+// The sort is stable, so ties stay in the order of `all_moves`.
+fn best_move(rings: Rings, moves: [Move], pins: [Spot], max_bits: Size) -> Move? {
+  var left = moves.filter(move => move.keeps(pins) and move.fits(max_bits))
+  left.sort_with((a, b) => a.displacement.compare(b.displacement) < 0)
+  left.first_where(move => move.leaves_a_polygon(rings))
+}
+
+fn true_reason(rings: Rings, moves: [Move], target: Int, pins: [Spot]) -> Stop {
   if rings.sum(ring => ring.size) <= target { return :target_reached }
   if rings.all(ring => ring.size == 3) { return :only_triangles }
-  moves = all_moves(rings).filter(move => move.keeps(pins))
-  if moves.is_empty() { return :all_pinned }
-  if moves.any(move => is_polygon(move.applied(rings))) { :fraction_limit } else { :would_cross }
+  free = moves.filter(move => move.keeps(pins))
+  if free.is_empty() { return :all_pinned }
+  if free.any(move => move.leaves_a_polygon(rings)) { :fraction_limit } else { :would_cross }
 }
 
 fn check(polygon: Polygon, target: Size, max_bits: Size, pinned: [Point]) {
   result = simplify(polygon, target, max_bits, pinned)
   pins = pinned.map(spot)
-  var rings = polygon.rings.map(ring => ring.map(spot))
+  var rings = polygon.rings.map(ring => ring.map(spot)), measured = Measured()
   areas = rings.map(ring => area(ring))
   for step in result.steps {
     expect rings.sum(ring => ring.size) > target
-    moves = all_moves(rings).filter(move => move.keeps(pins) and move.fits(max_bits))
-    made =
-      moves.first_where(move => move.matches(step)) else panic("the step isn't an allowed move")
-    expect made.displacement() == step.displacement
-    cheaper = moves.filter(move => move.displacement().compare(step.displacement) < 0)
-    expect not cheaper.any(move => is_polygon(move.applied(rings)))
+    moves = all_moves(rings, edit measured)
+    best = best_move(rings, moves, pins, max_bits) else panic("no move was allowed")
+    expect step == best.step()
 
-    rings = made.applied(rings)
-    expect is_polygon(rings)
+    rings = best.applied(rings)
     expect rings.map(ring => area(ring)) == areas
   }
 
   expect result.polygon.rings == rings.map(ring => ring.map(each => each.point()))
   expect pins.all(pin => rings.any(ring => ring.has(pin)))
-  expect result.stop == true_reason(rings, target, pins)
-  if result.stop != :target_reached {
-    left = all_moves(rings).filter(move => move.keeps(pins) and move.fits(max_bits))
-    expect not left.any(move => is_polygon(move.applied(rings)))
-  }
+  left = all_moves(rings, edit measured)
+  expect result.stop == true_reason(rings, left, target, pins)
+  if result.stop != :target_reached { expect best_move(rings, left, pins, max_bits) is none }
+}
+
+fn some_vertices(edit rng: random.Rng, polygon: Polygon) -> List<Point> {
+  odds = [0, 0, 1, 4][rng.below(4)]
+  polygon.rings.join([]).filter(_ => rng.below(8) < odds)
 }
 
 test "every step is the cheapest allowed move, and the reason for stopping is true" (seed: u64) {
   set_time_limit(120s)
   var rng = random.new(seed)
   polygon = tangle(edit rng)
-  pin_odds = [0, 0, 1, 4][rng.below(4)]
-  pins = polygon.rings.join([]).filter(_ => rng.below(8) < pin_odds)
+  pins = some_vertices(edit rng, polygon)
   check(polygon, target: rng.below(14), max_bits: [6, 8, 16, 60][rng.below(4)], pinned: pins)
+}
+
+test "ties are settled in order, wherever the rings start and whichever way they run" (seed: u64) {
+  set_time_limit(120s)
+  var rng = random.new(seed)
+  polygon = restarted(edit rng, battlements(edit rng, 2))
+  check(polygon, target: 0, max_bits: 24, pinned: some_vertices(edit rng, polygon))
+}
+
+test "long runs on large polygons agree with the model" {
+  set_time_limit(120s)
+  var rng = random.new(u64(each(0..4)))
+  shape = if each(false, true) { battlements(edit rng, 14) } else { tangle(edit rng, 100) }
+  polygon = restarted(edit rng, shape)
+  expect polygon.vertex_count() >= 100
+  pins = polygon.rings.join([]).filter(_ => rng.below(20) == 0)
+  check(polygon, target: 0, max_bits: [12, 60][rng.below(2)], pinned: pins)
 }
 
 // Few random polygons depend on this. In each of these, a step changes an edge that another move

@@ -68,7 +68,7 @@ pub fn heights_at(sides: [(Spot, Spot)], x: Fraction) -> List<(Fraction, Int)> {
 }
 
 // Whether two segments have a point in common, found by solving for where their lines meet.
-fn meet(a: Spot, b: Spot, c: Spot, d: Spot) -> Bool {
+pub fn meet(a: Spot, b: Spot, c: Spot, d: Spot) -> Bool {
   if is_apart([a.x, b.x], [c.x, d.x]) or is_apart([a.y, b.y], [c.y, d.y]) { return false }
   (from, to) = (area([c, d, a]), area([c, d, b]))
   if from == to { return sign(from) == 0 }

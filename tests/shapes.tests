@@ -17,16 +17,44 @@ pub fn square(x: Int, y: Int, side: Int) -> List<Point> {
 
 // A jagged, crowded polygon on a coarse grid, where ties, straight sides and near misses are
 // common.
-pub fn tangle(edit rng: random.Rng) -> Polygon {
-  side = 6 + rng.below(12)
+pub fn tangle(edit rng: random.Rng, vertices: Size = 16) -> Polygon {
+  side = 6 + vertices / 20 * 6 + rng.below(12)
   var polygon = Polygon(square(0, 0, side)) catch _ { panic("a square is a polygon") }
-  for _ in 0..60 {
-    if polygon.vertex_count() >= 16 { break }
+  for _ in 0..60 + vertices / 20 * 600 {
+    if polygon.vertex_count() >= vertices { break }
     rings = scribbled(edit rng, polygon, side)
     polygon = Polygon(rings[0], rings[1..]) catch _ { continue }
   }
 
   polygon
+}
+
+// A wall whose teeth and holes come in just a few sizes, so that most moves tie with others.
+pub fn battlements(edit rng: random.Rng, teeth: Size) -> Polygon {
+  var outer: List<Point> = [Point(0, 0), Point(4 * teeth, 0)], holes = List<List<Point>>()
+  for tooth in reverse 0..teeth {
+    (x, top) = (4 * tooth, 7 + rng.below(2))
+    outer.extend([Point(x + 4, 5), Point(x + 3, 5), Point(x + 3, top), Point(x + 1, top)])
+    outer.push(Point(x + 1, 5))
+    if rng.below(4) > 0 {
+      holes.push(square(x + 1, 1 + rng.below(2), 1 + rng.below(2)))
+    }
+  }
+
+  outer.push(Point(0, 5))
+  Polygon(outer, holes) catch _ { panic("the holes are inside the wall") }
+}
+
+// The same shape, with its holes shuffled, and each ring started anywhere and run either way.
+pub fn restarted(edit rng: random.Rng, polygon: Polygon) -> Polygon {
+  var rings = polygon.rings.map(ring => {
+    start = rng.below(ring.size)
+    turned = ring[start..] + ring[..start]
+    if rng.below(2) == 0 { turned } else { turned.reversed() }
+  })
+
+  rng.shuffle(edit rings[1..])
+  Polygon(rings[0], rings[1..]) catch _ { panic("it's the same shape") }
 }
 
 // Adds a vertex or a small hole anywhere, so the rings may no longer be a polygon.
