@@ -54,6 +54,21 @@ pub fn simplify(polygon: Polygon, target: Size, max_bits: Size, pins: [Point] = 
     }
   }
 
+  // So a caller who measures the result, by `ring_area` or `area`, gets the same numbers.
+  claim if succeeds {
+    if result.polygon.area() returns after and polygon.area() returns before {
+      after.value().equals(before.value())
+    }
+  }
+
+  claim if succeeds {
+    every at in 0..polygon.rings.size {
+      if result.polygon.ring_area(at) returns after and polygon.ring_area(at) returns before {
+        after.value().equals(before.value())
+      }
+    }
+  }
+
   // Each pin is still a vertex of its ring.
   claim if succeeds {
     every at, ring in result.polygon.rings {
@@ -78,7 +93,10 @@ pub fn simplify(polygon: Polygon, target: Size, max_bits: Size, pins: [Point] = 
   }
 
   check_limit(polygon, max_bits)
-  greedy.reduce(polygon, target, greedy.Rules { pins: checked_pins(polygon, pins), max_bits })
+  rules = greedy.Rules { pins: checked_pins(polygon, pins), max_bits }
+  simplified = greedy.reduce(polygon, target, rules)
+  proof polygons.measurements_agree(simplified.polygon, polygon)
+  simplified
 }
 
 fn check_limit(polygon: Polygon, max_bits: Size) fails BadRequest {

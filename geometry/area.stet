@@ -3,7 +3,7 @@
 part proofs/area
 
 import ./point { Point }
-import ./ratio { Ratio, equality_chains, sums_of_equals, total, totals_join }
+import ./ratio { Ratio, equality_chains, sizes_of_equals, sums_of_equals, total, totals_join }
 
 // An edge's term in the shoelace formula, x1 * y2 - x2 * y1. A ring's terms add up to twice its
 // signed area.
@@ -54,4 +54,20 @@ pub spec fn doubled_area(ring: [Point]) -> Ratio {
   claim result.bottom > 0
 
   total(shoelace_terms(ring))
+}
+
+// The area that a ring encloses, whichever way it runs.
+pub spec fn enclosed_area(ring: [Point]) -> Ratio {
+  claim result.bottom > 0
+
+  doubled_area(ring).halved().abs()
+}
+
+// The area of the first ring, less those of the others.
+pub spec fn net_area(rings: [List<Point>]) -> Ratio {
+  claim result.bottom > 0
+
+  last = rings.last() else return Ratio { top: 0, bottom: 1 }
+  if rings.size == 1 { return enclosed_area(last) }
+  net_area(rings[..rings.size - 1]).minus(enclosed_area(last))
 }

@@ -60,7 +60,11 @@ pub fn Fraction.add(self, other: Fraction) -> Fraction {
   Fraction.of(numerator, @denominator.mul(other.denominator))
 }
 
-pub fn Fraction.sub(self, other: Fraction) -> Fraction { @add(other.neg()) }
+pub fn Fraction.sub(self, other: Fraction) -> Fraction {
+  claim result.value().equals(@value().minus(other.value()))
+
+  @add(other.neg())
+}
 
 pub fn Fraction.mul(self, other: Fraction) -> Fraction {
   Fraction.of(@numerator.mul(other.numerator), @denominator.mul(other.denominator))
@@ -73,15 +77,22 @@ pub fn Fraction.div(self, other: Fraction) -> Fraction? {
 }
 
 pub fn Fraction.neg(self) -> Fraction {
+  claim result.value() == @value().negated()
+
   Fraction { numerator: @numerator.neg(), denominator: @denominator }
 }
 
 pub fn Fraction.abs(self) -> Fraction {
+  claim result.value() == @value().abs()
+
   Fraction { numerator: @numerator.abs(), denominator: @denominator }
 }
 
 // Returns -1, 0 or 1, as this fraction is less than, equal to or greater than `other`.
 pub fn Fraction.compare(self, other: Fraction) -> Int {
+  claim (result == 0) == @value().equals(other.value())
+  claim (result < 0) == @value().is_below(other.value())
+
   @numerator.mul(other.denominator).compare(other.numerator.mul(@denominator))
 }
 

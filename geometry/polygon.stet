@@ -1,8 +1,10 @@
 // Polygons with holes, which are checked as they're made.
 
+import ./area { doubled_area, enclosed_area, enclosed_areas_agree, net_area, net_areas_agree }
 import ./bounds { Bounds, BoundsTree }
 import ./fraction { Fraction }
 import ./point { Point, signed_area }
+import ./ratio { equality_chains, equals_of_equals, sizes_of_equals, sums_of_equals }
 import ./segments { folds_back, touches, winding }
 
 // Ring 0 is the outer ring, and the rest are holes. No two edges touch, apart from neighbors at
@@ -71,15 +73,71 @@ pub spec fn Polygon.exact_count(self) -> Int { @rings.sum(ring => ring.size) }
 // The area that one ring encloses, whichever way it runs.
 pub fn Polygon.ring_area(self, ring: Size) -> Fraction {
   require ring < @rings.size
+  claim result.value().equals(enclosed_area(@rings[ring]))
 
-  signed_area(@rings[ring]).abs()
+  signed = signed_area(@rings[ring])
+  proof sizes_of_equals(signed.value(), doubled_area(@rings[ring]).halved())
+  signed.abs()
 }
 
 // The area inside the outer ring and outside the holes.
 pub fn Polygon.area(self) -> Fraction {
+  claim result.value().equals(net_area(@rings))
+
   var area = @ring_area(0)
-  for hole in 1..@rings.size { area = area.sub(@ring_area(hole)) }
+  for hole in 1..@rings.size {
+    invariant area.value().equals(net_area(@rings[..hole]))
+
+    hole_area = @ring_area(hole)
+    spec (so_far, exact) = (area.value(), enclosed_area(@rings[hole]))
+    area = area.sub(hole_area)
+    proof sums_of_equals(
+      so_far,
+      hole_area.value().negated(),
+      net_area(@rings[..hole]),
+      exact.negated(),
+    )
+    proof equality_chains(
+      area.value(),
+      so_far.minus(hole_area.value()),
+      net_area(@rings[..hole + 1]),
+    )
+  }
+
   area
+}
+
+// Polygons whose rings have the same areas give a caller the same measurements.
+pub proof fn measurements_agree(polygon: Polygon, other: Polygon) {
+  require polygon.rings.size == other.rings.size
+  require every at, ring in polygon.rings {
+    doubled_area(ring).equals(doubled_area(other.rings[at]))
+  }
+
+  claim every at in 0..polygon.rings.size {
+    if polygon.ring_area(at) returns one and other.ring_area(at) returns two {
+      one.value().equals(two.value())
+    }
+  } by {
+    enclosed_areas_agree(polygon.rings[at], other.rings[at])
+    if polygon.ring_area(at) returns one and other.ring_area(at) returns two {
+      equals_of_equals(
+        one.value(),
+        enclosed_area(polygon.rings[at]),
+        enclosed_area(other.rings[at]),
+        two.value(),
+      )
+    }
+  }
+
+  claim if polygon.area() returns one and other.area() returns two {
+    one.value().equals(two.value())
+  } by {
+    net_areas_agree(polygon.rings, other.rings)
+    if polygon.area() returns one and other.area() returns two {
+      equals_of_equals(one.value(), net_area(polygon.rings), net_area(other.rings), two.value())
+    }
+  }
 }
 
 // Lists every vertex, a ring at a time.

@@ -10,6 +10,15 @@ pub spec fn Ratio.plus(self, other: Ratio) -> Ratio {
   Ratio { top: @top * other.bottom + other.top * @bottom, bottom: @bottom * other.bottom }
 }
 
+pub spec fn Ratio.negated(self) -> Ratio { Ratio { top: -@top, bottom: @bottom } }
+pub spec fn Ratio.minus(self, other: Ratio) -> Ratio { @plus(other.negated()) }
+pub spec fn Ratio.halved(self) -> Ratio { Ratio { top: @top, bottom: 2 * @bottom } }
+
+// These two are for ratios whose bottoms are positive.
+pub spec fn Ratio.abs(self) -> Ratio { Ratio { top: max(@top, -@top), bottom: @bottom } }
+
+pub spec fn Ratio.is_below(self, other: Ratio) -> Bool { @top * other.bottom < other.top * @bottom }
+
 pub spec fn total(terms: [Ratio]) -> Ratio {
   claim if every term in terms { term.bottom > 0 } { result.bottom > 0 }
 
@@ -22,9 +31,22 @@ pub proof fn equality_chains(a: Ratio, b: Ratio, c: Ratio) {
   claim a.equals(c)
 }
 
+pub proof fn equals_of_equals(a: Ratio, b: Ratio, c: Ratio, d: Ratio) {
+  require b.bottom != 0, c.bottom != 0, a.equals(b), b.equals(c), d.equals(c)
+  claim a.equals(d)
+
+  equality_chains(a, b, c)
+  equality_chains(a, c, d)
+}
+
 pub proof fn sums_of_equals(a: Ratio, b: Ratio, other_a: Ratio, other_b: Ratio) {
   require a.equals(other_a), b.equals(other_b)
   claim a.plus(b).equals(other_a.plus(other_b))
+}
+
+pub proof fn sizes_of_equals(a: Ratio, b: Ratio) {
+  require a.bottom > 0, b.bottom > 0, a.equals(b)
+  claim a.abs().equals(b.abs())
 }
 
 pub proof fn totals_join(front: [Ratio], back: [Ratio]) {
