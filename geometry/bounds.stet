@@ -1,20 +1,20 @@
 // Bounding boxes, and a tree that finds the boxes near a place.
 //
-// Boxes are in floats, but they only choose what to test exactly. Each side is an exact coordinate
-// rounded to the nearest float, and that never reverses the order of two numbers. So if two shapes
-// touch, their boxes do too, and no margin for error is needed.
+// Boxes are rounded, but they only choose what to test exactly. Each side is the rank of an exact
+// coordinate, and that never reverses the order of two numbers. So if two shapes touch, their boxes
+// do too, and no margin for error is needed.
 
-import big { Integer }
 import sorted
 import ./point { Point }
+import ./rounding { rank, to_float }
 
-pub data Bounds { left: F64, bottom: F64, right: F64, top: F64 }
+pub data Bounds { left: Int, bottom: Int, right: Int, top: Int }
 
 pub const nowhere = Bounds {
-  left: F64.infinity(),
-  bottom: F64.infinity(),
-  right: -F64.infinity(),
-  top: -F64.infinity(),
+  left: Int.max_value(),
+  bottom: Int.max_value(),
+  right: Int.min_value(),
+  top: Int.min_value(),
 }
 
 pub fn Bounds.of(points: [Point]) -> Bounds {
@@ -24,14 +24,9 @@ pub fn Bounds.of(points: [Point]) -> Bounds {
 }
 
 pub fn Bounds.at(point: Point) -> Bounds {
-  x = nearest_float(point.scaled_x, point.scale)
-  y = nearest_float(point.scaled_y, point.scale)
+  x = rank(point.scaled_x, point.scale)
+  y = rank(point.scaled_y, point.scale)
   Bounds { left: x, bottom: y, right: x, top: y }
-}
-
-// Rounds a quotient whose bottom is positive. The result is finite, and keeps quotients in order.
-pub fn nearest_float(top: Integer, bottom: Integer) -> F64 {
-  top.divide_to_float(bottom) else F64(top.sign()) * F64.max_value()
 }
 
 pub fn Bounds.union(self, other: Bounds) -> Bounds {
@@ -82,7 +77,8 @@ fn group_by_place(edit items: [Size], boxes: [Bounds], leaves: Size) {
   var region = nowhere
   for item in items { region = region.union(boxes[item]) }
 
-  is_wide = region.right - region.left > region.top - region.bottom
+  is_wide =
+    to_float(region.right) - to_float(region.left) > to_float(region.top) - to_float(region.bottom)
   half = min(leaves / 2, items.size)
   if half < items.size {
     sorted.select_nth(edit items, half, (a, b) => {

@@ -1,3 +1,4 @@
+import big { Integer }
 import ./fraction { Fraction }
 
 data Sample { x: i8, y: i8, width: u8, height: u8 }

@@ -8,9 +8,9 @@ part proofs/collapse
 
 import big { Integer }
 import ./area { keeps_area, scaled_term, scaled_triangle }
-import ./bounds { nearest_float }
 import ./fraction { Fraction }
 import ./point { Point, determinant, from_scaled }
+import ./rounding { rank }
 
 // Where e goes. Of two moves that displace the same ground, the earlier one here is preferred.
 pub type Placement =
@@ -116,10 +116,10 @@ pub fn Window.displacement(self, placement: Placement) -> Displacement {
 }
 
 // Most moves are only ever compared, so this isn't put in lowest terms until it's reported.
-pub type Displacement { top: Integer, bottom: Integer, rounded: F64 }
+pub type Displacement { top: Integer, bottom: Integer, rounded: Int }
 
 fn Displacement.new(take top: Integer, take bottom: Integer) -> Displacement {
-  Displacement { rounded: nearest_float(top, bottom), top, bottom }
+  Displacement { rounded: rank(top, bottom), top, bottom }
 }
 
 // Returns -1, 0 or 1, exactly. Rounding can make two numbers equal, but never swaps them.
