@@ -4,6 +4,8 @@
 // coordinate, and that never reverses the order of two numbers. So if two shapes touch, their boxes
 // do too, and no margin for error is needed.
 
+part proofs/bounds
+
 import sorted
 import ./point { Point }
 import ./rounding { rank, to_float }
@@ -49,9 +51,25 @@ pub type BoundsTree {
   nodes: List<Bounds>,
   item_at_leaf: List<Size>,
   node_of_item: List<Size>,
+  pub readonly boxes: ProofOnly<List<Bounds>>,
+}
+  claim @nodes.size >= 2 and @nodes.size % 2 == 0 and @boxes.size <= @nodes.size / 2
+  claim @item_at_leaf.size == @boxes.size and @node_of_item.size == @boxes.size
+  claim every item, node in @node_of_item {
+    @nodes.size / 2 <= node < @nodes.size
+      and @item_at_leaf.get(node - @nodes.size / 2) == item
+      and @nodes[node] == @boxes[item]
+  }
+  claim every leaf, item in @item_at_leaf { @node_of_item.get(item) == @nodes.size / 2 + leaf }
+  claim every node in 1..@nodes.size / 2 { covers_children(@nodes, node) }
+
+spec fn covers_children(nodes: [Bounds], node: Int) -> Bool {
+  1 <= node < nodes.size / 2 and nodes[node] == nodes[2 * node].union(nodes[2 * node + 1])
 }
 
 pub fn BoundsTree.new(boxes: [Bounds]) -> BoundsTree {
+  claim result.boxes == boxes
+
   var leaves: Size = 1
   while leaves < boxes.size { leaves *= 2 }
 
@@ -60,12 +78,30 @@ pub fn BoundsTree.new(boxes: [Bounds]) -> BoundsTree {
 
   var nodes = List.filled(2 * leaves, nowhere), node_of_item = List<Size>.filled(boxes.size, 0)
   for leaf, item in item_at_leaf {
+    invariant every done in 0..leaf { node_of_item.get(item_at_leaf[done]) == leaves + done }
+    invariant every other, node in node_of_item {
+      node == 0
+        or (leaves <= node < leaves + leaf
+          and item_at_leaf[node - leaves] == other
+          and nodes[node] == boxes[other])
+    }
+
+    if node_of_item[item] != 0 { panic("grouping repeats no item") }
     nodes[leaves + leaf] = boxes[item]
     node_of_item[item] = leaves + leaf
   }
 
-  for node in reverse 1..leaves { nodes[node] = nodes[2 * node].union(nodes[2 * node + 1]) }
-  BoundsTree { nodes, item_at_leaf, node_of_item }
+  if node_of_item.has(0) { panic("grouping loses no item") }
+
+  spec filled = nodes
+  for node in reverse 1..leaves {
+    invariant every done in node..leaves { covers_children(nodes, done) }
+    invariant every leaf in leaves..2 * leaves { nodes[leaf] == filled[leaf] }
+
+    nodes[node] = nodes[2 * node].union(nodes[2 * node + 1])
+  }
+
+  BoundsTree { nodes, item_at_leaf, node_of_item, boxes: proof_only(boxes) }
 }
 
 // Orders the items under a node that has `leaves` leaves, so that each child gets one side of the
@@ -90,13 +126,28 @@ fn group_by_place(edit items: [Size], boxes: [Bounds], leaves: Size) {
   group_by_place(edit items[half..], boxes, leaves / 2)
 }
 
-pub fn BoundsTree.get(self, item: Size) -> Bounds { @nodes[@node_of_item[item]] }
+pub fn BoundsTree.get(self, item: Size) -> Bounds {
+  claim @boxes.get(item) == result
+
+  @nodes[@node_of_item[item]]
+}
 
 // Replaces an item's box. No search finds an item whose box is `nowhere`.
 pub fn BoundsTree.set(edit self, item: Size, bounds: Bounds) {
+  claim item < @boxes.size and @boxes == (old @boxes).with_item_at(item, bounds)
+
   var node = @node_of_item[item]
   @nodes[node] = bounds
+  @boxes = proof_only(@boxes.with_item_at(item, bounds))
+  spec changed = @nodes
   while node > 1 {
+    invariant 1 <= node < @nodes.size and @nodes.size == changed.size
+    invariant every other in 1..@nodes.size / 2 {
+      other == node / 2 or covers_children(@nodes, other)
+    }
+
+    invariant every leaf in @nodes.size / 2..@nodes.size { @nodes[leaf] == changed[leaf] }
+
     node /= 2
     @nodes[node] = @nodes[2 * node].union(@nodes[2 * node + 1])
   }
@@ -104,9 +155,22 @@ pub fn BoundsTree.set(edit self, item: Size, bounds: Bounds) {
 
 // Returns the items whose boxes overlap or touch `region`, in no particular order.
 pub fn BoundsTree.near(self, region: Bounds) -> List<Size> {
+  claim every item in result { item < @boxes.size and @boxes[item].overlaps(region) }
+  claim every item in 0..@boxes.size { result.count_of(item) == Int(@boxes[item].overlaps(region)) }
+
   leaves = @nodes.size / 2
+  proof every_leaf_is_under_the_root(@nodes.size)
   var found = List<Size>(), pending: List<Size> = [1]
   while pending.pop() is some(node) {
+    invariant every each in pending { 1 <= each < @nodes.size }
+    invariant every item in found { item < @boxes.size and @boxes[item].overlaps(region) }
+    invariant every item in 0..@boxes.size {
+      if @boxes[item].overlaps(region) {
+        found.count_of(item) + ways_to(@node_of_item[item], pending) == 1
+      }
+    }
+
+    proof what_is_under(@nodes, node, region)
     if not @nodes[node].overlaps(region) { continue }
     if node >= leaves {
       found.push(@item_at_leaf[node - leaves])
