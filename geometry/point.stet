@@ -2,6 +2,7 @@
 
 import big { Integer }
 import ./area { doubled_area, scaled_term, scaled_triangle, shoelace_term, shoelace_terms }
+import ./plane { place, rise, run, sign }
 import ./ratio { Ratio, equality_chains, sums_of_equals, total }
 import ./fraction { Fraction, divide_exactly }
 
@@ -68,10 +69,14 @@ pub fn Point.fits(self, max_bits: Int) -> Bool {
 
 // These two return -1, 0 or 1, as a's coordinate is less than, equal to or greater than b's.
 internal fn compare_x(a: Point, b: Point) -> Int {
+  claim result == -sign(run(place(a), place(b)))
+
   a.scaled_x.mul(b.scale).compare(b.scaled_x.mul(a.scale))
 }
 
 internal fn compare_y(a: Point, b: Point) -> Int {
+  claim result == -sign(rise(place(a), place(b)))
+
   a.scaled_y.mul(b.scale).compare(b.scaled_y.mul(a.scale))
 }
 

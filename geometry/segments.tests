@@ -46,3 +46,10 @@ test "a diamond winds around the spots inside it, even those level with a corner
   for at, from in ring { total += winding(from, ring[(at + 1) % 4], Point(x, y)) }
   expect total == Int(x.abs() + y.abs() < 3)
 }
+
+test "a segment of no length touches only what passes through it, and folds back on its neighbor" {
+  (from, to) = (Point(0, 0), Point(4, 4))
+  expect touches(Point(1, 1), Point(1, 1), from, to)
+  expect not touches(Point(1, 2), Point(1, 2), from, to)
+  expect folds_back(from, from, to) and folds_back(from, to, to)
+}

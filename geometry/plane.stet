@@ -1,0 +1,65 @@
+// What the package's claims mean by touching and by inside. None of this is compiled. It's written
+// with the points of segments, and not with the turns that the code tests.
+
+import ./point { Point }
+
+// The point (x / scale, y / scale).
+pub spec data Place { x: Int, y: Int, scale: Int }
+
+pub spec fn place(point: Point) -> Place {
+  claim result.scale > 0
+
+  Place { x: point.scaled_x.value(), y: point.scaled_y.value(), scale: point.scale.value() }
+}
+
+// A weighted average of two places. With weights that aren't negative, these are just the points
+// of the segment between them, each written at every scale.
+pub spec fn blend(a: Place, a_weight: Int, b: Place, b_weight: Int) -> Place {
+  Place {
+    x: a_weight * a.x + b_weight * b.x,
+    y: a_weight * a.y + b_weight * b.y,
+    scale: a_weight * a.scale + b_weight * b.scale,
+  }
+}
+
+pub spec data Weights { a: Int, b: Int, c: Int, d: Int }
+
+// Whether the weights pick out one point on both ab and cd.
+pub spec fn Weights.join(self, a: Place, b: Place, c: Place, d: Place) -> Bool {
+  min(min(@a, @b), min(@c, @d)) >= 0
+    and @a + @b > 0
+    and @c + @d > 0
+    and blend(a, @a, b, @b) == blend(c, @c, d, @d)
+}
+
+// Whether the segments ab and cd have any point in common, even an end.
+pub spec fn meet(a: Point, b: Point, c: Point, d: Point) -> Bool {
+  opaque
+
+  any weights: Weights { weights.join(place(a), place(b), place(c), place(d)) }
+}
+
+// Whether the edges ab and bc have more than b in common, or one of them has no length.
+pub spec fn doubles_back(a: Point, b: Point, c: Point) -> Bool {
+  meet(a, b, c, c) or meet(b, c, a, a)
+}
+
+pub spec fn sign(number: Int) -> Int { Int(number > 0) - Int(number < 0) }
+
+// These have the sign of the distance from a to b, to the right or upward.
+pub spec fn run(a: Place, b: Place) -> Int { b.x * a.scale - a.x * b.scale }
+pub spec fn rise(a: Place, b: Place) -> Int { b.y * a.scale - a.y * b.scale }
+
+// 1 if an edge goes up across the ray to the right of `spot`, -1 if it goes down, and otherwise 0.
+// An end that's level with the ray counts as below it.
+pub spec fn crossing(from: Point, to: Point, spot: Point) -> Int {
+  opaque
+
+  Int(passes_upward(place(from), place(to), place(spot)))
+    - Int(passes_upward(place(to), place(from), place(spot)))
+}
+
+pub spec fn passes_upward(low: Place, high: Place, spot: Place) -> Bool {
+  level_with_spot = blend(low, rise(spot, high), high, rise(low, spot))
+  rise(low, spot) >= 0 and rise(spot, high) > 0 and run(spot, level_with_spot) > 0
+}
