@@ -4,11 +4,13 @@
 // coordinate, and that never reverses the order of two numbers. So if two shapes touch, their boxes
 // do too, and no margin for error is needed.
 
-part proofs/bounds
+part proofs/bounds, proofs/boxes
 
 import sorted
+import ./plane { Place, Weights, blend, crossing, meet, passes_upward, place, rise, run }
 import ./point { Point }
-import ./rounding { rank, to_float }
+import ./ratio { Ratio }
+import ./rounding { rank, rank_of, ranks_keep_order, to_float }
 
 pub data Bounds { left: Int, bottom: Int, right: Int, top: Int }
 
@@ -20,16 +22,32 @@ pub const nowhere = Bounds {
 }
 
 pub fn Bounds.of(points: [Point]) -> Bounds {
+  claim every point in points { result.left <= box_at(point).left }
+
   var bounds = nowhere
   for point in points { bounds = bounds.union(Bounds.at(point)) }
   bounds
 }
 
 pub fn Bounds.at(point: Point) -> Bounds {
+  claim result == box_at(point)
+
   x = rank(point.scaled_x, point.scale)
   y = rank(point.scaled_y, point.scale)
   Bounds { left: x, bottom: y, right: x, top: y }
 }
+
+pub spec fn box_at(point: Point) -> Bounds {
+  claim result.left == result.right and result.bottom == result.top
+  claim Int.min_value() < result.left < Int.max_value()
+
+  at = place(point)
+  x = rank_of(Ratio { top: at.x, bottom: at.scale })
+  y = rank_of(Ratio { top: at.y, bottom: at.scale })
+  Bounds { left: x, bottom: y, right: x, top: y }
+}
+
+pub spec fn box_of(from: Point, to: Point) -> Bounds { box_at(from).union(box_at(to)) }
 
 pub fn Bounds.union(self, other: Bounds) -> Bounds {
   Bounds {

@@ -63,3 +63,25 @@ pub spec fn passes_upward(low: Place, high: Place, spot: Place) -> Bool {
   level_with_spot = blend(low, rise(spot, high), high, rise(low, spot))
   rise(low, spot) >= 0 and rise(spot, high) > 0 and run(spot, level_with_spot) > 0
 }
+
+pub proof fn meeting_is_mutual(a: Point, b: Point, c: Point, d: Point) {
+  claim if meet(a, b, c, d) { meet(c, d, a, b) }
+
+  unfold meet(a, b, c, d)
+  unfold meet(c, d, a, b)
+  prove every weights: Weights {
+    if weights.join(place(a), place(b), place(c), place(d)) { meet(c, d, a, b) }
+  } by {
+    spec swapped = Weights { a: weights.c, b: weights.d, c: weights.a, d: weights.b }
+    prove swapped.join(place(c), place(d), place(a), place(b))
+  }
+}
+
+pub proof fn shared_ends_meet(a: Point, b: Point, c: Point) {
+  claim meet(a, b, b, c) and meet(b, c, b, b)
+
+  unfold meet(a, b, b, c)
+  unfold meet(b, c, b, b)
+  prove Weights { a: 0, b: 1, c: 1, d: 0 }.join(place(a), place(b), place(b), place(c))
+  prove Weights { a: 1, b: 0, c: 1, d: 0 }.join(place(b), place(c), place(b), place(b))
+}

@@ -1,17 +1,28 @@
 // Polygons with holes, which are checked as they're made.
 
-import ./area { doubled_area, enclosed_area, enclosed_areas_agree, net_area, net_areas_agree }
-import ./bounds { Bounds, BoundsTree }
+part proofs/polygon
+
+import ./area {
+  after, doubled_area, enclosed_area, enclosed_areas_agree, net_area, net_areas_agree,
+}
+import ./bounds {
+  Bounds, BoundsTree, box_at, box_of, boxes_show_crossing, boxes_show_meeting, is_above, nowhere,
+}
 import ./fraction { Fraction }
+import ./plane { crossing, doubles_back, meet, meeting_is_mutual, shared_ends_meet }
 import ./point { Point, signed_area }
 import ./ratio { equality_chains, equals_of_equals, sizes_of_equals, sums_of_equals }
 import ./segments { folds_back, touches, winding }
+import ./shape {
+  crossings, edges_are_apart, edges_clash, has_vertex, is_in_place, is_polygon, windings,
+}
 
 // Ring 0 is the outer ring, and the rest are holes. No two edges touch, apart from neighbors at
 // their shared vertex, and each hole is inside the outer ring and outside the other holes.
 pub type Polygon { pub readonly rings: List<List<Point>> }
   claim @rings.size >= 1
   claim every ring in @rings { ring.size >= 3 }
+  claim is_polygon(@rings)
 
 Polygon is Equal
 
@@ -45,11 +56,15 @@ pub Flaw is Shown {
 // A ring may run in either direction, and doesn't repeat its first vertex at the end.
 pub fn Polygon.new(take outer: List<Point>, take holes: List<List<Point>> = []) -> Polygon
     fails Flaw {
+  claim succeeds == is_polygon([outer] + holes)
+  claim if succeeds { result.rings == [outer] + holes }
+
   from_rings([outer] + holes)
 }
 
 pub fn from_rings(take rings: List<List<Point>>) -> Polygon fails Flaw {
   require rings.size >= 1
+  claim succeeds == is_polygon(rings)
   claim if succeeds { result.rings == old rings }
 
   if rings.find_where(ring => ring.size < 3) is some(ring) { fail :too_few_vertices(ring) }
@@ -142,40 +157,108 @@ pub proof fn measurements_agree(polygon: Polygon, other: Polygon) {
 
 // Lists every vertex, a ring at a time.
 pub fn positions(rings: [List<Point>]) -> List<Position> {
+  claim lists_every_vertex(rings, result)
+
   var all = List<Position>()
   for ring, points in rings {
-    for vertex in 0..points.size { all.push(Position { ring, vertex }) }
+    invariant all.size == vertices_before(rings, ring)
+    invariant lists_vertices_before(rings, all, ring, 0)
+
+    for vertex in 0..points.size {
+      invariant all.size == vertices_before(rings, ring) + vertex
+      invariant lists_vertices_before(rings, all, ring, vertex)
+
+      all.push(Position { ring, vertex })
+    }
   }
 
   all
 }
 
-// Returns the box of each edge, in the order of `positions`.
-pub fn edge_bounds(rings: [List<Point>]) -> List<Bounds> {
-  rings.flat_map(ring => {
-    spots = ring.map(point => Bounds.at(point))
-    List.filled_by(ring.size, at => spots[at].union(spots[(at + 1) % ring.size]))
+pub spec fn vertices_before(rings: [List<Point>], ring: Int) -> Int {
+  claim result >= 0
+
+  if ring <= 0 or ring > rings.size {
+    0
+  } else {
+    vertices_before(rings, ring - 1) + rings[ring - 1].size
+  }
+}
+
+pub spec fn index_of(rings: [List<Point>], at: Position) -> Int {
+  vertices_before(rings, at.ring) + at.vertex
+}
+
+pub spec fn lists_every_vertex(rings: [List<Point>], all: [Position]) -> Bool {
+  (every index, at in all { has_vertex(rings, at) and index == index_of(rings, at) })
+    and every at: Position {
+      if has_vertex(rings, at) { all.get(index_of(rings, at)) == at }
+    }
+}
+
+pub fn edge_bounds(rings: [List<Point>], edges: [Position]) -> List<Bounds> {
+  claim result.size == edges.size
+  claim every index, edge in edges { result[index] == box_of_edge(rings, edge) }
+
+  spots = rings.map(ring => ring.map(point => Bounds.at(point)))
+  edges.map(edge => {
+    ring = spots[edge.ring]
+    ring[edge.vertex].union(ring[following(edge.vertex, ring.size)])
   })
 }
 
+pub spec fn box_of_edge(rings: [List<Point>], edge: Position) -> Bounds {
+  if not has_vertex(rings, edge) { return nowhere }
+  ring = rings[edge.ring]
+  box_of(ring[edge.vertex], ring[after(edge.vertex, ring.size)])
+}
+
+fn following(vertex: Size, size: Size) -> Size {
+  if vertex + 1 == size { 0 } else { vertex + 1 }
+}
+
 fn check_edges(rings: [List<Point>]) fails Flaw {
+  proved require every ring in rings { ring.size >= 3 }
+  claim succeeds == edges_are_apart(rings)
+
   edges = positions(rings)
   for edge in edges {
     ring = rings[edge.ring]
-    if ring[edge.vertex] == ring[(edge.vertex + 1) % ring.size] { fail :repeated_vertex(edge) }
-  }
-
-  tree = BoundsTree(edge_bounds(rings))
-  for at, edge in edges {
-    for other in tree.near(tree.get(at)) {
-      if other > at and clash(rings, edge, edges[other]) { fail :edges_touch(edge, edges[other]) }
+    if ring[edge.vertex] == ring[following(edge.vertex, ring.size)] {
+      proof repeats_clash(rings, edge)
+      fail :repeated_vertex(edge)
     }
   }
+
+  tree = BoundsTree(edge_bounds(rings, edges))
+  for at, edge in edges {
+    invariant every first in 0..at {
+      every second in first + 1..edges.size { not edges_clash(rings, edges[first], edges[second]) }
+    }
+
+    nearby = tree.near(tree.get(at))
+    for done, other in nearby {
+      invariant every second in nearby[..done] {
+        second <= at or not edges_clash(rings, edge, edges[second])
+      }
+
+      if other > at and clash(rings, edge, edges[other]) { fail :edges_touch(edge, edges[other]) }
+    }
+
+    prove every second in at + 1..edges.size { not edges_clash(rings, edge, edges[second]) } by {
+      clashing_boxes_overlap(rings, edge, edges[second])
+      prove nearby.has(second) or not tree.boxes[second].overlaps(tree.boxes[at])
+    }
+  }
+
+  proof later_edges_are_enough(rings, edges)
 }
 
 fn clash(rings: [List<Point>], first: Position, second: Position) -> Bool {
-  first_end = (first.vertex + 1) % rings[first.ring].size
-  second_end = (second.vertex + 1) % rings[second.ring].size
+  claim if first != second { result == edges_clash(rings, first, second) }
+
+  first_end = following(first.vertex, rings[first.ring].size)
+  second_end = following(second.vertex, rings[second.ring].size)
   a = rings[first.ring][first.vertex]
   b = rings[first.ring][first_end]
   c = rings[second.ring][second.vertex]
@@ -187,13 +270,24 @@ fn clash(rings: [List<Point>], first: Position, second: Position) -> Bool {
 
 // No edges touch by now, so a hole is wherever its first vertex is.
 fn check_holes(rings: [List<Point>]) fails Flaw {
+  proved require rings.size >= 1 and every ring in rings { ring.size >= 3 }
+  claim succeeds == every hole in 1..rings.size { is_in_place(rings, hole, rings[hole][0]) }
+
   if rings.size == 1 { return }
   starts = BoundsTree(rings.map(ring => Bounds.at(ring[0])))
   in_outer = rings_inside(rings, 0, starts)
   for hole in 1..rings.size {
+    invariant every done in 1..hole {
+      windings(rings[0], rings[done][0]) != 0 and every other in 1..rings.size {
+        other == done or windings(rings[done], rings[other][0]) == 0
+      }
+    }
+
     if not in_outer.has(hole) { fail :hole_outside(hole) }
     inside = rings_inside(rings, hole, starts)
     if inside.keys().filter(ring => ring > 0).min() is some(inner) {
+      prove inside.has(inner) and inner > 0
+      prove not is_in_place(rings, inner, rings[inner][0])
       fail :hole_in_hole(inner, hole)
     }
   }
@@ -201,17 +295,65 @@ fn check_holes(rings: [List<Point>]) fails Flaw {
 
 // Each edge adds to the windings of the first vertices that are on its left.
 fn rings_inside(rings: [List<Point>], container: Size, starts: BoundsTree) -> Set<Size> {
+  proved require container < rings.size and starts.boxes.size == rings.size
+  proved require every at, ring in rings { ring.size >= 3 and starts.boxes[at] == box_at(ring[0]) }
+  claim every other in result { other < rings.size }
+  claim every other in 0..rings.size {
+    result.has(other) == (other != container and windings(rings[container], rings[other][0]) != 0)
+  }
+
   ring = rings[container]
   left = Bounds.of(ring).left
-  var windings = Map<Size, Int>()
+  var totals = Map<Size, Int>()
   for at, from in ring {
-    to = ring[(at + 1) % ring.size]
+    invariant every other, _ in totals { other < rings.size and other != container }
+    invariant every other in 0..rings.size {
+      other == container
+        or (totals.get(other) else 0) == crossings_within(ring, at, left, rings[other][0])
+    }
+
+    to = ring[following(at, ring.size)]
     strip = Bounds { ..Bounds.at(from).union(Bounds.at(to)), left }
-    for other in starts.near(strip) {
+    nearby = starts.near(strip)
+    spec earlier = totals
+    for done, other in nearby {
+      invariant every each, _ in totals { each < rings.size and each != container }
+      invariant every each in 0..rings.size {
+        each == container
+          or (totals.get(each) else 0)
+            == (earlier.get(each) else 0)
+              + if nearby[..done].has(each) { crossing(from, to, rings[each][0]) } else { 0 }
+      }
+
+      proof no_repeats(nearby, done)
       if other == container { continue }
-      windings.get_or_insert(other, 0) += winding(from, to, rings[other][0])
+      totals.get_or_insert(other, 0) += winding(from, to, rings[other][0])
+    }
+
+    prove every other in 0..rings.size {
+      other == container
+        or (totals.get(other) else 0) == crossings_within(ring, at + 1, left, rings[other][0])
+    } by {
+      boxes_show_crossing(from, to, rings[other][0])
+      prove nearby.has(other) == starts.boxes[other].overlaps(strip)
     }
   }
 
-  Set.of(windings.filter_map((other, total) => if total != 0 { some(other) } else { none }))
+  prove every other in 0..rings.size {
+    crossings_within(ring, ring.size, left, rings[other][0]) == windings(ring, rings[other][0])
+  } by {
+    nothing_is_left_of(ring, left, rings[other][0])
+  }
+
+  var inside = Set<Size>()
+  for other, total in totals {
+    invariant every each in inside { each < rings.size }
+    invariant every each in 0..rings.size {
+      inside.has(each) == (not _rest.has(each) and (totals.get(each) else 0) != 0)
+    }
+
+    if total != 0 { inside.add(other) }
+  }
+
+  inside
 }

@@ -28,9 +28,9 @@ pub fn Outline.new(polygon: Polygon) -> Outline {
 
   Outline {
     rings: polygon.rings.map(points => Ring(points)),
+    tree: BoundsTree(edge_bounds(polygon.rings, edges)),
     edges,
     first_edge_of_ring,
-    tree: BoundsTree(edge_bounds(polygon.rings)),
   }
 }
 

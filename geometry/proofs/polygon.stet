@@ -1,0 +1,108 @@
+// Shows that the pairs of edges and the spots that a polygon's check passes over don't matter.
+
+part of polygon
+
+spec fn lists_vertices_before(
+  rings: [List<Point>],
+  all: [Position],
+  ring: Int,
+  vertex: Int,
+) -> Bool {
+  (every index, at in all { has_vertex(rings, at) and index == index_of(rings, at) })
+    and every at: Position {
+      if has_vertex(rings, at) and (at.ring < ring or (at.ring == ring and at.vertex < vertex)) {
+        all.get(index_of(rings, at)) == at
+      }
+    }
+}
+
+proof fn repeats_clash(rings: [List<Point>], edge: Position) {
+  spec ring = rings[edge.ring]
+  spec next = after(edge.vertex, ring.size)
+
+  require has_vertex(rings, edge),
+    ring.size >= 3,
+    ring.size <= Size.max_items(),
+    ring[edge.vertex] == ring[next]
+
+  claim not edges_are_apart(rings)
+
+  shared_ends_meet(ring[next], ring[next], ring[after(next, ring.size)])
+  prove edges_clash(rings, edge, Position { ring: edge.ring, vertex: next })
+}
+
+proof fn clashing_boxes_overlap(rings: [List<Point>], first: Position, second: Position) {
+  claim if edges_clash(rings, first, second) {
+    box_of_edge(rings, second).overlaps(box_of_edge(rings, first))
+  }
+
+  if edges_clash(rings, first, second) {
+    spec (one, other) = (rings[first.ring], rings[second.ring])
+    boxes_show_meeting(
+      one[first.vertex],
+      one[after(first.vertex, one.size)],
+      other[second.vertex],
+      other[after(second.vertex, other.size)],
+    )
+  }
+}
+
+proof fn clashing_is_mutual(rings: [List<Point>], first: Position, second: Position) {
+  require every ring in rings { ring.size >= 3 }
+  claim if edges_clash(rings, first, second) { edges_clash(rings, second, first) }
+
+  if edges_clash(rings, first, second) {
+    spec (one, other) = (rings[first.ring], rings[second.ring])
+    meeting_is_mutual(
+      one[first.vertex],
+      one[after(first.vertex, one.size)],
+      other[second.vertex],
+      other[after(second.vertex, other.size)],
+    )
+  }
+}
+
+proof fn later_edges_are_enough(rings: [List<Point>], edges: [Position]) {
+  require lists_every_vertex(rings, edges), every ring in rings { ring.size >= 3 }
+  require every first in 0..edges.size {
+    every second in first + 1..edges.size { not edges_clash(rings, edges[first], edges[second]) }
+  }
+
+  claim edges_are_apart(rings)
+
+  prove every first: Position {
+    every second: Position { not edges_clash(rings, first, second) }
+  } by {
+    clashing_is_mutual(rings, first, second)
+    prove edges.get(index_of(rings, first)) == first
+      and edges.get(index_of(rings, second)) == second
+  }
+}
+
+proof fn no_repeats(items: [Size], at: Int) {
+  require 0 <= at < items.size, items.count_of(items[at]) <= 1
+  claim not items[..at].has(items[at])
+
+  prove items == items[..at] + [items[at]] + items[at + 1..]
+}
+
+// `rings_inside` doesn't count crossings for a spot that's to the left of the whole ring.
+spec fn crossings_within(ring: [Point], edges: Int, left: Int, spot: Point) -> Int {
+  if box_at(spot).left < left { 0 } else { crossings(ring, edges, spot) }
+}
+
+proof fn nothing_is_left_of(ring: [Point], left: Int, spot: Point) {
+  require ring.size >= 1, every point in ring { left <= box_at(point).left }
+  claim if box_at(spot).left < left { windings(ring, spot) == 0 }
+
+  if box_at(spot).left < left { crossings_cancel(ring, ring.size, spot) }
+}
+
+proof fn crossings_cancel(ring: [Point], edges: Int, spot: Point) {
+  require 1 <= edges <= ring.size, every point in ring { box_at(spot).left < box_at(point).left }
+  claim crossings(ring, edges, spot)
+    == Int(is_above(ring[after(edges - 1, ring.size)], spot)) - Int(is_above(ring[0], spot))
+
+  boxes_show_crossing(ring[edges - 1], ring[after(edges - 1, ring.size)], spot)
+  if edges > 1 { crossings_cancel(ring, edges - 1, spot) }
+}
