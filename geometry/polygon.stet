@@ -12,7 +12,7 @@ import ./fraction { Fraction }
 import ./plane { crossing, doubles_back, meet, meeting_is_mutual, shared_ends_meet }
 import ./point { Point, signed_area }
 import ./ratio { equality_chains, equals_of_equals, sizes_of_equals, sums_of_equals }
-import ./segments { folds_back, touches, winding }
+import ./segments { beside, crossings_differ_by_sides, folds_back, touches, winding }
 import ./shape {
   crossings, edges_are_apart, edges_clash, has_vertex, is_in_place, is_polygon, windings,
 }
@@ -70,6 +70,7 @@ pub fn from_rings(take rings: List<List<Point>>) -> Polygon fails Flaw {
   if rings.find_where(ring => ring.size < 3) is some(ring) { fail :too_few_vertices(ring) }
   check_edges(rings)
   check_holes(rings)
+  proof first_vertices_are_enough(rings)
   Polygon { rings }
 }
 

@@ -1,6 +1,6 @@
 // Exact tests of how points and segments lie.
 
-part proofs/segments
+part proofs/segments, proofs/crossings
 
 import ./area { scaled_triangle }
 import ./plane { Place, Weights, blend, crossing, doubles_back, meet, place, rise, run, sign }

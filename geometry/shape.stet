@@ -10,7 +10,9 @@ pub spec fn is_polygon(rings: [List<Point>]) -> Bool {
   rings.size >= 1
     and (every ring in rings { ring.size >= 3 })
     and edges_are_apart(rings)
-    and every hole in 1..rings.size { is_in_place(rings, hole, rings[hole][0]) }
+    and every hole in 1..rings.size {
+      every vertex in rings[hole] { is_in_place(rings, hole, vertex) }
+    }
 }
 
 pub spec fn has_vertex(rings: [List<Point>], at: Position) -> Bool {

@@ -106,3 +106,53 @@ proof fn crossings_cancel(ring: [Point], edges: Int, spot: Point) {
   boxes_show_crossing(ring[edges - 1], ring[after(edges - 1, ring.size)], spot)
   if edges > 1 { crossings_cancel(ring, edges - 1, spot) }
 }
+
+proof fn first_vertices_are_enough(rings: [List<Point>]) {
+  require edges_are_apart(rings), rings.size <= Size.max_items()
+  require every ring in rings { 3 <= ring.size <= Size.max_items() }
+  require every hole in 1..rings.size { is_in_place(rings, hole, rings[hole][0]) }
+
+  claim every hole in 1..rings.size {
+    every at in 0..rings[hole].size { is_in_place(rings, hole, rings[hole][at]) }
+  } by {
+    prove every other in 0..rings.size {
+      other == hole
+        or windings(rings[other], rings[hole][at]) == windings(rings[other], rings[hole][0])
+    } by {
+      ring_stays_on_one_side(rings, hole, at, other)
+    }
+  }
+}
+
+proof fn ring_stays_on_one_side(rings: [List<Point>], ring: Size, at: Size, other: Size) {
+  require edges_are_apart(rings), ring < rings.size, other < rings.size, other != ring
+  require at < rings[ring].size, 1 <= rings[other].size <= Size.max_items()
+  claim windings(rings[other], rings[ring][at]) == windings(rings[other], rings[ring][0])
+  decreases at
+
+  if at > 0 {
+    spec (edges, p, q) = (rings[other], rings[ring][at - 1], rings[ring][at])
+    ring_stays_on_one_side(rings, ring, at - 1, other)
+    prove every edge in 0..edges.size {
+      not meet(edges[edge], edges[after(edge, edges.size)], p, q)
+    } by {
+      prove not edges_clash(
+        rings,
+        Position { ring: other, vertex: edge },
+        Position { ring, vertex: at - 1 },
+      )
+    }
+
+    crossings_differ(edges, edges.size, p, q)
+  }
+}
+
+proof fn crossings_differ(ring: [Point], edges: Int, p: Point, q: Point) {
+  require 1 <= edges <= ring.size
+  require every edge in 0..ring.size { not meet(ring[edge], ring[after(edge, ring.size)], p, q) }
+  claim crossings(ring, edges, p) - crossings(ring, edges, q)
+    == beside(p, q, ring[after(edges - 1, ring.size)]) - beside(p, q, ring[0])
+
+  crossings_differ_by_sides(ring[edges - 1], ring[after(edges - 1, ring.size)], p, q)
+  if edges > 1 { crossings_differ(ring, edges - 1, p, q) }
+}
