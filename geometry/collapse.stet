@@ -9,8 +9,14 @@ part proofs/collapse
 import big { Integer }
 import ./area { keeps_area, scaled_term, scaled_triangle }
 import ./fraction { Fraction }
+import ./ground {
+  by_formula, displaces, doubled, dropping_displaces, sliding_to_ab_displaces,
+  sliding_to_cd_displaces, straightening_displaces,
+}
+import ./plane { Place, blend, place, rise, run, size, triangle }
 import ./point { Point, determinant, from_scaled }
-import ./rounding { rank }
+import ./ratio { Ratio }
+import ./rounding { rank, rank_of, ranks_keep_order }
 
 // Where e goes. Of two moves that displace the same ground, the earlier one here is preferred.
 pub type Placement =
@@ -18,6 +24,81 @@ pub type Placement =
   | midway  // The path is a Z with equal halves, so e is on ad.
   | on_ab
   | on_cd
+
+// Whether four vertices have a move with this placement. A line that runs through both a and d has
+// no point that keeps the area.
+pub spec fn is_offered(a: Point, b: Point, c: Point, d: Point, placement: Placement) -> Bool {
+  opaque
+
+  (p, q, r, s) = (place(a), place(b), place(c), place(d))
+  has_two_corners = triangle(p, q, r) != 0 and triangle(q, r, s) != 0
+  match placement {
+    :at_b => triangle(q, r, s) == 0
+    :midway => has_two_corners and doubled(p, q, r, s) == 0
+    :on_ab => has_two_corners and doubled(p, q, r, s) != 0 and triangle(p, q, s) != 0
+    :on_cd => has_two_corners and doubled(p, q, r, s) != 0 and triangle(p, r, s) != 0
+  }
+}
+
+// Whether e is the new point of such a move.
+pub spec fn is_placed(
+  a: Point,
+  b: Point,
+  c: Point,
+  d: Point,
+  placement: Placement,
+  e: Point,
+) -> Bool {
+  opaque
+
+  keeps_area(a, b, c, d, e) and match placement {
+    :at_b => e == b
+    :midway => is_midway(a, e, d)
+    :on_ab => triangle(place(a), place(b), place(e)) == 0
+    :on_cd => triangle(place(d), place(c), place(e)) == 0
+  }
+}
+
+spec fn is_midway(a: Point, e: Point, d: Point) -> Bool {
+  middle = blend(place(a), place(d).scale, place(d), place(a).scale)
+  run(middle, place(e)) == 0 and rise(middle, place(e)) == 0
+}
+
+// The ground that such a move displaces, which `cost_is_ground` shows.
+pub spec fn cost(a: Point, b: Point, c: Point, d: Point, placement: Placement) -> Ratio {
+  opaque
+
+  match placement {
+    :at_b => Ratio { top: 0, bottom: 1 }
+    :midway | :on_ab => by_formula(place(a), place(b), place(c), place(d))
+    :on_cd => by_formula(place(d), place(c), place(b), place(a))
+  }
+}
+
+pub proof fn cost_is_ground(
+  a: Point,
+  b: Point,
+  c: Point,
+  d: Point,
+  placement: Placement,
+  e: Point,
+  ground: Ratio,
+) {
+  require is_offered(a, b, c, d, placement), is_placed(a, b, c, d, placement, e)
+  require ground.equals(cost(a, b, c, d, placement))
+  claim displaces(a, b, c, d, e, ground)
+
+  unfold is_offered(a, b, c, d, placement)
+  unfold is_placed(a, b, c, d, placement, e)
+  unfold cost(a, b, c, d, placement)
+  if placement == :at_b { dropping_displaces(a, b, c, d, ground) }
+  if placement == :on_ab { sliding_to_ab_displaces(a, b, c, d, e, ground) }
+  if placement == :on_cd { sliding_to_cd_displaces(a, b, c, d, e, ground) }
+  if placement == :midway {
+    midway_is_on_ad(a, e, d)
+    straightening_displaces(a, b, c, d, e, ground)
+  }
+}
 
 // Four consecutive vertices, with the determinant of each three.
 pub type Window {
@@ -47,6 +128,9 @@ pub fn Window.new(a: Point, b: Point, c: Point, d: Point) -> Window {
 }
 
 pub fn Window.allows(self, placement: Placement) -> Bool {
+  claim result == is_offered(@a, @b, @c, @d, placement)
+
+  proof unfold is_offered(@a, @b, @c, @d, placement)
   if @bcd.is_zero() { return placement == :at_b }
 
   // The move here would be to drop b, and the window before this one has that already.
@@ -64,17 +148,23 @@ pub fn Window.new_point(self, placement: Placement) -> Point {
   require @allows(placement)
   claim keeps_area(@a, @b, @c, @d, result)
   claim if placement == :at_b { result == @b }
+  claim is_placed(@a, @b, @c, @d, placement, result)
 
-  match placement {
+  proof unfold is_offered(@a, @b, @c, @d, placement)
+  e = match placement {
     :at_b => @b
     :midway => midpoint(@a, @d)
     :on_ab => slide(@a, @b, @c, @d)
     :on_cd => slide(@d, @c, @b, @a)
   }
+
+  proof unfold is_placed(@a, @b, @c, @d, placement, e)
+  e
 }
 
 fn midpoint(a: Point, d: Point) -> Point {
   claim scaled_triangle(a, result, d) == 0
+  claim is_midway(a, result, d)
 
   x = a.scaled_x.mul(d.scale).add(d.scaled_x.mul(a.scale))
   y = a.scaled_y.mul(d.scale).add(d.scaled_y.mul(a.scale))
@@ -88,6 +178,7 @@ fn midpoint(a: Point, d: Point) -> Point {
 // longer a corner. In plain coordinates that's c + (b - d) * area(abc) / area(abd).
 fn slide(a: Point, b: Point, c: Point, d: Point) -> Point {
   claim keeps_area(a, b, c, d, result)
+  claim triangle(place(a), place(b), place(result)) == 0
 
   distance = determinant(a, b, c)
   weight = determinant(a, b, d).mul(b.scale)
@@ -97,6 +188,7 @@ fn slide(a: Point, b: Point, c: Point, d: Point) -> Point {
   y = c.scaled_y.mul(weight).add(along_y.mul(distance))
   e = from_scaled(x, y, c.scale.mul(weight))
   proof slide_keeps_area(a, b, c, d, e, x.value(), y.value(), weight.value())
+  proof slide_ends_on_ab(a, b, c, d, e, x.value(), y.value(), weight.value())
   e
 }
 
@@ -105,7 +197,9 @@ fn slide(a: Point, b: Point, c: Point, d: Point) -> Point {
 // 2 * area(abc) * area(bcd) / (area(abc) + area(abd)).
 pub fn Window.displacement(self, placement: Placement) -> Displacement {
   require @allows(placement)
+  claim result.value() == cost(@a, @b, @c, @d, placement)
 
+  proof cost_in_sizes(@a, @b, @c, @d, placement)
   spread = match placement {
     :at_b => return Displacement(Integer.from_int(0), Integer.from_int(1))
     :midway | :on_ab => @abc.abs().mul(@d.scale).add(@abd.abs().mul(@c.scale))
@@ -117,13 +211,29 @@ pub fn Window.displacement(self, placement: Placement) -> Displacement {
 
 // Most moves are only ever compared, so this isn't put in lowest terms until it's reported.
 pub type Displacement { top: Integer, bottom: Integer, rounded: Int }
+  claim @bottom.value() > 0
+    and @rounded == rank_of(Ratio { top: @top.value(), bottom: @bottom.value() })
+
+pub spec fn Displacement.value(self) -> Ratio {
+  claim result.bottom > 0
+
+  Ratio { top: @top.value(), bottom: @bottom.value() }
+}
 
 fn Displacement.new(take top: Integer, take bottom: Integer) -> Displacement {
+  proved require bottom.value() > 0
+  claim result.value() == Ratio { top: top.value(), bottom: bottom.value() }
+
   Displacement { rounded: rank(top, bottom), top, bottom }
 }
 
 // Returns -1, 0 or 1, exactly. Rounding can make two numbers equal, but never swaps them.
 pub fn Displacement.compare(self, other: Displacement) -> Int {
+  claim (result < 0) == @value().is_below(other.value())
+  claim (result == 0) == @value().equals(other.value())
+
+  proof ranks_keep_order(@value(), other.value())
+  proof ranks_keep_order(other.value(), @value())
   if @rounded != other.rounded {
     return if @rounded < other.rounded { -1 } else { 1 }
   }
@@ -131,4 +241,8 @@ pub fn Displacement.compare(self, other: Displacement) -> Int {
   @top.mul(other.bottom).compare(other.top.mul(@bottom))
 }
 
-pub fn Displacement.fraction(self) -> Fraction { Fraction.of(@top, @bottom) }
+pub fn Displacement.fraction(self) -> Fraction {
+  claim result.value().equals(@value())
+
+  Fraction.of(@top, @bottom)
+}

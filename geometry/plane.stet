@@ -45,6 +45,14 @@ pub spec fn doubles_back(a: Point, b: Point, c: Point) -> Bool {
 }
 
 pub spec fn sign(number: Int) -> Int { Int(number > 0) - Int(number < 0) }
+pub spec fn size(number: Int) -> Int { max(number, -number) }
+
+// Twice a triangle's signed area, times its three scales.
+pub spec fn triangle(a: Place, b: Place, c: Place) -> Int {
+  (a.x * b.y - b.x * a.y) * c.scale
+    + (b.x * c.y - c.x * b.y) * a.scale
+    + (c.x * a.y - a.x * c.y) * b.scale
+}
 
 // These have the sign of the distance from a to b, to the right or upward.
 pub spec fn run(a: Place, b: Place) -> Int { b.x * a.scale - a.x * b.scale }

@@ -3,7 +3,9 @@
 part proofs/segments, proofs/crossings
 
 import ./area { scaled_triangle }
-import ./plane { Place, Weights, blend, crossing, doubles_back, meet, place, rise, run, sign }
+import ./plane {
+  Place, Weights, blend, crossing, doubles_back, meet, place, rise, run, sign, size, triangle,
+}
 import ./point { Point, compare_x, compare_y, determinant }
 
 // Returns 1 if the path from a through b to c turns left, -1 if it turns right, and otherwise 0.

@@ -60,3 +60,113 @@ proof fn cancel_weight(abc: Int, abd: Int, acd: Int, aed: Int, b: Int, c: Int, d
   require abd != 0, aed * (c * (abd * b)) == (abd * b * acd + abc * d * abd) * e
   claim (abc * d + acd * b) * e == aed * b * c
 }
+
+proof fn slide_ends_on_ab(
+  a: Point,
+  b: Point,
+  c: Point,
+  d: Point,
+  e: Point,
+  x: Int,
+  y: Int,
+  weight: Int,
+) {
+  spec (p, q, r, s) = (place(a), place(b), place(c), place(d))
+  spec slid = Place { x, y, scale: r.scale * weight }
+
+  require weight == triangle(p, q, s) * q.scale, weight != 0
+  require x == r.x * weight + run(s, q) * triangle(p, q, r)
+  require y == r.y * weight + rise(s, q) * triangle(p, q, r)
+  require place(e).x * slid.scale == x * place(e).scale,
+    place(e).y * slid.scale == y * place(e).scale
+
+  claim triangle(p, q, place(e)) == 0
+
+  slid_is_on_ab(p, q, r, s, slid, triangle(p, q, r), weight)
+  rescaled_is_on_line(p, q, slid, place(e))
+}
+
+proof fn slid_is_on_ab(a: Place, b: Place, c: Place, d: Place, slid: Place, abc: Int, weight: Int) {
+  spec along = Place { x: run(d, b), y: rise(d, b), scale: 0 }
+
+  require abc == triangle(a, b, c), weight == triangle(a, b, d) * b.scale
+  require slid == blend(c, weight, along, abc)
+
+  claim triangle(a, b, slid) == 0
+
+  blended_triangle(a, b, c, weight, along, abc)
+  prove triangle(a, b, along) == -triangle(a, b, d) * b.scale
+}
+
+proof fn blended_triangle(a: Place, b: Place, c: Place, c_weight: Int, d: Place, d_weight: Int) {
+  claim triangle(a, b, blend(c, c_weight, d, d_weight))
+    == c_weight * triangle(a, b, c) + d_weight * triangle(a, b, d)
+}
+
+proof fn rescaled_is_on_line(a: Place, b: Place, first: Place, second: Place) {
+  require first.scale != 0, triangle(a, b, first) == 0
+  require second.x * first.scale == first.x * second.scale,
+    second.y * first.scale == first.y * second.scale
+  claim triangle(a, b, second) == 0
+
+  blended_triangle(a, b, second, first.scale, first, -second.scale)
+  prove blend(second, first.scale, first, -second.scale) == Place { x: 0, y: 0, scale: 0 }
+}
+
+// The cost in the terms that `Window.displacement` has it in.
+proof fn cost_in_sizes(a: Point, b: Point, c: Point, d: Point, placement: Placement) {
+  spec (abc, abd) = (size(scaled_triangle(a, b, c)), size(scaled_triangle(a, b, d)))
+  spec (acd, bcd) = (size(scaled_triangle(a, c, d)), size(scaled_triangle(b, c, d)))
+  spec (p, q, r, s) = (place(a), place(b), place(c), place(d))
+  spec spread = if placement == :on_cd {
+    bcd * p.scale + acd * q.scale
+  } else {
+    abc * s.scale + abd * r.scale
+  }
+
+  spec top = size(scaled_triangle(a, b, c) * scaled_triangle(b, c, d))
+
+  require is_offered(a, b, c, d, placement)
+
+  claim cost(a, b, c, d, placement).bottom > 0
+  claim cost(a, b, c, d, placement)
+    == if placement == :at_b {
+      Ratio { top: 0, bottom: 1 }
+    } else {
+      Ratio { top, bottom: spread * q.scale * r.scale }
+    }
+
+  unfold is_offered(a, b, c, d, placement)
+  unfold cost(a, b, c, d, placement)
+  size_of_product(scaled_triangle(a, b, c), scaled_triangle(b, c, d))
+  prove triangle(s, r, q) == -triangle(q, r, s) and triangle(r, q, p) == -triangle(p, q, r)
+  prove triangle(s, r, p) == -triangle(p, r, s)
+  if placement == :on_cd {
+    spread_is_positive(bcd, p.scale, acd, q.scale, q.scale, r.scale)
+  }
+
+  if placement is :on_ab | :midway {
+    spread_is_positive(abc, s.scale, abd, r.scale, q.scale, r.scale)
+  }
+}
+
+proof fn size_of_product(a: Int, b: Int) { claim size(a * b) == size(a) * size(b) }
+
+proof fn spread_is_positive(a: Int, b: Int, c: Int, d: Int, e: Int, f: Int) {
+  require a > 0, b > 0, c >= 0, d > 0, e > 0, f > 0
+  claim (a * b + c * d) * e * f > 0
+}
+
+proof fn midway_is_on_ad(a: Point, e: Point, d: Point) {
+  spec (p, s, new) = (place(a), place(d), place(e))
+
+  require is_midway(a, e, d)
+
+  claim triangle(p, new, s) == 0
+
+  blended_triangle(p, s, p, s.scale, s, p.scale)
+  prove triangle(p, s, p) == 0
+    and triangle(p, s, s) == 0
+    and triangle(p, new, s) == -triangle(p, s, new)
+  rescaled_is_on_line(p, s, blend(p, s.scale, s, p.scale), new)
+}

@@ -2,14 +2,6 @@
 
 part of segments
 
-spec fn size(number: Int) -> Int { max(number, -number) }
-
-spec fn triangle(a: Place, b: Place, c: Place) -> Int {
-  (a.x * b.y - b.x * a.y) * c.scale
-    + (b.x * c.y - c.x * b.y) * a.scale
-    + (c.x * a.y - a.x * c.y) * b.scale
-}
-
 // What's shown for x goes for y too, by swapping the two.
 spec fn flipped(a: Place) -> Place { Place { x: a.y, y: a.x, scale: a.scale } }
 
@@ -117,7 +109,7 @@ proof fn crossed_weights_join(a: Place, b: Place, c: Place, d: Place) {
 }
 
 // If neither side's weights pull against each other, the scales show that all four agree in sign.
-proof fn signed_weights_join(signed: Weights, a: Place, b: Place, c: Place, d: Place) {
+pub proof fn signed_weights_join(signed: Weights, a: Place, b: Place, c: Place, d: Place) {
   require a.scale > 0, b.scale > 0, c.scale > 0, d.scale > 0
   require blend(a, signed.a, b, signed.b) == blend(c, signed.c, d, signed.d)
   require sign(signed.a) != -sign(signed.b), sign(signed.c) != -sign(signed.d)
