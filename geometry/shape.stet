@@ -15,6 +15,11 @@ pub spec fn is_polygon(rings: [List<Point>]) -> Bool {
     }
 }
 
+// Each ring has three vertices or more, and a Position can name every one.
+pub spec fn are_rings(rings: [List<Point>]) -> Bool {
+  rings.size <= Size.largest() and every ring in rings { 3 <= ring.size <= Size.largest() }
+}
+
 pub spec fn has_vertex(rings: [List<Point>], at: Position) -> Bool {
   at.ring < rings.size and at.vertex < rings[at.ring].size
 }

@@ -22,7 +22,7 @@ proof fn repeats_clash(rings: [List<Point>], edge: Position) {
 
   require has_vertex(rings, edge),
     ring.size >= 3,
-    ring.size <= Size.max_items(),
+    ring.size <= Size.largest(),
     ring[edge.vertex] == ring[next]
 
   claim not edges_are_apart(rings)
@@ -47,7 +47,7 @@ proof fn clashing_boxes_overlap(rings: [List<Point>], first: Position, second: P
   }
 }
 
-proof fn clashing_is_mutual(rings: [List<Point>], first: Position, second: Position) {
+pub proof fn clashing_is_mutual(rings: [List<Point>], first: Position, second: Position) {
   require every ring in rings { ring.size >= 3 }
   claim if edges_clash(rings, first, second) { edges_clash(rings, second, first) }
 
@@ -108,8 +108,8 @@ proof fn crossings_cancel(ring: [Point], edges: Int, spot: Point) {
 }
 
 proof fn first_vertices_are_enough(rings: [List<Point>]) {
-  require edges_are_apart(rings), rings.size <= Size.max_items()
-  require every ring in rings { 3 <= ring.size <= Size.max_items() }
+  require edges_are_apart(rings), rings.size <= Size.largest()
+  require every ring in rings { 3 <= ring.size <= Size.largest() }
   require every hole in 1..rings.size { is_in_place(rings, hole, rings[hole][0]) }
 
   claim every hole in 1..rings.size {
@@ -124,9 +124,9 @@ proof fn first_vertices_are_enough(rings: [List<Point>]) {
   }
 }
 
-proof fn ring_stays_on_one_side(rings: [List<Point>], ring: Size, at: Size, other: Size) {
+pub proof fn ring_stays_on_one_side(rings: [List<Point>], ring: Size, at: Size, other: Size) {
   require edges_are_apart(rings), ring < rings.size, other < rings.size, other != ring
-  require at < rings[ring].size, 1 <= rings[other].size <= Size.max_items()
+  require at < rings[ring].size, 1 <= rings[other].size <= Size.largest()
   claim windings(rings[other], rings[ring][at]) == windings(rings[other], rings[ring][0])
   decreases at
 

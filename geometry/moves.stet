@@ -1,0 +1,146 @@
+// What the package's claims mean by making a move, and by a move that's safe. None of this is
+// compiled. A move is named by the position of its b.
+
+part proofs/moves
+
+import ./area { after, before }
+import ./plane { crossing, doubles_back, ends_lead_on, meet, meeting_is_mutual }
+import ./point { Point }
+import ./polygon { Position, clashing_is_mutual, ring_stays_on_one_side }
+import ./shape {
+  are_rings, crossings, edges_are_apart, edges_clash, has_vertex, is_in_place, is_polygon, windings,
+}
+
+// Four consecutive vertices.
+pub spec data Path { a: Point, b: Point, c: Point, d: Point }
+
+pub spec fn path_at(ring: [Point], b: Int) -> Path {
+  require 0 <= b < ring.size
+
+  c = after(b, ring.size)
+  Path { a: ring[before(b, ring.size)], b: ring[b], c: ring[c], d: ring[after(c, ring.size)] }
+}
+
+// Whether there's a vertex here, in a ring that has one to spare.
+pub spec fn can_move(rings: [List<Point>], at: Position) -> Bool {
+  has_vertex(rings, at) and rings[at.ring].size > 3
+}
+
+// The rings once e has taken the place of b, and c has gone.
+pub spec fn moved(rings: [List<Point>], at: Position, e: Point) -> [List<Point>] {
+  require has_vertex(rings, at)
+
+  rings.with_item_at(at.ring, collapsed(rings[at.ring], at.vertex, e))
+}
+
+pub spec fn collapsed(ring: [Point], b: Int, e: Point) -> [Point] {
+  require 0 <= b < ring.size
+
+  ring.with_item_at(b, e).without(after(b, ring.size))
+}
+
+// Whether no edges would cross or touch after a move, and no vertex of another ring would have
+// gone into its ring or out of it.
+pub spec fn is_safe(rings: [List<Point>], at: Position, e: Point) -> Bool {
+  opaque
+
+  can_move(rings, at) and edges_are_apart(moved(rings, at, e)) and every other in 0..rings.size {
+    other == at.ring or every vertex in rings[other] {
+      windings(collapsed(rings[at.ring], at.vertex, e), vertex) == windings(rings[at.ring], vertex)
+    }
+  }
+}
+
+pub proof fn safe_moves_leave_a_polygon(rings: [List<Point>], at: Position, e: Point) {
+  require are_rings(rings), is_polygon(rings), is_safe(rings, at, e)
+  claim can_move(rings, at) and is_polygon(moved(rings, at, e))
+
+  unfold is_safe(rings, at, e)
+  spec later = moved(rings, at, e)
+  prove every hole in 1..rings.size {
+    every vertex in 0..later[hole].size { is_in_place(later, hole, later[hole][vertex]) }
+  } by {
+    hole_stays_in_place(rings, at, e, hole, vertex)
+  }
+}
+
+// The rest is how the code finds out whether a move is safe, an edge at a time.
+
+// An edge that a move leaves alone, and how it's related to the move's ring and path.
+pub spec data Edge { from: Point, to: Point, is_own: Bool, ends_at_a: Bool, starts_at_d: Bool }
+
+pub spec fn Edge.clashes_with_ae(self, path: Path, e: Point) -> Bool {
+  if @ends_at_a { doubles_back(@from, path.a, e) } else { meet(path.a, e, @from, @to) }
+}
+
+pub spec fn Edge.clashes_with_ed(self, path: Path, e: Point) -> Bool {
+  if @starts_at_d { doubles_back(e, path.d, @to) } else { meet(e, path.d, @from, @to) }
+}
+
+// How much a move changes its ring's windings around a spot.
+pub spec fn Path.sweep(self, e: Point, spot: Point) -> Int {
+  crossing(@a, e, spot)
+    + crossing(e, @d, spot)
+    - (crossing(@a, @b, spot) + crossing(@b, @c, spot) + crossing(@c, @d, spot))
+}
+
+pub spec fn Edge.obstructs(self, path: Path, e: Point) -> Bool {
+  opaque
+
+  @clashes_with_ae(path, e)
+    or @clashes_with_ed(path, e)
+    or (not @is_own and path.sweep(e, @from) != 0)
+}
+
+// The edge that starts at `edge`, unless the move at `at` would replace it.
+pub spec fn edge_beside(rings: [List<Point>], at: Position, edge: Position) -> Edge? {
+  if not has_vertex(rings, at) or not has_vertex(rings, edge) { return none }
+  size = rings[edge.ring].size
+  (is_own, end) = (edge.ring == at.ring, after(edge.vertex, size))
+  (a, c) = (before(at.vertex, size), after(at.vertex, size))
+  if is_own and (edge.vertex == a or edge.vertex == at.vertex or edge.vertex == c) { return none }
+  Edge {
+    from: rings[edge.ring][edge.vertex],
+    to: rings[edge.ring][end],
+    is_own,
+    ends_at_a: is_own and end == a,
+    starts_at_d: is_own and edge.vertex == after(c, size),
+  }
+}
+
+pub spec fn is_in_the_way(rings: [List<Point>], at: Position, e: Point, edge: Position) -> Bool {
+  has_vertex(rings, at)
+    and edge_beside(rings, at, edge) is some(beside)
+    and beside.obstructs(path_at(rings[at.ring], at.vertex), e)
+}
+
+pub proof fn obstacles_are_unsafe(rings: [List<Point>], at: Position, e: Point, edge: Position) {
+  require are_rings(rings), can_move(rings, at), is_in_the_way(rings, at, e, edge)
+  claim not is_safe(rings, at, e)
+
+  unfold is_safe(rings, at, e)
+  what_is_in_the_way(rings, at, e, edge)
+}
+
+pub proof fn clear_moves_are_safe(rings: [List<Point>], at: Position, e: Point) {
+  require are_rings(rings), can_move(rings, at), edges_are_apart(rings)
+  require every edge: Position { not is_in_the_way(rings, at, e, edge) }
+  claim is_safe(rings, at, e)
+
+  unfold is_safe(rings, at, e)
+  prove every first: Position {
+    every second: Position { not edges_clash(moved(rings, at, e), first, second) }
+  } by {
+    edges_stay_apart(rings, at, e, first, second)
+  }
+
+  prove every other in 0..rings.size {
+    every vertex in 0..rings[other].size {
+      other == at.ring
+        or windings(collapsed(rings[at.ring], at.vertex, e), rings[other][vertex])
+          == windings(rings[at.ring], rings[other][vertex])
+    }
+  } by {
+    what_is_in_the_way(rings, at, e, Position { ring: other, vertex })
+  }
+}

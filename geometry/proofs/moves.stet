@@ -1,0 +1,231 @@
+// Shows that a move is safe just when no edge is in its way, and that it then leaves a polygon.
+
+part of moves
+
+// Where a vertex other than c is after a move.
+spec fn kept(rings: [List<Point>], at: Position, vertex: Position) -> Position {
+  require has_vertex(rings, at)
+
+  is_later = vertex.ring == at.ring and vertex.vertex > after(at.vertex, rings[at.ring].size)
+  if is_later { Position { ring: vertex.ring, vertex: vertex.vertex - 1 } } else { vertex }
+}
+
+spec fn is_kept(rings: [List<Point>], at: Position, vertex: Position) -> Bool {
+  has_vertex(rings, at)
+    and has_vertex(rings, vertex)
+    and not (vertex.ring == at.ring and vertex.vertex == after(at.vertex, rings[at.ring].size))
+}
+
+spec fn position_of_a(rings: [List<Point>], at: Position) -> Position {
+  require has_vertex(rings, at), are_rings(rings)
+
+  Position { ring: at.ring, vertex: before(at.vertex, rings[at.ring].size) }
+}
+
+proof fn edge_after_move(rings: [List<Point>], at: Position, e: Point, edge: Position) {
+  spec (later, now) = (moved(rings, at, e), kept(rings, at, edge))
+  spec (ring, path) = (rings[edge.ring], path_at(rings[at.ring], at.vertex))
+
+  require are_rings(rings), can_move(rings, at), is_kept(rings, at, edge)
+
+  claim has_vertex(later, now) and later[edge.ring].size == ring.size - Int(edge.ring == at.ring)
+  claim later[edge.ring][now.vertex] == if edge == at { e } else { ring[edge.vertex] }
+  claim later[edge.ring][after(now.vertex, later[edge.ring].size)]
+    == if edge == at {
+      path.d
+    } else if edge == position_of_a(rings, at) {
+      e
+    } else {
+      ring[after(edge.vertex, ring.size)]
+    }
+}
+
+proof fn what_is_in_the_way(rings: [List<Point>], at: Position, e: Point, edge: Position) {
+  spec (later, now) = (moved(rings, at, e), kept(rings, at, edge))
+  spec (ring, path) = (rings[at.ring], path_at(rings[at.ring], at.vertex))
+  spec from = rings[edge.ring][edge.vertex]
+
+  require are_rings(rings), can_move(rings, at), edge_beside(rings, at, edge) is not none
+
+  claim is_in_the_way(rings, at, e, edge)
+    == (edges_clash(later, kept(rings, at, position_of_a(rings, at)), now)
+      or edges_clash(later, kept(rings, at, at), now)
+      or (edge.ring != at.ring
+        and windings(collapsed(ring, at.vertex, e), from) != windings(ring, from)))
+
+  edge_after_move(rings, at, e, edge)
+  edge_after_move(rings, at, e, at)
+  edge_after_move(rings, at, e, position_of_a(rings, at))
+  windings_after_move(ring, at.vertex, e, from)
+  if edge_beside(rings, at, edge) is some(beside) {
+    unfold beside.obstructs(path, e)
+    prove beside.clashes_with_ae(path, e)
+      == edges_clash(later, kept(rings, at, position_of_a(rings, at)), now)
+    prove beside.clashes_with_ed(path, e) == edges_clash(later, kept(rings, at, at), now)
+  }
+}
+
+proof fn old_edges_after_move(
+  rings: [List<Point>],
+  at: Position,
+  e: Point,
+  first: Position,
+  second: Position,
+) {
+  require are_rings(rings), can_move(rings, at)
+  require edge_beside(rings, at, first) is not none, edge_beside(rings, at, second) is not none
+  claim edges_clash(moved(rings, at, e), kept(rings, at, first), kept(rings, at, second))
+    == edges_clash(rings, first, second)
+
+  edge_after_move(rings, at, e, first)
+  edge_after_move(rings, at, e, second)
+}
+
+// If ae and ed ran over each other, one of them would reach the edge before a or the one after d.
+proof fn new_edges_are_apart(rings: [List<Point>], at: Position, e: Point) {
+  require are_rings(rings), can_move(rings, at)
+  require every edge: Position { not is_in_the_way(rings, at, e, edge) }
+  claim not edges_clash(
+    moved(rings, at, e),
+    kept(rings, at, position_of_a(rings, at)),
+    kept(rings, at, at),
+  )
+
+  spec (size, path) = (rings[at.ring].size, path_at(rings[at.ring], at.vertex))
+  spec into_a = Position { ring: at.ring, vertex: before(before(at.vertex, size), size) }
+  spec from_d = Position { ring: at.ring, vertex: after(after(at.vertex, size), size) }
+  prove not is_in_the_way(rings, at, e, into_a) and not is_in_the_way(rings, at, e, from_d)
+  if edge_beside(rings, at, into_a) is some(leading)
+      and edge_beside(rings, at, from_d) is some(trailing) {
+    unfold leading.obstructs(path, e)
+    unfold trailing.obstructs(path, e)
+    ends_lead_on(path.a, e, path.d, trailing.to)
+    ends_lead_on(e, path.d, path.a, leading.from)
+  }
+
+  prove not doubles_back(path.a, e, path.d)
+  edge_after_move(rings, at, e, at)
+  edge_after_move(rings, at, e, position_of_a(rings, at))
+}
+
+// Where a vertex was before a move.
+spec fn source(rings: [List<Point>], at: Position, vertex: Position) -> Position {
+  require has_vertex(rings, at), are_rings(rings)
+
+  size = rings[at.ring].size
+  is_later = vertex.ring == at.ring and after(at.vertex, size) <= vertex.vertex < size
+  if is_later { Position { ring: vertex.ring, vertex: vertex.vertex + 1 } } else { vertex }
+}
+
+proof fn edges_stay_apart(
+  rings: [List<Point>],
+  at: Position,
+  e: Point,
+  first: Position,
+  second: Position,
+) {
+  spec later = moved(rings, at, e)
+
+  require are_rings(rings), can_move(rings, at), edges_are_apart(rings)
+  require every edge: Position { not is_in_the_way(rings, at, e, edge) }
+
+  claim not edges_clash(later, first, second)
+
+  if has_vertex(later, first) and has_vertex(later, second) and first != second {
+    spec (one, other) = (source(rings, at, first), source(rings, at, second))
+    prove is_kept(rings, at, one) and kept(rings, at, one) == first
+    prove is_kept(rings, at, other) and kept(rings, at, other) == second
+    clashing_is_mutual(later, first, second)
+    if edge_beside(rings, at, one) is none and edge_beside(rings, at, other) is none {
+      new_edges_are_apart(rings, at, e)
+    } else if edge_beside(rings, at, one) is none {
+      what_is_in_the_way(rings, at, e, other)
+    } else if edge_beside(rings, at, other) is none {
+      what_is_in_the_way(rings, at, e, one)
+    } else {
+      old_edges_after_move(rings, at, e, one, other)
+    }
+  }
+}
+
+proof fn windings_after_move(ring: [Point], b: Int, e: Point, spot: Point) {
+  require ring.size >= 4, 0 <= b < ring.size
+  claim windings(collapsed(ring, b, e), spot)
+    == windings(ring, spot) + path_at(ring, b).sweep(e, spot)
+
+  spec (later, last) = (collapsed(ring, b, e), ring.size - 1)
+  if b == 0 {
+    same_crossings(later, 1, ring, 2, last - 2, spot)
+    unfold crossings(ring, 2, spot) 3
+  } else if b == last {
+    same_crossings(later, 0, ring, 1, last - 2, spot)
+    unfold crossings(ring, ring.size, spot) 3
+    unfold crossings(later, last, spot) 3
+  } else {
+    same_crossings(later, 0, ring, 0, b - 1, spot)
+    same_crossings(later, b + 1, ring, b + 2, last - b - 1, spot)
+    unfold crossings(ring, b + 2, spot) 4
+    unfold crossings(later, b + 1, spot) 3
+  }
+}
+
+// A run of edges that two rings share adds the same to each.
+proof fn same_crossings(
+  ring: [Point],
+  from: Int,
+  other: [Point],
+  other_from: Int,
+  count: Int,
+  spot: Point,
+) {
+  require from >= 0,
+    other_from >= 0,
+    count >= 0,
+    from + count <= ring.size,
+    other_from + count <= other.size
+  require every at in from..from + count {
+    ring[at] == other[at - from + other_from]
+      and ring[after(at, ring.size)] == other[after(at - from + other_from, other.size)]
+  }
+
+  claim crossings(ring, from + count, spot) - crossings(ring, from, spot)
+    == crossings(other, other_from + count, spot) - crossings(other, other_from, spot)
+  decreases count
+
+  if count > 0 {
+    same_crossings(ring, from, other, other_from, count - 1, spot)
+  }
+}
+
+// The moved ring still has the vertex a, and all its vertices are on the same side as that.
+proof fn hole_stays_in_place(
+  rings: [List<Point>],
+  at: Position,
+  e: Point,
+  hole: Size,
+  vertex: Size,
+) {
+  spec later = moved(rings, at, e)
+
+  require are_rings(rings), is_polygon(rings), can_move(rings, at), is_safe(rings, at, e)
+  require 1 <= hole < rings.size, vertex < later[hole].size
+
+  claim is_in_place(later, hole, later[hole][vertex])
+
+  unfold is_safe(rings, at, e)
+  if hole == at.ring {
+    spec a = position_of_a(rings, at)
+    edge_after_move(rings, at, e, a)
+    prove is_in_place(rings, hole, rings[hole][a.vertex])
+    prove every other in 0..rings.size {
+      other == hole
+        or windings(rings[other], later[hole][vertex])
+          == windings(rings[other], rings[hole][a.vertex])
+    } by {
+      ring_stays_on_one_side(later, hole, vertex, other)
+      ring_stays_on_one_side(later, hole, kept(rings, at, a).vertex, other)
+    }
+  } else {
+    prove is_in_place(rings, hole, rings[hole][vertex])
+  }
+}
