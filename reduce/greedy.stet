@@ -56,7 +56,7 @@ pub fn reduce(polygon: Polygon, target: Size, rules: Rules) -> Simplified {
   while steps.size < excess {
     invariant outline.rings.size == polygon.rings.size
     invariant every at, ring in outline.rings { rules.allow(polygon.rings[at], ring.vertices) }
-    invariant outline.rings.sum(ring => ring.size) + steps.size == polygon.exact_count()
+    invariant outline.shape.sum(ring => ring.size) + steps.size == polygon.exact_count()
     invariant steps.size <= max(excess, 0)
     invariant every step in steps { step.added.fits(rules.max_bits) }
 
@@ -79,6 +79,7 @@ pub fn reduce(polygon: Polygon, target: Size, rules: Rules) -> Simplified {
     panic("simplifying broke the polygon: {flaw}")
   }
 
+  prove reduced.rings == outline.shape
   Simplified { polygon: reduced, steps, stop }
 }
 
@@ -99,6 +100,8 @@ fn spares_pins(window: Window, placement: Placement, pins: Set<Point>) -> Bool {
 
 // Makes a move, or returns none if it's refused.
 fn try_move(edit outline: Outline, edit queue: Queue, rules: Rules, take move: Move) -> Step? {
+  require move.at.ring < outline.rings.size
+    and outline.rings[move.at.ring].can_collapse(move.at.vertex)
   claim if result is some(step) {
     step.ring < outline.rings.size
       and identical(
@@ -108,8 +111,9 @@ fn try_move(edit outline: Outline, edit queue: Queue, rules: Rules, take move: M
       and outline.rings[step.ring].size == (old outline.rings)[step.ring].size - 1
       and rules.allow((old outline.rings)[step.ring].vertices, outline.rings[step.ring].vertices)
       and step.added.fits(rules.max_bits)
+      and outline.shape.sum(ring => ring.size) == (old outline.shape).sum(ring => ring.size) - 1
   } else {
-    identical(outline.rings, old outline.rings)
+    identical(outline, old outline)
   }
 
   at = move.at

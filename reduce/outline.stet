@@ -2,10 +2,20 @@
 //
 // A Position here is a ring and one of its slots. A move is named by the Position of its b.
 
-import ../geometry/bounds { Bounds, BoundsTree, nowhere }
+part proofs/outline
+
+import ../geometry/area { after, before }
+import ../geometry/bounds {
+  Bounds, BoundsTree, box_at, box_of, boxes_show_crossing, boxes_show_meeting, nowhere,
+}
+import ../geometry/moves {
+  Edge, Path, can_move, clear_moves_are_safe, edge_beside, is_in_the_way, is_safe, moved,
+  obstacles_are_unsafe, path_at, safe_moves_leave_a_polygon,
+}
 import ../geometry/point { Point }
-import ../geometry/polygon { Polygon, Position, edge_bounds, positions }
+import ../geometry/polygon { Polygon, Position, edge_bounds, index_of, positions, vertices_before }
 import ../geometry/segments { folds_back, touches, winding }
+import ../geometry/shape { are_rings, has_vertex, is_polygon }
 import ./ring { Ring }
 
 pub type Outline {
@@ -14,77 +24,154 @@ pub type Outline {
   pub readonly edges: List<Position>,
   first_edge_of_ring: List<Size>,
   tree: BoundsTree,
+  // The rings as plain lists.
+  pub readonly shape: ProofOnly<List<List<Point>>>,
+}
+  claim @shape.size == @rings.size and every at, ring in @rings { ring.vertices == @shape[at] }
+  claim are_rings(@shape) and is_polygon(@shape)
+  claim @first_edge_of_ring.size == @rings.size and @tree.boxes.size == @edges.size
+  claim every item, edge in @edges {
+    has_slot(@rings, edge)
+      and item == @first_edge_of_ring[edge.ring] + edge.vertex
+      and @tree.boxes[item] == box_of_slot(@rings[edge.ring], edge.vertex)
+  }
+  claim every edge: Position {
+    if has_slot(@rings, edge) {
+      @edges.get(@first_edge_of_ring[edge.ring] + edge.vertex) == edge
+    }
+  }
+
+spec fn has_slot(rings: [Ring], at: Position) -> Bool {
+  at.ring < rings.size and at.vertex < rings[at.ring].slots.size
+}
+
+spec fn box_of_slot(ring: Ring, slot: Size) -> Bounds {
+  if not ring.has(slot) { return nowhere }
+  box_of(ring.slot(slot).point, ring.slot(ring.slot(slot).next).point)
 }
 
 pub fn Outline.new(polygon: Polygon) -> Outline {
   claim result.rings.size == polygon.rings.size
   claim every at, ring in result.rings { ring.vertices == polygon.rings[at] }
+  claim result.shape == polygon.rings
 
-  edges = positions(polygon.rings)
-  var first_edge_of_ring = List<Size>()
-  for item, edge in edges {
-    if edge.vertex == 0 { first_edge_of_ring.push(item) }
+  var first_edge_of_ring = List<Size>(), count: Size = 0
+  for at, ring in polygon.rings {
+    invariant first_edge_of_ring.size == at and count == vertices_before(polygon.rings, at)
+    invariant every done, first in first_edge_of_ring {
+      first == vertices_before(polygon.rings, done)
+    }
+
+    first_edge_of_ring.push(count)
+    count += ring.size
   }
 
+  edges = positions(polygon.rings)
   Outline {
     rings: polygon.rings.map(points => Ring(points)),
     tree: BoundsTree(edge_bounds(polygon.rings, edges)),
     edges,
     first_edge_of_ring,
+    shape: proof_only(polygon.rings),
   }
 }
 
 // Returns an edge that rules out a move, if there is one. The move stays ruled out for as long as
 // that edge and the move's own four vertices are unchanged.
 pub fn Outline.obstacle(self, at: Position, e: Point) -> Position? {
+  proved require @can_collapse(at)
+  claim (result is none) == is_safe(@shape, @in_shape(at), e)
+  claim if result is some(edge) { @blocks(edge, at, e) }
+
   ring = @rings[at.ring]
   (a_slot, c_slot) = (ring.previous(at.vertex), ring.next(at.vertex))
-  d_slot = ring.next(c_slot)
-  a = ring.point(a_slot)
-  b = ring.point(at.vertex)
-  c = ring.point(c_slot)
-  d = ring.point(d_slot)
-
   region = @bounds(at.ring, a_slot).union(@bounds(at.ring, c_slot)).union(Bounds.at(e))
-  for item in @tree.near(region) {
+  proof @region_of_move(at, e, region)
+  nearby = @tree.near(region)
+  for done, item in nearby {
+    invariant every each in nearby[..done] { not @blocks(@edges[each], at, e) }
+
     edge = @edges[item]
-    is_own = edge.ring == at.ring
-    if is_own and [a_slot, at.vertex, c_slot].has(edge.vertex) { continue }
-    end = @rings[edge.ring].next(edge.vertex)
-    from = @rings[edge.ring].point(edge.vertex)
-    to = @rings[edge.ring].point(end)
-
-    ends_at_a = is_own and end == a_slot
-    starts_at_d = is_own and edge.vertex == d_slot
-    meets_ae = if ends_at_a { folds_back(from, a, e) } else { touches(a, e, from, to) }
-    meets_ed = if starts_at_d { folds_back(e, d, to) } else { touches(e, d, from, to) }
-    if meets_ae or meets_ed { return edge }
-
-    // The new edges can miss a whole ring by jumping over it.
-    if not is_own and changes_sides(a, b, c, d, e, from) { return edge }
+    if @is_blocked_by(edge, at, e) {
+      proof @blocked_moves_are_unsafe(edge, at, e)
+      return edge
+    }
   }
 
+  prove every edge: Position { not @blocks(edge, at, e) } by {
+    @obstacles_are_near(edge, at, e)
+    prove nearby.has(@first_edge_of_ring[edge.ring] + edge.vertex)
+  }
+
+  proof @unblocked_moves_are_safe(at, e)
   none
+}
+
+fn Outline.is_blocked_by(self, edge: Position, at: Position, e: Point) -> Bool {
+  proved require @has(at) and @has(edge)
+  claim result == @blocks(edge, at, e)
+
+  ring = @rings[at.ring]
+  (a_slot, c_slot) = (ring.previous(at.vertex), ring.next(at.vertex))
+  is_own = edge.ring == at.ring
+  if is_own and [a_slot, at.vertex, c_slot].has(edge.vertex) { return false }
+
+  d_slot = ring.next(c_slot)
+  end = @rings[edge.ring].next(edge.vertex)
+  a = ring.point(a_slot)
+  d = ring.point(d_slot)
+  from = @rings[edge.ring].point(edge.vertex)
+  to = @rings[edge.ring].point(end)
+
+  ends_at_a = is_own and end == a_slot
+  starts_at_d = is_own and edge.vertex == d_slot
+  proof unfold Edge { from, to, is_own, ends_at_a, starts_at_d }.obstructs(@path(at), e)
+  meets_ae = if ends_at_a { folds_back(from, a, e) } else { touches(a, e, from, to) }
+  meets_ed = if starts_at_d { folds_back(e, d, to) } else { touches(e, d, from, to) }
+  if meets_ae or meets_ed { return true }
+
+  // The new edges can miss a whole ring by jumping over it.
+  not is_own and changes_sides(a, ring.point(at.vertex), ring.point(c_slot), d, e, from)
 }
 
 // Whether a spot is in the ground between the old edges and the new ones.
 fn changes_sides(a: Point, b: Point, c: Point, d: Point, e: Point, spot: Point) -> Bool {
-  before = winding(a, b, spot) + winding(b, c, spot) + winding(c, d, spot)
-  before != winding(a, e, spot) + winding(e, d, spot)
+  claim result == (Path { a, b, c, d }.sweep(e, spot) != 0)
+
+  earlier = winding(a, b, spot) + winding(b, c, spot) + winding(c, d, spot)
+  earlier != winding(a, e, spot) + winding(e, d, spot)
 }
 
 // Makes a move, which has to be one that has no obstacle.
 pub fn Outline.collapse(edit self, at: Position, e: Point) {
   proved require at.ring < @rings.size and @rings[at.ring].keeps_area_with(at.vertex, e)
+  proved require @can_collapse(at) and is_safe(@shape, @in_shape(at), e)
+  claim @shape == moved(old @shape, (old self).in_shape(at), e)
   claim @rings.size == old @rings.size
   claim identical(@rings, (old @rings).with_item_at(at.ring, @rings[at.ring]))
   claim @rings[at.ring].is_collapse_of((old @rings)[at.ring], at.vertex, e)
+  claim @rings[at.ring].is_relinked_from((old @rings)[at.ring], at.vertex, e)
 
+  proof safe_moves_leave_a_polygon(@shape, @in_shape(at), e)
+  proof @rings[at.ring].links_follow_vertices(at.vertex)
+  spec earlier = self
+  spec later = moved(@shape, @in_shape(at), e)
   a = @rings[at.ring].previous(at.vertex)
   c = @rings[at.ring].next(at.vertex)
   @rings[at.ring].collapse(at.vertex, e)
-  for slot in [a, at.vertex, c] {
-    @tree.set(@first_edge_of_ring[at.ring] + slot, bounds_of_edge(@rings[at.ring], slot))
+  @shape = proof_only(later)
+  proof other_boxes_stay(earlier.rings[at.ring], @rings[at.ring], at.vertex, e)
+  first = @first_edge_of_ring[at.ring]
+  @tree.set(first + a, bounds_of_edge(@rings[at.ring], a))
+  @tree.set(first + at.vertex, bounds_of_edge(@rings[at.ring], at.vertex))
+  @tree.set(first + c, nowhere)
+  prove every item, edge in @edges {
+    @tree.boxes[item] == box_of_slot(@rings[edge.ring], edge.vertex)
+  } by {
+    earlier.item_of(Position { ring: at.ring, vertex: a })
+    earlier.item_of(at)
+    earlier.item_of(Position { ring: at.ring, vertex: c })
+    cases item == first + a, item == first + at.vertex, item == first + c, edge.ring == at.ring
   }
 }
 
@@ -93,6 +180,44 @@ fn Outline.bounds(self, ring: Size, slot: Size) -> Bounds {
 }
 
 fn bounds_of_edge(ring: Ring, slot: Size) -> Bounds {
-  if not ring.has(slot) { return nowhere }
+  claim if ring.has(slot) { result == box_of_slot(ring, slot) }
+
   Bounds.at(ring.point(slot)).union(Bounds.at(ring.point(ring.next(slot))))
+}
+
+pub spec fn Outline.has(self, at: Position) -> Bool {
+  at.ring < @rings.size and @rings[at.ring].has(at.vertex)
+}
+
+pub spec fn Outline.can_collapse(self, at: Position) -> Bool {
+  @has(at) and @rings[at.ring].size > 3
+}
+
+// Where a slot's vertex is in `shape`.
+pub spec fn Outline.in_shape(self, at: Position) -> Position {
+  ring = @rings.get(at.ring) else return at
+  Position { ring: at.ring, vertex: ring.index_of(at.vertex) }
+}
+
+pub spec fn Outline.path(self, at: Position) -> Path {
+  (@rings.get(at.ring) else @rings[0]).path(at.vertex)
+}
+
+// This is `edge_beside`, by slots.
+pub spec fn Outline.beside(self, edge: Position, at: Position) -> Edge? {
+  if not @has(at) or not @has(edge) { return none }
+  (ring, start) = (@rings[at.ring], @rings[edge.ring].slot(edge.vertex))
+  (is_own, a, c) = (edge.ring == at.ring, ring.slot(at.vertex).previous, ring.slot(at.vertex).next)
+  if is_own and (edge.vertex == a or edge.vertex == at.vertex or edge.vertex == c) { return none }
+  Edge {
+    from: start.point,
+    to: @rings[edge.ring].slot(start.next).point,
+    is_own,
+    ends_at_a: is_own and start.next == a,
+    starts_at_d: is_own and edge.vertex == ring.slot(c).next,
+  }
+}
+
+pub spec fn Outline.blocks(self, edge: Position, at: Position, e: Point) -> Bool {
+  @beside(edge, at) is some(beside) and beside.obstructs(@path(at), e)
 }

@@ -2,13 +2,14 @@
 
 import ../geometry/area { after, before, collapse_keeps_area, doubled_area, keeps_area }
 import ../geometry/collapse { Window }
+import ../geometry/moves { Path, collapsed, path_at }
 import ../geometry/point { Point }
 
 // A vertex keeps the slot that it started in, so the slots in use are in the ring's order.
-type Slot { point: Point, previous: Size, next: Size, is_used: Bool }
+pub data Slot { point: Point, previous: Size, next: Size, is_used: Bool }
 
 pub type Ring {
-  slots: List<Slot>,
+  pub readonly slots: List<Slot>,
   first: Size,
   pub readonly size: Size,
   // The ring as a plain list, and the slot of each of its vertices.
@@ -18,6 +19,7 @@ pub type Ring {
   claim @size >= 3 and @vertices.size == @size and @order.size == @size and @order[0] == @first
   claim every at in 0..@size {
     @slots.get(@order[at]) is some(slot)
+      and slot.is_used
       and slot.point == @vertices[at]
       and slot.previous == @order[before(at, @size)]
       and slot.next == @order[after(at, @size)]
@@ -31,7 +33,12 @@ pub type Ring {
 
 pub fn Ring.new(points: [Point]) -> Ring {
   require points.size >= 3
-  claim result.vertices == points
+  claim result.vertices == points and result.slots.size == points.size
+  claim every at in 0..points.size {
+    result.slots[at].is_used
+      and result.slots[at].point == points[at]
+      and result.slots[at].next == after(at, points.size)
+  }
 
   last = points.size - 1
   slots = List.filled_by(points.size, at => Slot {
@@ -69,10 +76,12 @@ pub fn Ring.collapse(edit self, b: Size, e: Point) {
   require @can_collapse(b)
   proved require @keeps_area_with(b, e)
   claim @is_collapse_of(old self, b, e)
+  claim @vertices == collapsed(old @vertices, (old self).index_of(b), e)
+  claim @is_relinked_from(old self, b, e)
 
   c = @next(b)
   d = @next(c)
-  spec at = @order.find(b) else 0
+  spec at = @index_of(b)
   spec gone = after(at, @size)
   prove @order[at] == b and @order[gone] == c and @order[after(gone, @size)] == d
   proof collapse_keeps_area(@vertices, at, e)
@@ -121,4 +130,60 @@ pub spec fn Ring.is_collapse_of(self, earlier: Ring, b: Size, e: Point) -> Bool 
     and every vertex in earlier.vertices {
       @vertices.has(vertex) or vertex == at_b.point or vertex == at_c.point
     }
+}
+
+// The vertex in slot `b` has moved to `e`, the next one has gone, and no other slot has changed.
+pub spec fn Ring.is_relinked_from(self, earlier: Ring, b: Size, e: Point) -> Bool {
+  c = earlier.slot(b).next
+  d = earlier.slot(c).next
+  @slots.size == earlier.slots.size and every at in 0..@slots.size {
+    @slots[at].is_used == (earlier.slots[at].is_used and at != c)
+      and @slots[at].point == (if at == b { e } else { earlier.slots[at].point })
+      and @slots[at].next == (if at == b { d } else { earlier.slots[at].next })
+      and @slots[at].previous == (if at == d { b } else { earlier.slots[at].previous })
+  }
+}
+
+pub spec fn Ring.slot(self, at: Int) -> Slot { @slots.get(at) else @slots[@first] }
+
+// Where a slot's vertex is in the plain list.
+pub spec fn Ring.index_of(self, slot: Size) -> Size {
+  claim result < @size
+
+  @order.find(slot) else 0
+}
+
+pub spec fn Ring.slot_of(self, index: Int) -> Size { @order.get(index) else 0 }
+
+pub spec fn Ring.path(self, b: Size) -> Path {
+  c = @slot(@slot(b).next)
+  Path { a: @slot(@slot(b).previous).point, b: @slot(b).point, c: c.point, d: @slot(c.next).point }
+}
+
+pub proof fn Ring.links_follow_vertices(self, slot: Size) {
+  spec (at, links) = (@index_of(slot), @slot(slot))
+
+  require @has(slot)
+
+  claim @slot_of(at) == slot
+    and @vertices[at] == links.point
+    and @path(slot) == path_at(@vertices, at)
+  claim @has(links.next) and @index_of(links.next) == after(at, @size)
+  claim @has(links.previous) and @index_of(links.previous) == before(at, @size)
+  claim @slot(links.next).previous == slot and @slot(links.previous).next == slot
+
+  @every_vertex_has_a_slot(after(at, @size))
+  @every_vertex_has_a_slot(before(at, @size))
+  @every_vertex_has_a_slot(after(after(at, @size), @size))
+}
+
+pub proof fn Ring.every_vertex_has_a_slot(self, index: Int) {
+  require 0 <= index < @size
+  claim @has(@slot_of(index)) and @index_of(@slot_of(index)) == index
+}
+
+pub proof fn Ring.slots_are_in_order(self, first: Size, second: Size) {
+  require @has(first), @has(second)
+  claim (@index_of(first) < @index_of(second)) == (first < second)
+  claim (@index_of(first) == @index_of(second)) == (first == second)
 }

@@ -1,0 +1,136 @@
+// Shows that what the outline finds by slots and boxes is true of its plain rings.
+
+part of outline
+
+// The slot of a vertex of `shape`.
+pub spec fn Outline.in_slots(self, at: Position) -> Position {
+  ring = @rings.get(at.ring) else return at
+  Position { ring: at.ring, vertex: ring.slot_of(at.vertex) }
+}
+
+pub proof fn Outline.vertices_have_slots(self, at: Position) {
+  require has_vertex(@shape, at)
+  claim @has(@in_slots(at)) and @in_shape(@in_slots(at)) == at
+
+  @rings[at.ring].every_vertex_has_a_slot(at.vertex)
+}
+
+pub proof fn Outline.slots_have_vertices(self, at: Position) {
+  require @has(at)
+  claim has_vertex(@shape, @in_shape(at)) and @can_collapse(at) == can_move(@shape, @in_shape(at))
+  claim @path(at) == path_at(@shape[at.ring], @in_shape(at).vertex)
+
+  @rings[at.ring].links_follow_vertices(at.vertex)
+}
+
+proof fn Outline.edges_agree(self, edge: Position, at: Position) {
+  require @has(at), @has(edge)
+  claim @beside(edge, at) == edge_beside(@shape, @in_shape(at), @in_shape(edge))
+
+  spec (ring, other) = (@rings[at.ring], @rings[edge.ring])
+  spec (a, c) = (ring.slot(at.vertex).previous, ring.slot(at.vertex).next)
+  ring.links_follow_vertices(at.vertex)
+  other.links_follow_vertices(edge.vertex)
+  other.links_follow_vertices(other.slot(edge.vertex).next)
+  ring.links_follow_vertices(a)
+  ring.links_follow_vertices(c)
+  ring.links_follow_vertices(ring.slot(c).next)
+}
+
+pub proof fn Outline.blocked_moves_are_unsafe(self, edge: Position, at: Position, e: Point) {
+  require @can_collapse(at), @blocks(edge, at, e)
+  claim not is_safe(@shape, @in_shape(at), e)
+
+  @slots_have_vertices(at)
+  @edges_agree(edge, at)
+  obstacles_are_unsafe(@shape, @in_shape(at), e, @in_shape(edge))
+}
+
+proof fn Outline.unblocked_moves_are_safe(self, at: Position, e: Point) {
+  require @can_collapse(at), every edge: Position { not @blocks(edge, at, e) }
+  claim is_safe(@shape, @in_shape(at), e)
+
+  @slots_have_vertices(at)
+  prove every edge: Position { not is_in_the_way(@shape, @in_shape(at), e, edge) } by {
+    @vertices_have_slots(edge)
+    @edges_agree(@in_slots(edge), at)
+    prove not @blocks(@in_slots(edge), at, e)
+  }
+
+  clear_moves_are_safe(@shape, @in_shape(at), e)
+}
+
+spec fn region_of(path: Path, e: Point) -> Bounds {
+  box_of(path.a, path.b).union(box_of(path.c, path.d)).union(box_at(e))
+}
+
+proof fn Outline.region_of_move(self, at: Position, e: Point, region: Bounds) {
+  spec (links, first) = (@rings[at.ring].slot(at.vertex), @first_edge_of_ring[at.ring])
+
+  require @has(at)
+  require @tree.boxes.get(first + links.previous) is some(ab)
+    and @tree.boxes.get(first + links.next) is some(cd)
+    and region == ab.union(cd).union(box_at(e))
+
+  claim region == region_of(@path(at), e) and not nowhere.overlaps(region)
+
+  @rings[at.ring].links_follow_vertices(at.vertex)
+  @item_of(Position { ring: at.ring, vertex: links.previous })
+  @item_of(Position { ring: at.ring, vertex: links.next })
+}
+
+proof fn Outline.item_of(self, edge: Position) {
+  spec item = @first_edge_of_ring[edge.ring] + edge.vertex
+
+  require @has(edge)
+
+  claim @edges.get(item) == edge
+    and @tree.boxes.get(item) == box_of_slot(@rings[edge.ring], edge.vertex)
+}
+
+proof fn Outline.obstacles_are_near(self, edge: Position, at: Position, e: Point) {
+  spec item = @first_edge_of_ring[edge.ring] + edge.vertex
+
+  require @blocks(edge, at, e)
+
+  claim @edges.get(item) == edge and @tree.boxes[item].overlaps(region_of(@path(at), e))
+
+  @item_of(edge)
+  if @beside(edge, at) is some(beside) { obstructions_are_near(beside, @path(at), e) }
+}
+
+proof fn obstructions_are_near(edge: Edge, path: Path, e: Point) {
+  require edge.obstructs(path, e)
+  require if edge.ends_at_a { edge.to == path.a }
+  require if edge.starts_at_d { edge.from == path.d }
+  claim box_of(edge.from, edge.to).overlaps(region_of(path, e))
+
+  unfold edge.obstructs(path, e)
+  boxes_show_meeting(path.a, e, edge.from, edge.to)
+  boxes_show_meeting(e, path.d, edge.from, edge.to)
+  sweeps_are_near(path, e, edge.from)
+}
+
+proof fn sweeps_are_near(path: Path, e: Point, spot: Point) {
+  claim if path.sweep(e, spot) != 0 { box_at(spot).overlaps(region_of(path, e)) }
+
+  boxes_show_crossing(path.a, path.b, spot)
+  boxes_show_crossing(path.b, path.c, spot)
+  boxes_show_crossing(path.c, path.d, spot)
+  boxes_show_crossing(path.a, e, spot)
+  boxes_show_crossing(e, path.d, spot)
+}
+
+proof fn other_boxes_stay(earlier: Ring, later: Ring, b: Size, e: Point) {
+  spec (a, c) = (earlier.slot(b).previous, earlier.slot(b).next)
+
+  require earlier.has(b), later.is_relinked_from(earlier, b, e)
+
+  claim later.has(a) and later.has(b) and not later.has(c) by { earlier.links_follow_vertices(b) }
+
+  claim every slot: Size {
+    slot == a or slot == b or slot == c or box_of_slot(later, slot) == box_of_slot(earlier, slot)
+  } by {
+    if earlier.has(slot) { earlier.links_follow_vertices(slot) }
+  }
+}
