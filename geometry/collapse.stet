@@ -209,8 +209,13 @@ pub fn Window.displacement(self, placement: Placement) -> Displacement {
   Displacement(@abc.mul(@bcd).abs(), spread.mul(@b.scale).mul(@c.scale))
 }
 
+// No machine can hold a number this long. The limit lets the queue's proofs know that comparing two
+// displacements returns.
+const most_limbs = 1 << 40
+
 // Most moves are only ever compared, so this isn't put in lowest terms until it's reported.
 pub type Displacement { top: Integer, bottom: Integer, rounded: Int }
+  where top.magnitude.limbs.size <= most_limbs and bottom.magnitude.limbs.size <= most_limbs
   claim @bottom.value() > 0
     and @rounded == rank_of(Ratio { top: @top.value(), bottom: @bottom.value() })
 
@@ -229,6 +234,8 @@ fn Displacement.new(take top: Integer, take bottom: Integer) -> Displacement {
 
 // Returns -1, 0 or 1, exactly. Rounding can make two numbers equal, but never swaps them.
 pub fn Displacement.compare(self, other: Displacement) -> Int {
+  claim never panics except ["deep recursion"]
+  claim terminates
   claim (result < 0) == @value().is_below(other.value())
   claim (result == 0) == @value().equals(other.value())
 

@@ -54,3 +54,10 @@ pub proof fn totals_join(front: [Ratio], back: [Ratio]) {
 
   if not back.is_empty() { totals_join(front, back[..back.size - 1]) }
 }
+
+pub proof fn order_chains(a: Ratio, b: Ratio, c: Ratio) {
+  require a.bottom > 0, b.bottom > 0, c.bottom > 0
+  claim if not b.is_below(a) and not c.is_below(b) {
+    not c.is_below(a) and a.is_below(c) == (a.is_below(b) or b.is_below(c))
+  }
+}

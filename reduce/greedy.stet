@@ -100,6 +100,7 @@ fn spares_pins(window: Window, placement: Placement, pins: Set<Point>) -> Bool {
 
 // Makes a move, or returns none if it's refused.
 fn try_move(edit outline: Outline, edit queue: Queue, rules: Rules, take move: Move) -> Step? {
+  proved require queue.is_current(move)
   require move.at.ring < outline.rings.size
     and outline.rings[move.at.ring].can_collapse(move.at.vertex)
   claim if result is some(step) {
