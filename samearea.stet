@@ -8,6 +8,7 @@ import ./geometry/point
 import ./geometry/polygon as polygons
 import ./geometry/ratio
 import ./reduce/greedy
+import ./reduce/promises { Request }
 
 pub type Fraction = fraction.Fraction
 pub type Point = point.Point
@@ -92,9 +93,15 @@ pub fn simplify(polygon: Polygon, target: Size, max_bits: Size, pins: [Point] = 
     }) and every step in result.steps { step.added.fits(max_bits) }
   }
 
+  // The steps lead from the polygon to the result. Each is an allowed move, reports what it did and
+  // the ground that it displaced, and leaves a polygon.
+  claim if succeeds {
+    Request { pins, max_bits }.leads(polygon.rings, result.steps, result.polygon.rings)
+  }
+
   check_limit(polygon, max_bits)
-  rules = greedy.Rules { pins: checked_pins(polygon, pins), max_bits }
-  simplified = greedy.reduce(polygon, target, rules)
+  check_pins(polygon, pins)
+  simplified = greedy.reduce(polygon, target, greedy.Rules(pins, max_bits))
   proof polygons.measurements_agree(simplified.polygon, polygon)
   simplified
 }
@@ -112,13 +119,9 @@ fn check_limit(polygon: Polygon, max_bits: Size) fails BadRequest {
 }
 
 // A pin that misses is a mistake, and the vertex that it was meant for would be free to move.
-fn checked_pins(polygon: Polygon, pins: [Point]) -> Set<Point> fails BadRequest {
+fn check_pins(polygon: Polygon, pins: [Point]) fails BadRequest {
   claim succeeds == every pin in pins {
     any ring in polygon.rings { ring.has(pin) }
-  }
-
-  claim if succeeds {
-    every pin in pins { result.has(pin) }
   }
 
   var vertices = Set<Point>()
@@ -126,6 +129,4 @@ fn checked_pins(polygon: Polygon, pins: [Point]) -> Set<Point> fails BadRequest 
   for pin in pins {
     if not vertices.has(pin) { fail :pin_is_not_a_vertex(pin) }
   }
-
-  Set.of(pins)
 }

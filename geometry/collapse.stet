@@ -149,16 +149,27 @@ pub fn Window.new_point(self, placement: Placement) -> Point {
   claim keeps_area(@a, @b, @c, @d, result)
   claim if placement == :at_b { result == @b }
   claim is_placed(@a, @b, @c, @d, placement, result)
+  claim placed(@a, @b, @c, @d, placement) returns _ and result == placed(@a, @b, @c, @d, placement)
 
-  proof unfold is_offered(@a, @b, @c, @d, placement)
+  e = placed(@a, @b, @c, @d, placement)
+  proof unfold is_placed(@a, @b, @c, @d, placement, e)
+  e
+}
+
+// The new point of a move that's offered.
+pub fn placed(a: Point, b: Point, c: Point, d: Point, placement: Placement) -> Point {
+  claim if is_offered(a, b, c, d, placement) { is_placed(a, b, c, d, placement, result) }
+
+  proof unfold is_offered(a, b, c, d, placement)
   e = match placement {
-    :at_b => @b
-    :midway => midpoint(@a, @d)
-    :on_ab => slide(@a, @b, @c, @d)
-    :on_cd => slide(@d, @c, @b, @a)
+    :at_b => b
+    :midway => midpoint(a, d)
+    :on_ab => slide(a, b, c, d)
+    :on_cd => slide(d, c, b, a)
   }
 
-  proof unfold is_placed(@a, @b, @c, @d, placement, e)
+  proof areas_reverse(a, b, c, d, e)
+  proof unfold is_placed(a, b, c, d, placement, e)
   e
 }
 

@@ -1,12 +1,17 @@
 // Makes the cheapest allowed move, again and again.
 
+part proofs/greedy
+
 import ../geometry/area { doubled_area }
-import ../geometry/collapse { Placement, Window }
+import ../geometry/collapse { Placement, Window, cost, cost_is_ground, is_offered, is_placed }
 import ../geometry/fraction { Fraction }
+import ../geometry/moves { is_safe, moved }
 import ../geometry/point { Point }
 import ../geometry/polygon { Polygon, Position, from_rings }
 import ../geometry/ratio { equality_chains }
+import ../geometry/shape { has_vertex, is_polygon }
 import ./outline { Outline }
+import ./promises { Choice, History, Request, new_point, reports }
 import ./queue { Move, Queue }
 
 // Two neighboring vertices of a ring were replaced by one.
@@ -31,7 +36,20 @@ pub type Stop =
 pub data Simplified { polygon: Polygon, steps: List<Step>, stop: Stop }
 
 // What the caller asks of every step.
-pub data Rules { pins: Set<Point>, max_bits: Size }
+pub type Rules {
+  pub readonly pins: Set<Point>,
+  pub readonly max_bits: Size,
+  listed_pins: ProofOnly<List<Point>>,
+}
+  claim every pin: Point { @pins.has(pin) == @listed_pins.has(pin) }
+
+pub fn Rules.new(pins: [Point], max_bits: Size) -> Rules {
+  claim result.request() == Request { pins, max_bits }
+
+  Rules { pins: Set.of(pins), max_bits, listed_pins: proof_only(pins) }
+}
+
+pub spec fn Rules.request(self) -> Request { Request { pins: @listed_pins, max_bits: @max_bits } }
 
 // Whether the ring `later` has the same area as `earlier`, has all its pins, and has no new vertex
 // that's over the limit.
@@ -48,9 +66,11 @@ pub fn reduce(polygon: Polygon, target: Size, rules: Rules) -> Simplified {
   claim result.steps.size <= max(polygon.exact_count() - target, 0)
   claim (result.stop == :target_reached) == (result.polygon.exact_count() <= target)
   claim every step in result.steps { step.added.fits(rules.max_bits) }
+  claim rules.request().leads(polygon.rings, result.steps, result.polygon.rings)
 
-  var outline = Outline(polygon), queue = Queue(), steps = List<Step>()
-  for at in outline.edges { offer_moves(edit queue, outline, at) }
+  var outline = Outline(polygon), steps = List<Step>()
+  var queue = first_moves(outline)
+  spec var shapes = [polygon.rings][..]
 
   excess = polygon.vertex_count() - target
   while steps.size < excess {
@@ -59,10 +79,13 @@ pub fn reduce(polygon: Polygon, target: Size, rules: Rules) -> Simplified {
     invariant outline.shape.sum(ring => ring.size) + steps.size == polygon.exact_count()
     invariant steps.size <= max(excess, 0)
     invariant every step in steps { step.added.fits(rules.max_bits) }
+    invariant rules.request().is_history(shapes, polygon.rings, steps, outline.shape)
+    invariant is_sound(queue, outline)
 
-    move = queue.pop() else break
+    (move, added) = next_move(edit queue, outline, rules) else break
     spec earlier = outline.rings
-    step = try_move(edit outline, edit queue, rules, move) else continue
+    step = make_move(edit outline, edit queue, rules, move, added)
+    spec shapes = shapes + [outline.shape]
     proof allowed_twice(
       rules,
       polygon.rings[step.ring],
@@ -74,22 +97,40 @@ pub fn reduce(polygon: Polygon, target: Size, rules: Rules) -> Simplified {
 
   stop = if steps.size >= excess { :target_reached } else { why_stuck(outline, rules.pins) }
 
-  // This checks the whole result as if it were an input, in case a step missed an obstacle.
+  // This checks the whole result as if it were an input, which is the only way to make a Polygon.
   reduced = from_rings(outline.rings.map(ring => ring.points())) catch flaw {
     panic("simplifying broke the polygon: {flaw}")
   }
 
   prove reduced.rings == outline.shape
+  prove rules.request().is_history(History { shapes }.shapes, polygon.rings, steps, reduced.rings)
   Simplified { polygon: reduced, steps, stop }
+}
+
+fn first_moves(outline: Outline) -> Queue {
+  claim is_sound(result, outline)
+
+  var queue = Queue()
+  for at in outline.edges {
+    invariant is_sound(queue, outline)
+
+    offer_moves(edit queue, outline, at)
+  }
+
+  queue
 }
 
 // Replaces the queue's moves at a position with the ones that it has now.
 fn offer_moves(edit queue: Queue, outline: Outline, at: Position) {
+  claim is_renewed(queue, old queue, outline, [at])
+
   queue.withdraw(at)
   ring = outline.rings[at.ring]
   if not ring.can_collapse(at.vertex) { return }
   window = ring.window(at.vertex)
   for placement in Placement.all {
+    invariant is_renewed(queue, old queue, outline, [at])
+
     if window.allows(placement) { queue.offer(at, placement, window.displacement(placement)) }
   }
 }
@@ -98,49 +139,80 @@ fn spares_pins(window: Window, placement: Placement, pins: Set<Point>) -> Bool {
   not pins.has(window.c) and (placement == :at_b or not pins.has(window.b))
 }
 
-// Makes a move, or returns none if it's refused.
-fn try_move(edit outline: Outline, edit queue: Queue, rules: Rules, take move: Move) -> Step? {
-  proved require queue.is_current(move)
-  require move.at.ring < outline.rings.size
-    and outline.rings[move.at.ring].can_collapse(move.at.vertex)
-  claim if result is some(step) {
-    step.ring < outline.rings.size
-      and identical(
-        outline.rings,
-        (old outline.rings).with_item_at(step.ring, outline.rings[step.ring]),
-      )
-      and outline.rings[step.ring].size == (old outline.rings)[step.ring].size - 1
-      and rules.allow((old outline.rings)[step.ring].vertices, outline.rings[step.ring].vertices)
-      and step.added.fits(rules.max_bits)
-      and outline.shape.sum(ring => ring.size) == (old outline.shape).sum(ring => ring.size) - 1
-  } else {
-    identical(outline, old outline)
+// Takes moves from the queue until one is allowed, and returns that with its new point.
+fn next_move(edit queue: Queue, outline: Outline, rules: Rules) -> (Move, Point)? {
+  proved require is_sound(queue, outline)
+  claim is_sound(queue, outline)
+  claim if result is some((move, added)) { can_make(outline, rules, move, added) }
+
+  loop {
+    invariant is_sound(queue, outline)
+
+    move = try queue.pop()
+    window = outline.rings[move.at.ring].window(move.at.vertex)
+    if not spares_pins(window, move.placement, rules.pins) { continue }
+    added = window.new_point(move.placement)
+    if not added.fits(rules.max_bits) { continue }
+    obstacle = outline.obstacle(move.at, added) else return (move, added)
+    queue.wait_for(obstacle, move)
   }
+}
+
+fn make_move(
+  edit outline: Outline,
+  edit queue: Queue,
+  rules: Rules,
+  move: Move,
+  take added: Point,
+) -> Step {
+  proved require is_sound(queue, outline) and can_make(outline, rules, move, added)
+  claim is_sound(queue, outline)
+  claim rules.request().is_step(old outline.shape, result, outline.shape)
+  claim result.ring < outline.rings.size
+    and identical(
+      outline.rings,
+      (old outline.rings).with_item_at(result.ring, outline.rings[result.ring]),
+    )
+    and rules.allow((old outline.rings)[result.ring].vertices, outline.rings[result.ring].vertices)
+    and result.added.fits(rules.max_bits)
+    and outline.shape.sum(ring => ring.size) == (old outline.shape).sum(ring => ring.size) - 1
 
   at = move.at
   ring = outline.rings[at.ring]
-  window = ring.window(at.vertex)
-  if not spares_pins(window, move.placement, rules.pins) { return none }
-  added = window.new_point(move.placement)
-  if not added.fits(rules.max_bits) { return none }
-  if outline.obstacle(at, added) is some(obstacle) {
-    queue.wait_for(obstacle, move)
-    return none
-  }
-
   (a, b, c) = (ring.previous(at.vertex), at.vertex, ring.next(at.vertex))
-  changed_windows = [ring.previous(a), a, b, c, ring.next(c)]
+  changed_windows =
+    [ring.previous(a), a, b, c, ring.next(c)].map(vertex => Position { ..at, vertex })
   step = Step {
     ring: at.ring,
-    removed: (window.b, window.c),
+    removed: (ring.point(b), ring.point(c)),
     added,
     displacement: move.displacement.fraction(),
   }
 
+  spec (earlier, stale) = (outline, queue)
+  proof what_a_move_keeps(outline, move, step.added)
+  proof outline.slots_have_vertices(at)
   outline.collapse(at, step.added)
-  for vertex in changed_windows { offer_moves(edit queue, outline, Position { ..at, vertex }) }
-  for vertex in [a, b, c] { queue.wake(Position { ..at, vertex }) }
+  proof step_is_reported(earlier, outline.shape, rules, move, step)
+  proof earlier.what_collapsing_leaves(outline, at, step.added)
+  renew(edit queue, outline, changed_windows)
+  for vertex in [a, b, c] {
+    invariant is_sound(queue, outline)
+
+    queue.wake(Position { ..at, vertex })
+  }
+
   step
+}
+
+fn renew(edit queue: Queue, outline: Outline, changed: [Position]) {
+  claim is_renewed(queue, old queue, outline, changed)
+
+  for done, at in changed {
+    invariant is_renewed(queue, old queue, outline, changed[..done])
+
+    offer_moves(edit queue, outline, at)
+  }
 }
 
 // The queue is empty, so a move that has no obstacle must have been over the limit.
@@ -161,9 +233,4 @@ fn why_stuck(outline: Outline, pins: Set<Point>) -> Stop {
   }
 
   stop
-}
-
-proof fn allowed_twice(rules: Rules, first: [Point], second: [Point], third: [Point]) {
-  require rules.allow(first, second), rules.allow(second, third)
-  claim rules.allow(first, third)
 }

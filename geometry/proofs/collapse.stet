@@ -170,3 +170,10 @@ proof fn midway_is_on_ad(a: Point, e: Point, d: Point) {
     and triangle(p, new, s) == -triangle(p, s, new)
   rescaled_is_on_line(p, s, blend(p, s.scale, s, p.scale), new)
 }
+
+proof fn areas_reverse(a: Point, b: Point, c: Point, d: Point, e: Point) {
+  claim keeps_area(d, c, b, a, e) == keeps_area(a, b, c, d, e)
+
+  spec (p, q, r, s, new) = (place(a), place(b), place(c), place(d), place(e))
+  prove doubled(s, r, q, p) == -doubled(p, q, r, s) and triangle(s, new, p) == -triangle(p, new, s)
+}

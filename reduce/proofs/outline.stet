@@ -134,3 +134,60 @@ proof fn other_boxes_stay(earlier: Ring, later: Ring, b: Size, e: Point) {
     if earlier.has(slot) { earlier.links_follow_vertices(slot) }
   }
 }
+
+// The moves whose four vertices a collapse changes, and the edges that it changes.
+pub spec fn Outline.is_near_move(self, at: Position, other: Position) -> Bool {
+  ring = @rings.get(at.ring) else return false
+  links = ring.slot(at.vertex)
+  @is_replaced(at, other)
+    or (other.ring == at.ring
+      and (other.vertex == ring.slot(links.previous).previous
+        or other.vertex == ring.slot(links.next).next))
+}
+
+pub spec fn Outline.is_replaced(self, at: Position, edge: Position) -> Bool {
+  ring = @rings.get(at.ring) else return false
+  links = ring.slot(at.vertex)
+  edge.ring == at.ring
+    and (edge.vertex == links.previous or edge.vertex == at.vertex or edge.vertex == links.next)
+}
+
+pub spec fn Outline.has_collapsed_to(self, later: Outline, at: Position, e: Point) -> Bool {
+  @can_collapse(at)
+    and later.rings.size == @rings.size
+    and identical(later.rings, @rings.with_item_at(at.ring, later.rings[at.ring]))
+    and later.rings[at.ring].is_relinked_from(@rings[at.ring], at.vertex, e)
+    and later.rings[at.ring].size == @rings[at.ring].size - 1
+}
+
+pub proof fn Outline.what_collapsing_leaves(self, later: Outline, at: Position, e: Point) {
+  require @has_collapsed_to(later, at, e)
+
+  claim every other: Position {
+    if not @is_near_move(at, other) {
+      later.can_collapse(other) == @can_collapse(other)
+        and (not @has(other) or later.path(other) == @path(other))
+    }
+  } by {
+    @far_moves_stay(later, at, e, other)
+  }
+}
+
+proof fn Outline.far_moves_stay(self, later: Outline, at: Position, e: Point, other: Position) {
+  require @has_collapsed_to(later, at, e), not @is_near_move(at, other)
+  claim later.has(other) == @has(other) and later.can_collapse(other) == @can_collapse(other)
+  claim if @has(other) { later.path(other) == @path(other) }
+
+  spec ring = @rings[at.ring]
+  spec (links, far) = (ring.slot(at.vertex), ring.slot(other.vertex))
+  if other.ring == at.ring and @has(other) {
+    ring.links_follow_vertices(at.vertex)
+    ring.links_follow_vertices(links.previous)
+    ring.links_follow_vertices(links.next)
+    ring.links_follow_vertices(ring.slot(links.next).next)
+    ring.links_follow_vertices(other.vertex)
+    ring.links_follow_vertices(far.next)
+    ring.links_follow_vertices(far.previous)
+    prove ring.size > 4
+  }
+}

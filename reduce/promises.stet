@@ -1,0 +1,99 @@
+// What `simplify` promises about its steps, in terms of plain rings. None of this is compiled.
+
+import ../geometry/collapse { Placement, is_offered, is_placed, placed }
+import ../geometry/ground { displaces }
+import ../geometry/moves { Path, can_move, is_safe, moved, path_at }
+import ../geometry/point { Point }
+import ../geometry/polygon { Position }
+import ../geometry/shape { is_polygon }
+import ./greedy { Step }
+
+pub spec data Request { pins: List<Point>, max_bits: Int }
+
+// A move, whose b is at `at`.
+pub spec data Choice { at: Position, placement: Placement }
+
+// The rings before the first step, and after each one.
+pub spec data History { shapes: List<List<List<Point>>> }
+
+// Whether making the steps in order turns the rings `first` into `last`, by way of polygons.
+pub spec fn Request.leads(self, first: [List<Point>], steps: [Step], last: [List<Point>]) -> Bool {
+  any history: History { @is_history(history.shapes, first, steps, last) }
+}
+
+pub spec fn Request.is_history(
+  self,
+  shapes: [List<List<Point>>],
+  first: [List<Point>],
+  steps: [Step],
+  last: [List<Point>],
+) -> Bool {
+  shapes.size == steps.size + 1
+    and shapes[0] == first
+    and shapes[steps.size] == last
+    and every at, step in steps { @is_step(shapes[at], step, shapes[at + 1]) }
+}
+
+pub spec fn Request.is_step(
+  self,
+  earlier: [List<Point>],
+  step: Step,
+  later: [List<Point>],
+) -> Bool {
+  opaque
+
+  is_polygon(later) and any choice: Choice {
+    @allows(earlier, choice) and reports(earlier, choice, step, later)
+  }
+}
+
+// Whether a step and the rings after it are just what a move does.
+pub spec fn reports(
+  earlier: [List<Point>],
+  choice: Choice,
+  step: Step,
+  later: [List<Point>],
+) -> Bool {
+  if not can_move(earlier, choice.at) { return false }
+  path = path_at(earlier[choice.at.ring], choice.at.vertex)
+  step.ring == choice.at.ring
+    and step.removed == (path.b, path.c)
+    and new_point(path, choice.placement) == step.added
+    and is_placed(path.a, path.b, path.c, path.d, choice.placement, step.added)
+    and displaces(path.a, path.b, path.c, path.d, step.added, step.displacement.value())
+    and later == moved(earlier, choice.at, step.added)
+}
+
+// Whether a move spares the pins, is within the limit and is safe.
+pub spec fn Request.allows(self, rings: [List<Point>], choice: Choice) -> Bool {
+  if not can_move(rings, choice.at) { return false }
+  path = path_at(rings[choice.at.ring], choice.at.vertex)
+  @permits(path, choice.placement) and is_safe_choice(rings, choice)
+}
+
+pub spec fn is_safe_choice(rings: [List<Point>], choice: Choice) -> Bool {
+  can_move(rings, choice.at)
+    and new_point(path_at(rings[choice.at.ring], choice.at.vertex), choice.placement) is some(e)
+    and is_safe(rings, choice.at, e)
+}
+
+pub spec fn Request.permits(self, path: Path, placement: Placement) -> Bool {
+  @leaves_free(path, placement) and new_point(path, placement) is some(e) and e.fits(@max_bits)
+}
+
+// Whether there's such a move, and it takes away no pinned vertex.
+pub spec fn Request.leaves_free(self, path: Path, placement: Placement) -> Bool {
+  is_offered(path.a, path.b, path.c, path.d, placement)
+    and not @pins.has(path.c)
+    and (placement == :at_b or not @pins.has(path.b))
+}
+
+// This is the code's point, since only the library's gcd can say what its lowest terms are. The
+// claim of `placed` says where it is. It's none only if working it out would panic.
+pub spec fn new_point(path: Path, placement: Placement) -> Point? {
+  if placed(path.a, path.b, path.c, path.d, placement) returns _ {
+    placed(path.a, path.b, path.c, path.d, placement)
+  } else {
+    none
+  }
+}
