@@ -93,10 +93,15 @@ pub fn simplify(polygon: Polygon, target: Size, max_bits: Size, pins: [Point] = 
     }) and every step in result.steps { step.added.fits(max_bits) }
   }
 
-  // The steps lead from the polygon to the result. Each is an allowed move, reports what it did and
-  // the ground that it displaced, and leaves a polygon.
+  // The steps lead from the polygon to the result. Each is the best allowed move, reports what it
+  // did and the ground that it displaced, and leaves a polygon.
   claim if succeeds {
     Request { pins, max_bits }.leads(polygon.rings, result.steps, result.polygon.rings)
+  }
+
+  // It stops short of the target only when no move is allowed.
+  claim if succeeds and result.stop != :target_reached {
+    Request { pins, max_bits }.allows_no_move(result.polygon.rings)
   }
 
   check_limit(polygon, max_bits)

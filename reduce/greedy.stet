@@ -11,8 +11,8 @@ import ../geometry/polygon { Polygon, Position, from_rings }
 import ../geometry/ratio { equality_chains }
 import ../geometry/shape { has_vertex, is_polygon }
 import ./outline { Outline }
-import ./promises { Choice, History, Request, new_point, reports }
-import ./queue { Move, Queue }
+import ./promises { Choice, History, Request, cost_of, goes_before, new_point, reports }
+import ./queue { Move, Queue, precedes }
 
 // Two neighboring vertices of a ring were replaced by one.
 pub data Step {
@@ -67,6 +67,7 @@ pub fn reduce(polygon: Polygon, target: Size, rules: Rules) -> Simplified {
   claim (result.stop == :target_reached) == (result.polygon.exact_count() <= target)
   claim every step in result.steps { step.added.fits(rules.max_bits) }
   claim rules.request().leads(polygon.rings, result.steps, result.polygon.rings)
+  claim result.stop == :target_reached or rules.request().allows_no_move(result.polygon.rings)
 
   var outline = Outline(polygon), steps = List<Step>()
   var queue = first_moves(outline)
@@ -80,7 +81,8 @@ pub fn reduce(polygon: Polygon, target: Size, rules: Rules) -> Simplified {
     invariant steps.size <= max(excess, 0)
     invariant every step in steps { step.added.fits(rules.max_bits) }
     invariant rules.request().is_history(shapes, polygon.rings, steps, outline.shape)
-    invariant is_sound(queue, outline)
+    invariant is_sound(queue, outline) and waits_are_blocked(queue, outline, [])
+    invariant is_complete(queue, outline, rules, [])
 
     (move, added) = next_move(edit queue, outline, rules) else break
     spec earlier = outline.rings
@@ -108,28 +110,28 @@ pub fn reduce(polygon: Polygon, target: Size, rules: Rules) -> Simplified {
 }
 
 fn first_moves(outline: Outline) -> Queue {
-  claim is_sound(result, outline)
+  claim is_sound(result, outline) and waits_are_blocked(result, outline, [])
+  claim every at: Position { has_every_move(result, outline, at) }
 
   var queue = Queue()
-  for at in outline.edges {
-    invariant is_sound(queue, outline)
-
-    offer_moves(edit queue, outline, at)
-  }
-
+  renew(edit queue, outline, outline.edges)
+  prove every at: Position { has_every_move(queue, outline, at) } by { outline.item_of(at) }
   queue
 }
 
 // Replaces the queue's moves at a position with the ones that it has now.
 fn offer_moves(edit queue: Queue, outline: Outline, at: Position) {
-  claim is_renewed(queue, old queue, outline, [at])
+  claim is_renewed(queue, old queue, outline, [at]) and has_every_move(queue, outline, at)
 
   queue.withdraw(at)
   ring = outline.rings[at.ring]
   if not ring.can_collapse(at.vertex) { return }
   window = ring.window(at.vertex)
-  for placement in Placement.all {
+  for done, placement in Placement.all {
     invariant is_renewed(queue, old queue, outline, [at])
+    invariant every each in Placement.all[..done] {
+      not is_offered(window.a, window.b, window.c, window.d, each) or queue.holds(at, each)
+    }
 
     if window.allows(placement) { queue.offer(at, placement, window.displacement(placement)) }
   }
@@ -141,20 +143,41 @@ fn spares_pins(window: Window, placement: Placement, pins: Set<Point>) -> Bool {
 
 // Takes moves from the queue until one is allowed, and returns that with its new point.
 fn next_move(edit queue: Queue, outline: Outline, rules: Rules) -> (Move, Point)? {
-  proved require is_sound(queue, outline)
-  claim is_sound(queue, outline)
-  claim if result is some((move, added)) { can_make(outline, rules, move, added) }
+  proved require is_sound(queue, outline) and waits_are_blocked(queue, outline, [])
+  proved require is_complete(queue, outline, rules, [])
+  claim is_sound(queue, outline) and waits_are_blocked(queue, outline, [])
+  claim if result is some((move, added)) {
+    can_make(outline, rules, move, added)
+      and rules.request().is_best(outline.shape, choice_of(outline, move))
+      and is_complete(queue, outline, rules, [move.at])
+  } else {
+    rules.request().allows_no_move(outline.shape)
+  }
 
   loop {
-    invariant is_sound(queue, outline)
+    invariant is_sound(queue, outline) and waits_are_blocked(queue, outline, [])
+    invariant is_complete(queue, outline, rules, [])
 
-    move = try queue.pop()
+    spec earlier = queue
+    move = queue.pop() else {
+      proof empty_queue_allows_no_move(earlier, outline, rules)
+      return none
+    }
+
+    prove keeps_all_but(queue, earlier, move)
     window = outline.rings[move.at.ring].window(move.at.vertex)
     if not spares_pins(window, move.placement, rules.pins) { continue }
     added = window.new_point(move.placement)
     if not added.fits(rules.max_bits) { continue }
-    obstacle = outline.obstacle(move.at, added) else return (move, added)
+    obstacle = outline.obstacle(move.at, added) else {
+      proof first_move_is_best(earlier, outline, rules, move, added)
+      return (move, added)
+    }
+
+    spec (popped, blocked) = (queue, move)
     queue.wait_for(obstacle, move)
+    prove queue.is_waiting(obstacle, blocked) and queue.holds(blocked.at, blocked.placement)
+    prove keeps_all_but(queue, popped, blocked)
   }
 }
 
@@ -165,8 +188,12 @@ fn make_move(
   move: Move,
   take added: Point,
 ) -> Step {
-  proved require is_sound(queue, outline) and can_make(outline, rules, move, added)
-  claim is_sound(queue, outline)
+  proved require can_make(outline, rules, move, added)
+  proved require rules.request().is_best(outline.shape, choice_of(outline, move))
+  proved require is_sound(queue, outline) and waits_are_blocked(queue, outline, [])
+  proved require is_complete(queue, outline, rules, [move.at])
+  claim is_sound(queue, outline) and waits_are_blocked(queue, outline, [])
+  claim is_complete(queue, outline, rules, [])
   claim rules.request().is_step(old outline.shape, result, outline.shape)
   claim result.ring < outline.rings.size
     and identical(
@@ -182,6 +209,7 @@ fn make_move(
   (a, b, c) = (ring.previous(at.vertex), at.vertex, ring.next(at.vertex))
   changed_windows =
     [ring.previous(a), a, b, c, ring.next(c)].map(vertex => Position { ..at, vertex })
+  changed_edges = [a, b, c].map(vertex => Position { ..at, vertex })
   step = Step {
     ring: at.ring,
     removed: (ring.point(b), ring.point(c)),
@@ -194,12 +222,17 @@ fn make_move(
   proof outline.slots_have_vertices(at)
   outline.collapse(at, step.added)
   proof step_is_reported(earlier, outline.shape, rules, move, step)
-  proof earlier.what_collapsing_leaves(outline, at, step.added)
   renew(edit queue, outline, changed_windows)
-  for vertex in [a, b, c] {
-    invariant is_sound(queue, outline)
+  proof renewing_catches_up(
+    stale, queue, earlier, outline, rules, at, step.added, changed_windows, changed_edges,
+  )
+  for done, edge in changed_edges {
+    invariant is_sound(queue, outline) and is_complete(queue, outline, rules, [])
+    invariant waits_are_blocked(queue, outline, changed_edges[done..])
 
-    queue.wake(Position { ..at, vertex })
+    spec asleep = queue
+    queue.wake(edge)
+    proof waking_loses_nothing(queue, asleep, edge)
   }
 
   step
@@ -207,11 +240,15 @@ fn make_move(
 
 fn renew(edit queue: Queue, outline: Outline, changed: [Position]) {
   claim is_renewed(queue, old queue, outline, changed)
+  claim every at in changed { has_every_move(queue, outline, at) }
 
   for done, at in changed {
     invariant is_renewed(queue, old queue, outline, changed[..done])
+    invariant every each in changed[..done] { has_every_move(queue, outline, each) }
 
+    spec earlier = queue
     offer_moves(edit queue, outline, at)
+    proof renewing_keeps_the_rest(queue, earlier, outline, [at])
   }
 }
 

@@ -1,10 +1,11 @@
 // What `simplify` promises about its steps, in terms of plain rings. None of this is compiled.
 
-import ../geometry/collapse { Placement, is_offered, is_placed, placed }
+import ../geometry/collapse { Placement, cost, is_offered, is_placed, placed }
 import ../geometry/ground { displaces }
 import ../geometry/moves { Path, can_move, is_safe, moved, path_at }
 import ../geometry/point { Point }
 import ../geometry/polygon { Position }
+import ../geometry/ratio { Ratio }
 import ../geometry/shape { is_polygon }
 import ./greedy { Step }
 
@@ -43,7 +44,7 @@ pub spec fn Request.is_step(
   opaque
 
   is_polygon(later) and any choice: Choice {
-    @allows(earlier, choice) and reports(earlier, choice, step, later)
+    @is_best(earlier, choice) and reports(earlier, choice, step, later)
   }
 }
 
@@ -61,7 +62,33 @@ pub spec fn reports(
     and new_point(path, choice.placement) == step.added
     and is_placed(path.a, path.b, path.c, path.d, choice.placement, step.added)
     and displaces(path.a, path.b, path.c, path.d, step.added, step.displacement.value())
+    and step.displacement.value().equals(cost_of(earlier, choice))
     and later == moved(earlier, choice.at, step.added)
+}
+
+pub spec fn Request.is_best(self, rings: [List<Point>], choice: Choice) -> Bool {
+  opaque
+
+  @allows(rings, choice) and every other: Choice {
+    not (@allows(rings, other) and goes_before(rings, other, choice))
+  }
+}
+
+// The least ground comes first, and then the earliest ring, vertex and placement.
+pub spec fn goes_before(rings: [List<Point>], a: Choice, b: Choice) -> Bool {
+  (first, second) = (cost_of(rings, a), cost_of(rings, b))
+  if not first.equals(second) { return first.is_below(second) }
+  (a.at.ring, a.at.vertex, Int(a.placement)) < (b.at.ring, b.at.vertex, Int(b.placement))
+}
+
+pub spec fn cost_of(rings: [List<Point>], choice: Choice) -> Ratio {
+  if not can_move(rings, choice.at) { return Ratio { top: 0, bottom: 1 } }
+  path = path_at(rings[choice.at.ring], choice.at.vertex)
+  cost(path.a, path.b, path.c, path.d, choice.placement)
+}
+
+pub spec fn Request.allows_no_move(self, rings: [List<Point>]) -> Bool {
+  every choice: Choice { not @allows(rings, choice) }
 }
 
 // Whether a move spares the pins, is within the limit and is safe.

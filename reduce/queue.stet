@@ -35,6 +35,15 @@ pub spec fn Queue.is_waiting(self, obstacle: Position, move: Move) -> Bool {
     and moves.has(move)
 }
 
+// Whether there's a move like this, either ready or set aside.
+pub spec fn Queue.holds(self, at: Position, placement: Placement) -> Bool {
+  any move: Move { move.at == at and move.placement == placement and @has(move) }
+}
+
+pub spec fn Queue.has(self, move: Move) -> Bool {
+  @is_ready(move) or any obstacle: Position { @is_waiting(obstacle, move) }
+}
+
 pub spec fn Queue.is_current(self, move: Move) -> Bool { @versions.get(move.at) == move.version }
 
 pub spec fn Queue.waits_like(self, other: Queue) -> Bool {

@@ -79,7 +79,7 @@ proof fn Outline.region_of_move(self, at: Position, e: Point, region: Bounds) {
   @item_of(Position { ring: at.ring, vertex: links.next })
 }
 
-proof fn Outline.item_of(self, edge: Position) {
+pub proof fn Outline.item_of(self, edge: Position) {
   spec item = @first_edge_of_ring[edge.ring] + edge.vertex
 
   require @has(edge)
@@ -170,6 +170,36 @@ pub proof fn Outline.what_collapsing_leaves(self, later: Outline, at: Position, 
     }
   } by {
     @far_moves_stay(later, at, e, other)
+  }
+
+  claim every other: Position {
+    every edge: Position {
+      @is_near_move(at, other)
+        or @is_replaced(at, edge)
+        or later.beside(edge, other) == @beside(edge, other)
+    }
+  } by {
+    @far_edges_stay(later, at, e, other, edge)
+  }
+}
+
+proof fn Outline.far_edges_stay(
+  self,
+  later: Outline,
+  at: Position,
+  e: Point,
+  other: Position,
+  edge: Position,
+) {
+  require @has_collapsed_to(later, at, e), not @is_near_move(at, other), not @is_replaced(at, edge)
+  claim later.beside(edge, other) == @beside(edge, other)
+
+  spec ring = @rings[at.ring]
+  ring.links_follow_vertices(at.vertex)
+  if edge.ring == at.ring and @has(edge) { ring.links_follow_vertices(edge.vertex) }
+  if other.ring == at.ring and @has(other) {
+    ring.links_follow_vertices(other.vertex)
+    ring.links_follow_vertices(ring.slot(other.vertex).next)
   }
 }
 
