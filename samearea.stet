@@ -99,15 +99,24 @@ pub fn simplify(polygon: Polygon, target: Size, max_bits: Size, pins: [Point] = 
     Request { pins, max_bits }.leads(polygon.rings, result.steps, result.polygon.rings)
   }
 
-  // It stops short of the target only when no move is allowed.
+  // It stops short of the target only when no move is allowed, and then gives the true reason.
   claim if succeeds and result.stop != :target_reached {
     Request { pins, max_bits }.allows_no_move(result.polygon.rings)
+      and result.stop == Request { pins, max_bits }.reason(result.polygon.rings)
+  }
+
+  // It doesn't blame the pins while a ring that has none could lose a vertex.
+  claim if succeeds and result.stop == :all_pinned {
+    every ring in result.polygon.rings {
+      ring.size == 3 or any pin in pins { ring.has(pin) }
+    }
   }
 
   check_limit(polygon, max_bits)
   check_pins(polygon, pins)
   simplified = greedy.reduce(polygon, target, greedy.Rules(pins, max_bits))
   proof polygons.measurements_agree(simplified.polygon, polygon)
+  proof Request { pins, max_bits }.all_pinned_needs_pins(simplified.polygon.rings)
   simplified
 }
 

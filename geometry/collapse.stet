@@ -13,10 +13,11 @@ import ./ground {
   by_formula, displaces, doubled, dropping_displaces, sliding_to_ab_displaces,
   sliding_to_cd_displaces, straightening_displaces,
 }
-import ./plane { Place, blend, place, rise, run, size, triangle }
+import ./plane { Place, Weights, blend, meet, place, rise, run, size, triangle }
 import ./point { Point, determinant, from_scaled }
 import ./ratio { Ratio }
 import ./rounding { rank, rank_of, ranks_keep_order }
+import ./segments { signed_weights_join }
 
 // Where e goes. Of two moves that displace the same ground, the earlier one here is preferred.
 pub type Placement =

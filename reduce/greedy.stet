@@ -5,13 +5,15 @@ part proofs/greedy
 import ../geometry/area { doubled_area }
 import ../geometry/collapse { Placement, Window, cost, cost_is_ground, is_offered, is_placed }
 import ../geometry/fraction { Fraction }
-import ../geometry/moves { is_safe, moved }
+import ../geometry/moves { can_move, is_safe, moved }
 import ../geometry/point { Point }
 import ../geometry/polygon { Polygon, Position, from_rings }
 import ../geometry/ratio { equality_chains }
 import ../geometry/shape { has_vertex, is_polygon }
 import ./outline { Outline }
-import ./promises { Choice, History, Request, cost_of, goes_before, new_point, reports }
+import ./promises {
+  Choice, History, Request, cost_of, goes_before, is_safe_choice, new_point, reports,
+}
 import ./queue { Move, Queue, precedes }
 
 // Two neighboring vertices of a ring were replaced by one.
@@ -68,6 +70,8 @@ pub fn reduce(polygon: Polygon, target: Size, rules: Rules) -> Simplified {
   claim every step in result.steps { step.added.fits(rules.max_bits) }
   claim rules.request().leads(polygon.rings, result.steps, result.polygon.rings)
   claim result.stop == :target_reached or rules.request().allows_no_move(result.polygon.rings)
+  claim result.stop == :target_reached
+    or result.stop == rules.request().reason(result.polygon.rings)
 
   var outline = Outline(polygon), steps = List<Step>()
   var queue = first_moves(outline)
@@ -97,7 +101,7 @@ pub fn reduce(polygon: Polygon, target: Size, rules: Rules) -> Simplified {
     steps.push(step)
   }
 
-  stop = if steps.size >= excess { :target_reached } else { why_stuck(outline, rules.pins) }
+  stop = if steps.size >= excess { :target_reached } else { why_stuck(outline, rules) }
 
   // This checks the whole result as if it were an input, which is the only way to make a Polygon.
   reduced = from_rings(outline.rings.map(ring => ring.points())) catch flaw {
@@ -253,20 +257,51 @@ fn renew(edit queue: Queue, outline: Outline, changed: [Position]) {
 }
 
 // The queue is empty, so a move that has no obstacle must have been over the limit.
-fn why_stuck(outline: Outline, pins: Set<Point>) -> Stop {
+fn why_stuck(outline: Outline, rules: Rules) -> Stop {
   claim result != :target_reached
+  claim result == rules.request().reason(outline.shape)
 
+  proof unfold rules.request().reason(outline.shape)
   if outline.rings.all(ring => ring.size == 3) { return :only_triangles }
-  var stop = Stop.all_pinned
-  for at in outline.edges {
-    ring = outline.rings[at.ring]
-    if not ring.can_collapse(at.vertex) { continue }
-    window = ring.window(at.vertex)
-    for placement in Placement.all {
-      if not (window.allows(placement) and spares_pins(window, placement, pins)) { continue }
-      if outline.obstacle(at, window.new_point(placement)) is none { return :fraction_limit }
-      stop = :would_cross
+  var has_free_move = false
+  for done, at in outline.edges {
+    invariant has_free_move
+      == any each in outline.edges[..done] { has_free_move_at(outline, rules, each) }
+    invariant every each in outline.edges[..done] { not has_safe_move_at(outline, rules, each) }
+
+    match reason_at(outline, rules, at) {
+      :fraction_limit => {
+        proof moves_by_slot(outline, rules)
+        return :fraction_limit
+      }
+      :would_cross => has_free_move = true
+      else => {}
     }
+  }
+
+  proof moves_by_slot(outline, rules)
+  if has_free_move { :would_cross } else { :all_pinned }
+}
+
+// The reason, if this position's moves were the only ones.
+fn reason_at(outline: Outline, rules: Rules, at: Position) -> Stop {
+  claim result
+    == if has_safe_move_at(outline, rules, at) {
+      Stop.fraction_limit
+    } else if has_free_move_at(outline, rules, at) {
+      Stop.would_cross
+    } else {
+      Stop.all_pinned
+    }
+
+  ring = outline.rings[at.ring]
+  var stop = Stop.all_pinned
+  if not ring.can_collapse(at.vertex) { return stop }
+  window = ring.window(at.vertex)
+  for placement in Placement.all {
+    if not (window.allows(placement) and spares_pins(window, placement, rules.pins)) { continue }
+    if outline.obstacle(at, window.new_point(placement)) is none { return :fraction_limit }
+    stop = :would_cross
   }
 
   stop

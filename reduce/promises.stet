@@ -1,13 +1,16 @@
-// What `simplify` promises about its steps, in terms of plain rings. None of this is compiled.
+// What `simplify` promises about its steps and why they stop, in terms of plain rings. None of this
+// is compiled.
 
-import ../geometry/collapse { Placement, cost, is_offered, is_placed, placed }
+import ../geometry/collapse {
+  Placement, cost, is_offered, is_placed, placed, simple_paths_have_a_move,
+}
 import ../geometry/ground { displaces }
 import ../geometry/moves { Path, can_move, is_safe, moved, path_at }
 import ../geometry/point { Point }
 import ../geometry/polygon { Position }
 import ../geometry/ratio { Ratio }
-import ../geometry/shape { is_polygon }
-import ./greedy { Step }
+import ../geometry/shape { are_rings, edges_clash, is_polygon }
+import ./greedy { Step, Stop }
 
 pub spec data Request { pins: List<Point>, max_bits: Int }
 
@@ -87,6 +90,41 @@ pub spec fn cost_of(rings: [List<Point>], choice: Choice) -> Ratio {
   cost(path.a, path.b, path.c, path.d, choice.placement)
 }
 
+// The reason to give for stopping short of the target.
+pub spec fn Request.reason(self, rings: [List<Point>]) -> Stop {
+  opaque
+
+  if every ring in rings { ring.size == 3 } { return :only_triangles }
+  if every choice: Choice { not @is_free(rings, choice) } { return :all_pinned }
+  if every choice: Choice {
+    not (@is_free(rings, choice) and is_safe_choice(rings, choice))
+  } {
+    return :would_cross
+  }
+
+  :fraction_limit
+}
+
+// Pins can't be blamed for a ring that has none: one with a vertex to spare always has a move.
+pub proof fn Request.all_pinned_needs_pins(self, rings: [List<Point>]) {
+  require are_rings(rings), is_polygon(rings)
+  claim if @reason(rings) == :all_pinned {
+    every at in 0..rings.size {
+      rings[at].size == 3 or any pin in @pins { rings[at].has(pin) }
+    }
+  } by {
+    unfold @reason(rings)
+    prove every at in 0..rings.size {
+      rings[at].size == 3 or any pin in @pins { rings[at].has(pin) }
+    } by {
+      spec (first, second) = (Position { ring: at, vertex: 0 }, Position { ring: at, vertex: 1 })
+      some_move_is_offered(rings, at)
+      prove not @is_free(rings, Choice { at: first, placement: :at_b })
+      prove every placement: Placement { not @is_free(rings, Choice { at: second, placement }) }
+    }
+  }
+}
+
 pub spec fn Request.allows_no_move(self, rings: [List<Point>]) -> Bool {
   every choice: Choice { not @allows(rings, choice) }
 }
@@ -96,6 +134,11 @@ pub spec fn Request.allows(self, rings: [List<Point>], choice: Choice) -> Bool {
   if not can_move(rings, choice.at) { return false }
   path = path_at(rings[choice.at.ring], choice.at.vertex)
   @permits(path, choice.placement) and is_safe_choice(rings, choice)
+}
+
+pub spec fn Request.is_free(self, rings: [List<Point>], choice: Choice) -> Bool {
+  can_move(rings, choice.at)
+    and @leaves_free(path_at(rings[choice.at.ring], choice.at.vertex), choice.placement)
 }
 
 pub spec fn is_safe_choice(rings: [List<Point>], choice: Choice) -> Bool {
@@ -123,4 +166,17 @@ pub spec fn new_point(path: Path, placement: Placement) -> Point? {
   } else {
     none
   }
+}
+
+proof fn some_move_is_offered(rings: [List<Point>], at: Size) {
+  spec (first, second) = (path_at(rings[at], 0), path_at(rings[at], 1))
+
+  require is_polygon(rings), at < rings.size, rings[at].size > 3
+
+  claim is_offered(first.a, first.b, first.c, first.d, :at_b) or any placement: Placement {
+    is_offered(second.a, second.b, second.c, second.d, placement)
+  }
+
+  prove not edges_clash(rings, Position { ring: at, vertex: 0 }, Position { ring: at, vertex: 2 })
+  simple_paths_have_a_move(first.a, second.a, second.b, second.c, second.d)
 }

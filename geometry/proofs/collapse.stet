@@ -177,3 +177,31 @@ proof fn areas_reverse(a: Point, b: Point, c: Point, d: Point, e: Point) {
   spec (p, q, r, s, new) = (place(a), place(b), place(c), place(d), place(e))
   prove doubled(s, r, q, p) == -doubled(p, q, r, s) and triangle(s, new, p) == -triangle(p, new, s)
 }
+
+// Either b is on a straight side, and the window before this one drops it, or this one has a move.
+pub proof fn simple_paths_have_a_move(before_a: Point, a: Point, b: Point, c: Point, d: Point) {
+  require not meet(a, b, c, d)
+  claim is_offered(before_a, a, b, c, :at_b)
+    or any placement: Placement { is_offered(a, b, c, d, placement) }
+
+  spec (p, q, r, s) = (place(a), place(b), place(c), place(d))
+  spec (abc, abd, acd, bcd) =
+    (triangle(p, q, r), triangle(p, q, s), triangle(p, r, s), triangle(q, r, s))
+  if abc != 0 and bcd != 0 and abd == 0 and acd == 0 {
+    unfold meet(a, b, c, d)
+    prove blend(p, bcd, q, -acd) == blend(r, -abd, s, abc)
+    signed_weights_join(Weights { a: bcd, b: -acd, c: -abd, d: abc }, p, q, r, s)
+  }
+
+  prove is_offered(before_a, a, b, c, :at_b)
+      or is_offered(a, b, c, d, :at_b)
+      or is_offered(a, b, c, d, :midway)
+      or is_offered(a, b, c, d, :on_ab)
+      or is_offered(a, b, c, d, :on_cd) by {
+    unfold is_offered(before_a, a, b, c, :at_b)
+    unfold is_offered(a, b, c, d, :at_b)
+    unfold is_offered(a, b, c, d, :midway)
+    unfold is_offered(a, b, c, d, :on_ab)
+    unfold is_offered(a, b, c, d, :on_cd)
+  }
+}

@@ -272,6 +272,55 @@ proof fn renewing_catches_up(
   renewing_keeps_the_rest(queue, stale, outline, windows)
 }
 
+spec fn has_free_move_at(outline: Outline, rules: Rules, at: Position) -> Bool {
+  outline.can_collapse(at)
+    and any placement: Placement { rules.request().leaves_free(outline.path(at), placement) }
+}
+
+spec fn has_safe_move_at(outline: Outline, rules: Rules, at: Position) -> Bool {
+  outline.can_collapse(at) and any placement: Placement {
+    rules.request().leaves_free(outline.path(at), placement)
+      and new_point(outline.path(at), placement) is some(e)
+      and is_safe(outline.shape, outline.in_shape(at), e)
+  }
+}
+
+// Going through the slots comes to every move of the plain rings, and no others.
+proof fn moves_by_slot(outline: Outline, rules: Rules) {
+  spec (request, shape) = (rules.request(), outline.shape)
+
+  claim every at: Position {
+    (if has_free_move_at(outline, rules, at) {
+      any choice: Choice { request.is_free(shape, choice) }
+    })
+      and if has_safe_move_at(outline, rules, at) {
+        any choice: Choice {
+          request.is_free(shape, choice) and is_safe_choice(shape, choice)
+        }
+      }
+  } by {
+    outline.slots_have_vertices(at)
+    prove every placement: Placement {
+      choice = Choice { at: outline.in_shape(at), placement }
+      request.is_free(shape, choice)
+        == (outline.can_collapse(at) and request.leaves_free(outline.path(at), placement))
+    }
+  }
+
+  claim every choice: Choice {
+    at = outline.in_slots(choice.at)
+    if request.is_free(shape, choice) {
+      outline.edges.has(at)
+        and has_free_move_at(outline, rules, at)
+        and (has_safe_move_at(outline, rules, at) or not is_safe_choice(shape, choice))
+    }
+  } by {
+    outline.vertices_have_slots(choice.at)
+    outline.slots_have_vertices(outline.in_slots(choice.at))
+    outline.item_of(outline.in_slots(choice.at))
+  }
+}
+
 proof fn allowed_twice(rules: Rules, first: [Point], second: [Point], third: [Point]) {
   require rules.allow(first, second), rules.allow(second, third)
   claim rules.allow(first, third)
