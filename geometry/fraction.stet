@@ -21,6 +21,7 @@ pub spec fn Fraction.value(self) -> Ratio {
 
 pub fn Fraction.new(numerator: Int, denominator: Int = 1) -> Fraction {
   require denominator != 0
+  claim result.value().equals(Ratio { top: numerator, bottom: denominator })
 
   Fraction.of(Integer.from_int(numerator), Integer.from_int(denominator))
 }
@@ -67,11 +68,16 @@ pub fn Fraction.sub(self, other: Fraction) -> Fraction {
 }
 
 pub fn Fraction.mul(self, other: Fraction) -> Fraction {
+  claim result.value().equals(@value().times(other.value()))
+
   Fraction.of(@numerator.mul(other.numerator), @denominator.mul(other.denominator))
 }
 
 // Returns none if `other` is zero.
 pub fn Fraction.div(self, other: Fraction) -> Fraction? {
+  claim (result is none) == (other.value().top == 0)
+  claim if result is some(quotient) { quotient.value().times(other.value()).equals(@value()) }
+
   if other.numerator.is_zero() { return none }
   Fraction.of(@numerator.mul(other.denominator), @denominator.mul(other.numerator))
 }
@@ -90,6 +96,7 @@ pub fn Fraction.abs(self) -> Fraction {
 
 // Returns -1, 0 or 1, as this fraction is less than, equal to or greater than `other`.
 pub fn Fraction.compare(self, other: Fraction) -> Int {
+  claim -1 <= result <= 1
   claim (result == 0) == @value().equals(other.value())
   claim (result < 0) == @value().is_below(other.value())
 

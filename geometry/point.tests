@@ -20,3 +20,16 @@ test "an area is exact, and its sign is the ring's direction" {
   expect signed_area(ring) == Fraction(5, 6)
   expect signed_area(ring.reversed()) == Fraction(-5, 6)
 }
+
+// Pins are found by `==`, and the limit counts bits, so both rely on the library's unproved gcd.
+test "a long common factor is taken out too" (x: Int, y: Int, factor: u32, power: u8) {
+  common = Integer.from_int(Int(factor) + 1).pow(Int(power))
+  (long_x, long_y) = (Integer.from_int(x).pow(9), Integer.from_int(y).pow(9))
+
+  // This has no factor in common with long_x.
+  scale = long_x.abs().add_int(1)
+  point = from_scaled(long_x.mul(common), long_y.mul(common), scale.mul(common))
+  expect (point.scaled_x, point.scaled_y, point.scale) == (long_x, long_y, scale)
+  fraction = Fraction.of(long_x.mul(common), scale.mul(common))
+  expect (fraction.numerator, fraction.denominator) == (long_x, scale)
+}

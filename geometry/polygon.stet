@@ -53,11 +53,29 @@ pub Flaw is Shown {
   }
 }
 
+// Whether the rings really have a flaw, in the place that it names.
+pub spec fn Flaw.is_true_of(self, rings: [List<Point>]) -> Bool {
+  match self {
+    :too_few_vertices(at) => rings.get(at) is some(ring) and ring.size < 3
+    :repeated_vertex(at) => has_vertex(rings, at)
+      and rings[at.ring][at.vertex] == rings[at.ring][after(at.vertex, rings[at.ring].size)]
+    :edges_touch(first, second) => edges_clash(rings, first, second)
+    :hole_outside(hole) => hole > 0 and starts_inside(rings, hole, 0) == false
+    :hole_in_hole(inner, outer) =>
+      inner > 0 and outer > 0 and inner != outer and starts_inside(rings, inner, outer) == true
+  }
+}
+
+spec fn starts_inside(rings: [List<Point>], ring: Int, container: Int) -> Bool? {
+  windings(try rings.get(container), try (try rings.get(ring)).first()) != 0
+}
+
 // A ring may run in either direction, and doesn't repeat its first vertex at the end.
 pub fn Polygon.new(take outer: List<Point>, take holes: List<List<Point>> = []) -> Polygon
     fails Flaw {
   claim succeeds == is_polygon([outer] + holes)
   claim if succeeds { result.rings == [outer] + holes }
+  claim if fails flaw { flaw.is_true_of([outer] + holes) }
 
   from_rings([outer] + holes)
 }
@@ -66,6 +84,7 @@ pub fn from_rings(take rings: List<List<Point>>) -> Polygon fails Flaw {
   require rings.size >= 1
   claim succeeds == is_polygon(rings)
   claim if succeeds { result.rings == old rings }
+  claim if fails flaw { flaw.is_true_of(rings) }
 
   if rings.find_where(ring => ring.size < 3) is some(ring) { fail :too_few_vertices(ring) }
   check_edges(rings)
@@ -221,6 +240,7 @@ fn following(vertex: Size, size: Size) -> Size {
 fn check_edges(rings: [List<Point>]) fails Flaw {
   proved require every ring in rings { ring.size >= 3 }
   claim succeeds == edges_are_apart(rings)
+  claim if fails flaw { flaw.is_true_of(rings) }
 
   edges = positions(rings)
   for edge in edges {
@@ -273,6 +293,7 @@ fn clash(rings: [List<Point>], first: Position, second: Position) -> Bool {
 fn check_holes(rings: [List<Point>]) fails Flaw {
   proved require rings.size >= 1 and every ring in rings { ring.size >= 3 }
   claim succeeds == every hole in 1..rings.size { is_in_place(rings, hole, rings[hole][0]) }
+  claim if fails flaw { flaw.is_true_of(rings) }
 
   if rings.size == 1 { return }
   starts = BoundsTree(rings.map(ring => Bounds.at(ring[0])))

@@ -10,6 +10,10 @@ pub spec fn Ratio.plus(self, other: Ratio) -> Ratio {
   Ratio { top: @top * other.bottom + other.top * @bottom, bottom: @bottom * other.bottom }
 }
 
+pub spec fn Ratio.times(self, other: Ratio) -> Ratio {
+  Ratio { top: @top * other.top, bottom: @bottom * other.bottom }
+}
+
 pub spec fn Ratio.negated(self) -> Ratio { Ratio { top: -@top, bottom: @bottom } }
 pub spec fn Ratio.minus(self, other: Ratio) -> Ratio { @plus(other.negated()) }
 pub spec fn Ratio.halved(self) -> Ratio { Ratio { top: @top, bottom: 2 * @bottom } }

@@ -105,6 +105,8 @@ pub fn reduce(polygon: Polygon, target: Size, rules: Rules) -> Simplified {
 
   // This checks the whole result as if it were an input, which is the only way to make a Polygon.
   reduced = from_rings(outline.rings.map(ring => ring.points())) catch flaw {
+    // This shows that the check can't fail.
+    prove false
     panic("simplifying broke the polygon: {flaw}")
   }
 
