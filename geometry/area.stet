@@ -3,7 +3,7 @@
 part proofs/area
 
 import ./point { Point }
-import ./ratio { Ratio, equality_chains, sizes_of_equals, sums_of_equals, total, totals_join }
+import ./ratio { Ratio, equality_chains, sums_of_equals, total, totals_join }
 
 // An edge's term in the shoelace formula, x1 * y2 - x2 * y1. A ring's terms add up to twice its
 // signed area.

@@ -7,7 +7,7 @@
 part proofs/bounds, proofs/boxes
 
 import sorted
-import ./plane { Place, Weights, blend, crossing, meet, passes_upward, place, rise, run }
+import ./plane { Place, Weights, blend, crossing, meet, passes_upward, place, rise }
 import ./point { Point }
 import ./ratio { Ratio }
 import ./rounding { rank, rank_of, ranks_keep_order, to_float }
@@ -111,10 +111,8 @@ pub fn BoundsTree.new(boxes: [Bounds]) -> BoundsTree {
 
   if node_of_item.has(0) { panic("grouping loses no item") }
 
-  spec filled = nodes
   for node in reverse 1..leaves {
     invariant every done in node..leaves { covers_children(nodes, done) }
-    invariant every leaf in leaves..2 * leaves { nodes[leaf] == filled[leaf] }
 
     nodes[node] = nodes[2 * node].union(nodes[2 * node + 1])
   }
@@ -157,14 +155,10 @@ pub fn BoundsTree.set(edit self, item: Size, bounds: Bounds) {
   var node = @node_of_item[item]
   @nodes[node] = bounds
   @boxes = proof_only(@boxes.with_item_at(item, bounds))
-  spec changed = @nodes
   while node > 1 {
-    invariant 1 <= node < @nodes.size and @nodes.size == changed.size
     invariant every other in 1..@nodes.size / 2 {
       other == node / 2 or covers_children(@nodes, other)
     }
-
-    invariant every leaf in @nodes.size / 2..@nodes.size { @nodes[leaf] == changed[leaf] }
 
     node /= 2
     @nodes[node] = @nodes[2 * node].union(@nodes[2 * node + 1])
@@ -181,7 +175,6 @@ pub fn BoundsTree.near(self, region: Bounds) -> List<Size> {
   var found = List<Size>(), pending: List<Size> = [1]
   while pending.pop() is some(node) {
     invariant every each in pending { 1 <= each < @nodes.size }
-    invariant every item in found { item < @boxes.size and @boxes[item].overlaps(region) }
     invariant every item in 0..@boxes.size {
       if @boxes[item].overlaps(region) {
         found.count_of(item) + ways_to(@node_of_item[item], pending) == 1

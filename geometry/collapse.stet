@@ -90,8 +90,9 @@ pub proof fn cost_is_ground(
   claim displaces(a, b, c, d, e, ground)
 
   unfold is_offered(a, b, c, d, placement)
-  unfold is_placed(a, b, c, d, placement, e)
   unfold cost(a, b, c, d, placement)
+
+  // Each placement has its own shape of ground.
   if placement == :at_b { dropping_displaces(a, b, c, d, ground) }
   if placement == :on_ab { sliding_to_ab_displaces(a, b, c, d, e, ground) }
   if placement == :on_cd { sliding_to_cd_displaces(a, b, c, d, e, ground) }
@@ -153,7 +154,6 @@ pub fn Window.new_point(self, placement: Placement) -> Point {
   claim placed(@a, @b, @c, @d, placement) returns _ and result == placed(@a, @b, @c, @d, placement)
 
   e = placed(@a, @b, @c, @d, placement)
-  proof unfold is_placed(@a, @b, @c, @d, placement, e)
   e
 }
 
@@ -170,7 +170,6 @@ pub fn placed(a: Point, b: Point, c: Point, d: Point, placement: Placement) -> P
   }
 
   proof areas_reverse(a, b, c, d, e)
-  proof unfold is_placed(a, b, c, d, placement, e)
   e
 }
 
@@ -252,7 +251,6 @@ pub fn Displacement.compare(self, other: Displacement) -> Int {
   claim (result == 0) == @value().equals(other.value())
 
   proof ranks_keep_order(@value(), other.value())
-  proof ranks_keep_order(other.value(), @value())
   if @rounded != other.rounded {
     return if @rounded < other.rounded { -1 } else { 1 }
   }

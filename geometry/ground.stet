@@ -5,7 +5,7 @@ part proofs/ground
 import ./area { keeps_area }
 import ./plane { Place, Weights, blend, place, sign, size, triangle }
 import ./point { Point }
-import ./ratio { Ratio, equality_chains, sums_of_equals }
+import ./ratio { Ratio, equality_chains }
 import ./segments { signed_weights_join }
 
 // Whether `ground` is the area between the paths a-b-c-d and a-e-d, counting both sides as

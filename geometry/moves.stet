@@ -4,7 +4,7 @@
 part proofs/moves
 
 import ./area { after, before }
-import ./plane { crossing, doubles_back, ends_lead_on, meet, meeting_is_mutual }
+import ./plane { crossing, doubles_back, ends_lead_on, meet }
 import ./point { Point }
 import ./polygon { Position, clashing_is_mutual, ring_stays_on_one_side }
 import ./shape {
@@ -55,7 +55,6 @@ pub proof fn safe_moves_leave_a_polygon(rings: [List<Point>], at: Position, e: P
   require are_rings(rings), is_polygon(rings), is_safe(rings, at, e)
   claim can_move(rings, at) and is_polygon(moved(rings, at, e))
 
-  unfold is_safe(rings, at, e)
   spec later = moved(rings, at, e)
   prove every hole in 1..rings.size {
     every vertex in 0..later[hole].size { is_in_place(later, hole, later[hole][vertex]) }
@@ -118,7 +117,6 @@ pub proof fn obstacles_are_unsafe(rings: [List<Point>], at: Position, e: Point, 
   require are_rings(rings), can_move(rings, at), is_in_the_way(rings, at, e, edge)
   claim not is_safe(rings, at, e)
 
-  unfold is_safe(rings, at, e)
   what_is_in_the_way(rings, at, e, edge)
 }
 
@@ -127,7 +125,6 @@ pub proof fn clear_moves_are_safe(rings: [List<Point>], at: Position, e: Point) 
   require every edge: Position { not is_in_the_way(rings, at, e, edge) }
   claim is_safe(rings, at, e)
 
-  unfold is_safe(rings, at, e)
   prove every first: Position {
     every second: Position { not edges_clash(moved(rings, at, e), first, second) }
   } by {

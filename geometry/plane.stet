@@ -88,8 +88,6 @@ pub proof fn meeting_is_mutual(a: Point, b: Point, c: Point, d: Point) {
 pub proof fn shared_ends_meet(a: Point, b: Point, c: Point) {
   claim meet(a, b, b, c) and meet(b, c, b, b)
 
-  unfold meet(a, b, b, c)
-  unfold meet(b, c, b, b)
   prove Weights { a: 0, b: 1, c: 1, d: 0 }.join(place(a), place(b), place(b), place(c))
   prove Weights { a: 1, b: 0, c: 1, d: 0 }.join(place(b), place(c), place(b), place(b))
 }
@@ -99,9 +97,6 @@ pub proof fn ends_lead_on(a: Point, b: Point, end: Point, other: Point) {
   spec (p, q, r, s) = (place(a), place(b), place(end), place(other))
   claim if meet(a, b, end, end) { meet(a, b, end, other) and meet(a, b, other, end) }
 
-  unfold meet(a, b, end, end)
-  unfold meet(a, b, end, other)
-  unfold meet(a, b, other, end)
   prove every weights: Weights {
     if weights.join(p, q, r, r) { meet(a, b, end, other) and meet(a, b, other, end) }
   } by {

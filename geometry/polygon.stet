@@ -2,16 +2,14 @@
 
 part proofs/polygon
 
-import ./area {
-  after, doubled_area, enclosed_area, enclosed_areas_agree, net_area, net_areas_agree,
-}
+import ./area { after, doubled_area, enclosed_area, net_area, net_areas_agree }
 import ./bounds {
   Bounds, BoundsTree, box_at, box_of, boxes_show_crossing, boxes_show_meeting, is_above, nowhere,
 }
 import ./fraction { Fraction }
-import ./plane { crossing, doubles_back, meet, meeting_is_mutual, shared_ends_meet }
+import ./plane { crossing, meet, meeting_is_mutual, shared_ends_meet }
 import ./point { Point, signed_area }
-import ./ratio { equality_chains, equals_of_equals, sizes_of_equals, sums_of_equals }
+import ./ratio { sums_of_equals }
 import ./segments { beside, crossings_differ_by_sides, folds_back, touches, winding }
 import ./shape {
   crossings, edges_are_apart, edges_clash, has_vertex, is_in_place, is_polygon, windings,
@@ -111,7 +109,6 @@ pub fn Polygon.ring_area(self, ring: Size) -> Fraction {
   claim result.value().equals(enclosed_area(@rings[ring]))
 
   signed = signed_area(@rings[ring])
-  proof sizes_of_equals(signed.value(), doubled_area(@rings[ring]).halved())
   signed.abs()
 }
 
@@ -132,11 +129,6 @@ pub fn Polygon.area(self) -> Fraction {
       net_area(@rings[..hole]),
       exact.negated(),
     )
-    proof equality_chains(
-      area.value(),
-      so_far.minus(hole_area.value()),
-      net_area(@rings[..hole + 1]),
-    )
   }
 
   area
@@ -153,25 +145,12 @@ pub proof fn measurements_agree(polygon: Polygon, other: Polygon) {
     if polygon.ring_area(at) returns one and other.ring_area(at) returns two {
       one.value().equals(two.value())
     }
-  } by {
-    enclosed_areas_agree(polygon.rings[at], other.rings[at])
-    if polygon.ring_area(at) returns one and other.ring_area(at) returns two {
-      equals_of_equals(
-        one.value(),
-        enclosed_area(polygon.rings[at]),
-        enclosed_area(other.rings[at]),
-        two.value(),
-      )
-    }
   }
 
   claim if polygon.area() returns one and other.area() returns two {
     one.value().equals(two.value())
   } by {
     net_areas_agree(polygon.rings, other.rings)
-    if polygon.area() returns one and other.area() returns two {
-      equals_of_equals(one.value(), net_area(polygon.rings), net_area(other.rings), two.value())
-    }
   }
 }
 
@@ -184,12 +163,7 @@ pub fn positions(rings: [List<Point>]) -> List<Position> {
     invariant all.size == vertices_before(rings, ring)
     invariant lists_vertices_before(rings, all, ring, 0)
 
-    for vertex in 0..points.size {
-      invariant all.size == vertices_before(rings, ring) + vertex
-      invariant lists_vertices_before(rings, all, ring, vertex)
-
-      all.push(Position { ring, vertex })
-    }
+    for vertex in 0..points.size { all.push(Position { ring, vertex }) }
   }
 
   all
@@ -253,6 +227,7 @@ fn check_edges(rings: [List<Point>]) fails Flaw {
 
   tree = BoundsTree(edge_bounds(rings, edges))
   for at, edge in edges {
+    // Each pair is tried from its earlier edge.
     invariant every first in 0..at {
       every second in first + 1..edges.size { not edges_clash(rings, edges[first], edges[second]) }
     }
@@ -268,7 +243,6 @@ fn check_edges(rings: [List<Point>]) fails Flaw {
 
     prove every second in at + 1..edges.size { not edges_clash(rings, edge, edges[second]) } by {
       clashing_boxes_overlap(rings, edge, edges[second])
-      prove nearby.has(second) or not tree.boxes[second].overlaps(tree.boxes[at])
     }
   }
 
@@ -339,7 +313,6 @@ fn rings_inside(rings: [List<Point>], container: Size, starts: BoundsTree) -> Se
     nearby = starts.near(strip)
     spec earlier = totals
     for done, other in nearby {
-      invariant every each, _ in totals { each < rings.size and each != container }
       invariant every each in 0..rings.size {
         each == container
           or (totals.get(each) else 0)
@@ -369,7 +342,6 @@ fn rings_inside(rings: [List<Point>], container: Size, starts: BoundsTree) -> Se
 
   var inside = Set<Size>()
   for other, total in totals {
-    invariant every each in inside { each < rings.size }
     invariant every each in 0..rings.size {
       inside.has(each) == (not _rest.has(each) and (totals.get(each) else 0) != 0)
     }

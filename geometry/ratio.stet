@@ -35,33 +35,13 @@ pub proof fn equality_chains(a: Ratio, b: Ratio, c: Ratio) {
   claim a.equals(c)
 }
 
-pub proof fn equals_of_equals(a: Ratio, b: Ratio, c: Ratio, d: Ratio) {
-  require b.bottom != 0, c.bottom != 0, a.equals(b), b.equals(c), d.equals(c)
-  claim a.equals(d)
-
-  equality_chains(a, b, c)
-  equality_chains(a, c, d)
-}
-
 pub proof fn sums_of_equals(a: Ratio, b: Ratio, other_a: Ratio, other_b: Ratio) {
   require a.equals(other_a), b.equals(other_b)
   claim a.plus(b).equals(other_a.plus(other_b))
-}
-
-pub proof fn sizes_of_equals(a: Ratio, b: Ratio) {
-  require a.bottom > 0, b.bottom > 0, a.equals(b)
-  claim a.abs().equals(b.abs())
 }
 
 pub proof fn totals_join(front: [Ratio], back: [Ratio]) {
   claim total(front + back) == total(front).plus(total(back))
 
   if not back.is_empty() { totals_join(front, back[..back.size - 1]) }
-}
-
-pub proof fn order_chains(a: Ratio, b: Ratio, c: Ratio) {
-  require a.bottom > 0, b.bottom > 0, c.bottom > 0
-  claim if not b.is_below(a) and not c.is_below(b) {
-    not c.is_below(a) and a.is_below(c) == (a.is_below(b) or b.is_below(c))
-  }
 }

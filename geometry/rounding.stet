@@ -73,8 +73,6 @@ pub proof fn ranks_keep_order(low: Ratio, high: Ratio) {
   require low.bottom > 0, high.bottom > 0
   claim if not high.is_below(low) { rank_of(low) <= rank_of(high) }
 
-  unfold rank_of(low)
-  unfold rank_of(high)
   if not high.is_below(low) {
     if low.top >= 0 { sizes_keep_order(low, high) }
     if high.top < 0 { sizes_keep_order(high.negated(), low.negated()) }

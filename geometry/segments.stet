@@ -2,7 +2,6 @@
 
 part proofs/segments, proofs/crossings
 
-import ./area { scaled_triangle }
 import ./plane {
   Place, Weights, blend, crossing, doubles_back, meet, place, rise, run, sign, size, triangle,
 }

@@ -5,15 +5,12 @@ part proofs/greedy
 import ../geometry/area { doubled_area }
 import ../geometry/collapse { Placement, Window, cost, cost_is_ground, is_offered, is_placed }
 import ../geometry/fraction { Fraction }
-import ../geometry/moves { can_move, is_safe, moved }
+import ../geometry/moves { is_safe, moved }
 import ../geometry/point { Point }
 import ../geometry/polygon { Polygon, Position, from_rings }
-import ../geometry/ratio { equality_chains }
 import ../geometry/shape { has_vertex, is_polygon }
 import ./outline { Outline }
-import ./promises {
-  Choice, History, Request, cost_of, goes_before, is_safe_choice, new_point, reports,
-}
+import ./promises { Choice, Request, goes_before, is_safe_choice, new_point, reports }
 import ./queue { Move, Queue, precedes }
 
 // Two neighboring vertices of a ring were replaced by one.
@@ -79,14 +76,14 @@ pub fn reduce(polygon: Polygon, target: Size, rules: Rules) -> Simplified {
 
   excess = polygon.vertex_count() - target
   while steps.size < excess {
-    invariant outline.rings.size == polygon.rings.size
     invariant every at, ring in outline.rings { rules.allow(polygon.rings[at], ring.vertices) }
     invariant outline.shape.sum(ring => ring.size) + steps.size == polygon.exact_count()
-    invariant steps.size <= max(excess, 0)
-    invariant every step in steps { step.added.fits(rules.max_bits) }
     invariant rules.request().is_history(shapes, polygon.rings, steps, outline.shape)
-    invariant is_sound(queue, outline) and waits_are_blocked(queue, outline, [])
-    invariant is_complete(queue, outline, rules, [])
+
+    // The queue has every move that might be made, and sets one aside only while it's blocked.
+    invariant is_sound(queue, outline)
+      and waits_are_blocked(queue, outline, [])
+      and is_complete(queue, outline, rules, [])
 
     (move, added) = next_move(edit queue, outline, rules) else break
     spec earlier = outline.rings
@@ -111,7 +108,6 @@ pub fn reduce(polygon: Polygon, target: Size, rules: Rules) -> Simplified {
   }
 
   prove reduced.rings == outline.shape
-  prove rules.request().is_history(History { shapes }.shapes, polygon.rings, steps, reduced.rings)
   Simplified { polygon: reduced, steps, stop }
 }
 
@@ -121,7 +117,6 @@ fn first_moves(outline: Outline) -> Queue {
 
   var queue = Queue()
   renew(edit queue, outline, outline.edges)
-  prove every at: Position { has_every_move(queue, outline, at) } by { outline.item_of(at) }
   queue
 }
 
@@ -250,7 +245,6 @@ fn renew(edit queue: Queue, outline: Outline, changed: [Position]) {
 
   for done, at in changed {
     invariant is_renewed(queue, old queue, outline, changed[..done])
-    invariant every each in changed[..done] { has_every_move(queue, outline, each) }
 
     spec earlier = queue
     offer_moves(edit queue, outline, at)

@@ -4,7 +4,6 @@
 
 part proofs/outline
 
-import ../geometry/area { after, before }
 import ../geometry/bounds {
   Bounds, BoundsTree, box_at, box_of, boxes_show_crossing, boxes_show_meeting, nowhere,
 }
@@ -98,10 +97,7 @@ pub fn Outline.obstacle(self, at: Position, e: Point) -> Position? {
     }
   }
 
-  prove every edge: Position { not @blocks(edge, at, e) } by {
-    @obstacles_are_near(edge, at, e)
-    prove nearby.has(@first_edge_of_ring[edge.ring] + edge.vertex)
-  }
+  prove every edge: Position { not @blocks(edge, at, e) } by { @obstacles_are_near(edge, at, e) }
 
   proof @unblocked_moves_are_safe(at, e)
   none
@@ -125,7 +121,6 @@ fn Outline.is_blocked_by(self, edge: Position, at: Position, e: Point) -> Bool {
 
   ends_at_a = is_own and end == a_slot
   starts_at_d = is_own and edge.vertex == d_slot
-  proof unfold Edge { from, to, is_own, ends_at_a, starts_at_d }.obstructs(@path(at), e)
   meets_ae = if ends_at_a { folds_back(from, a, e) } else { touches(a, e, from, to) }
   meets_ed = if starts_at_d { folds_back(e, d, to) } else { touches(e, d, from, to) }
   if meets_ae or meets_ed { return true }

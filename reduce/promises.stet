@@ -113,7 +113,6 @@ pub proof fn Request.all_pinned_needs_pins(self, rings: [List<Point>]) {
       rings[at].size == 3 or any pin in @pins { rings[at].has(pin) }
     }
   } by {
-    unfold @reason(rings)
     prove every at in 0..rings.size {
       rings[at].size == 3 or any pin in @pins { rings[at].has(pin) }
     } by {

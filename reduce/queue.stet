@@ -2,7 +2,6 @@
 
 import ../geometry/collapse { Displacement, Placement }
 import ../geometry/polygon { Position }
-import ../geometry/ratio { Ratio, order_chains }
 
 pub data Move { at: Position, placement: Placement, displacement: Displacement, version: Int }
 
@@ -180,18 +179,4 @@ pub spec fn precedes(a: Move, b: Move) -> Bool {
   Int(a.placement) < Int(b.placement)
 }
 
-proof fn is_an_order(moves: [Move]) {
-  claim is_strict_weak_order(moves, comes_first)
-
-  prove every a in moves {
-    every b in moves {
-      every c in moves {
-        (if precedes(a, b) and precedes(b, c) { precedes(a, c) })
-          and (if precedes(a, c) { precedes(a, b) or precedes(b, c) })
-      }
-    }
-  } by {
-    order_chains(a.displacement.value(), b.displacement.value(), c.displacement.value())
-    order_chains(c.displacement.value(), b.displacement.value(), a.displacement.value())
-  }
-}
+proof fn is_an_order(moves: [Move]) { claim is_strict_weak_order(moves, comes_first) }

@@ -174,7 +174,6 @@ pub proof fn Ring.links_follow_vertices(self, slot: Size) {
 
   @every_vertex_has_a_slot(after(at, @size))
   @every_vertex_has_a_slot(before(at, @size))
-  @every_vertex_has_a_slot(after(after(at, @size), @size))
 }
 
 pub proof fn Ring.every_vertex_has_a_slot(self, index: Int) {

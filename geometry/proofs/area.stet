@@ -112,20 +112,12 @@ pub proof fn collapse_keeps_area(ring: [Point], b: Int, e: Point) {
   collapse_at_front(turned, e)
 }
 
-pub proof fn enclosed_areas_agree(ring: [Point], other: [Point]) {
-  require doubled_area(ring).equals(doubled_area(other))
-  claim enclosed_area(ring).equals(enclosed_area(other))
-
-  sizes_of_equals(doubled_area(ring).halved(), doubled_area(other).halved())
-}
-
 pub proof fn net_areas_agree(rings: [List<Point>], others: [List<Point>]) {
   require rings.size == others.size
   require every at in 0..rings.size { doubled_area(rings[at]).equals(doubled_area(others[at])) }
   claim net_area(rings).equals(net_area(others))
 
   spec last = rings.size - 1
-  if last >= 0 { enclosed_areas_agree(rings[last], others[last]) }
   if last > 0 {
     net_areas_agree(rings[..last], others[..last])
     sums_of_equals(

@@ -28,10 +28,7 @@ proof fn overlaps_pass_up(nodes: [Bounds], leaf: Int, node: Int, region: Bounds)
   claim node < nodes.size and nodes[node].overlaps(region)
   decreases leaf
 
-  if leaf != node {
-    prove covers_children(nodes, leaf / 2)
-    overlaps_pass_up(nodes, leaf / 2, node, region)
-  }
+  if leaf != node { overlaps_pass_up(nodes, leaf / 2, node, region) }
 }
 
 proof fn what_is_under(nodes: [Bounds], node: Int, region: Bounds) {

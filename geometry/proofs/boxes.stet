@@ -6,7 +6,6 @@ pub proof fn boxes_show_meeting(a: Point, b: Point, c: Point, d: Point) {
   spec (p, q, r, s) = (place(a), place(b), place(c), place(d))
   claim if meet(a, b, c, d) { box_of(a, b).overlaps(box_of(c, d)) }
 
-  unfold meet(a, b, c, d)
   prove every weights: Weights {
     if weights.join(p, q, r, s) { box_of(a, b).overlaps(box_of(c, d)) }
   } by {
@@ -30,7 +29,6 @@ pub proof fn boxes_show_crossing(from: Point, to: Point, spot: Point) {
     crossing(from, to, spot) == Int(is_above(to, spot)) - Int(is_above(from, spot))
   }
 
-  unfold crossing(from, to, spot)
   boxes_show_passing(from, to, spot)
   boxes_show_passing(to, from, spot)
 }
@@ -81,9 +79,6 @@ proof fn averages_are_between(a: Ratio, p: Int, b: Ratio, q: Int) {
   claim min(rank_of(a), rank_of(b)) <= rank_of(average) <= max(rank_of(a), rank_of(b))
 
   spec gap = b.top * a.bottom - a.top * b.bottom
-  prove average.bottom > 0
-  prove average.top * a.bottom - a.top * average.bottom == q * gap
-  prove b.top * average.bottom - average.top * b.bottom == p * gap
   if gap >= 0 {
     ranks_keep_order(a, average)
     ranks_keep_order(average, b)

@@ -82,25 +82,7 @@ proof fn slide_ends_on_ab(
 
   claim triangle(p, q, place(e)) == 0
 
-  slid_is_on_ab(p, q, r, s, slid, triangle(p, q, r), weight)
   rescaled_is_on_line(p, q, slid, place(e))
-}
-
-proof fn slid_is_on_ab(a: Place, b: Place, c: Place, d: Place, slid: Place, abc: Int, weight: Int) {
-  spec along = Place { x: run(d, b), y: rise(d, b), scale: 0 }
-
-  require abc == triangle(a, b, c), weight == triangle(a, b, d) * b.scale
-  require slid == blend(c, weight, along, abc)
-
-  claim triangle(a, b, slid) == 0
-
-  blended_triangle(a, b, c, weight, along, abc)
-  prove triangle(a, b, along) == -triangle(a, b, d) * b.scale
-}
-
-proof fn blended_triangle(a: Place, b: Place, c: Place, c_weight: Int, d: Place, d_weight: Int) {
-  claim triangle(a, b, blend(c, c_weight, d, d_weight))
-    == c_weight * triangle(a, b, c) + d_weight * triangle(a, b, d)
 }
 
 proof fn rescaled_is_on_line(a: Place, b: Place, first: Place, second: Place) {
@@ -108,9 +90,6 @@ proof fn rescaled_is_on_line(a: Place, b: Place, first: Place, second: Place) {
   require second.x * first.scale == first.x * second.scale,
     second.y * first.scale == first.y * second.scale
   claim triangle(a, b, second) == 0
-
-  blended_triangle(a, b, second, first.scale, first, -second.scale)
-  prove blend(second, first.scale, first, -second.scale) == Place { x: 0, y: 0, scale: 0 }
 }
 
 // The cost in the terms that `Window.displacement` has it in.
@@ -164,18 +143,11 @@ proof fn midway_is_on_ad(a: Point, e: Point, d: Point) {
 
   claim triangle(p, new, s) == 0
 
-  blended_triangle(p, s, p, s.scale, s, p.scale)
-  prove triangle(p, s, p) == 0
-    and triangle(p, s, s) == 0
-    and triangle(p, new, s) == -triangle(p, s, new)
   rescaled_is_on_line(p, s, blend(p, s.scale, s, p.scale), new)
 }
 
 proof fn areas_reverse(a: Point, b: Point, c: Point, d: Point, e: Point) {
   claim keeps_area(d, c, b, a, e) == keeps_area(a, b, c, d, e)
-
-  spec (p, q, r, s, new) = (place(a), place(b), place(c), place(d), place(e))
-  prove doubled(s, r, q, p) == -doubled(p, q, r, s) and triangle(s, new, p) == -triangle(p, new, s)
 }
 
 // Either b is on a straight side, and the window before this one drops it, or this one has a move.
@@ -188,20 +160,6 @@ pub proof fn simple_paths_have_a_move(before_a: Point, a: Point, b: Point, c: Po
   spec (abc, abd, acd, bcd) =
     (triangle(p, q, r), triangle(p, q, s), triangle(p, r, s), triangle(q, r, s))
   if abc != 0 and bcd != 0 and abd == 0 and acd == 0 {
-    unfold meet(a, b, c, d)
-    prove blend(p, bcd, q, -acd) == blend(r, -abd, s, abc)
     signed_weights_join(Weights { a: bcd, b: -acd, c: -abd, d: abc }, p, q, r, s)
-  }
-
-  prove is_offered(before_a, a, b, c, :at_b)
-      or is_offered(a, b, c, d, :at_b)
-      or is_offered(a, b, c, d, :midway)
-      or is_offered(a, b, c, d, :on_ab)
-      or is_offered(a, b, c, d, :on_cd) by {
-    unfold is_offered(before_a, a, b, c, :at_b)
-    unfold is_offered(a, b, c, d, :at_b)
-    unfold is_offered(a, b, c, d, :midway)
-    unfold is_offered(a, b, c, d, :on_ab)
-    unfold is_offered(a, b, c, d, :on_cd)
   }
 }

@@ -26,8 +26,6 @@ pub proof fn crossings_differ_by_sides(a: Point, b: Point, p: Point, q: Point) {
   require not meet(a, b, p, q)
   claim crossing(a, b, p) - crossing(a, b, q) == beside(p, q, b) - beside(p, q, a)
 
-  unfold beside(p, q, a)
-  unfold beside(p, q, b)
   turns_show_meeting(a, b, p, q)
   turn_shows_crossing(a, b, p)
   turn_shows_crossing(a, b, q)
@@ -77,13 +75,7 @@ spec fn can_add_up(a: Int, b: Int, sum: Int) -> Bool { (a != 0 and a == -b) or s
 proof fn signs_of_sum(a: Int, b: Int, c: Int, d: Int, e: Int, f: Int) {
   require a * b + c * d == e * f
   claim can_add_up(times(sign(a), sign(b)), times(sign(c), sign(d)), times(sign(e), sign(f)))
-
-  sign_of_product(a, b)
-  sign_of_product(c, d)
-  sign_of_product(e, f)
 }
-
-proof fn sign_of_product(a: Int, b: Int) { claim sign(a * b) == times(sign(a), sign(b)) }
 
 proof fn sides_by_signs(
   abp: Int,

@@ -14,8 +14,6 @@ pub spec fn by_formula(a: Place, b: Place, c: Place, d: Place) -> Ratio {
 pub proof fn dropping_displaces(a: Point, b: Point, c: Point, d: Point, ground: Ratio) {
   require triangle(place(b), place(c), place(d)) == 0, ground.top == 0
   claim displaces(a, b, c, d, b, ground)
-
-  unfold displaces(a, b, c, d, b, ground)
 }
 
 pub proof fn straightening_displaces(
@@ -33,7 +31,6 @@ pub proof fn straightening_displaces(
 
   claim displaces(a, b, c, d, e, ground)
 
-  unfold displaces(a, b, c, d, e, ground)
   formula_is_surrounded(p, q, r, s, ground)
 }
 
@@ -52,7 +49,6 @@ pub proof fn sliding_to_ab_displaces(
 
   claim displaces(a, b, c, d, e, ground)
 
-  unfold displaces(a, b, c, d, e, ground)
   slide_is_surrounded(p, q, r, s, new, ground)
 }
 
@@ -71,7 +67,6 @@ pub proof fn sliding_to_cd_displaces(
 
   claim displaces(a, b, c, d, e, ground)
 
-  unfold displaces(a, b, c, d, e, ground)
   prove triangle(s, r, q) == -triangle(q, r, s) and triangle(r, q, p) == -triangle(p, q, r)
   prove doubled(s, r, q, p) == -doubled(p, q, r, s) and triangle(s, new, p) == -triangle(p, new, s)
   slide_is_surrounded(s, r, q, p, new, ground)
@@ -99,9 +94,6 @@ proof fn slide_is_surrounded(a: Place, b: Place, c: Place, d: Place, e: Place, g
   other_diagonal(e, b, c, d)
   prove ebd != 0
   fans_agree(a, b, c, d, e)
-  prove ebc * abd == ebd * abc
-  prove ebc != 0
-  sizes_multiply(ebc, abd, ebd, abc)
   formulas_agree(size(abc), size(abd), size(ebc), size(ebd), size(bcd), b.scale, c.scale, d.scale)
   equality_chains(ground, by_formula(a, b, c, d), by_formula(e, b, c, d))
   formula_is_surrounded(e, b, c, d, ground)
@@ -119,13 +111,6 @@ proof fn other_diagonal(p: Place, q: Place, r: Place, s: Place) {
 proof fn fans_agree(a: Place, b: Place, c: Place, d: Place, e: Place) {
   claim triangle(e, b, c) * triangle(a, b, d) - triangle(e, b, d) * triangle(a, b, c)
     == triangle(a, b, e) * triangle(b, c, d)
-}
-
-proof fn sizes_multiply(a: Int, b: Int, c: Int, d: Int) {
-  require a * b == c * d or a * b == -c * d
-  claim size(a) * size(b) == size(c) * size(d)
-
-  prove size(a) * size(b) == size(a * b) and size(c) * size(d) == size(c * d)
 }
 
 proof fn formulas_agree(abc: Int, abd: Int, ebc: Int, ebd: Int, bcd: Int, b: Int, c: Int, d: Int) {
@@ -146,7 +131,6 @@ proof fn formula_is_surrounded(p: Place, q: Place, r: Place, s: Place, ground: R
 
   claim surrounds(p, q, r, s, ground)
 
-  other_diagonal(p, q, r, s)
   opposite_signs(pqr, s.scale, prs, q.scale)
   opposite_signs(pqs, r.scale, qrs, p.scale)
   spec spread = size(pqr) * s.scale + size(pqs) * r.scale
@@ -154,7 +138,6 @@ proof fn formula_is_surrounded(p: Place, q: Place, r: Place, s: Place, ground: R
   if sign(pqs) != -sign(pqr) {
     spec weights = Weights { a: size(prs), b: size(pqs), c: size(pqr), d: size(qrs) }
     spec knot = blend(q, weights.a, r, weights.b)
-    prove blend(q, -prs, r, pqs) == blend(s, pqr, p, -qrs)
     signed_weights_join(Weights { a: -prs, b: pqs, c: pqr, d: -qrs }, q, r, s, p)
     knot_triangles(p, q, r, s, weights.a, weights.b)
     prove knot.scale == spread
@@ -172,11 +155,9 @@ proof fn formula_is_surrounded(p: Place, q: Place, r: Place, s: Place, ground: R
       area_of(p, q, knot),
       area_of(knot, r, s),
     )
-    prove weights.join(q, r, s, p) and ground.equals(area_of(p, q, knot).plus(area_of(knot, r, s)))
   } else {
     spec weights = Weights { a: size(qrs), b: size(prs), c: size(pqs), d: size(pqr) }
     spec knot = blend(p, weights.a, q, weights.b)
-    prove blend(p, qrs, q, -prs) == blend(r, -pqs, s, pqr)
     signed_weights_join(Weights { a: qrs, b: -prs, c: -pqs, d: pqr }, p, q, r, s)
     knot_triangles(s, p, q, r, weights.a, weights.b)
     prove knot.scale == spread and triangle(s, p, q) == pqs
@@ -194,7 +175,6 @@ proof fn formula_is_surrounded(p: Place, q: Place, r: Place, s: Place, ground: R
       area_of(s, p, knot),
       area_of(knot, q, r),
     )
-    prove weights.join(p, q, r, s) and ground.equals(area_of(s, p, knot).plus(area_of(knot, q, r)))
   }
 }
 
@@ -210,16 +190,6 @@ proof fn knot_triangles(p: Place, q: Place, r: Place, s: Place, q_weight: Int, r
 
   claim size(triangle(p, q, knot)) == r_weight * size(triangle(p, q, r))
   claim size(triangle(knot, r, s)) == q_weight * size(triangle(q, r, s))
-
-  prove triangle(p, q, knot) == r_weight * triangle(p, q, r)
-  prove triangle(knot, r, s) == q_weight * triangle(q, r, s)
-  size_scales(r_weight, triangle(p, q, r))
-  size_scales(q_weight, triangle(q, r, s))
-}
-
-proof fn size_scales(factor: Int, number: Int) {
-  require factor >= 0
-  claim size(factor * number) == factor * size(number)
 }
 
 proof fn halves_add_up(
@@ -241,8 +211,6 @@ proof fn halves_add_up(
   require first == Ratio { top: pqs * pqr, bottom: 2 * p * q * spread }
   require second == Ratio { top: prs * qrs, bottom: 2 * spread * r * s }
   claim ground.equals(first.plus(second))
-
-  two_halves(ground, Ratio { top: pqr * qrs, bottom: spread * q * r }, first, second)
 }
 
 proof fn other_halves_add_up(
@@ -264,21 +232,4 @@ proof fn other_halves_add_up(
   require first == Ratio { top: prs * pqs, bottom: 2 * s * p * spread }
   require second == Ratio { top: qrs * pqr, bottom: 2 * spread * q * r }
   claim ground.equals(first.plus(second))
-
-  prove (prs * q) * (pqs * r) == (pqr * s) * (qrs * p)
-
-  two_halves(ground, Ratio { top: pqr * qrs, bottom: spread * q * r }, first, second)
-}
-
-proof fn two_halves(ground: Ratio, whole: Ratio, first: Ratio, second: Ratio) {
-  require whole.bottom != 0,
-    ground.equals(whole),
-    whole.halved().equals(first),
-    whole.halved().equals(second)
-  claim ground.equals(first.plus(second))
-
-  spec both = whole.halved().plus(whole.halved())
-  sums_of_equals(whole.halved(), whole.halved(), first, second)
-  equality_chains(whole, both, first.plus(second))
-  equality_chains(ground, whole, first.plus(second))
 }

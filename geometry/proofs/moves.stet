@@ -22,24 +22,6 @@ spec fn position_of_a(rings: [List<Point>], at: Position) -> Position {
   Position { ring: at.ring, vertex: before(at.vertex, rings[at.ring].size) }
 }
 
-proof fn edge_after_move(rings: [List<Point>], at: Position, e: Point, edge: Position) {
-  spec (later, now) = (moved(rings, at, e), kept(rings, at, edge))
-  spec (ring, path) = (rings[edge.ring], path_at(rings[at.ring], at.vertex))
-
-  require are_rings(rings), can_move(rings, at), is_kept(rings, at, edge)
-
-  claim has_vertex(later, now) and later[edge.ring].size == ring.size - Int(edge.ring == at.ring)
-  claim later[edge.ring][now.vertex] == if edge == at { e } else { ring[edge.vertex] }
-  claim later[edge.ring][after(now.vertex, later[edge.ring].size)]
-    == if edge == at {
-      path.d
-    } else if edge == position_of_a(rings, at) {
-      e
-    } else {
-      ring[after(edge.vertex, ring.size)]
-    }
-}
-
 proof fn what_is_in_the_way(rings: [List<Point>], at: Position, e: Point, edge: Position) {
   spec (later, now) = (moved(rings, at, e), kept(rings, at, edge))
   spec (ring, path) = (rings[at.ring], path_at(rings[at.ring], at.vertex))
@@ -53,32 +35,8 @@ proof fn what_is_in_the_way(rings: [List<Point>], at: Position, e: Point, edge: 
       or (edge.ring != at.ring
         and windings(collapsed(ring, at.vertex, e), from) != windings(ring, from)))
 
-  edge_after_move(rings, at, e, edge)
-  edge_after_move(rings, at, e, at)
-  edge_after_move(rings, at, e, position_of_a(rings, at))
   windings_after_move(ring, at.vertex, e, from)
-  if edge_beside(rings, at, edge) is some(beside) {
-    unfold beside.obstructs(path, e)
-    prove beside.clashes_with_ae(path, e)
-      == edges_clash(later, kept(rings, at, position_of_a(rings, at)), now)
-    prove beside.clashes_with_ed(path, e) == edges_clash(later, kept(rings, at, at), now)
-  }
-}
-
-proof fn old_edges_after_move(
-  rings: [List<Point>],
-  at: Position,
-  e: Point,
-  first: Position,
-  second: Position,
-) {
-  require are_rings(rings), can_move(rings, at)
-  require edge_beside(rings, at, first) is not none, edge_beside(rings, at, second) is not none
-  claim edges_clash(moved(rings, at, e), kept(rings, at, first), kept(rings, at, second))
-    == edges_clash(rings, first, second)
-
-  edge_after_move(rings, at, e, first)
-  edge_after_move(rings, at, e, second)
+  if edge_beside(rings, at, edge) is some(beside) { unfold beside.obstructs(path, e) }
 }
 
 // If ae and ed ran over each other, one of them would reach the edge before a or the one after d.
@@ -97,15 +55,12 @@ proof fn new_edges_are_apart(rings: [List<Point>], at: Position, e: Point) {
   prove not is_in_the_way(rings, at, e, into_a) and not is_in_the_way(rings, at, e, from_d)
   if edge_beside(rings, at, into_a) is some(leading)
       and edge_beside(rings, at, from_d) is some(trailing) {
-    unfold leading.obstructs(path, e)
     unfold trailing.obstructs(path, e)
     ends_lead_on(path.a, e, path.d, trailing.to)
     ends_lead_on(e, path.d, path.a, leading.from)
   }
 
   prove not doubles_back(path.a, e, path.d)
-  edge_after_move(rings, at, e, at)
-  edge_after_move(rings, at, e, position_of_a(rings, at))
 }
 
 // Where a vertex was before a move.
@@ -142,8 +97,6 @@ proof fn edges_stay_apart(
       what_is_in_the_way(rings, at, e, other)
     } else if edge_beside(rings, at, other) is none {
       what_is_in_the_way(rings, at, e, one)
-    } else {
-      old_edges_after_move(rings, at, e, one, other)
     }
   }
 }
@@ -156,15 +109,11 @@ proof fn windings_after_move(ring: [Point], b: Int, e: Point, spot: Point) {
   spec (later, last) = (collapsed(ring, b, e), ring.size - 1)
   if b == 0 {
     same_crossings(later, 1, ring, 2, last - 2, spot)
-    unfold crossings(ring, 2, spot) 3
   } else if b == last {
     same_crossings(later, 0, ring, 1, last - 2, spot)
-    unfold crossings(ring, ring.size, spot) 3
-    unfold crossings(later, last, spot) 3
   } else {
     same_crossings(later, 0, ring, 0, b - 1, spot)
     same_crossings(later, b + 1, ring, b + 2, last - b - 1, spot)
-    unfold crossings(ring, b + 2, spot) 4
     unfold crossings(later, b + 1, spot) 3
   }
 }
@@ -212,11 +161,8 @@ proof fn hole_stays_in_place(
 
   claim is_in_place(later, hole, later[hole][vertex])
 
-  unfold is_safe(rings, at, e)
   if hole == at.ring {
     spec a = position_of_a(rings, at)
-    edge_after_move(rings, at, e, a)
-    prove is_in_place(rings, hole, rings[hole][a.vertex])
     prove every other in 0..rings.size {
       other == hole
         or windings(rings[other], later[hole][vertex])
@@ -225,7 +171,5 @@ proof fn hole_stays_in_place(
       ring_stays_on_one_side(later, hole, vertex, other)
       ring_stays_on_one_side(later, hole, kept(rings, at, a).vertex, other)
     }
-  } else {
-    prove is_in_place(rings, hole, rings[hole][vertex])
   }
 }

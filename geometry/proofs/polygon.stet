@@ -74,16 +74,12 @@ proof fn later_edges_are_enough(rings: [List<Point>], edges: [Position]) {
     every second: Position { not edges_clash(rings, first, second) }
   } by {
     clashing_is_mutual(rings, first, second)
-    prove edges.get(index_of(rings, first)) == first
-      and edges.get(index_of(rings, second)) == second
   }
 }
 
 proof fn no_repeats(items: [Size], at: Int) {
   require 0 <= at < items.size, items.count_of(items[at]) <= 1
   claim not items[..at].has(items[at])
-
-  prove items == items[..at] + [items[at]] + items[at + 1..]
 }
 
 // `rings_inside` doesn't count crossings for a spot that's to the left of the whole ring.

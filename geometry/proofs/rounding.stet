@@ -34,7 +34,6 @@ proof fn divisions_commute(number: Int, a: Int, b: Int) {
   claim number / a / b == number / b / a
 
   big.division_by_product(number, a, b)
-  big.division_by_product(number, b, a)
 }
 
 proof fn squeezing_drops_bits(units: Int, dropped: Int) {
@@ -43,10 +42,7 @@ proof fn squeezing_drops_bits(units: Int, dropped: Int) {
   claim squeezed(units) == squeezed(units / power(2, dropped)) + dropped * leading_one
   decreases dropped
 
-  if dropped > 0 {
-    big.division_by_product(units, power(2, dropped - 1), 2)
-    squeezing_drops_bits(units, dropped - 1)
-  }
+  if dropped > 0 { squeezing_drops_bits(units, dropped - 1) }
 }
 
 proof fn squeezing_keeps_order(low: Int, high: Int) {
@@ -64,15 +60,12 @@ proof fn quotients_keep_order(low: Ratio, high: Ratio, factor: Int) {
   spec whole = low.top * factor / low.bottom
   prove whole * low.bottom * high.bottom <= low.top * factor * high.bottom
   prove low.top * factor * high.bottom <= high.top * factor * low.bottom
-  prove whole * high.bottom <= high.top * factor
 }
 
 proof fn sizes_keep_order(low: Ratio, high: Ratio) {
   require low.bottom > 0, high.bottom > 0, low.top >= 0, not high.is_below(low)
   claim high.top >= 0
   claim squeezed(in_units(low.top, low.bottom)) <= squeezed(in_units(high.top, high.bottom))
-
-  prove high.top >= 0
 
   quotients_keep_order(low, high, power(2, places))
   squeezing_keeps_order(in_units(low.top, low.bottom), in_units(high.top, high.bottom))

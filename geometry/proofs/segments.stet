@@ -29,7 +29,6 @@ proof fn turns_show_meeting(a: Point, b: Point, c: Point, d: Point) {
   spec (p, q, r, s) = (place(a), place(b), place(c), place(d))
   claim meet(a, b, c, d) == turns_say_so(p, q, r, s)
 
-  unfold meet(a, b, c, d)
   prove every weights: Weights {
     if weights.join(p, q, r, s) { turns_say_so(p, q, r, s) }
   } by {
@@ -46,14 +45,12 @@ proof fn turns_show_doubling_back(a: Point, b: Point, c: Point) {
 
   lying_on_is_meeting(a, b, c)
   lying_on_is_meeting(b, c, a)
-  prove triangle(q, r, p) == triangle(p, q, r)
 }
 
 proof fn lying_on_is_meeting(a: Point, b: Point, spot: Point) {
   spec (p, q, r) = (place(a), place(b), place(spot))
   claim meet(a, b, spot, spot) == lies_on(p, q, r)
 
-  unfold meet(a, b, spot, spot)
   prove every weights: Weights {
     if weights.join(p, q, r, r) { lies_on(p, q, r) }
   } by {
@@ -68,9 +65,7 @@ proof fn turn_shows_crossing(from: Point, to: Point, spot: Point) {
   spec direction = Int(rise(s, b) > 0) - Int(rise(s, a) > 0)
   claim crossing(from, to, spot) == if sign(triangle(a, b, s)) == direction { direction } else { 0 }
 
-  unfold crossing(from, to, spot)
   prove run(s, blend(a, rise(s, b), b, rise(a, s))) == s.scale * triangle(a, b, s)
-  prove run(s, blend(b, rise(s, a), a, rise(b, s))) == -s.scale * triangle(a, b, s)
 }
 
 // From the turns to a common point.
@@ -85,11 +80,9 @@ proof fn turns_give_weights(a: Place, b: Place, c: Place, d: Place) {
     weights_of_spot(a, b, c)
     prove spot_weights(a, b, c).join(a, b, c, d)
   } else if lies_on(a, b, d) {
-    weights_of_spot(a, b, d)
     spec on_ab = spot_weights(a, b, d)
     prove Weights { ..on_ab, c: 0, d: on_ab.c }.join(a, b, c, d)
   } else {
-    weights_of_spot(c, d, a)
     spec on_cd = spot_weights(c, d, a)
     prove Weights { a: on_cd.c, b: 0, c: on_cd.a, d: on_cd.b }.join(a, b, c, d)
   }
@@ -104,7 +97,6 @@ proof fn crossed_weights_join(a: Place, b: Place, c: Place, d: Place) {
 
   claim Weights { a: size(cdb), b: size(cda), c: size(abd), d: size(abc) }.join(a, b, c, d)
 
-  prove blend(a, cdb, b, -cda) == blend(c, -abd, d, abc)
   signed_weights_join(Weights { a: cdb, b: -cda, c: -abd, d: abc }, a, b, c, d)
 }
 
@@ -117,11 +109,6 @@ pub proof fn signed_weights_join(signed: Weights, a: Place, b: Place, c: Place, 
   claim Weights { a: size(signed.a), b: size(signed.b), c: size(signed.c), d: size(signed.d) }.join(
     a, b, c, d,
   )
-
-  prove sign(signed.a * a.scale + signed.b * b.scale) == sign(signed.a + signed.b)
-  prove sign(signed.c * c.scale + signed.d * d.scale) == sign(signed.c + signed.d)
-
-  cases signed.a + signed.b > 0
 }
 
 // The weights that make `spot` from a and b.
@@ -144,7 +131,6 @@ proof fn weights_of_spot(a: Place, b: Place, spot: Place) {
   } else if rise(a, b) != 0 {
     weights_by_run(flipped(a), flipped(b), flipped(spot))
   } else {
-    strip_of_no_width(a, b, spot)
     strip_of_no_width(flipped(a), flipped(b), flipped(spot))
   }
 }
@@ -169,16 +155,6 @@ proof fn weights_by_run(a: Place, b: Place, spot: Place) {
   )
 
   prove blend(a, run(spot, b), b, run(a, spot)) == blend(spot, run(a, b), spot, 0)
-
-  runs_add_up(a, spot, b)
-  prove run(spot, b) != 0 or run(a, spot) != 0
-  signed_weights_join(
-    Weights { a: run(spot, b), b: run(a, spot), c: run(a, b), d: 0 },
-    a,
-    b,
-    spot,
-    spot,
-  )
 }
 
 // From a common point to the turns.
@@ -199,16 +175,11 @@ proof fn blend_is_in_strip(weights: Weights, a: Place, b: Place, spot: Place) {
   claim is_in_strip(a, b, spot)
 
   runs_blend(weights, a, b, spot, spot)
-  cases run(a, b) >= 0
 }
 
 proof fn triangles_blend(weights: Weights, a: Place, b: Place, c: Place, d: Place) {
   require blend(a, weights.a, b, weights.b) == blend(c, weights.c, d, weights.d)
   claim weights.c * triangle(a, b, c) + weights.d * triangle(a, b, d) == 0
-
-  prove triangle(a, b, blend(a, weights.a, b, weights.b)) == 0
-  prove triangle(a, b, blend(c, weights.c, d, weights.d))
-    == weights.c * triangle(a, b, c) + weights.d * triangle(a, b, d)
 }
 
 proof fn runs_blend(weights: Weights, a: Place, b: Place, c: Place, d: Place) {
@@ -231,15 +202,11 @@ proof fn meeting_shows_in_turns(weights: Weights, a: Place, b: Place, c: Place, 
   signs_cancel(weights.a, cda, weights.b, cdb)
   if sign(abc) != sign(abd) {
     prove cdb * a.scale - cda * b.scale == abc * d.scale - abd * c.scale
-    signs_cancel(d.scale, abc, c.scale, -abd)
-    prove cda != 0 or cdb != 0
   } else if run(a, b) != 0 {
+    // All four are on one line, and x tells its points apart. If it's upright, y does.
     meeting_on_a_line(weights, a, b, c, d)
   } else if rise(a, b) != 0 {
     meeting_on_a_line(weights, flipped(a), flipped(b), flipped(c), flipped(d))
-    flipping_keeps_lying_on(a, b, c)
-    flipping_keeps_lying_on(a, b, d)
-    flipping_keeps_lying_on(c, d, a)
   } else {
     meeting_at_a_point(weights, a, b, c, d)
   }
@@ -249,12 +216,6 @@ proof fn signs_cancel(p: Int, x: Int, q: Int, y: Int) {
   require p >= 0, q >= 0, p + q > 0
   claim if p * x + q * y == 0 and sign(x) == sign(y) { x == 0 and y == 0 }
   claim if p * x + q * y == 0 and p > 0 and q > 0 { sign(x) == -sign(y) }
-}
-
-proof fn flipping_keeps_lying_on(a: Place, b: Place, spot: Place) {
-  claim lies_on(flipped(a), flipped(b), flipped(spot)) == lies_on(a, b, spot)
-
-  prove triangle(flipped(a), flipped(b), flipped(spot)) == -triangle(a, b, spot)
 }
 
 proof fn meeting_at_a_point(weights: Weights, a: Place, b: Place, c: Place, d: Place) {
@@ -288,12 +249,12 @@ proof fn meeting_on_a_line(weights: Weights, a: Place, b: Place, c: Place, d: Pl
   if is_in_strip(a, b, c) {
     strip_and_line(a, b, c)
   } else if is_in_strip(a, b, d) {
+    // This is the same as for c. If neither is on ab, then a is between them.
     strip_and_line(a, b, d)
   } else {
     strips_overlap(weights, a, b, c, d)
     prove run(a, b) * triangle(c, d, a)
       == run(a, c) * triangle(a, b, d) - run(a, d) * triangle(a, b, c)
-    strip_and_line(c, d, a)
   }
 }
 
@@ -302,7 +263,6 @@ proof fn strips_overlap(weights: Weights, a: Place, b: Place, c: Place, d: Place
   require not is_in_strip(a, b, c), not is_in_strip(a, b, d)
   claim is_in_strip(c, d, a) and run(c, d) != 0
 
-  runs_blend(weights, a, b, c, d)
   opposite_sides(weights, run(a, b), run(a, c), run(c, b), run(a, d), run(d, b))
   runs_add_up(c, a, d)
 }
@@ -313,6 +273,4 @@ proof fn opposite_sides(weights: Weights, ab: Int, ac: Int, cb: Int, ad: Int, db
   require weights.c * cb + weights.d * db == weights.a * ab
   require ac != 0, sign(ac) == -sign(cb), ad != 0, sign(ad) == -sign(db)
   claim sign(ac) == -sign(ad)
-
-  cases ab >= 0, ac > 0, ad > 0
 }

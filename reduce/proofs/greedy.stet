@@ -100,10 +100,8 @@ proof fn what_a_move_keeps(outline: Outline, move: Move, added: Point) {
   claim outline.rings[move.at.ring].keeps_area_with(move.at.vertex, added)
   claim if move.placement == :at_b { added == path.b }
 
-  unfold is_placed(path.a, path.b, path.c, path.d, move.placement, added)
   spec ring = outline.rings[move.at.ring]
   ring.links_follow_vertices(move.at.vertex)
-  ring.links_follow_vertices(ring.slot(move.at.vertex).next)
 }
 
 proof fn step_is_reported(
@@ -123,7 +121,6 @@ proof fn step_is_reported(
 
   claim rules.request().is_step(outline.shape, step, later)
 
-  unfold rules.request().is_step(outline.shape, step, later)
   outline.slots_have_vertices(move.at)
   what_a_move_keeps(outline, move, step.added)
   cost_is_ground(
@@ -207,8 +204,6 @@ proof fn orders_agree(outline: Outline, a: Move, b: Move) {
 
   outline.slots_have_vertices(a.at)
   outline.slots_have_vertices(b.at)
-  prove cost_of(outline.shape, choice_of(outline, a)) == a.displacement.value()
-  prove cost_of(outline.shape, choice_of(outline, b)) == b.displacement.value()
   if a.at.ring == b.at.ring {
     outline.rings[a.at.ring].slots_are_in_order(a.at.vertex, b.at.vertex)
   }
@@ -315,8 +310,6 @@ proof fn moves_by_slot(outline: Outline, rules: Rules) {
         and (has_safe_move_at(outline, rules, at) or not is_safe_choice(shape, choice))
     }
   } by {
-    outline.vertices_have_slots(choice.at)
-    outline.slots_have_vertices(outline.in_slots(choice.at))
     outline.item_of(outline.in_slots(choice.at))
   }
 }

@@ -11,16 +11,12 @@ pub spec fn Outline.in_slots(self, at: Position) -> Position {
 pub proof fn Outline.vertices_have_slots(self, at: Position) {
   require has_vertex(@shape, at)
   claim @has(@in_slots(at)) and @in_shape(@in_slots(at)) == at
-
-  @rings[at.ring].every_vertex_has_a_slot(at.vertex)
 }
 
 pub proof fn Outline.slots_have_vertices(self, at: Position) {
   require @has(at)
   claim has_vertex(@shape, @in_shape(at)) and @can_collapse(at) == can_move(@shape, @in_shape(at))
   claim @path(at) == path_at(@shape[at.ring], @in_shape(at).vertex)
-
-  @rings[at.ring].links_follow_vertices(at.vertex)
 }
 
 proof fn Outline.edges_agree(self, edge: Position, at: Position) {
@@ -41,7 +37,6 @@ pub proof fn Outline.blocked_moves_are_unsafe(self, edge: Position, at: Position
   require @can_collapse(at), @blocks(edge, at, e)
   claim not is_safe(@shape, @in_shape(at), e)
 
-  @slots_have_vertices(at)
   @edges_agree(edge, at)
   obstacles_are_unsafe(@shape, @in_shape(at), e, @in_shape(edge))
 }
@@ -50,7 +45,6 @@ proof fn Outline.unblocked_moves_are_safe(self, at: Position, e: Point) {
   require @can_collapse(at), every edge: Position { not @blocks(edge, at, e) }
   claim is_safe(@shape, @in_shape(at), e)
 
-  @slots_have_vertices(at)
   prove every edge: Position { not is_in_the_way(@shape, @in_shape(at), e, edge) } by {
     @vertices_have_slots(edge)
     @edges_agree(@in_slots(edge), at)
@@ -107,7 +101,6 @@ proof fn obstructions_are_near(edge: Edge, path: Path, e: Point) {
 
   unfold edge.obstructs(path, e)
   boxes_show_meeting(path.a, e, edge.from, edge.to)
-  boxes_show_meeting(e, path.d, edge.from, edge.to)
   sweeps_are_near(path, e, edge.from)
 }
 
