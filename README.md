@@ -68,12 +68,31 @@ With 1,024 bits, going from 100,000 vertices to 10,000 takes about 6 s and 250 M
 
 ## What's proved
 For every call of `simplify` that returns:
-- Each ring has exactly the area that it had, and runs in the same direction.
+- Each ring has exactly the area that it had, and runs in the same direction. `ring_area` and `area` measure that same area, so they give the same numbers before and after.
 - Each pinned vertex is still a vertex of its ring, in the same place.
+- After every step, no edges cross or touch, and every vertex of a hole is inside the outer ring and outside the other holes.
+- Making the steps in order turns the polygon into the result. In each, `removed` are two neighbors in `ring`, `added` takes their place, nothing else changes, and `displacement` is the area between the old edges and the new ones.
+- Each step displaces the least of the allowed moves, with ties settled as NOTES.md says.
 - The polygon has lost exactly one vertex for each step, and no step took it below the target. The reason is `:target_reached` exactly when it's within the target.
+- Otherwise no allowed move is left, and the reason is the first in the table above that's true.
 - No vertex of the result, and no point that a step added, is over the limit.
 - It fails only for a pin that isn't a vertex, or a vertex that's over the limit already.
 
-**Checked on every call:** the result goes through the same check as a caller's polygon, so if a bug made edges cross or left a hole outside, the call would panic and not return it. That check itself is only tested.
+`Polygon(outer, holes)` accepts exactly the rings that have three vertices or more, with their edges apart and their holes in place, and a `Flaw` that it reports is really there. A `Fraction`'s `add`, `sub`, `mul`, `div` and `compare` are exact.
 
-**Only tested,** against a slow model that tries every move on small, crowded polygons: that each step is the cheapest allowed one, that what it reports is right, that edges don't cross after any step, and that a run stops short only when no move is left and gives the true reason. Also only tested are that no other area-preserving point displaces less than the better of the two that are tried, and parsing fractions and keeping them in lowest terms.
+The claims are in samearea.stet. Their words are defined in reduce/promises.stet, and in geometry/ by area.stet, plane.stet, shape.stet, moves.stet, ground.stet and the top of collapse.stet.
+
+**Where the proofs stop:**
+- A "move" is one of those that are tried. For the edges a-b-c-d, that's the area-preserving point on the line ab or on the line cd, the middle of ad for a Z with equal halves, or dropping c from a straight side. It's allowed if it spares the pins, is within the limit, makes no edges touch, and carries no vertex of another ring into its own ring or out of it.
+- Area is defined by the shoelace formula, and "inside" by the number of times that a ring winds around a point.
+- They're about calls that return. It isn't proved that a call ends, or that it never panics.
+- They rely on the claims of Stet's own libraries, such as the arithmetic in `big`.
+
+**Checked on every call,** where a bug would panic: that a common divisor really divides, that a rounded number has the expected length, and that grouping the edges by place loses and repeats none. The result also goes through the same check as a caller's polygon, which it's proved to pass.
+
+**Only tested:**
+- That no other area-preserving point displaces less than the better of the two that are tried.
+- That fractions and points are in lowest terms. Comparing them with `==`, as is done to match a pin to a vertex, relies on that, and so does a point's size being no more than it has to be.
+- Parsing and printing, `to_float`, and which pin or vertex a `BadRequest` names.
+- That the proofs' definitions mean what they should. A slow model, which shares no geometry with the package, has to choose exactly the same steps and reason, on crowded polygons of up to about 130 vertices, many of them full of ties.
+- That calls do return, on those and on a polygon of 30,000 vertices.
