@@ -2,6 +2,8 @@
 // smaller one of its own kind, so the machine's speed doesn't matter.
 
 import samearea { Point, Polygon, simplify }
+import ../bench/drawn { Layout, Trim }
+import ../bench/island
 
 // Ten times the input should take about ten times as long, and takes a hundred if the time grows
 // with its square. A busy machine can slow any one run, so there are a few tries.
@@ -15,22 +17,27 @@ fn check_growth(job: Str, size: Size, time_for: fn(Size) -> Duration) {
   panic("the time grows too fast: {job}")
 }
 
-fn time_to_reduce(outer: [Point]) -> Duration {
+fn time_to_reduce(rings: [List<Point>]) -> Duration {
   start = Clock.monotonic()
-  polygon = Polygon(outer) catch flaw { panic("{flaw}") }
-  _ = simplify(polygon, target: 4, max_bits: 64) catch problem { panic("{problem}") }
+  polygon = Polygon(rings[0], rings[1..]) catch flaw { panic("{flaw}") }
+  _ = simplify(polygon, target: 4, max_bits: 32) catch problem { panic("{problem}") }
   Clock.monotonic() - start
 }
 
-// A square with a vertex at every whole number along its sides.
-fn fenced_square(vertices: Size) -> List<Point> {
-  side = vertices / 4
-  List.filled_by(side, at => Point(at, 0))
-    + List.filled_by(side, at => Point(side, at))
-    + List.filled_by(side, at => Point(side - at, side))
-    + List.filled_by(side, at => Point(0, side - at))
-}
-
 fn main() {
-  check_growth("a square with straight sides", 1_000, size => time_to_reduce(fenced_square(size)))
+  check_growth(
+    "an island",
+    500,
+    size => time_to_reduce([island.coast(size)] + island.lakes(size / 100)),
+  )
+
+  for layout in Layout.all {
+    for trim in Trim.all {
+      for is_slanted in [false, true] {
+        check_growth("{layout}, {trim}, slanted: {is_slanted}", 500, size => {
+          time_to_reduce(drawn.rings(layout, trim, is_slanted, size))
+        })
+      }
+    }
+  }
 }
