@@ -4,9 +4,10 @@
 part proofs/moves
 
 import ./area { after, before }
-import ./plane { crossing, doubles_back, ends_lead_on, meet }
+import ./plane { crossing, doubles_back, ends_lead_on, meet, place, triangle }
 import ./point { Point }
 import ./polygon { Position, clashing_is_mutual, ring_stays_on_one_side }
+import ./segments { runs_straight, straight_sides_cross_alike, straight_sides_meet_alike }
 import ./shape {
   are_rings, crossings, edges_are_apart, edges_clash, has_vertex, is_in_place, is_polygon, windings,
 }
@@ -140,4 +141,20 @@ pub proof fn clear_moves_are_safe(rings: [List<Point>], at: Position, e: Point) 
   } by {
     what_is_in_the_way(rings, at, e, Position { ring: other, vertex })
   }
+}
+
+// A vertex on a straight side can always be dropped.
+pub proof fn dropping_is_safe(rings: [List<Point>], at: Position) {
+  spec path = path_at(rings[at.ring], at.vertex)
+
+  require are_rings(rings), can_move(rings, at), edges_are_apart(rings)
+  require triangle(place(path.b), place(path.c), place(path.d)) == 0
+
+  claim is_safe(rings, at, path.b)
+
+  prove every edge: Position { not is_in_the_way(rings, at, path.b, edge) } by {
+    nothing_is_in_the_way_of_dropping(rings, at, edge)
+  }
+
+  clear_moves_are_safe(rings, at, path.b)
 }

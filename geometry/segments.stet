@@ -1,6 +1,6 @@
 // Exact tests of how points and segments lie.
 
-part proofs/segments, proofs/crossings
+part proofs/segments, proofs/crossings, proofs/straight
 
 import ./plane {
   Place, Weights, blend, crossing, doubles_back, meet, place, rise, run, sign, size, triangle,

@@ -8,12 +8,12 @@ import ../geometry/bounds {
   Bounds, BoundsTree, box_at, box_of, boxes_show_crossing, boxes_show_meeting, nowhere,
 }
 import ../geometry/moves {
-  Edge, Path, can_move, clear_moves_are_safe, edge_beside, is_in_the_way, is_safe, moved,
-  obstacles_are_unsafe, path_at, safe_moves_leave_a_polygon,
+  Edge, Path, can_move, clear_moves_are_safe, dropping_is_safe, edge_beside, is_in_the_way, is_safe,
+  moved, obstacles_are_unsafe, path_at, safe_moves_leave_a_polygon,
 }
 import ../geometry/point { Point }
 import ../geometry/polygon { Polygon, Position, edge_bounds, index_of, positions, vertices_before }
-import ../geometry/segments { folds_back, touches, winding }
+import ../geometry/segments { folds_back, touches, turn, winding }
 import ../geometry/shape { are_rings, has_vertex, is_polygon }
 import ./ring { Ring }
 
@@ -84,6 +84,16 @@ pub fn Outline.obstacle(self, at: Position, e: Point) -> Position? {
 
   ring = @rings[at.ring]
   (a_slot, c_slot) = (ring.previous(at.vertex), ring.next(at.vertex))
+
+  // Dropping a vertex from a straight side leaves the ring where it was, so it's always safe. Such
+  // moves come one after another along the side, and a search for each would cover all of it again.
+  if e == ring.point(at.vertex)
+      and turn(e, ring.point(c_slot), ring.point(ring.next(c_slot))) == 0 {
+    proof ring.links_follow_vertices(at.vertex)
+    proof dropping_is_safe(@shape, @in_shape(at))
+    return none
+  }
+
   region = @bounds(at.ring, a_slot).union(@bounds(at.ring, c_slot)).union(Bounds.at(e))
   proof @region_of_move(at, e, region)
   nearby = @tree.near(region)

@@ -52,3 +52,13 @@ test "a new edge can't run back along the edge after it" {
   at = Position { ring: 0, vertex: 1 }
   expect outline.obstacle(at, Point(-1, 1)) == Position { ring: 0, vertex: 3 }
 }
+
+test "a vertex on a straight side can be dropped, however close a hole is" {
+  outline = Outline(Polygon(points("0,0 4,0 8,0 12,0 6,9"), [points("8,1/999 7,1 9,1")]))
+  at = Position { ring: 0, vertex: 1 }
+  expect outline.obstacle(at, Point(4, 0)) is none
+
+  // Any other move is still searched: one to another point, or one that cuts off a corner.
+  expect outline.obstacle(at, Point(4, 1))?.ring == 1
+  expect outline.obstacle(Position { ring: 0, vertex: 2 }, Point(8, 0))?.ring == 1
+}

@@ -173,3 +173,27 @@ proof fn hole_stays_in_place(
     }
   }
 }
+
+// Whatever bd would meet, bc or cd meets already.
+proof fn nothing_is_in_the_way_of_dropping(rings: [List<Point>], at: Position, edge: Position) {
+  spec path = path_at(rings[at.ring], at.vertex)
+  spec c = Position { ring: at.ring, vertex: after(at.vertex, rings[at.ring].size) }
+
+  require are_rings(rings), can_move(rings, at), edges_are_apart(rings)
+  require triangle(place(path.b), place(path.c), place(path.d)) == 0
+
+  claim not is_in_the_way(rings, at, path.b, edge)
+
+  if edge_beside(rings, at, edge) is some(beside) {
+    prove not edges_clash(rings, at, c)
+    prove not edges_clash(rings, position_of_a(rings, at), edge)
+    prove not edges_clash(rings, at, edge) and not edges_clash(rings, edge, at)
+    prove not edges_clash(rings, c, edge)
+    unfold beside.obstructs(path, path.b)
+    straight_sides_cross_alike(path.b, path.c, path.d, beside.from)
+    straight_sides_meet_alike(path.b, path.c, path.d, beside.from, beside.to)
+    straight_sides_meet_alike(path.b, path.c, path.d, beside.to, beside.to)
+    ends_lead_on(path.b, path.c, beside.to, path.d)
+    ends_lead_on(path.d, beside.to, path.b, path.c)
+  }
+}

@@ -1,0 +1,110 @@
+// Shows that two edges along a straight side can be replaced with one, and nothing can tell.
+
+part of segments
+
+// Whether the edge cd carries straight on from the edge bc.
+pub spec fn runs_straight(b: Point, c: Point, d: Point) -> Bool {
+  triangle(place(b), place(c), place(d)) == 0 and not doubles_back(b, c, d)
+}
+
+pub proof fn straight_sides_meet_alike(b: Point, c: Point, d: Point, from: Point, to: Point) {
+  require runs_straight(b, c, d)
+  claim if meet(b, d, from, to) { meet(b, c, from, to) or meet(c, d, from, to) }
+
+  spec (p, q, r, s, t) = (place(b), place(c), place(d), place(from), place(to))
+  middle_is_between(b, c, d)
+  unfold meet(b, d, from, to)
+  unfold meet(b, c, from, to)
+  unfold meet(c, d, from, to)
+  prove every weights: Weights {
+    if weights.join(p, r, s, t) { meet(b, c, from, to) or meet(c, d, from, to) }
+  } by {
+    one_part_has_the_point(spot_weights(p, r, q), weights, p, q, r, s, t)
+  }
+}
+
+pub proof fn straight_sides_cross_alike(b: Point, c: Point, d: Point, spot: Point) {
+  require runs_straight(b, c, d)
+  claim crossing(b, d, spot) == crossing(b, c, spot) + crossing(c, d, spot)
+
+  spec (p, q, r) = (place(b), place(c), place(d))
+  middle_is_between(b, c, d)
+  turn_shows_crossing(b, d, spot)
+  turn_shows_crossing(b, c, spot)
+  turn_shows_crossing(c, d, spot)
+  passings_add_up(spot_weights(p, r, q), p, q, r, place(spot))
+}
+
+proof fn middle_is_between(b: Point, c: Point, d: Point) {
+  spec (p, q, r) = (place(b), place(c), place(d))
+
+  require runs_straight(b, c, d)
+
+  claim spot_weights(p, r, q).join(p, r, q, q) and spot_weights(p, r, q).d == 0
+
+  turns_show_doubling_back(b, c, d)
+  one_of_three_is_between(p, q, r)
+  weights_of_spot(p, r, q)
+}
+
+proof fn one_of_three_is_between(a: Place, b: Place, c: Place) {
+  require a.scale > 0, b.scale > 0, c.scale > 0, triangle(a, b, c) == 0
+  claim is_in_box(a, b, c) or is_in_box(b, c, a) or lies_on(a, c, b)
+
+  runs_add_up(a, b, c)
+  runs_add_up(flipped(a), flipped(b), flipped(c))
+  if run(a, b) == 0 and run(b, c) == 0 {
+    prove run(a, c) == 0
+  } else if is_in_strip(a, b, c) {
+    strip_and_line(a, b, c)
+  } else if is_in_strip(b, c, a) {
+    strip_and_line(b, c, a)
+  } else {
+    strip_and_line(a, c, b)
+  }
+}
+
+// `middle` makes c from b and d, and `weights` picks out a point of bd, on one side of c or the
+// other.
+proof fn one_part_has_the_point(
+  middle: Weights,
+  weights: Weights,
+  b: Place,
+  c: Place,
+  d: Place,
+  from: Place,
+  to: Place,
+) {
+  require middle.join(b, d, c, c), middle.d == 0, weights.join(b, d, from, to)
+  claim any part: Weights { part.join(b, c, from, to) or part.join(c, d, from, to) }
+
+  spec lead = weights.a * middle.b - weights.b * middle.a
+  if lead >= 0 and middle.b > 0 {
+    prove Weights {
+      a: lead,
+      b: weights.b * middle.c,
+      c: weights.c * middle.b,
+      d: weights.d * middle.b,
+    }.join(b, c, from, to)
+  } else {
+    prove Weights {
+      a: weights.a * middle.c,
+      b: -lead,
+      c: weights.c * middle.a,
+      d: weights.d * middle.a,
+    }.join(c, d, from, to)
+  }
+}
+
+proof fn passings_add_up(middle: Weights, b: Place, c: Place, d: Place, spot: Place) {
+  spec (whole, first, second) = (triangle(b, d, spot), triangle(b, c, spot), triangle(c, d, spot))
+  spec (at_b, at_c, at_d) = (rise(spot, b), rise(spot, c), rise(spot, d))
+
+  require middle.join(b, d, c, c), middle.d == 0
+
+  claim passing(whole, at_b, at_d) == passing(first, at_b, at_c) + passing(second, at_c, at_d)
+
+  signs_of_sum(middle.b, whole, 0, 0, middle.c, first)
+  signs_of_sum(middle.a, whole, 0, 0, middle.c, second)
+  signs_of_sum(middle.a, at_b, middle.b, at_d, middle.c, at_c)
+}
