@@ -1,35 +1,39 @@
-// Checks that the time grows in step with the size of the input. Each job is compared with a
-// smaller one of its own kind, so the machine's speed doesn't matter.
+// Checks that the time grows in step with the size of the input. Each job is compared with another,
+// so the machine's speed doesn't matter.
 
-import samearea { Point, Polygon, simplify }
+import samearea { Fraction, Point, Polygon, simplify }
 import ../bench/drawn { Layout, Trim }
 import ../bench/island
 
-// Ten times the input should take about ten times as long, and takes a hundred if the time grows
-// with its square. A busy machine can slow any one run, so there are a few tries.
-fn check_growth(job: Str, size: Size, time_for: fn(Size) -> Duration) {
+// `times` gives the time of a yardstick and then that of the job. A busy machine can slow any one
+// run, so there are a few tries.
+fn check_within(factor: Int, job: Str, times: fn() -> (Duration, Duration)) {
   for _ in 0..4 {
-    (small, large) = (time_for(size), time_for(10 * size))
-    if large < small * 30 { return }
-    Log.line("{job}: {small} for {size}, and {large} for ten times that")
+    (yardstick, took) = times()
+    if took < yardstick * factor { return }
+    Log.line("{job}: {took}, which is over {factor} times {yardstick}")
   }
 
   panic("the time grows too fast: {job}")
 }
 
-fn time_to_reduce(rings: [List<Point>]) -> Duration {
+// Ten times the input should take about ten times as long, and takes a hundred if the time grows
+// with its square.
+fn check_growth(job: Str, size: Size, time_for: fn(Size) -> Duration) {
+  check_within(30, job, () => (time_for(size), time_for(10 * size)))
+}
+
+fn time_to_reduce(rings: [List<Point>], max_bits: Size = 32) -> Duration {
   start = Clock.monotonic()
   polygon = Polygon(rings[0], rings[1..]) catch flaw { panic("{flaw}") }
-  _ = simplify(polygon, target: 4, max_bits: 32) catch problem { panic("{problem}") }
+  _ = simplify(polygon, target: 4, max_bits: max_bits) catch problem { panic("{problem}") }
   Clock.monotonic() - start
 }
 
-fn main() {
-  check_growth(
-    "an island",
-    500,
-    size => time_to_reduce([island.coast(size)] + island.lakes(size / 100)),
-  )
+fn check_reducing() {
+  check_growth("an island", 500, size => {
+    time_to_reduce([island.coast(size)] + island.lakes(size / 100))
+  })
 
   for layout in Layout.all {
     for trim in Trim.all {
@@ -40,4 +44,27 @@ fn main() {
       }
     }
   }
+}
+
+// Every vertex has denominators of its own, as where one shape was cut by another, so the exact
+// area gets longer with each.
+fn check_measuring() {
+  var outer = List<Point>()
+  for at, point in island.coast(4_000) {
+    (right, up) = (Fraction(1, 100_000 + 2 * at), Fraction(1, 100_001 + 2 * at))
+    outer.push(Point.of(point.x().add(right), point.y().add(up)))
+  }
+
+  polygon = Polygon(outer) catch flaw { panic("{flaw}") }
+  check_within(4, "an area in unlike fractions", () => {
+    reducing = time_to_reduce([outer], max_bits: 256)
+    start = Clock.monotonic()
+    if polygon.area().bits() < outer.size { panic("the area should be a long fraction") }
+    (reducing, Clock.monotonic() - start)
+  })
+}
+
+fn main() {
+  check_reducing()
+  check_measuring()
 }
