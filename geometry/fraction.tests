@@ -44,3 +44,24 @@ test "a fraction's size is that of its longer part" {
   expect Fraction(3, 256).bits() == 9
   expect Fraction(256, 512).bits() == 2
 }
+
+// Products of a few primes, so that any two parts are likely to have a long factor in common.
+fn smooth(powers: [u8; 3]) -> Integer {
+  var product = Integer.from_int(1)
+  for at, prime in [2, 3, 1_000_003] {
+    product = product.mul(Integer.from_int(prime).pow(powers[at] % 40))
+  }
+
+  product
+}
+
+test "long answers are in lowest terms too" (parts: [[u8; 3]; 4], sign: i8) {
+  [p, q, size, s] = parts.map(smooth) else panic("there are four")
+  r = size.mul_int(sign)
+  (left, right) = (Fraction.of(p, q), Fraction.of(r, s))
+  expect left.add(right) == Fraction.of(p.mul(s).add(r.mul(q)), q.mul(s))
+  expect left.add(right).sub(right) == left and left.sub(left) == Fraction(0)
+  expect left.mul(right) == Fraction.of(p.mul(r), q.mul(s))
+  expect right.div(left) == Fraction.of(r.mul(q), s.mul(p))
+  if sign != 0 { expect left.div(right) == Fraction.of(p.mul(s), q.mul(r)) }
+}

@@ -1,6 +1,7 @@
 // Checks that the time grows in step with the size of the input. Each job is compared with another,
 // so the machine's speed doesn't matter.
 
+import big { Integer }
 import samearea { Fraction, Point, Polygon, simplify }
 import ../bench/drawn { Layout, Trim }
 import ../bench/island
@@ -64,7 +65,36 @@ fn check_measuring() {
   })
 }
 
+type Operation = add | sub | mul | div
+
+fn Operation.apply(self, left: Fraction, right: Fraction) -> Fraction {
+  match self {
+    :add => left.add(right)
+    :sub => left.sub(right)
+    :mul => left.mul(right)
+    :div => left.div(right) else panic("neither is zero")
+  }
+}
+
+// Any running total or product is a long fraction that meets one short one after another.
+fn check_arithmetic() {
+  for operation in Operation.all {
+    check_growth("{operation}, with a long fraction", 5_000, power => {
+      long = Fraction.of(Integer.from_int(3).pow(power), Integer.from_int(7).pow(power))
+      start = Clock.monotonic()
+      for at in 1..=50 {
+        short = Fraction(1_000 + at, 2_000 + at)
+        _ = operation.apply(long, short)
+        _ = operation.apply(short, long)
+      }
+
+      Clock.monotonic() - start
+    })
+  }
+}
+
 fn main() {
   check_reducing()
+  check_arithmetic()
   check_measuring()
 }
