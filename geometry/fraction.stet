@@ -54,11 +54,16 @@ pub fn Fraction.parse(text: Str) -> Fraction? {
   Fraction.of(digits, Integer.from_int(10).pow(places.size))
 }
 
+// Finding the common factor of two long numbers is slow, and it's quick if either is short. So the
+// arithmetic looks for one only where fractions in lowest terms can have it, before multiplying
+// (Knuth, "The Art of Computer Programming", 4.5.1).
 pub fn Fraction.add(self, other: Fraction) -> Fraction {
   claim result.value().equals(@value().plus(other.value()))
 
-  numerator = @numerator.mul(other.denominator).add(other.numerator.mul(@denominator))
-  Fraction.of(numerator, @denominator.mul(other.denominator))
+  common = @denominator.magnitude.gcd(other.denominator.magnitude).to_integer()
+  (own, others) = (divide_exactly(@denominator, common), divide_exactly(other.denominator, common))
+  part = Fraction.of(@numerator.mul(others).add(other.numerator.mul(own)), common)
+  Fraction { numerator: part.numerator, denominator: part.denominator.mul(own).mul(others) }
 }
 
 pub fn Fraction.sub(self, other: Fraction) -> Fraction {
@@ -70,7 +75,12 @@ pub fn Fraction.sub(self, other: Fraction) -> Fraction {
 pub fn Fraction.mul(self, other: Fraction) -> Fraction {
   claim result.value().equals(@value().times(other.value()))
 
-  Fraction.of(@numerator.mul(other.numerator), @denominator.mul(other.denominator))
+  first = Fraction.of(@numerator, other.denominator)
+  second = Fraction.of(other.numerator, @denominator)
+  Fraction {
+    numerator: first.numerator.mul(second.numerator),
+    denominator: first.denominator.mul(second.denominator),
+  }
 }
 
 // Returns none if `other` is zero.
@@ -79,7 +89,8 @@ pub fn Fraction.div(self, other: Fraction) -> Fraction? {
   claim if result is some(quotient) { quotient.value().times(other.value()).equals(@value()) }
 
   if other.numerator.is_zero() { return none }
-  Fraction.of(@numerator.mul(other.denominator), @denominator.mul(other.numerator))
+  numerator = other.denominator.mul_int(other.numerator.sign())
+  @mul(Fraction { numerator, denominator: other.numerator.abs() })
 }
 
 pub fn Fraction.neg(self) -> Fraction {
