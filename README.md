@@ -76,7 +76,7 @@ For every call of `simplify` that returns:
 - The polygon has lost exactly one vertex for each step, and no step took it below the target. The reason is `:target_reached` exactly when it's within the target.
 - Otherwise no allowed move is left, and the reason is the first in the table above that's true.
 - No vertex of the result, and no point that a step added, is over the limit.
-- It fails only for a pin that isn't a vertex, or a vertex that's over the limit already.
+- It fails only for a pin that isn't a vertex, or a vertex that's over the limit already, and the `BadRequest` names one.
 
 `Polygon(outer, holes)` accepts exactly the rings that have three vertices or more, with their edges apart and their holes in place, and a `Flaw` that it reports is really there. A `Fraction`'s `add`, `sub`, `mul`, `div` and `compare` are exact.
 
@@ -93,6 +93,6 @@ The claims are in samearea.stet. Their words are defined in reduce/promises.stet
 **Only tested:**
 - That no other area-preserving point displaces less than the better of the two that are tried.
 - That fractions and points are in lowest terms. Comparing them with `==`, as is done to match a pin to a vertex, relies on that, and so does a point's size being no more than it has to be.
-- Parsing and printing, `to_float`, and which pin or vertex a `BadRequest` names.
+- Parsing and printing, and `to_float`.
 - That the proofs' definitions mean what they should. A slow model, which shares no geometry with the package, has to choose exactly the same steps and reason, on crowded polygons of up to about 130 vertices, many of them full of ties.
 - That calls do return, on those and on a polygon of 30,000 vertices.

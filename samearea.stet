@@ -34,6 +34,21 @@ pub BadRequest is Shown {
   }
 }
 
+// Whether a request really has this problem, with the pin or the vertex that it names.
+pub spec fn BadRequest.is_true_of(
+  self,
+  rings: [List<Point>],
+  max_bits: Size,
+  pins: [Point],
+) -> Bool {
+  match self {
+    :pin_is_not_a_vertex(pin) => pins.has(pin) and every ring in rings { not ring.has(pin) }
+    :vertex_over_limit(at) => rings.get(at.ring) is some(ring)
+      and ring.get(at.vertex) is some(vertex)
+      and not vertex.fits(max_bits)
+  }
+}
+
 // Removes vertices until all the rings together have `target`, or no move is allowed. Each of
 // `pins` is a vertex that has to stay where it is. No coordinate gets a numerator or a denominator
 // of more than `max_bits` bits.
@@ -47,6 +62,8 @@ pub fn simplify(polygon: Polygon, target: Size, max_bits: Size, pins: [Point] = 
       and every ring in polygon.rings {
         every vertex in ring { vertex.fits(max_bits) }
       })
+
+  claim if fails problem { problem.is_true_of(polygon.rings, max_bits, pins) }
 
   // Each ring has the area that it had, and runs the same way.
   claim if succeeds {
@@ -125,6 +142,10 @@ fn check_limit(polygon: Polygon, max_bits: Size) fails BadRequest {
     every vertex in ring { vertex.fits(max_bits) }
   }
 
+  claim if fails problem {
+    problem is :vertex_over_limit(_) and problem.is_true_of(polygon.rings, max_bits, [])
+  }
+
   for ring, points in polygon.rings {
     if points.find_where(each => not each.fits(max_bits)) is some(vertex) {
       fail :vertex_over_limit(Position { ring, vertex })
@@ -136,6 +157,10 @@ fn check_limit(polygon: Polygon, max_bits: Size) fails BadRequest {
 fn check_pins(polygon: Polygon, pins: [Point]) fails BadRequest {
   claim succeeds == every pin in pins {
     any ring in polygon.rings { ring.has(pin) }
+  }
+
+  claim if fails problem {
+    problem is :pin_is_not_a_vertex(_) and problem.is_true_of(polygon.rings, 0, pins)
   }
 
   var vertices = Set<Point>()

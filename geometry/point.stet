@@ -21,7 +21,12 @@ pub Point is Shown {
   fn text(self) -> Text { "({@x()}, {@y()})" }
 }
 
-pub fn Point.new(x: Int, y: Int) -> Point { Point.of(Fraction(x), Fraction(y)) }
+pub fn Point.new(x: Int, y: Int) -> Point {
+  claim result.scaled_x.value() == x * result.scale.value()
+  claim result.scaled_y.value() == y * result.scale.value()
+
+  Point.of(Fraction(x), Fraction(y))
+}
 
 pub fn Point.of(x: Fraction, y: Fraction) -> Point {
   claim x.value().equals(Ratio { top: result.scaled_x.value(), bottom: result.scale.value() })

@@ -92,7 +92,13 @@ pub fn from_rings(take rings: List<List<Point>>) -> Polygon fails Flaw {
 }
 
 pub fn Polygon.outer(self) -> [Point] { @rings[0] }
-pub fn Polygon.holes(self) -> [List<Point>] { @rings[1..] }
+
+pub fn Polygon.holes(self) -> [List<Point>] {
+  // With `outer`, this gives a caller every ring, in order.
+  claim @rings == [@outer()] + result
+
+  @rings[1..]
+}
 
 // The number of vertices in all the rings.
 pub fn Polygon.vertex_count(self) -> Int {
