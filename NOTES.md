@@ -1,9 +1,10 @@
 # Notes
 
 ## Open questions
-- **Which fractions does the limit cover?** We take it to mean the coordinates: each numerator and denominator, in lowest terms, is under 2^`max_bits`. A step's displacement is reported exactly, and may be longer than that.
+- **Which fractions does the limit cover?** We take it to mean the coordinates: each numerator and denominator, in lowest terms, is under 2^`max_bits`. A step's displacement is reported exactly, and may be about twice that long: with 8 bits, a square of side 200 reports 20000, which has 15. To cover those too, we'd have to refuse such steps, and would stop sooner.
 - **May rings touch?** Some map formats let a hole touch the outer ring at one point. We count touching as crossing, in the input and in every step.
-- **Should a refused point be nudged?** For the edges a-b-c-d, we try only the area-preserving points on the lines ab and cd, one of which displaces the least of any. If they cross or are over the limit, some other point with the same area might be allowed, but we don't look for one. "Every move", in the reasons for stopping, means the moves that we try.
+- **Should a refused point be nudged?** For the edges a-b-c-d, we try only the area-preserving points on the lines ab and cd, one of which displaces the least of any. If they cross or are over the limit, some other point with the same area might be allowed, but we don't look for one. "Every move", in the reasons for stopping, means the moves that we try. For example, take (0, 0), (12, 12), (24, 12), (36, 0), (18, -30), with a small hole at (14, 11.7) and another at (22, 11.7). They rule out both (16, 16) and (20, 16), though (18, 16) is clear and displaces the same 36. Looking further would reach more targets, but take longer.
+- **Do slanted combs, or shapes too fine for floats, have to be quick?** We take it that they don't, and README.md gives their times. We find nearby edges by upright boxes with rounded sides, so each would need another kind of search.
 
 ## What must always hold
 1. Every ring encloses exactly the area that it did before.

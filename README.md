@@ -54,7 +54,11 @@ The result has the reduced `polygon`, the `steps` and a `stop`. A step's `displa
 | `:would_cross` | Every move that the pins allow would make edges cross or touch, carry a hole outside, or put one hole in another. |
 | `:fraction_limit` | A higher `max_bits` would allow another step. |
 
+"Every move" means the one or two new points that are tried for each pair of vertices. Some other point with the same area may still have room.
+
 ## Choosing the limit
+The limit is on coordinates only. A displacement or an area is exact, and may be longer.
+
 A new point is made from four earlier ones, so fractions grow as points are replaced again and again. A move that's over the limit is passed over for one that displaces more, so a generous limit also gives a closer shape. This is how far a ragged coast of 10,000 vertices, in whole numbers of 27 bits, can be reduced (bench/main.stet):
 
 | `max_bits` | Vertices left | Time |
@@ -64,7 +68,12 @@ A new point is made from four earlier ones, so fractions grow as points are repl
 | 1,024 | 571 | 0.6 s |
 | 4,096 | 193 | 1.7 s |
 
-With 1,024 bits, going from 100,000 vertices to 10,000 takes about 6 s and 250 MB, and from a million to 200,000 about 46 s and 1.8 GB. Where many long edges lie close together, as in a comb, the time can grow with the square of their number. To total many displacements, use `to_float()`, since their exact sum has a huge denominator.
+With 1,024 bits, going from 100,000 vertices to 10,000 takes about 6 s and 250 MB, and from a million to 200,000 about 46 s and 1.8 GB. To total many displacements, use `to_float()`, since their exact sum has a huge denominator.
+
+In three cases the answers are still exact, but the time grows with the square of the number of vertices:
+- Many long, slanted edges lie close together. A slanted comb of 8,000 vertices takes about 20 s, where a coast takes 0.3 s.
+- An `F64` couldn't tell the vertices apart, because they differ only after the 16th digit or are beyond its range. Then 8,000 take about 45 s, so shift or scale such a shape first.
+- `area` and `ring_area` are given vertices that each have denominators of their own. Then 32,000 take about 3 s.
 
 ## What's proved
 For every call of `simplify` that returns:
@@ -96,3 +105,4 @@ The claims are in samearea.stet. Their words are defined in reduce/promises.stet
 - Parsing and printing, and `to_float`.
 - That the proofs' definitions mean what they should. A slow model, which shares no geometry with the package, has to choose exactly the same steps and reason, on crowded polygons of up to about 130 vertices, many of them full of ties.
 - That calls do return, on those and on a polygon of 30,000 vertices.
+- That the time grows about in step with the number of vertices, on coasts and on straight, zigzag and toothed sides.
