@@ -89,7 +89,6 @@ pub fn Outline.obstacle(self, at: Position, e: Point) -> Position? {
   // moves come one after another along the side, and a search for each would cover all of it again.
   if e == ring.point(at.vertex)
       and turn(e, ring.point(c_slot), ring.point(ring.next(c_slot))) == 0 {
-    proof ring.links_follow_vertices(at.vertex)
     proof dropping_is_safe(@shape, @in_shape(at))
     return none
   }

@@ -13,9 +13,6 @@ pub proof fn straight_sides_meet_alike(b: Point, c: Point, d: Point, from: Point
 
   spec (p, q, r, s, t) = (place(b), place(c), place(d), place(from), place(to))
   middle_is_between(b, c, d)
-  unfold meet(b, d, from, to)
-  unfold meet(b, c, from, to)
-  unfold meet(c, d, from, to)
   prove every weights: Weights {
     if weights.join(p, r, s, t) { meet(b, c, from, to) or meet(c, d, from, to) }
   } by {
@@ -52,15 +49,16 @@ proof fn one_of_three_is_between(a: Place, b: Place, c: Place) {
   claim is_in_box(a, b, c) or is_in_box(b, c, a) or lies_on(a, c, b)
 
   runs_add_up(a, b, c)
-  runs_add_up(flipped(a), flipped(b), flipped(c))
-  if run(a, b) == 0 and run(b, c) == 0 {
-    prove run(a, c) == 0
-  } else if is_in_strip(a, b, c) {
-    strip_and_line(a, b, c)
-  } else if is_in_strip(b, c, a) {
-    strip_and_line(b, c, a)
-  } else {
-    strip_and_line(a, c, b)
+
+  // Unless the line is upright, the one that's between the others in x is between them in y too.
+  if run(a, b) != 0 or run(b, c) != 0 {
+    if is_in_strip(a, b, c) {
+      strip_and_line(a, b, c)
+    } else if is_in_strip(b, c, a) {
+      strip_and_line(b, c, a)  // a is between.
+    } else {
+      strip_and_line(a, c, b)  // b is between.
+    }
   }
 }
 
