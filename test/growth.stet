@@ -82,7 +82,7 @@ fn check_arithmetic() {
     check_growth("{operation}, with a long fraction", 5_000, power => {
       long = Fraction.of(Integer.from_int(3).pow(power), Integer.from_int(7).pow(power))
       start = Clock.monotonic()
-      for at in 1..=50 {
+      for at in 1..=1_000 {
         short = Fraction(1_000 + at, 2_000 + at)
         _ = operation.apply(long, short)
         _ = operation.apply(short, long)
