@@ -4,6 +4,7 @@ pub module
 
 import ./geometry/area { doubled_area }
 import ./geometry/fraction
+import ./geometry/map as maps
 import ./geometry/point
 import ./geometry/polygon as polygons
 import ./geometry/ratio
@@ -15,6 +16,8 @@ pub type Point = point.Point
 pub type Polygon = polygons.Polygon
 pub type Position = polygons.Position
 pub type Flaw = polygons.Flaw
+pub type PolygonMap = maps.PolygonMap
+pub type Clash = maps.Clash
 pub type Simplified = greedy.Simplified
 pub type Step = greedy.Step
 pub type Stop = greedy.Stop

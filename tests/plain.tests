@@ -118,3 +118,35 @@ pub fn is_polygon(rings: [List<Spot>]) -> Bool {
 
   true
 }
+
+// Whether two polygons can't be in one map.
+pub fn clash(one: [List<Spot>], other: [List<Spot>]) -> Bool {
+  (these, those) = (one.flat_map(ring => edges(ring)), other.flat_map(ring => edges(ring)))
+  these.any(((a, b)) => those.any(((c, d)) => meet_badly(a, b, c, d))) or overlap(these, those)
+}
+
+// Whether two different edges have a point in common that isn't an end of both.
+fn meet_badly(a: Spot, b: Spot, c: Spot, d: Spot) -> Bool {
+  if not [a, b].has(c) and not [a, b].has(d) { return meet(a, b, c, d) }
+  [c, d].any(end => not [a, b].has(end) and is_on(a, b, end))
+    or [a, b].any(end => not [c, d].has(end) and is_on(c, d, end))
+}
+
+// Whether any ground is inside two sets of edges that don't cross. It looks up the middle of each
+// upright strip between their vertices.
+fn overlap(these: [(Spot, Spot)], those: [(Spot, Spot)]) -> Bool {
+  var cuts = (these + those).map(((from, _)) => from.x)
+  cuts.sort_with((a, b) => a.compare(b) < 0)
+  cuts.dedup()
+  for at in 1..cuts.size {
+    x = cuts[at - 1].add(cuts[at]).mul(Fraction(1, 2))
+    (own, others) = (heights_at(these, x), heights_at(those, x))
+    for one in own.chunks(2) {
+      for other in others.chunks(2) {
+        if one[0].0.compare(other[1].0) < 0 and other[0].0.compare(one[1].0) < 0 { return true }
+      }
+    }
+  }
+
+  false
+}

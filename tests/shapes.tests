@@ -1,7 +1,7 @@
 // Shapes for the other tests.
 
 import random
-import samearea { Fraction, Point, Polygon }
+import samearea { Fraction, Point, Polygon, PolygonMap }
 
 // Reads points such as "0,0 4,0 1/2,3".
 pub fn points(text: Str) -> List<Point> {
@@ -73,4 +73,73 @@ pub fn scribbled(edit rng: random.Rng, polygon: Polygon, side: Int) -> List<List
 
 fn near(edit rng: random.Rng, x: Int, y: Int) -> Point {
   Point.of(Fraction(2 * x + rng.below(4), 2), Fraction(2 * y + rng.below(4), 2))
+}
+
+// Reads polygons, each with a "|" before every hole.
+pub fn polygons(texts: [Str]) -> List<Polygon> {
+  texts.map(text => {
+    rings = text.split('|').map(points)
+    Polygon(rings[0], rings[1..]) catch flaw { panic("{flaw}") }
+  })
+}
+
+// A crowded map on a coarse grid, with shared borders, corners that touch, islands and enclaves.
+pub fn patchwork(edit rng: random.Rng, vertices: Size = 18) -> PolygonMap {
+  var map = PolygonMap(polygons(["0,0 12,0 12,12 0,12"])) catch _ { panic("it has one polygon") }
+  for _ in 0..20 * vertices {
+    if map.vertex_count() >= vertices { break }
+    map = PolygonMap(patched(edit rng, map)) catch _ { continue }
+  }
+
+  var shuffled = map.polygons.map(polygon => restarted(edit rng, polygon))
+  rng.shuffle(edit shuffled)
+  PolygonMap(shuffled) catch _ { panic("it's the same map") }
+}
+
+// Makes one change that leaves polygons, though they may no longer be a map.
+pub fn patched(edit rng: random.Rng, map: PolygonMap) -> List<Polygon> {
+  loop {
+    var all = map.polygons.map(polygon => polygon.rings)
+    patch(edit rng, edit all)
+    return all.map(rings => Polygon(rings[0], rings[1..])) catch _ { continue }
+  }
+}
+
+fn patch(edit rng: random.Rng, edit all: List<List<List<Point>>>) {
+  polygon = rng.below(all.size)
+  ring = copy all[polygon][rng.below(all[polygon].size)]
+  at = rng.below(ring.size)
+  (from, to) = (ring[at], ring[(at + 1) % ring.size])
+  (x, y) = (rng.below(21) - 4, rng.below(21) - 4)
+  speck = List.filled_by(3, _ => near(edit rng, x, y))
+  match rng.below(14) {
+    0 => all.push([speck])
+    1 | 2 => all[polygon].push(speck)
+    3 | 4 => all.push([ring])
+    5 => all.push([[from, to, Point(x, y)]])
+    6 => all.push([[from, ring[rng.below(ring.size)], Point(x, y)]])
+    7 => all.push([[from, speck[0], speck[1]]])
+    8 => {
+      // Cuts the polygon in two.
+      outer = copy all[polygon][0]
+      cut = rng.below(outer.size)
+      all[polygon][0] = copy outer[..cut + 1]
+      all.push([outer[cut..] + outer[..1]])
+    }
+    else => {
+      for edit rings in all {
+        for edit each in rings { bend(edit each, from, to, Point(x, y)) }
+      }
+    }
+  }
+}
+
+// If the ring has an edge between `from` and `to`, puts a new vertex in it.
+fn bend(edit ring: List<Point>, from: Point, to: Point, vertex: Point) {
+  for at in 0..ring.size {
+    if [from, to].has(ring[at]) and [from, to].has(ring[(at + 1) % ring.size]) {
+      ring.insert(at + 1, vertex)
+      return
+    }
+  }
 }
