@@ -70,7 +70,7 @@ pub fn reduce(polygon: Polygon, target: Size, rules: Rules) -> Simplified {
   claim result.stop == :target_reached
     or result.stop == rules.request().reason(result.polygon.rings)
 
-  var outline = Outline(polygon), steps = List<Step>()
+  var outline = Outline(polygon.rings), steps = List<Step>()
   var queue = first_moves(outline)
   spec var shapes = [polygon.rings][..]
 

@@ -1,4 +1,5 @@
-// A polygon partway through being simplified, which knows what stands in the way of a move.
+// The rings of a polygon or of a map, partway through being simplified. It knows what stands in the
+// way of a move.
 //
 // A Position here is a ring and one of its slots. A move is named by the Position of its b.
 
@@ -27,7 +28,7 @@ pub type Outline {
   pub readonly shape: ProofOnly<List<List<Point>>>,
 }
   claim @shape.size == @rings.size and every at, ring in @rings { ring.vertices == @shape[at] }
-  claim are_rings(@shape) and is_polygon(@shape)
+  claim are_rings(@shape)
   claim @first_edge_of_ring.size == @rings.size and @tree.boxes.size == @edges.size
   claim every item, edge in @edges {
     has_slot(@rings, edge)
@@ -49,29 +50,28 @@ spec fn box_of_slot(ring: Ring, slot: Size) -> Bounds {
   box_of(ring.slot(slot).point, ring.slot(ring.slot(slot).next).point)
 }
 
-pub fn Outline.new(polygon: Polygon) -> Outline {
-  claim result.rings.size == polygon.rings.size
-  claim every at, ring in result.rings { ring.vertices == polygon.rings[at] }
-  claim result.shape == polygon.rings
+pub fn Outline.new(rings: [List<Point>]) -> Outline {
+  proved require are_rings(rings)
+  claim result.rings.size == rings.size
+  claim every at, ring in result.rings { ring.vertices == rings[at] }
+  claim result.shape == rings
 
   var first_edge_of_ring = List<Size>(), count: Size = 0
-  for at, ring in polygon.rings {
-    invariant first_edge_of_ring.size == at and count == vertices_before(polygon.rings, at)
-    invariant every done, first in first_edge_of_ring {
-      first == vertices_before(polygon.rings, done)
-    }
+  for at, ring in rings {
+    invariant first_edge_of_ring.size == at and count == vertices_before(rings, at)
+    invariant every done, first in first_edge_of_ring { first == vertices_before(rings, done) }
 
     first_edge_of_ring.push(count)
     count += ring.size
   }
 
-  edges = positions(polygon.rings)
+  edges = positions(rings)
   Outline {
-    rings: polygon.rings.map(points => Ring(points)),
-    tree: BoundsTree(edge_bounds(polygon.rings, edges)),
+    rings: rings.map(points => Ring(points)),
+    tree: BoundsTree(edge_bounds(rings, edges)),
     edges,
     first_edge_of_ring,
-    shape: proof_only(polygon.rings),
+    shape: proof_only(rings),
   }
 }
 
@@ -117,25 +117,27 @@ fn Outline.is_blocked_by(self, edge: Position, at: Position, e: Point) -> Bool {
   claim result == @blocks(edge, at, e)
 
   ring = @rings[at.ring]
-  (a_slot, c_slot) = (ring.previous(at.vertex), ring.next(at.vertex))
-  is_own = edge.ring == at.ring
-  if is_own and [a_slot, at.vertex, c_slot].has(edge.vertex) { return false }
-
-  d_slot = ring.next(c_slot)
-  end = @rings[edge.ring].next(edge.vertex)
-  a = ring.point(a_slot)
-  d = ring.point(d_slot)
+  c_slot = ring.next(at.vertex)
+  a = ring.point(ring.previous(at.vertex))
+  b = ring.point(at.vertex)
+  c = ring.point(c_slot)
+  d = ring.point(ring.next(c_slot))
   from = @rings[edge.ring].point(edge.vertex)
-  to = @rings[edge.ring].point(end)
+  to = @rings[edge.ring].point(@rings[edge.ring].next(edge.vertex))
 
-  ends_at_a = is_own and end == a_slot
-  starts_at_d = is_own and edge.vertex == d_slot
-  meets_ae = if ends_at_a { folds_back(from, a, e) } else { touches(a, e, from, to) }
-  meets_ed = if starts_at_d { folds_back(e, d, to) } else { touches(e, d, from, to) }
-  if meets_ae or meets_ed { return true }
+  // Vertices are compared by place, since a neighbor's ring may have them too.
+  if from == b or from == c or to == b or to == c { return false }
+  if runs_into(a, e, from, to) or runs_into(d, e, from, to) { return true }
 
   // The new edges can miss a whole ring by jumping over it.
-  not is_own and changes_sides(a, ring.point(at.vertex), ring.point(c_slot), d, e, from)
+  edge.ring != at.ring and from != a and from != d and changes_sides(a, b, c, d, e, from)
+}
+
+// Whether the new edge between `end` and `e` meets another, except by sharing the vertex `end`.
+fn runs_into(end: Point, e: Point, from: Point, to: Point) -> Bool {
+  if to == end { return folds_back(from, end, e) }
+  if from == end { return folds_back(e, end, to) }
+  touches(end, e, from, to)
 }
 
 // Whether a spot is in the ground between the old edges and the new ones.
@@ -146,17 +148,26 @@ fn changes_sides(a: Point, b: Point, c: Point, d: Point, e: Point, spot: Point) 
   earlier != winding(a, e, spot) + winding(e, d, spot)
 }
 
-// Makes a move, which has to be one that has no obstacle.
+// Returns a slot that has this vertex, if any ring does.
+pub fn Outline.find(self, vertex: Point) -> Position? {
+  for item in @tree.near(Bounds.at(vertex)) {
+    edge = @edges[item]
+    if @rings[edge.ring].point(edge.vertex) == vertex { return edge }
+  }
+
+  none
+}
+
+// Makes a move in one ring.
 pub fn Outline.collapse(edit self, at: Position, e: Point) {
   proved require at.ring < @rings.size and @rings[at.ring].keeps_area_with(at.vertex, e)
-  proved require @can_collapse(at) and is_safe(@shape, @in_shape(at), e)
+  proved require @can_collapse(at)
   claim @shape == moved(old @shape, (old self).in_shape(at), e)
   claim @rings.size == old @rings.size
   claim identical(@rings, (old @rings).with_item_at(at.ring, @rings[at.ring]))
   claim @rings[at.ring].is_collapse_of((old @rings)[at.ring], at.vertex, e)
   claim @rings[at.ring].is_relinked_from((old @rings)[at.ring], at.vertex, e)
 
-  proof safe_moves_leave_a_polygon(@shape, @in_shape(at), e)
   proof @rings[at.ring].links_follow_vertices(at.vertex)
   spec earlier = self
   spec later = moved(@shape, @in_shape(at), e)

@@ -6,8 +6,7 @@ const hill = "0,0 12,12 24,12 36,0 18,-30"
 const frame = "-99,-99 99,-99 99,99 -99,99"
 
 fn obstacle(rings: [Str], ring: Size) -> Position? {
-  polygon = Polygon(points(rings[0]), rings[1..].map(points))
-  Outline(polygon).obstacle(Position { ring, vertex: 1 }, Point(16, 16))
+  Outline(rings.map(points)).obstacle(Position { ring, vertex: 1 }, Point(16, 16))
 }
 
 test "a move that's clear of everything has no obstacle" {
@@ -24,7 +23,7 @@ test "a new edge can't cross its own ring" {
 }
 
 test "a new edge can't run back along the edge before it" {
-  outline = Outline(Polygon(points("0,0 2,1 4,1 6,0 6,9 -4,9 -4,4")))
+  outline = Outline(Polygon(points("0,0 2,1 4,1 6,0 6,9 -4,9 -4,4")).rings)
   at = Position { ring: 0, vertex: 1 }
   expect outline.obstacle(at, Point(-1, 1)) == Position { ring: 0, vertex: 6 }
 }
@@ -39,7 +38,7 @@ test "a hole can't swallow another" {
 
 test "obstacles follow the edges as they move" {
   var outline =
-    Outline(Polygon(points(frame), [points(hill), points("9,20 11,19 13,19 15,20 12,30")]))
+    Outline(Polygon(points(frame), [points(hill), points("9,20 11,19 13,19 15,20 12,30")]).rings)
   (dip, e) = (Position { ring: 2, vertex: 1 }, Point(17, 13))
   expect outline.obstacle(dip, e) is none
   outline.collapse(Position { ring: 1, vertex: 1 }, Point(16, 16))
@@ -48,17 +47,40 @@ test "obstacles follow the edges as they move" {
 }
 
 test "a new edge can't run back along the edge after it" {
-  outline = Outline(Polygon(points("6,0 4,1 2,1 0,0 -4,4 -4,9 6,9")))
+  outline = Outline(Polygon(points("6,0 4,1 2,1 0,0 -4,4 -4,9 6,9")).rings)
   at = Position { ring: 0, vertex: 1 }
   expect outline.obstacle(at, Point(-1, 1)) == Position { ring: 0, vertex: 3 }
 }
 
 test "a vertex on a straight side can be dropped, however close a hole is" {
-  outline = Outline(Polygon(points("0,0 4,0 8,0 12,0 6,9"), [points("8,1/999 7,1 9,1")]))
+  outline = Outline(Polygon(points("0,0 4,0 8,0 12,0 6,9"), [points("8,1/999 7,1 9,1")]).rings)
   at = Position { ring: 0, vertex: 1 }
   expect outline.obstacle(at, Point(4, 0)) is none
 
   // Any other move is still searched: one to another point, or one that cuts off a corner.
   expect outline.obstacle(at, Point(4, 1))?.ring == 1
   expect outline.obstacle(Position { ring: 0, vertex: 2 }, Point(8, 0))?.ring == 1
+}
+
+test "a neighbor that shares the move's edges isn't in its way" {
+  expect obstacle([hill, each("0,0 12,12 24,12 36,0 18,60", "36,0 24,12 12,12 0,0 18,60")], 0)
+    is none
+}
+
+test "a neighbor may touch a move at either end, unless it's run along or swallowed" {
+  expect obstacle([hill, each("0,0 -4,1 -4,-1", "36,0 40,0 40,4")], 0) is none
+  expect obstacle([hill, each("36,0 31,4 31,3", "36,0 25,10 26,9")], 0)?.ring == 1
+}
+
+test "a new point can't land on a neighbor's vertex" {
+  expect obstacle([hill, "16,16 18,20 16,20"], 0)?.ring == 1
+}
+
+test "a vertex is found for as long as any ring has it" {
+  var outline = Outline([hill, "0,0 12,12 24,12 36,0 18,60"].map(points))
+  outline.collapse(Position { ring: 0, vertex: 1 }, Point(16, 16))
+  expect outline.find(Point(24, 12)) == Position { ring: 1, vertex: 2 }
+  expect outline.find(Point(16, 16)) == Position { ring: 0, vertex: 1 }
+  outline.collapse(Position { ring: 1, vertex: 1 }, Point(16, 16))
+  expect outline.find(Point(24, 12)) is none
 }
