@@ -1,4 +1,4 @@
-// Reduces a polygon's corners without changing the area of any of its rings.
+// Reduces the corners of a polygon, or of a whole map, without changing the area of any ring.
 
 pub module
 
@@ -17,10 +17,13 @@ pub type Polygon = polygons.Polygon
 pub type Position = polygons.Position
 pub type Flaw = polygons.Flaw
 pub type PolygonMap = maps.PolygonMap
+pub type MapRing = maps.MapRing
 pub type Clash = maps.Clash
 pub type Simplified = greedy.Simplified
 pub type Step = greedy.Step
 pub type Stop = greedy.Stop
+pub type SimplifiedMap = greedy.SimplifiedMap
+pub type MapStep = greedy.MapStep
 
 // Only claims use this.
 pub type Ratio = ratio.Ratio
@@ -132,43 +135,77 @@ pub fn simplify(polygon: Polygon, target: Size, max_bits: Size, pins: [Point] = 
     }
   }
 
-  check_limit(polygon, max_bits)
-  check_pins(polygon, pins)
+  if find_over_limit(polygon.rings, max_bits) is some(at) { fail :vertex_over_limit(at) }
+  if stray_pin(polygon.rings, pins) is some(pin) { fail :pin_is_not_a_vertex(pin) }
   simplified = greedy.reduce(polygon, target, greedy.Rules(pins, max_bits))
   proof polygons.measurements_agree(simplified.polygon, polygon)
   proof Request { pins, max_bits }.all_pinned_needs_pins(simplified.polygon.rings)
   simplified
 }
 
-fn check_limit(polygon: Polygon, max_bits: Size) fails BadRequest {
-  claim succeeds == every ring in polygon.rings {
-    every vertex in ring { vertex.fits(max_bits) }
-  }
+// Why `simplify_map` couldn't start. The number is a polygon's.
+pub type BadMapRequest = pin_is_not_a_vertex(Point) | vertex_over_limit(Size, Position)
 
-  claim if fails problem {
-    problem is :vertex_over_limit(_) and problem.is_true_of(polygon.rings, max_bits, [])
-  }
-
-  for ring, points in polygon.rings {
-    if points.find_where(each => not each.fits(max_bits)) is some(vertex) {
-      fail :vertex_over_limit(Position { ring, vertex })
+pub BadMapRequest is Shown {
+  fn text(self) -> Text {
+    match self {
+      :pin_is_not_a_vertex(pin) => "the pin {pin} isn't a vertex of the map"
+      :vertex_over_limit(polygon, at) =>
+        "{at} of polygon {polygon} already has a fraction that's longer than max_bits"
     }
   }
 }
 
-// A pin that misses is a mistake, and the vertex that it was meant for would be free to move.
-fn check_pins(polygon: Polygon, pins: [Point]) fails BadRequest {
-  claim succeeds == every pin in pins {
-    any ring in polygon.rings { ring.has(pin) }
+// Does for a whole map what `simplify` does for a polygon, so that neighbors keep one border. A
+// shared vertex counts once toward `target`. A junction, where three or more edges end, is pinned.
+pub fn simplify_map(
+  map: PolygonMap,
+  target: Size,
+  max_bits: Size,
+  pins: [Point] = [],
+) -> SimplifiedMap fails BadMapRequest {
+  for number, polygon in map.polygons {
+    if find_over_limit(polygon.rings, max_bits) is some(at) { fail :vertex_over_limit(number, at) }
   }
 
-  claim if fails problem {
-    problem is :pin_is_not_a_vertex(_) and problem.is_true_of(polygon.rings, 0, pins)
+  rings = map.rings()
+  if stray_pin(rings, pins) is some(pin) { fail :pin_is_not_a_vertex(pin) }
+  greedy.reduce_map(map, target, greedy.Rules(pins + maps.junctions(rings).keys(), max_bits))
+}
+
+fn find_over_limit(rings: [List<Point>], max_bits: Size) -> Position? {
+  claim (result is none) == every ring in rings {
+    every vertex in ring { vertex.fits(max_bits) }
+  }
+
+  claim if result is some(at) {
+    BadRequest.vertex_over_limit(at).is_true_of(rings, max_bits, [])
+  }
+
+  for ring, points in rings {
+    if points.find_where(each => not each.fits(max_bits)) is some(vertex) {
+      return Position { ring, vertex }
+    }
+  }
+
+  none
+}
+
+// A pin that misses is a mistake, and the vertex that it was meant for would be free to move.
+fn stray_pin(rings: [List<Point>], pins: [Point]) -> Point? {
+  claim (result is none) == every pin in pins {
+    any ring in rings { ring.has(pin) }
+  }
+
+  claim if result is some(pin) {
+    BadRequest.pin_is_not_a_vertex(pin).is_true_of(rings, 0, pins)
   }
 
   var vertices = Set<Point>()
-  for ring in polygon.rings { vertices.extend(ring) }
+  for ring in rings { vertices.extend(ring) }
   for pin in pins {
-    if not vertices.has(pin) { fail :pin_is_not_a_vertex(pin) }
+    if not vertices.has(pin) { return pin }
   }
+
+  none
 }

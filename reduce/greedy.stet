@@ -1,10 +1,11 @@
 // Makes the cheapest allowed move, again and again.
 
-part proofs/greedy
+part borders, proofs/greedy
 
 import ../geometry/area { doubled_area }
 import ../geometry/collapse { Placement, Window, cost, cost_is_ground, is_offered, is_placed }
 import ../geometry/fraction { Fraction }
+import ../geometry/map { MapRing, PolygonMap }
 import ../geometry/moves { is_safe, moved }
 import ../geometry/point { Point }
 import ../geometry/polygon { Polygon, Position, from_rings }
@@ -207,25 +208,40 @@ fn make_move(
 
   at = move.at
   ring = outline.rings[at.ring]
-  (a, b, c) = (ring.previous(at.vertex), at.vertex, ring.next(at.vertex))
-  changed_windows =
-    [ring.previous(a), a, b, c, ring.next(c)].map(vertex => Position { ..at, vertex })
-  changed_edges = [a, b, c].map(vertex => Position { ..at, vertex })
   step = Step {
     ring: at.ring,
-    removed: (ring.point(b), ring.point(c)),
+    removed: (ring.point(at.vertex), ring.point(ring.next(at.vertex))),
     added,
     displacement: move.displacement.fraction(),
   }
 
-  spec (earlier, stale) = (outline, queue)
+  spec earlier = outline
   proof what_a_move_keeps(outline, move, step.added)
   proof outline.slots_have_vertices(at)
-  outline.collapse(at, step.added)
+  collapse(edit outline, edit queue, proof_only(rules), at, step.added)
   proof step_is_reported(earlier, outline.shape, rules, move, step)
+  step
+}
+
+// Changes one ring, and brings the queue up to date.
+fn collapse(
+  edit outline: Outline,
+  edit queue: Queue,
+  rules: ProofOnly<Rules>,
+  at: Position,
+  e: Point,
+) {
+  ring = outline.rings[at.ring]
+  (a, b, c) = (ring.previous(at.vertex), at.vertex, ring.next(at.vertex))
+  changed_windows =
+    [ring.previous(a), a, b, c, ring.next(c)].map(vertex => Position { ..at, vertex })
+  changed_edges = [a, b, c].map(vertex => Position { ..at, vertex })
+
+  spec (earlier, stale) = (outline, queue)
+  outline.collapse(at, e)
   renew(edit queue, outline, changed_windows)
   proof renewing_catches_up(
-    stale, queue, earlier, outline, rules, at, step.added, changed_windows, changed_edges,
+    stale, queue, earlier, outline, rules, at, e, changed_windows, changed_edges,
   )
   for done, edge in changed_edges {
     invariant is_sound(queue, outline) and is_complete(queue, outline, rules, [])
@@ -235,8 +251,6 @@ fn make_move(
     queue.wake(edge)
     proof waking_loses_nothing(queue, asleep, edge)
   }
-
-  step
 }
 
 fn renew(edit queue: Queue, outline: Outline, changed: [Position]) {
