@@ -5,13 +5,13 @@ import samearea { Fraction, Point, Polygon, Step, Stop, simplify }
 import ./plain { Spot, along, area, edges, is_polygon, meet, over, sign, spot, surrounded }
 import ./shapes { battlements, points, restarted, tangle }
 
-type Rings = List<List<Spot>>
+pub type Rings = List<List<Spot>>
 
-data Move { ring: Size, at: Size, path: List<Spot>, added: Spot, displacement: Fraction }
+pub data Move { ring: Size, at: Size, path: List<Spot>, added: Spot, displacement: Fraction }
 
 // The new spots for each path that has been seen, with their displacements. Measuring those takes
 // most of the model's time.
-type Measured = Map<List<Spot>, List<(Spot, Fraction)>>
+pub type Measured = Map<List<Spot>, List<(Spot, Fraction)>>
 
 // The points on the lines ab and cd that keep the area, and the middle of ad if that does.
 fn new_spots(a: Spot, b: Spot, c: Spot, d: Spot) -> List<Spot> {
@@ -32,7 +32,7 @@ fn measure(path: [Spot]) -> List<(Spot, Fraction)> {
 }
 
 // Lists the moves in the order that settles ties: by ring, then by vertex, and then ab before cd.
-fn all_moves(rings: Rings, edit measured: Measured) -> List<Move> {
+pub fn all_moves(rings: Rings, edit measured: Measured) -> List<Move> {
   var moves = List<Move>()
   for ring, spots in rings {
     if spots.size == 3 { continue }
@@ -64,11 +64,11 @@ fn Move.leaves_a_polygon(self, rings: Rings) -> Bool {
   not is_crossed and is_polygon(@applied(rings))
 }
 
-fn Move.keeps(self, pins: [Spot]) -> Bool {
+pub fn Move.keeps(self, pins: [Spot]) -> Bool {
   @path[1..3].all(gone => gone == @added or not pins.has(gone))
 }
 
-fn Move.fits(self, max_bits: Int) -> Bool {
+pub fn Move.fits(self, max_bits: Int) -> Bool {
   parts = [@added.x.numerator, @added.x.denominator, @added.y.numerator, @added.y.denominator]
   parts.all(part => part.magnitude.shr(max_bits).is_zero())
 }

@@ -2,6 +2,7 @@
 
 import random
 import samearea { Fraction, Point, Polygon, PolygonMap }
+import ./plain { along, spot }
 
 // Reads points such as "0,0 4,0 1/2,3".
 pub fn points(text: Str) -> List<Point> {
@@ -112,7 +113,7 @@ fn patch(edit rng: random.Rng, edit all: List<List<List<Point>>>) {
   (from, to) = (ring[at], ring[(at + 1) % ring.size])
   (x, y) = (rng.below(21) - 4, rng.below(21) - 4)
   speck = List.filled_by(3, _ => near(edit rng, x, y))
-  match rng.below(14) {
+  match rng.below(30) {
     0 => all.push([speck])
     1 | 2 => all[polygon].push(speck)
     3 | 4 => all.push([ring])
@@ -126,20 +127,31 @@ fn patch(edit rng: random.Rng, edit all: List<List<List<Point>>>) {
       all[polygon][0] = copy outer[..cut + 1]
       all.push([outer[cut..] + outer[..1]])
     }
+    9..=12 => bend(edit all, from, to, Point(x, y))
     else => {
-      for edit rings in all {
-        for edit each in rings { bend(edit each, from, to, Point(x, y)) }
-      }
+      // The rest bend only a shared border, or put a vertex along it.
+      if all.join([]).count(each => each.has(from) and each.has(to)) < 2 { return }
+      middle = along(spot(from), spot(to), Fraction(1, 2)).point()
+      bend(
+        edit all,
+        from,
+        to,
+        if rng.below(12) == 0 and middle.fits(6) { middle } else { Point(x, y) },
+      )
     }
   }
 }
 
-// If the ring has an edge between `from` and `to`, puts a new vertex in it.
-fn bend(edit ring: List<Point>, from: Point, to: Point, vertex: Point) {
-  for at in 0..ring.size {
-    if [from, to].has(ring[at]) and [from, to].has(ring[(at + 1) % ring.size]) {
-      ring.insert(at + 1, vertex)
-      return
+// Puts a new vertex in the edge between `from` and `to`, in each ring that has it.
+fn bend(edit all: List<List<List<Point>>>, from: Point, to: Point, vertex: Point) {
+  for edit rings in all {
+    for edit ring in rings {
+      for at in 0..ring.size {
+        if [from, to].has(ring[at]) and [from, to].has(ring[(at + 1) % ring.size]) {
+          ring.insert(at + 1, vertex)
+          break
+        }
+      }
     }
   }
 }
