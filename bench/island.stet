@@ -37,6 +37,6 @@ fn ragged_ring(seed: u64, x: F64, y: F64, size: F64, count: Size) -> List<Point>
   })
 }
 
-fn whole(x: F64) -> Int {
+pub fn whole(x: F64) -> Int {
   x.round().to_int() else panic("the island is far smaller than an Int")
 }
