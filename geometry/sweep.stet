@@ -12,38 +12,76 @@ import ./segments { turn }
 // edge's polygon here or leaves it.
 type Side { from: read Point, to: read Point, polygon: Size, is_entrance: Bool }
 
-pub fn find_clash(polygons: [Polygon]) -> (Size, Size)? {
+// The sides that the line crosses, from the bottom up. They're kept in short stretches, so that a
+// change doesn't shift them all. A stretch is empty only if the whole line is.
+type Line { stretches: List<List<Side>>, stretch_size: Size }
+
+// `stretch_size` changes only the speed.
+pub fn find_clash(polygons: [Polygon], stretch_size: Size = 128) -> (Size, Size)? {
+  require stretch_size > 0
+
   var stops = corners(polygons)
   stops.sort_with((a, b) => comes_first(a.vertex, b.vertex))
 
-  // The sides that the line crosses, from the bottom up.
-  var line = List<Side>(), done: Size = 0
+  var line = Line { stretches: [[]], stretch_size }, done: Size = 0
   while done < stops.size {
-    (vertex, polygon) = (stops[done].vertex, stops[done].polygon)
+    first = stops[done]
     var starting = List<Side>()
-    while done < stops.size and stops[done].vertex == vertex {
+    while done < stops.size and stops[done].vertex == first.vertex {
       starting.append(stops[done].sides_ahead())
       done += 1
     }
 
-    // A side that has this vertex on it has to end here.
-    low = line.partition_point(side => turn(side.from, side.to, vertex) > 0)
-    var high = low
-    while high < line.size and turn(line[high].from, line[high].to, vertex) == 0 {
-      if line[high].to != vertex { return (line[high].polygon, polygon) }
-      high += 1
-    }
-
     starting.sort_with(starts_below)
-    above = low + starting.size
-    line.replace_range(low, high, starting)
-    for at in max(low, 1)..min(above + 1, line.size) {
-      if clash(line[at - 1], line[at]) { return (line[at - 1].polygon, line[at].polygon) }
-    }
+    at = line.gather(first.vertex)
+    if pass(edit line.stretches[at], first, starting) is some(pair) { return pair }
+    line.cut(at)
   }
 
   none
 }
+
+// Replaces the sides that end at a vertex with those that start there, unless two polygons clash.
+fn pass(edit sides: List<Side>, corner: Corner, take starting: List<Side>) -> (Size, Size)? {
+  low = sides.partition_point(side => side.compare(corner.vertex) < 0)
+  var high = low
+  while high < sides.size and sides[high].compare(corner.vertex) == 0 {
+    if sides[high].to != corner.vertex { return (sides[high].polygon, corner.polygon) }
+    high += 1
+  }
+
+  above = low + starting.size
+  sides.replace_range(low, high, starting)
+  for at in max(low, 1)..min(above + 1, sides.size) {
+    if clash(sides[at - 1], sides[at]) { return (sides[at - 1].polygon, sides[at].polygon) }
+  }
+
+  none
+}
+
+// Joins stretches until one has all the sides through a vertex, and the next below and above.
+// Returns its number.
+fn Line.gather(edit self, vertex: Point) -> Size {
+  at = @stretches[1..].partition_point(stretch => stretch[0].compare(vertex) < 0)
+  while at + 1 < @stretches.size
+      and @stretches[at].last() is some(top)
+      and top.compare(vertex) <= 0 {
+    next = @stretches.remove(at + 1)
+    @stretches[at].append(next)
+  }
+
+  at
+}
+
+fn Line.cut(edit self, at: Size) {
+  while @stretches[at].size >= 2 * @stretch_size {
+    top = @stretches[at].split_off(@stretches[at].size - @stretch_size)
+    @stretches.insert(at + 1, top)
+  }
+}
+
+// Returns -1, 0 or 1, as the side passes below a vertex, through it or above it.
+fn Side.compare(self, vertex: Point) -> Int { -turn(@from, @to, vertex) }
 
 // The line leans a little, so that it comes to the bottom of an upright edge before the top.
 fn comes_first(a: Point, b: Point) -> Bool {
@@ -102,6 +140,4 @@ fn clash(lower: Side, upper: Side) -> Bool {
 }
 
 // Whether the other's ends are on opposite sides of this one's line.
-fn Side.divides(self, other: Side) -> Bool {
-  turn(@from, @to, other.from) * turn(@from, @to, other.to) < 0
-}
+fn Side.divides(self, other: Side) -> Bool { @compare(other.from) * @compare(other.to) < 0 }
