@@ -62,6 +62,8 @@ pub fn Bounds.overlaps(self, other: Bounds) -> Bool {
   @left <= other.right and other.left <= @right and @bottom <= other.top and other.bottom <= @top
 }
 
+pub fn Bounds.overlaps_any(self, region: [Bounds]) -> Bool { region.any(box => @overlaps(box)) }
+
 // Holds a box for each of a fixed number of items. Items are grouped once, by where they start, so
 // searches stay quick as long as the boxes stay in the same region.
 pub type BoundsTree {
@@ -165,10 +167,12 @@ pub fn BoundsTree.set(edit self, item: Size, bounds: Bounds) {
   }
 }
 
-// Returns the items whose boxes overlap or touch `region`, in no particular order.
-pub fn BoundsTree.near(self, region: Bounds) -> List<Size> {
-  claim every item in result { item < @boxes.size and @boxes[item].overlaps(region) }
-  claim every item in 0..@boxes.size { result.count_of(item) == Int(@boxes[item].overlaps(region)) }
+// Returns the items whose boxes overlap or touch any of `region`, in no particular order.
+pub fn BoundsTree.near(self, region: [Bounds]) -> List<Size> {
+  claim every item in result { item < @boxes.size and @boxes[item].overlaps_any(region) }
+  claim every item in 0..@boxes.size {
+    result.count_of(item) == Int(@boxes[item].overlaps_any(region))
+  }
 
   leaves = @nodes.size / 2
   proof every_leaf_is_under_the_root(@nodes.size)
@@ -176,13 +180,13 @@ pub fn BoundsTree.near(self, region: Bounds) -> List<Size> {
   while pending.pop() is some(node) {
     invariant every each in pending { 1 <= each < @nodes.size }
     invariant every item in 0..@boxes.size {
-      if @boxes[item].overlaps(region) {
+      if @boxes[item].overlaps_any(region) {
         found.count_of(item) + ways_to(@node_of_item[item], pending) == 1
       }
     }
 
     proof what_is_under(@nodes, node, region)
-    if not @nodes[node].overlaps(region) { continue }
+    if not @nodes[node].overlaps_any(region) { continue }
     if node >= leaves {
       found.push(@item_at_leaf[node - leaves])
     } else {

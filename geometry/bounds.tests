@@ -23,7 +23,9 @@ test "the tree finds what a scan would, as boxes move and vanish" (
 
   for sought in boxes + [region.bounds()] {
     items = List<Size>.filled_by(boxes.size, item => item)
-    expect tree.near(sought).sorted() == items.filter(item => boxes[item].overlaps(sought))
+    expect tree.near([sought]).sorted() == items.filter(item => boxes[item].overlaps(sought))
+    expect tree.near([sought, region.bounds()]).sorted()
+      == items.filter(item => boxes[item].overlaps(sought) or boxes[item].overlaps(region.bounds()))
   }
 }
 

@@ -238,7 +238,7 @@ fn check_edges(rings: [List<Point>]) fails Flaw {
       every second in first + 1..edges.size { not edges_clash(rings, edges[first], edges[second]) }
     }
 
-    nearby = tree.near(tree.get(at))
+    nearby = tree.near([tree.get(at)])
     for done, other in nearby {
       invariant every second in nearby[..done] {
         second <= at or not edges_clash(rings, edge, edges[second])
@@ -316,7 +316,7 @@ fn rings_inside(rings: [List<Point>], container: Size, starts: BoundsTree) -> Se
 
     to = ring[following(at, ring.size)]
     strip = Bounds { ..Bounds.at(from).union(Bounds.at(to)), left }
-    nearby = starts.near(strip)
+    nearby = starts.near([strip])
     spec earlier = totals
     for done, other in nearby {
       invariant every each in 0..rings.size {

@@ -93,7 +93,10 @@ pub fn Outline.obstacle(self, at: Position, e: Point) -> Position? {
     return none
   }
 
-  region = @bounds(at.ring, a_slot).union(@bounds(at.ring, c_slot)).union(Bounds.at(e))
+  // These cover the triangles from e to each old edge. One box around a move at a corner would take
+  // in every ring that's nested there.
+  tip = Bounds.at(e)
+  region = [a_slot, at.vertex, c_slot].map(slot => @bounds(at.ring, slot).union(tip))
   proof @region_of_move(at, e, region)
   nearby = @tree.near(region)
   for done, item in nearby {
@@ -150,7 +153,7 @@ fn changes_sides(a: Point, b: Point, c: Point, d: Point, e: Point, spot: Point) 
 
 // Returns a slot that has this vertex, if any ring does.
 pub fn Outline.find(self, vertex: Point) -> Position? {
-  for item in @tree.near(Bounds.at(vertex)) {
+  for item in @tree.near([Bounds.at(vertex)]) {
     edge = @edges[item]
     if @rings[edge.ring].point(edge.vertex) == vertex { return edge }
   }

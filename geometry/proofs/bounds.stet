@@ -22,23 +22,25 @@ proof fn is_under_one_child(leaf: Int, node: Int) {
   if leaf > 2 * node + 1 { is_under_one_child(leaf / 2, node) }
 }
 
-proof fn overlaps_pass_up(nodes: [Bounds], leaf: Int, node: Int, region: Bounds) {
+proof fn overlaps_pass_up(nodes: [Bounds], leaf: Int, node: Int, region: [Bounds]) {
   require nodes.size % 2 == 0, every each in 1..nodes.size / 2 { covers_children(nodes, each) }
-  require 1 <= node, 1 <= leaf < nodes.size, is_under(leaf, node), nodes[leaf].overlaps(region)
-  claim node < nodes.size and nodes[node].overlaps(region)
+  require 1 <= node, 1 <= leaf < nodes.size, is_under(leaf, node), nodes[leaf].overlaps_any(region)
+  claim node < nodes.size and nodes[node].overlaps_any(region)
   decreases leaf
 
   if leaf != node { overlaps_pass_up(nodes, leaf / 2, node, region) }
 }
 
-proof fn what_is_under(nodes: [Bounds], node: Int, region: Bounds) {
+proof fn what_is_under(nodes: [Bounds], node: Int, region: [Bounds]) {
   spec leaves = nodes.size / 2
 
   require nodes.size % 2 == 0, every each in 1..leaves { covers_children(nodes, each) }
   require 1 <= node < nodes.size
 
   claim every leaf in leaves..nodes.size {
-    if is_under(leaf, node) and nodes[leaf].overlaps(region) { nodes[node].overlaps(region) }
+    if is_under(leaf, node) and nodes[leaf].overlaps_any(region) {
+      nodes[node].overlaps_any(region)
+    }
   } by {
     overlaps_pass_up(nodes, leaf, node, region)
   }

@@ -54,20 +54,27 @@ proof fn Outline.unblocked_moves_are_safe(self, at: Position, e: Point) {
   clear_moves_are_safe(@shape, @in_shape(at), e)
 }
 
-spec fn region_of(path: Path, e: Point) -> Bounds {
-  box_of(path.a, path.b).union(box_of(path.c, path.d)).union(box_at(e))
+spec fn region_of(path: Path, e: Point) -> [Bounds] {
+  tip = box_at(e)
+  [
+    box_of(path.a, path.b).union(tip),
+    box_of(path.b, path.c).union(tip),
+    box_of(path.c, path.d).union(tip),
+  ]
 }
 
-proof fn Outline.region_of_move(self, at: Position, e: Point, region: Bounds) {
+proof fn Outline.region_of_move(self, at: Position, e: Point, region: [Bounds]) {
   spec (links, first) = (@rings[at.ring].slot(at.vertex), @first_edge_of_ring[at.ring])
 
   require @has(at)
   require @tree.boxes.get(first + links.previous) is some(ab)
+    and @tree.boxes.get(first + at.vertex) is some(bc)
     and @tree.boxes.get(first + links.next) is some(cd)
-    and region == ab.union(cd).union(box_at(e))
+    and region == [ab.union(box_at(e)), bc.union(box_at(e)), cd.union(box_at(e))]
 
-  claim region == region_of(@path(at), e) and not nowhere.overlaps(region)
+  claim region == region_of(@path(at), e) and not nowhere.overlaps_any(region)
 
+  @item_of(at)
   @rings[at.ring].links_follow_vertices(at.vertex)
   @item_of(Position { ring: at.ring, vertex: links.previous })
   @item_of(Position { ring: at.ring, vertex: links.next })
@@ -87,7 +94,7 @@ proof fn Outline.obstacles_are_near(self, edge: Position, at: Position, e: Point
 
   require @blocks(edge, at, e)
 
-  claim @edges.get(item) == edge and @tree.boxes[item].overlaps(region_of(@path(at), e))
+  claim @edges.get(item) == edge and @tree.boxes[item].overlaps_any(region_of(@path(at), e))
 
   @item_of(edge)
   if @beside(edge, at) is some(beside) { obstructions_are_near(beside, @path(at), e) }
@@ -97,7 +104,7 @@ proof fn obstructions_are_near(edge: Edge, path: Path, e: Point) {
   require edge.obstructs(path, e)
   require if edge.ends_at_a { edge.to == path.a }
   require if edge.starts_at_d { edge.from == path.d }
-  claim box_of(edge.from, edge.to).overlaps(region_of(path, e))
+  claim box_of(edge.from, edge.to).overlaps_any(region_of(path, e))
 
   unfold edge.obstructs(path, e)
   boxes_show_meeting(path.a, e, edge.from, edge.to)
@@ -105,12 +112,14 @@ proof fn obstructions_are_near(edge: Edge, path: Path, e: Point) {
 }
 
 proof fn sweeps_are_near(path: Path, e: Point, spot: Point) {
-  claim if path.sweep(e, spot) != 0 { box_at(spot).overlaps(region_of(path, e)) }
+  claim if path.sweep(e, spot) != 0 { box_at(spot).overlaps_any(region_of(path, e)) }
 
   boxes_show_crossing(path.a, path.b, spot)
   boxes_show_crossing(path.b, path.c, spot)
   boxes_show_crossing(path.c, path.d, spot)
   boxes_show_crossing(path.a, e, spot)
+  boxes_show_crossing(path.b, e, spot)
+  boxes_show_crossing(path.c, e, spot)
   boxes_show_crossing(e, path.d, spot)
 }
 
