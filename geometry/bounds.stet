@@ -174,25 +174,79 @@ pub fn BoundsTree.near(self, region: [Bounds]) -> List<Size> {
     result.count_of(item) == Int(@boxes[item].overlaps_any(region))
   }
 
-  leaves = @nodes.size / 2
   proof every_leaf_is_under_the_root(@nodes.size)
-  var found = List<Size>(), pending: List<Size> = [1]
-  while pending.pop() is some(node) {
-    invariant every each in pending { 1 <= each < @nodes.size }
+  var found = List<Size>(), search = Search { pending: [1] }
+  while @next_near(edit search, region) is some(next) {
     invariant every item in 0..@boxes.size {
       if @boxes[item].overlaps_any(region) {
-        found.count_of(item) + ways_to(@node_of_item[item], pending) == 1
+        found.count_of(item) + @visits_left(search, item) == 1
       }
     }
 
-    proof what_is_under(@nodes, node, region)
-    if not @nodes[node].overlaps_any(region) { continue }
-    if node >= leaves {
-      found.push(@item_at_leaf[node - leaves])
-    } else {
-      pending.extend([2 * node, 2 * node + 1])
-    }
+    found.push(next)
   }
 
   found
+}
+
+// The nodes that a search hasn't come to yet, with the next one last.
+pub type Search { pending: List<Size> }
+  claim every node in @pending { node >= 1 }
+
+pub spec fn BoundsTree.visits_left(self, search: Search, item: Int) -> Int {
+  ways_to(@node_of_item.get(item) else 0, search.pending)
+}
+
+// Starts a search that works outward from one item, through ever larger groups.
+pub fn BoundsTree.search_from(self, start: Size) -> Search {
+  claim every item in 0..@boxes.size { @visits_left(result, item) == 1 }
+
+  var node = @node_of_item[start], pending: List<Size> = [node]
+  while node > 1 {
+    invariant 1 <= node < @nodes.size and every each in pending { each >= 1 }
+    invariant every leaf in @nodes.size / 2..@nodes.size {
+      ways_to(leaf, pending) == Int(is_under(leaf, node))
+    }
+
+    proof what_is_under(@nodes, node / 2, [])
+    pending.push(if node % 2 == 0 { node + 1 } else { node - 1 })
+    node /= 2
+  }
+
+  proof every_leaf_is_under_the_root(@nodes.size)
+  pending.reverse()
+  Search { pending }
+}
+
+// Takes a search as far as the next item whose box overlaps or touches any of `region`.
+pub fn BoundsTree.next_near(self, edit search: Search, region: [Bounds]) -> Size? {
+  claim if result is some(item) {
+    item < @boxes.size and @boxes[item].overlaps_any(region)
+  } else {
+    every item in 0..@boxes.size { @visits_left(search, item) == 0 }
+  }
+
+  claim every item in 0..@boxes.size {
+    if @boxes[item].overlaps_any(region) {
+      @visits_left(old search, item) == @visits_left(search, item) + Int(result == item)
+    }
+  }
+
+  leaves = @nodes.size / 2
+  while search.pending.pop() is some(node) {
+    invariant every each in search.pending { each >= 1 }
+    invariant every item in 0..@boxes.size {
+      if @boxes[item].overlaps_any(region) {
+        @visits_left(old search, item) == ways_to(@node_of_item[item], search.pending)
+      }
+    }
+
+    is_near = @nodes[node].overlaps_any(region)
+    proof what_is_under(@nodes, node, region)
+    if not is_near { continue }
+    if node >= leaves { return @item_at_leaf[node - leaves] }
+    search.pending.extend([2 * node, 2 * node + 1])
+  }
+
+  none
 }

@@ -29,6 +29,20 @@ test "the tree finds what a scan would, as boxes move and vanish" (
   }
 }
 
+test "a search from any item comes to that one first, and to all that a scan would" (
+  samples: List<Sample>,
+) {
+  boxes = samples.map(sample => sample.bounds())
+  tree = BoundsTree(boxes)
+  for start, sought in boxes {
+    var search = tree.search_from(start), found = List<Size>()
+    while tree.next_near(edit search, [sought]) is some(item) { found.push(item) }
+    items = List<Size>.filled_by(boxes.size, item => item)
+    expect found[0] == start
+      and found.sorted() == items.filter(item => boxes[item].overlaps(sought))
+  }
+}
+
 test "boxes that share only a corner overlap, even where floats can't hold it" {
   ten_to_400 = Fraction.of(Integer.from_int(10).pow(400), Integer.from_int(1))
   tiny = Fraction(1).div(ten_to_400) else panic("it isn't zero")

@@ -98,9 +98,15 @@ pub fn Outline.obstacle(self, at: Position, e: Point) -> Position? {
   tip = Bounds.at(e)
   region = [a_slot, at.vertex, c_slot].map(slot => @bounds(at.ring, slot).union(tip))
   proof @region_of_move(at, e, region)
-  nearby = @tree.near(region)
-  for done, item in nearby {
-    invariant every each in nearby[..done] { not @blocks(@edges[each], at, e) }
+
+  // A large move in a crowded place has many edges in reach, and is usually blocked by a close one.
+  var search = @tree.search_from(@first_edge_of_ring[at.ring] + at.vertex)
+  while @tree.next_near(edit search, region) is some(item) {
+    invariant every each in 0..@edges.size {
+      if @tree.boxes[each].overlaps_any(region) and @blocks(@edges[each], at, e) {
+        @tree.visits_left(search, each) == 1
+      }
+    }
 
     edge = @edges[item]
     if @is_blocked_by(edge, at, e) {
