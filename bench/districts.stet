@@ -1,4 +1,4 @@
-// Maps of about any number of districts, with ragged borders and about 40 vertices for each.
+// Maps of about any number of districts. Most have ragged borders, and about 40 vertices for each.
 
 import math { tau }
 import random
@@ -11,6 +11,7 @@ pub type Plan =
   | column
   | enclaves  // Each fills a hole in one large district.
   | nest      // Each fills the hole of the next.
+  | frames    // A nest of plain squares, so nearly every move is blocked.
   | fan       // They all meet at one vertex.
 
 type Corner = (Int, Int)
@@ -27,8 +28,9 @@ pub fn polygons(plan: Plan, count: Size) -> List<Polygon> {
       holes = List.filled_by(side * side, at => block(at % side * 2, at / side * 2, 1, 10))
       [[block(-1, -1, 2 * side + 1, 10)] + holes] + holes.map(hole => List.filled(1, hole))
     }
-    :nest => {
-      rings = List.filled_by(count + 1, at => block(-at, -at, 2 * at + 1, 10))
+    :nest | :frames => {
+      edges = if plan == :nest { 10 } else { 1 }
+      rings = List.filled_by(count + 1, at => block(-at, -at, 2 * at + 1, edges))
       List.filled_by(count, at => [rings[at + 1], rings[at]])
     }
     :fan => List.filled_by(count, at => [wedge(at, count)])

@@ -2,7 +2,8 @@
 // so the machine's speed doesn't matter.
 
 import big { Integer }
-import samearea { Fraction, Point, Polygon, simplify }
+import samearea { Fraction, Point, Polygon, PolygonMap, simplify, simplify_map }
+import ../bench/districts { Plan }
 import ../bench/drawn { Layout, Trim }
 import ../bench/island
 
@@ -44,6 +45,21 @@ fn check_reducing() {
         })
       }
     }
+  }
+}
+
+fn check_maps() {
+  for plan in Plan.all {
+    check_growth("districts: {plan}", 100, count => {
+      polygons = districts.polygons(plan, count)
+      start = Clock.monotonic()
+      map = PolygonMap(polygons) catch clash { panic("{clash}") }
+      _ = simplify_map(map, map.vertex_count() / 2, max_bits: 64) catch problem {
+        panic("{problem}")
+      }
+
+      Clock.monotonic() - start
+    })
   }
 }
 
@@ -95,6 +111,7 @@ fn check_arithmetic() {
 
 fn main() {
   check_reducing()
+  check_maps()
   check_arithmetic()
   check_measuring()
 }
