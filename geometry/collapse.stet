@@ -157,6 +157,13 @@ pub fn Window.new_point(self, placement: Placement) -> Point {
   e
 }
 
+pub fn Window.keeps_area_with(self, e: Point) -> Bool {
+  claim result == keeps_area(@a, @b, @c, @d, e)
+
+  earlier = @abc.mul(@d.scale).add(@acd.mul(@b.scale)).mul(e.scale)
+  earlier.compare(determinant(@a, e, @d).mul(@b.scale).mul(@c.scale)) == 0
+}
+
 // The new point of a move that's offered.
 pub fn placed(a: Point, b: Point, c: Point, d: Point, placement: Placement) -> Point {
   claim if is_offered(a, b, c, d, placement) { is_placed(a, b, c, d, placement, result) }

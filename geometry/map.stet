@@ -2,6 +2,7 @@
 
 import ./point { Point }
 import ./polygon { Polygon, Position, positions }
+import ./shape { are_rings }
 import ./sweep { find_clash }
 
 // Two polygons meet only at vertices that both have, and along edges that both have, and no ground
@@ -47,7 +48,11 @@ pub fn PolygonMap.vertex_count(self) -> Int {
 }
 
 // Every ring, a polygon at a time.
-pub fn PolygonMap.rings(self) -> List<List<Point>> { @polygons.flat_map(polygon => polygon.rings) }
+pub fn PolygonMap.rings(self) -> List<List<Point>> {
+  claim are_rings(result)
+
+  @polygons.flat_map(polygon => polygon.rings)
+}
 
 // Says which ring each of `rings()` is.
 pub fn PolygonMap.ring_names(self) -> List<MapRing> {

@@ -4,7 +4,10 @@
 part proofs/moves
 
 import ./area { after, before }
-import ./plane { crossing, doubles_back, ends_lead_on, meet, place, triangle }
+import ./plane {
+  crossing, doubles_back, ends_lead_on, meet, meeting_has_no_direction, place, shared_ends_meet,
+  triangle,
+}
 import ./point { Point }
 import ./polygon { Position, clashing_is_mutual, ring_stays_on_one_side }
 import ./segments { runs_straight, straight_sides_cross_alike, straight_sides_meet_alike }
@@ -64,17 +67,49 @@ pub proof fn safe_moves_leave_a_polygon(rings: [List<Point>], at: Position, e: P
   }
 }
 
-// The rest is how the code finds out whether a move is safe, an edge at a time.
+// The rest is how a move is judged, an edge at a time. It goes by where the vertices are, so it
+// also suits the rings of a map, which share some.
 
-// An edge that a move leaves alone, and how it's related to the move's ring and path.
-pub spec data Edge { from: Point, to: Point, is_own: Bool, ends_at_a: Bool, starts_at_d: Bool }
+// Whether a move just drops a vertex from a straight side, or else no edge is in its way.
+pub spec fn is_clear(rings: [List<Point>], at: Position, e: Point) -> Bool {
+  opaque
 
-pub spec fn Edge.clashes_with_ae(self, path: Path, e: Point) -> Bool {
-  if @ends_at_a { doubles_back(@from, path.a, e) } else { meet(path.a, e, @from, @to) }
+  can_move(rings, at)
+    and (path_at(rings[at.ring], at.vertex).only_drops(e)
+      or every edge: Position { not is_in_the_way(rings, at, e, edge) })
 }
 
-pub spec fn Edge.clashes_with_ed(self, path: Path, e: Point) -> Bool {
-  if @starts_at_d { doubles_back(e, path.d, @to) } else { meet(e, path.d, @from, @to) }
+// In one polygon, that's the same as being safe.
+pub proof fn clear_means_safe(rings: [List<Point>], at: Position, e: Point) {
+  require are_rings(rings), can_move(rings, at), edges_are_apart(rings)
+  claim is_clear(rings, at, e) == is_safe(rings, at, e)
+
+  unfold is_clear(rings, at, e)
+  if path_at(rings[at.ring], at.vertex).only_drops(e) {
+    dropping_is_safe(rings, at)
+  } else if is_clear(rings, at, e) {
+    clear_moves_are_safe(rings, at, e)
+  } else {
+    prove every edge: Position {
+      if is_in_the_way(rings, at, e, edge) { not is_safe(rings, at, e) }
+    } by {
+      obstacles_are_unsafe(rings, at, e, edge)
+    }
+  }
+}
+
+pub spec fn Path.only_drops(self, e: Point) -> Bool {
+  e == @b and triangle(place(@b), place(@c), place(@d)) == 0
+}
+
+// An edge that a move leaves alone, and whether it's in the move's ring.
+pub spec data Edge { from: Point, to: Point, is_own: Bool }
+
+// Whether it meets the new edge between `end` and `e`, except by sharing the vertex `end`.
+pub spec fn Edge.clashes_with(self, end: Point, e: Point) -> Bool {
+  if @to == end { return doubles_back(@from, end, e) }
+  if @from == end { return doubles_back(e, end, @to) }
+  meet(end, e, @from, @to)
 }
 
 // How much a move changes its ring's windings around a spot.
@@ -87,25 +122,22 @@ pub spec fn Path.sweep(self, e: Point, spot: Point) -> Int {
 pub spec fn Edge.obstructs(self, path: Path, e: Point) -> Bool {
   opaque
 
-  @clashes_with_ae(path, e)
-    or @clashes_with_ed(path, e)
-    or (not @is_own and path.sweep(e, @from) != 0)
+  @clashes_with(path.a, e)
+    or @clashes_with(path.d, e)
+    or (not @is_own and @from != path.a and @from != path.d and path.sweep(e, @from) != 0)
+}
+
+// The edge from `from` to `to`, unless a move of this path would replace it.
+pub spec fn Path.beside(self, from: Point, to: Point, is_own: Bool) -> Edge? {
+  if from == @b or from == @c or to == @b or to == @c { return none }
+  Edge { from, to, is_own }
 }
 
 // The edge that starts at `edge`, unless the move at `at` would replace it.
 pub spec fn edge_beside(rings: [List<Point>], at: Position, edge: Position) -> Edge? {
   if not has_vertex(rings, at) or not has_vertex(rings, edge) { return none }
-  size = rings[edge.ring].size
-  (is_own, end) = (edge.ring == at.ring, after(edge.vertex, size))
-  (a, c) = (before(at.vertex, size), after(at.vertex, size))
-  if is_own and (edge.vertex == a or edge.vertex == at.vertex or edge.vertex == c) { return none }
-  Edge {
-    from: rings[edge.ring][edge.vertex],
-    to: rings[edge.ring][end],
-    is_own,
-    ends_at_a: is_own and end == a,
-    starts_at_d: is_own and edge.vertex == after(c, size),
-  }
+  (path, ring) = (path_at(rings[at.ring], at.vertex), rings[edge.ring])
+  path.beside(ring[edge.vertex], ring[after(edge.vertex, ring.size)], edge.ring == at.ring)
 }
 
 pub spec fn is_in_the_way(rings: [List<Point>], at: Position, e: Point, edge: Position) -> Bool {
@@ -114,14 +146,15 @@ pub spec fn is_in_the_way(rings: [List<Point>], at: Position, e: Point, edge: Po
     and beside.obstructs(path_at(rings[at.ring], at.vertex), e)
 }
 
-pub proof fn obstacles_are_unsafe(rings: [List<Point>], at: Position, e: Point, edge: Position) {
-  require are_rings(rings), can_move(rings, at), is_in_the_way(rings, at, e, edge)
+proof fn obstacles_are_unsafe(rings: [List<Point>], at: Position, e: Point, edge: Position) {
+  require are_rings(rings), can_move(rings, at), edges_are_apart(rings)
+  require is_in_the_way(rings, at, e, edge)
   claim not is_safe(rings, at, e)
 
   what_is_in_the_way(rings, at, e, edge)
 }
 
-pub proof fn clear_moves_are_safe(rings: [List<Point>], at: Position, e: Point) {
+proof fn clear_moves_are_safe(rings: [List<Point>], at: Position, e: Point) {
   require are_rings(rings), can_move(rings, at), edges_are_apart(rings)
   require every edge: Position { not is_in_the_way(rings, at, e, edge) }
   claim is_safe(rings, at, e)
@@ -139,12 +172,13 @@ pub proof fn clear_moves_are_safe(rings: [List<Point>], at: Position, e: Point) 
           == windings(rings[at.ring], rings[other][vertex])
     }
   } by {
+    places_show_positions(rings, at, Position { ring: other, vertex })
     what_is_in_the_way(rings, at, e, Position { ring: other, vertex })
   }
 }
 
 // A vertex on a straight side can always be dropped.
-pub proof fn dropping_is_safe(rings: [List<Point>], at: Position) {
+proof fn dropping_is_safe(rings: [List<Point>], at: Position) {
   spec path = path_at(rings[at.ring], at.vertex)
 
   require are_rings(rings), can_move(rings, at), edges_are_apart(rings)

@@ -85,6 +85,17 @@ pub proof fn meeting_is_mutual(a: Point, b: Point, c: Point, d: Point) {
   }
 }
 
+pub proof fn meeting_has_no_direction(a: Point, b: Point, c: Point, d: Point) {
+  spec (p, q, r, s) = (place(a), place(b), place(c), place(d))
+  claim if meet(a, b, c, d) { meet(b, a, c, d) }
+
+  prove every weights: Weights {
+    if weights.join(p, q, r, s) { meet(b, a, c, d) }
+  } by {
+    prove Weights { ..weights, a: weights.b, b: weights.a }.join(q, p, r, s)
+  }
+}
+
 pub proof fn shared_ends_meet(a: Point, b: Point, c: Point) {
   claim meet(a, b, b, c) and meet(b, c, b, b)
 

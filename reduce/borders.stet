@@ -23,11 +23,19 @@ pub fn reduce_map(map: PolygonMap, target: Size, rules: Rules) -> SimplifiedMap 
 
   excess = map.vertex_count() - target
   while steps.size < excess {
+    invariant is_sound(queue, outline)
+      and waits_are_blocked(queue, outline, [])
+      and is_complete(queue, outline, rules, [])
+
     // Both rings offer a move on a shared border, and the earlier ring wins the tie.
     (move, added) = next_move(edit queue, outline, rules) else break
     step = make_move(edit outline, edit queue, rules, move, added)
     var rings: List<MapRing> = [names[step.ring]]
     while outline.find(step.removed.1) is some(left_over) {
+      invariant is_sound(queue, outline)
+        and waits_are_blocked(queue, outline, [])
+        and is_complete(queue, outline, rules, [])
+
       follow(edit outline, edit queue, proof_only(rules), step, left_over)
       rings.push(names[left_over.ring])
     }
@@ -53,15 +61,27 @@ fn follow(
   step: Step,
   at: Position,
 ) {
-  previous = Position { ..at, vertex: outline.rings[at.ring].previous(at.vertex) }
-  neighbor = outline.rings[at.ring].point(previous.vertex)
-  if step.added == step.removed.0 {
-    // The vertex is just dropped, from a straight side.
-    collapse(edit outline, edit queue, rules, previous, neighbor)
-  } else {
-    first = if neighbor == step.removed.0 { previous } else { at }
-    collapse(edit outline, edit queue, rules, first, step.added)
+  proved require outline.has(at) and outline.path(at).b == step.removed.1
+  proved require is_sound(queue, outline) and waits_are_blocked(queue, outline, [])
+  proved require is_complete(queue, outline, rules, [])
+  claim is_sound(queue, outline) and waits_are_blocked(queue, outline, [])
+  claim is_complete(queue, outline, rules, [])
+
+  ring = outline.rings[at.ring]
+  previous = ring.previous(at.vertex)
+  is_drop = step.added == step.removed.0
+  first = if is_drop or ring.point(previous) == step.removed.0 { previous } else { at.vertex }
+  window = ring.window(first)
+  e = if is_drop { window.b } else { step.added }
+
+  has_both = is_drop or window.b == step.removed.0 or window.c == step.removed.0
+  if not (has_both and ring.can_collapse(first) and window.keeps_area_with(e)) {
+    panic("rings that share a vertex share both its edges, unless it's a junction")
   }
+
+  proof ring.links_follow_vertices(at.vertex)
+  proof ring.links_follow_vertices(first)
+  collapse(edit outline, edit queue, rules, Position { ..at, vertex: first }, e)
 }
 
 // Gives a map's polygons new rings, and checks the result as if it were an input.

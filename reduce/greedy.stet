@@ -6,12 +6,12 @@ import ../geometry/area { doubled_area }
 import ../geometry/collapse { Placement, Window, cost, cost_is_ground, is_offered, is_placed }
 import ../geometry/fraction { Fraction }
 import ../geometry/map { MapRing, PolygonMap }
-import ../geometry/moves { is_safe, moved }
+import ../geometry/moves { clear_means_safe, is_clear, moved, safe_moves_leave_a_polygon }
 import ../geometry/point { Point }
 import ../geometry/polygon { Polygon, Position, from_rings }
-import ../geometry/shape { has_vertex, is_polygon }
+import ../geometry/shape { are_rings, has_vertex, is_polygon }
 import ./outline { Outline }
-import ./promises { Choice, Request, goes_before, is_safe_choice, new_point, reports }
+import ./promises { Choice, Request, goes_before, is_clear_choice, new_point, reports }
 import ./queue { Move, Queue, precedes }
 
 // Two neighboring vertices of a ring were replaced by one.
@@ -80,6 +80,7 @@ pub fn reduce(polygon: Polygon, target: Size, rules: Rules) -> Simplified {
     invariant every at, ring in outline.rings { rules.allow(polygon.rings[at], ring.vertices) }
     invariant outline.shape.sum(ring => ring.size) + steps.size == polygon.exact_count()
     invariant rules.request().is_history(shapes, polygon.rings, steps, outline.shape)
+    invariant is_polygon(outline.shape)
 
     // The queue has every move that might be made, and sets one aside only while it's blocked.
     invariant is_sound(queue, outline)
@@ -87,13 +88,14 @@ pub fn reduce(polygon: Polygon, target: Size, rules: Rules) -> Simplified {
       and is_complete(queue, outline, rules, [])
 
     (move, added) = next_move(edit queue, outline, rules) else break
-    spec earlier = outline.rings
+    spec earlier = outline
     step = make_move(edit outline, edit queue, rules, move, added)
+    proof steps_leave_a_polygon(rules, earlier.shape, choice_of(earlier, move), step, outline.shape)
     spec shapes = shapes + [outline.shape]
     proof allowed_twice(
       rules,
       polygon.rings[step.ring],
-      earlier[step.ring].vertices,
+      earlier.rings[step.ring].vertices,
       outline.rings[step.ring].vertices,
     )
     steps.push(step)
@@ -191,12 +193,13 @@ fn make_move(
   take added: Point,
 ) -> Step {
   proved require can_make(outline, rules, move, added)
-  proved require rules.request().is_best(outline.shape, choice_of(outline, move))
   proved require is_sound(queue, outline) and waits_are_blocked(queue, outline, [])
   proved require is_complete(queue, outline, rules, [move.at])
   claim is_sound(queue, outline) and waits_are_blocked(queue, outline, [])
   claim is_complete(queue, outline, rules, [])
-  claim rules.request().is_step(old outline.shape, result, outline.shape)
+  claim reports(old outline.shape, choice_of(old outline, move), result, outline.shape)
+  claim not rules.pins.has(result.removed.1)
+    and (result.added == result.removed.0 or not rules.pins.has(result.removed.0))
   claim result.ring < outline.rings.size
     and identical(
       outline.rings,
@@ -231,6 +234,15 @@ fn collapse(
   at: Position,
   e: Point,
 ) {
+  proved require outline.can_collapse(at) and outline.rings[at.ring].keeps_area_with(at.vertex, e)
+  proved require is_sound(queue, outline) and waits_are_blocked(queue, outline, [])
+  proved require is_complete(queue, outline, rules, [at])
+  claim is_sound(queue, outline) and waits_are_blocked(queue, outline, [])
+  claim is_complete(queue, outline, rules, [])
+  claim outline.shape == moved(old outline.shape, (old outline).in_shape(at), e)
+  claim (old outline).has_collapsed_to(outline, at, e)
+  claim outline.rings[at.ring].is_collapse_of((old outline.rings)[at.ring], at.vertex, e)
+
   ring = outline.rings[at.ring]
   (a, b, c) = (ring.previous(at.vertex), at.vertex, ring.next(at.vertex))
   changed_windows =
@@ -277,7 +289,7 @@ fn why_stuck(outline: Outline, rules: Rules) -> Stop {
   for done, at in outline.edges {
     invariant has_free_move
       == any each in outline.edges[..done] { has_free_move_at(outline, rules, each) }
-    invariant every each in outline.edges[..done] { not has_safe_move_at(outline, rules, each) }
+    invariant every each in outline.edges[..done] { not has_clear_move_at(outline, rules, each) }
 
     match reason_at(outline, rules, at) {
       :fraction_limit => {
@@ -296,7 +308,7 @@ fn why_stuck(outline: Outline, rules: Rules) -> Stop {
 // The reason, if this position's moves were the only ones.
 fn reason_at(outline: Outline, rules: Rules, at: Position) -> Stop {
   claim result
-    == if has_safe_move_at(outline, rules, at) {
+    == if has_clear_move_at(outline, rules, at) {
       Stop.fraction_limit
     } else if has_free_move_at(outline, rules, at) {
       Stop.would_cross

@@ -9,8 +9,7 @@ import ../geometry/bounds {
   Bounds, BoundsTree, box_at, box_of, boxes_show_crossing, boxes_show_meeting, nowhere,
 }
 import ../geometry/moves {
-  Edge, Path, can_move, clear_moves_are_safe, dropping_is_safe, edge_beside, is_in_the_way, is_safe,
-  moved, obstacles_are_unsafe, path_at, safe_moves_leave_a_polygon,
+  Edge, Path, can_move, edge_beside, is_clear, is_in_the_way, moved, path_at,
 }
 import ../geometry/point { Point }
 import ../geometry/polygon { Polygon, Position, edge_bounds, index_of, positions, vertices_before }
@@ -79,7 +78,7 @@ pub fn Outline.new(rings: [List<Point>]) -> Outline {
 // that edge and the move's own four vertices are unchanged.
 pub fn Outline.obstacle(self, at: Position, e: Point) -> Position? {
   proved require @can_collapse(at)
-  claim (result is none) == is_safe(@shape, @in_shape(at), e)
+  claim (result is none) == is_clear(@shape, @in_shape(at), e)
   claim if result is some(edge) { @blocks(edge, at, e) }
 
   ring = @rings[at.ring]
@@ -89,7 +88,7 @@ pub fn Outline.obstacle(self, at: Position, e: Point) -> Position? {
   // moves come one after another along the side, and a search for each would cover all of it again.
   if e == ring.point(at.vertex)
       and turn(e, ring.point(c_slot), ring.point(ring.next(c_slot))) == 0 {
-    proof dropping_is_safe(@shape, @in_shape(at))
+    proof @slots_have_vertices(at)
     return none
   }
 
@@ -110,19 +109,19 @@ pub fn Outline.obstacle(self, at: Position, e: Point) -> Position? {
 
     edge = @edges[item]
     if @is_blocked_by(edge, at, e) {
-      proof @blocked_moves_are_unsafe(edge, at, e)
+      proof @blocked_moves_are_refused(edge, at, e)
       return edge
     }
   }
 
   prove every edge: Position { not @blocks(edge, at, e) } by { @obstacles_are_near(edge, at, e) }
 
-  proof @unblocked_moves_are_safe(at, e)
+  proof @unblocked_moves_are_clear(at, e)
   none
 }
 
 fn Outline.is_blocked_by(self, edge: Position, at: Position, e: Point) -> Bool {
-  proved require @has(at) and @has(edge)
+  proved require @has(at) and @has(edge) and not @path(at).only_drops(e)
   claim result == @blocks(edge, at, e)
 
   ring = @rings[at.ring]
@@ -144,6 +143,8 @@ fn Outline.is_blocked_by(self, edge: Position, at: Position, e: Point) -> Bool {
 
 // Whether the new edge between `end` and `e` meets another, except by sharing the vertex `end`.
 fn runs_into(end: Point, e: Point, from: Point, to: Point) -> Bool {
+  claim result == Edge { from, to, is_own: false }.clashes_with(end, e)
+
   if to == end { return folds_back(from, end, e) }
   if from == end { return folds_back(e, end, to) }
   touches(end, e, from, to)
@@ -159,9 +160,24 @@ fn changes_sides(a: Point, b: Point, c: Point, d: Point, e: Point, spot: Point) 
 
 // Returns a slot that has this vertex, if any ring does.
 pub fn Outline.find(self, vertex: Point) -> Position? {
-  for item in @tree.near([Bounds.at(vertex)]) {
+  claim if result is some(at) {
+    @has(at) and @path(at).b == vertex
+  } else {
+    every ring in @shape { not ring.has(vertex) }
+  }
+
+  nearby = @tree.near([Bounds.at(vertex)])
+  for done, item in nearby {
+    invariant every each in nearby[..done] { @path(@edges[each]).b != vertex }
+
     edge = @edges[item]
     if @rings[edge.ring].point(edge.vertex) == vertex { return edge }
+  }
+
+  prove every ring in 0..@shape.size {
+    every at in 0..@shape[ring].size { @shape[ring][at] != vertex }
+  } by {
+    @vertices_are_near(Position { ring, vertex: at })
   }
 
   none
@@ -230,18 +246,12 @@ pub spec fn Outline.path(self, at: Position) -> Path {
 // This is `edge_beside`, by slots.
 pub spec fn Outline.beside(self, edge: Position, at: Position) -> Edge? {
   if not @has(at) or not @has(edge) { return none }
-  (ring, start) = (@rings[at.ring], @rings[edge.ring].slot(edge.vertex))
-  (is_own, a, c) = (edge.ring == at.ring, ring.slot(at.vertex).previous, ring.slot(at.vertex).next)
-  if is_own and (edge.vertex == a or edge.vertex == at.vertex or edge.vertex == c) { return none }
-  Edge {
-    from: start.point,
-    to: @rings[edge.ring].slot(start.next).point,
-    is_own,
-    ends_at_a: is_own and start.next == a,
-    starts_at_d: is_own and edge.vertex == ring.slot(c).next,
-  }
+  (ring, start) = (@rings[edge.ring], @rings[edge.ring].slot(edge.vertex))
+  @path(at).beside(start.point, ring.slot(start.next).point, edge.ring == at.ring)
 }
 
 pub spec fn Outline.blocks(self, edge: Position, at: Position, e: Point) -> Bool {
-  @beside(edge, at) is some(beside) and beside.obstructs(@path(at), e)
+  @beside(edge, at) is some(beside)
+    and beside.obstructs(@path(at), e)
+    and not @path(at).only_drops(e)
 }

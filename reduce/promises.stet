@@ -5,7 +5,7 @@ import ../geometry/collapse {
   Placement, cost, is_offered, is_placed, placed, simple_paths_have_a_move,
 }
 import ../geometry/ground { displaces }
-import ../geometry/moves { Path, can_move, is_safe, moved, path_at }
+import ../geometry/moves { Path, can_move, is_clear, moved, path_at }
 import ../geometry/point { Point }
 import ../geometry/polygon { Position }
 import ../geometry/ratio { Ratio }
@@ -97,7 +97,7 @@ pub spec fn Request.reason(self, rings: [List<Point>]) -> Stop {
   if every ring in rings { ring.size == 3 } { return :only_triangles }
   if every choice: Choice { not @is_free(rings, choice) } { return :all_pinned }
   if every choice: Choice {
-    not (@is_free(rings, choice) and is_safe_choice(rings, choice))
+    not (@is_free(rings, choice) and is_clear_choice(rings, choice))
   } {
     return :would_cross
   }
@@ -128,11 +128,12 @@ pub spec fn Request.allows_no_move(self, rings: [List<Point>]) -> Bool {
   every choice: Choice { not @allows(rings, choice) }
 }
 
-// Whether a move spares the pins, is within the limit and is safe.
+// Whether a move spares the pins, is within the limit and is clear. For one polygon,
+// `clear_means_safe` shows that the clear moves are exactly the safe ones.
 pub spec fn Request.allows(self, rings: [List<Point>], choice: Choice) -> Bool {
   if not can_move(rings, choice.at) { return false }
   path = path_at(rings[choice.at.ring], choice.at.vertex)
-  @permits(path, choice.placement) and is_safe_choice(rings, choice)
+  @permits(path, choice.placement) and is_clear_choice(rings, choice)
 }
 
 pub spec fn Request.is_free(self, rings: [List<Point>], choice: Choice) -> Bool {
@@ -140,10 +141,10 @@ pub spec fn Request.is_free(self, rings: [List<Point>], choice: Choice) -> Bool 
     and @leaves_free(path_at(rings[choice.at.ring], choice.at.vertex), choice.placement)
 }
 
-pub spec fn is_safe_choice(rings: [List<Point>], choice: Choice) -> Bool {
+pub spec fn is_clear_choice(rings: [List<Point>], choice: Choice) -> Bool {
   can_move(rings, choice.at)
     and new_point(path_at(rings[choice.at.ring], choice.at.vertex), choice.placement) is some(e)
-    and is_safe(rings, choice.at, e)
+    and is_clear(rings, choice.at, e)
 }
 
 pub spec fn Request.permits(self, path: Path, placement: Placement) -> Bool {

@@ -22,12 +22,56 @@ spec fn position_of_a(rings: [List<Point>], at: Position) -> Position {
   Position { ring: at.ring, vertex: before(at.vertex, rings[at.ring].size) }
 }
 
+pub proof fn vertices_differ(rings: [List<Point>], first: Position, second: Position) {
+  require are_rings(rings),
+    edges_are_apart(rings),
+    has_vertex(rings, first),
+    has_vertex(rings, second)
+  claim (rings[first.ring][first.vertex] == rings[second.ring][second.vertex]) == (first == second)
+
+  spec (one, other) =
+    (path_at(rings[first.ring], first.vertex), path_at(rings[second.ring], second.vertex))
+  prove not edges_clash(rings, first, second)
+  shared_ends_meet(one.c, one.b, other.c)
+  shared_ends_meet(other.c, other.b, one.c)
+  meeting_has_no_direction(one.c, one.b, other.b, other.c)
+}
+
+// In one polygon, an edge has a vertex of the path only if it's next to it in the ring.
+proof fn places_show_positions(rings: [List<Point>], at: Position, edge: Position) {
+  spec (path, ring) = (path_at(rings[at.ring], at.vertex), rings[edge.ring])
+  spec (is_own, end) = (edge.ring == at.ring, after(edge.vertex, ring.size))
+  spec (a, c) = (before(at.vertex, ring.size), after(at.vertex, ring.size))
+
+  require are_rings(rings), edges_are_apart(rings), can_move(rings, at), has_vertex(rings, edge)
+
+  claim (edge_beside(rings, at, edge) is none)
+    == (is_own and (edge.vertex == a or edge.vertex == at.vertex or edge.vertex == c))
+  claim (ring[edge.vertex] == path.a) == (is_own and edge.vertex == a)
+    and (ring[end] == path.a) == (is_own and end == a)
+  claim (ring[edge.vertex] == path.d) == (is_own and edge.vertex == after(c, ring.size))
+    and (ring[end] == path.d) == (is_own and end == after(c, ring.size))
+
+  prove every vertex in 0..rings[at.ring].size {
+    (rings[at.ring][vertex] == ring[edge.vertex]) == (is_own and vertex == edge.vertex)
+      and (rings[at.ring][vertex] == ring[end]) == (is_own and vertex == end)
+  } by {
+    vertices_differ(rings, Position { ring: at.ring, vertex }, edge)
+    vertices_differ(
+      rings,
+      Position { ring: at.ring, vertex },
+      Position { ring: edge.ring, vertex: end },
+    )
+  }
+}
+
 proof fn what_is_in_the_way(rings: [List<Point>], at: Position, e: Point, edge: Position) {
   spec (later, now) = (moved(rings, at, e), kept(rings, at, edge))
   spec (ring, path) = (rings[at.ring], path_at(rings[at.ring], at.vertex))
   spec from = rings[edge.ring][edge.vertex]
 
-  require are_rings(rings), can_move(rings, at), edge_beside(rings, at, edge) is not none
+  require are_rings(rings), can_move(rings, at), edges_are_apart(rings)
+  require edge_beside(rings, at, edge) is not none
 
   claim is_in_the_way(rings, at, e, edge)
     == (edges_clash(later, kept(rings, at, position_of_a(rings, at)), now)
@@ -36,12 +80,17 @@ proof fn what_is_in_the_way(rings: [List<Point>], at: Position, e: Point, edge: 
         and windings(collapsed(ring, at.vertex, e), from) != windings(ring, from)))
 
   windings_after_move(ring, at.vertex, e, from)
-  if edge_beside(rings, at, edge) is some(beside) { unfold beside.obstructs(path, e) }
+  places_show_positions(rings, at, edge)
+  if edge_beside(rings, at, edge) is some(beside) {
+    unfold beside.obstructs(path, e)
+    meeting_has_no_direction(e, path.d, beside.from, beside.to)
+    meeting_has_no_direction(path.d, e, beside.from, beside.to)
+  }
 }
 
 // If ae and ed ran over each other, one of them would reach the edge before a or the one after d.
 proof fn new_edges_are_apart(rings: [List<Point>], at: Position, e: Point) {
-  require are_rings(rings), can_move(rings, at)
+  require are_rings(rings), can_move(rings, at), edges_are_apart(rings)
   require every edge: Position { not is_in_the_way(rings, at, e, edge) }
   claim not edges_clash(
     moved(rings, at, e),
@@ -53,11 +102,14 @@ proof fn new_edges_are_apart(rings: [List<Point>], at: Position, e: Point) {
   spec into_a = Position { ring: at.ring, vertex: before(before(at.vertex, size), size) }
   spec from_d = Position { ring: at.ring, vertex: after(after(at.vertex, size), size) }
   prove not is_in_the_way(rings, at, e, into_a) and not is_in_the_way(rings, at, e, from_d)
+  places_show_positions(rings, at, into_a)
+  places_show_positions(rings, at, from_d)
   if edge_beside(rings, at, into_a) is some(leading)
       and edge_beside(rings, at, from_d) is some(trailing) {
     unfold trailing.obstructs(path, e)
     ends_lead_on(path.a, e, path.d, trailing.to)
     ends_lead_on(e, path.d, path.a, leading.from)
+    meeting_has_no_direction(e, path.d, leading.from, leading.to)
   }
 
   prove not doubles_back(path.a, e, path.d)
@@ -91,6 +143,8 @@ proof fn edges_stay_apart(
     prove is_kept(rings, at, one) and kept(rings, at, one) == first
     prove is_kept(rings, at, other) and kept(rings, at, other) == second
     clashing_is_mutual(later, first, second)
+    places_show_positions(rings, at, one)
+    places_show_positions(rings, at, other)
     if edge_beside(rings, at, one) is none and edge_beside(rings, at, other) is none {
       new_edges_are_apart(rings, at, e)
     } else if edge_beside(rings, at, one) is none {
@@ -190,6 +244,8 @@ proof fn nothing_is_in_the_way_of_dropping(rings: [List<Point>], at: Position, e
     prove not edges_clash(rings, at, edge) and not edges_clash(rings, edge, at)
     prove not edges_clash(rings, c, edge)
     unfold beside.obstructs(path, path.b)
+    places_show_positions(rings, at, edge)
+    meeting_has_no_direction(path.d, path.b, beside.from, beside.to)
     straight_sides_cross_alike(path.b, path.c, path.d, beside.from)
     straight_sides_meet_alike(path.b, path.c, path.d, beside.from, beside.to)
 

@@ -4,9 +4,9 @@ part of greedy
 
 // Whether a move is one that the outline has now, with the right displacement.
 spec fn is_right(outline: Outline, move: Move) -> Bool {
+  if not outline.can_collapse(move.at) { return false }
   path = outline.path(move.at)
-  outline.can_collapse(move.at)
-    and is_offered(path.a, path.b, path.c, path.d, move.placement)
+  is_offered(path.a, path.b, path.c, path.d, move.placement)
     and move.displacement.value() == cost(path.a, path.b, path.c, path.d, move.placement)
 }
 
@@ -45,11 +45,10 @@ spec fn is_complete(queue: Queue, outline: Outline, rules: Rules, skipped: [Posi
 }
 
 spec fn has_every_move(queue: Queue, outline: Outline, at: Position) -> Bool {
+  if not outline.can_collapse(at) { return true }
   path = outline.path(at)
   every placement: Placement {
-    if outline.can_collapse(at) and is_offered(path.a, path.b, path.c, path.d, placement) {
-      queue.holds(at, placement)
-    }
+    if is_offered(path.a, path.b, path.c, path.d, placement) { queue.holds(at, placement) }
   }
 }
 
@@ -84,7 +83,7 @@ spec fn can_make(outline: Outline, rules: Rules, move: Move, added: Point) -> Bo
   is_right(outline, move)
     and rules.request().permits(outline.path(move.at), move.placement)
     and new_point(outline.path(move.at), move.placement) == added
-    and is_safe(outline.shape, outline.in_shape(move.at), added)
+    and is_clear(outline.shape, outline.in_shape(move.at), added)
 }
 
 spec fn choice_of(outline: Outline, move: Move) -> Choice {
@@ -113,13 +112,12 @@ proof fn step_is_reported(
 ) {
   spec (path, choice) = (outline.path(move.at), choice_of(outline, move))
 
-  require can_make(outline, rules, move, step.added), is_polygon(later)
-  require rules.request().is_best(outline.shape, choice)
+  require can_make(outline, rules, move, step.added)
   require has_vertex(outline.shape, choice.at), later == moved(outline.shape, choice.at, step.added)
   require step.ring == move.at.ring, step.removed == (path.b, path.c)
   require step.displacement.value().equals(move.displacement.value())
 
-  claim rules.request().is_step(outline.shape, step, later)
+  claim reports(outline.shape, choice, step, later)
 
   outline.slots_have_vertices(move.at)
   what_a_move_keeps(outline, move, step.added)
@@ -132,7 +130,21 @@ proof fn step_is_reported(
     step.added,
     step.displacement.value(),
   )
-  prove reports(outline.shape, choice, step, later)
+}
+
+proof fn steps_leave_a_polygon(
+  rules: Rules,
+  earlier: [List<Point>],
+  choice: Choice,
+  step: Step,
+  later: [List<Point>],
+) {
+  require are_rings(earlier), is_polygon(earlier), rules.request().is_best(earlier, choice)
+  require reports(earlier, choice, step, later)
+  claim is_polygon(later) and rules.request().is_step(earlier, step, later)
+
+  clear_means_safe(earlier, choice.at, step.added)
+  safe_moves_leave_a_polygon(earlier, choice.at, step.added)
 }
 
 // An allowed move isn't blocked, so it can't have been set aside.
@@ -153,7 +165,7 @@ proof fn allowed_moves_are_ready(queue: Queue, outline: Outline, rules: Rules, c
     }
   } by {
     if new_point(outline.path(at), choice.placement) is some(e) {
-      outline.blocked_moves_are_unsafe(obstacle, at, e)
+      outline.blocked_moves_are_refused(obstacle, at, e)
     }
   }
 }
@@ -272,11 +284,11 @@ spec fn has_free_move_at(outline: Outline, rules: Rules, at: Position) -> Bool {
     and any placement: Placement { rules.request().leaves_free(outline.path(at), placement) }
 }
 
-spec fn has_safe_move_at(outline: Outline, rules: Rules, at: Position) -> Bool {
+spec fn has_clear_move_at(outline: Outline, rules: Rules, at: Position) -> Bool {
   outline.can_collapse(at) and any placement: Placement {
     rules.request().leaves_free(outline.path(at), placement)
       and new_point(outline.path(at), placement) is some(e)
-      and is_safe(outline.shape, outline.in_shape(at), e)
+      and is_clear(outline.shape, outline.in_shape(at), e)
   }
 }
 
@@ -288,9 +300,9 @@ proof fn moves_by_slot(outline: Outline, rules: Rules) {
     (if has_free_move_at(outline, rules, at) {
       any choice: Choice { request.is_free(shape, choice) }
     })
-      and if has_safe_move_at(outline, rules, at) {
+      and if has_clear_move_at(outline, rules, at) {
         any choice: Choice {
-          request.is_free(shape, choice) and is_safe_choice(shape, choice)
+          request.is_free(shape, choice) and is_clear_choice(shape, choice)
         }
       }
   } by {
@@ -307,7 +319,7 @@ proof fn moves_by_slot(outline: Outline, rules: Rules) {
     if request.is_free(shape, choice) {
       outline.edges.has(at)
         and has_free_move_at(outline, rules, at)
-        and (has_safe_move_at(outline, rules, at) or not is_safe_choice(shape, choice))
+        and (has_clear_move_at(outline, rules, at) or not is_clear_choice(shape, choice))
     }
   } by {
     outline.item_of(outline.in_slots(choice.at))

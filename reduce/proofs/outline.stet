@@ -23,35 +23,34 @@ proof fn Outline.edges_agree(self, edge: Position, at: Position) {
   require @has(at), @has(edge)
   claim @beside(edge, at) == edge_beside(@shape, @in_shape(at), @in_shape(edge))
 
-  spec (ring, other) = (@rings[at.ring], @rings[edge.ring])
-  spec (a, c) = (ring.slot(at.vertex).previous, ring.slot(at.vertex).next)
-  ring.links_follow_vertices(at.vertex)
+  spec other = @rings[edge.ring]
+  @slots_have_vertices(at)
   other.links_follow_vertices(edge.vertex)
   other.links_follow_vertices(other.slot(edge.vertex).next)
-  ring.links_follow_vertices(a)
-  ring.links_follow_vertices(c)
-  ring.links_follow_vertices(ring.slot(c).next)
 }
 
-pub proof fn Outline.blocked_moves_are_unsafe(self, edge: Position, at: Position, e: Point) {
+pub proof fn Outline.blocked_moves_are_refused(self, edge: Position, at: Position, e: Point) {
   require @can_collapse(at), @blocks(edge, at, e)
-  claim not is_safe(@shape, @in_shape(at), e)
+  claim not is_clear(@shape, @in_shape(at), e)
 
   @edges_agree(edge, at)
-  obstacles_are_unsafe(@shape, @in_shape(at), e, @in_shape(edge))
+  @slots_have_vertices(at)
+  prove is_in_the_way(@shape, @in_shape(at), e, @in_shape(edge))
 }
 
-proof fn Outline.unblocked_moves_are_safe(self, at: Position, e: Point) {
-  require @can_collapse(at), every edge: Position { not @blocks(edge, at, e) }
-  claim is_safe(@shape, @in_shape(at), e)
+proof fn Outline.unblocked_moves_are_clear(self, at: Position, e: Point) {
+  require @can_collapse(at), not @path(at).only_drops(e)
+  require every edge: Position { not @blocks(edge, at, e) }
+  claim is_clear(@shape, @in_shape(at), e)
 
+  @slots_have_vertices(at)
   prove every edge: Position { not is_in_the_way(@shape, @in_shape(at), e, edge) } by {
     @vertices_have_slots(edge)
     @edges_agree(@in_slots(edge), at)
     prove not @blocks(@in_slots(edge), at, e)
   }
 
-  clear_moves_are_safe(@shape, @in_shape(at), e)
+  unfold is_clear(@shape, @in_shape(at), e)
 }
 
 spec fn region_of(path: Path, e: Point) -> [Bounds] {
@@ -100,14 +99,27 @@ proof fn Outline.obstacles_are_near(self, edge: Position, at: Position, e: Point
   if @beside(edge, at) is some(beside) { obstructions_are_near(beside, @path(at), e) }
 }
 
+proof fn Outline.vertices_are_near(self, at: Position) {
+  spec (vertex, edge) = (@shape[at.ring][at.vertex], @in_slots(at))
+  spec item = @first_edge_of_ring[edge.ring] + edge.vertex
+
+  require has_vertex(@shape, at)
+
+  claim @edges.get(item) == edge and @path(edge).b == vertex
+  claim @tree.boxes[item].overlaps_any([box_at(vertex)])
+
+  @vertices_have_slots(at)
+  @slots_have_vertices(edge)
+  @item_of(edge)
+}
+
 proof fn obstructions_are_near(edge: Edge, path: Path, e: Point) {
   require edge.obstructs(path, e)
-  require if edge.ends_at_a { edge.to == path.a }
-  require if edge.starts_at_d { edge.from == path.d }
   claim box_of(edge.from, edge.to).overlaps_any(region_of(path, e))
 
   unfold edge.obstructs(path, e)
   boxes_show_meeting(path.a, e, edge.from, edge.to)
+  boxes_show_meeting(path.d, e, edge.from, edge.to)
   sweeps_are_near(path, e, edge.from)
 }
 
