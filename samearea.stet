@@ -4,6 +4,7 @@ pub module
 
 import ./geometry/area { doubled_area }
 import ./geometry/fraction
+import ./geometry/junctions { is_junction, junctions }
 import ./geometry/map as maps
 import ./geometry/point
 import ./geometry/polygon as polygons
@@ -156,6 +157,15 @@ pub BadMapRequest is Shown {
   }
 }
 
+pub spec fn BadMapRequest.is_true_of(self, map: PolygonMap, max_bits: Size, pins: [Point]) -> Bool {
+  match self {
+    :pin_is_not_a_vertex(pin) =>
+      BadRequest.pin_is_not_a_vertex(pin).is_true_of(maps.rings_of(map.polygons), max_bits, pins)
+    :vertex_over_limit(number, at) => map.polygons.get(number) is some(polygon)
+      and BadRequest.vertex_over_limit(at).is_true_of(polygon.rings, max_bits, pins)
+  }
+}
+
 // Does for a whole map what `simplify` does for a polygon, so that neighbors keep one border. A
 // shared vertex counts once toward `target`. A junction, where three or more edges end, is pinned.
 pub fn simplify_map(
@@ -164,13 +174,56 @@ pub fn simplify_map(
   max_bits: Size,
   pins: [Point] = [],
 ) -> SimplifiedMap fails BadMapRequest {
+  spec first = maps.rings_of(map.polygons)
+
+  // It fails only for a pin that misses, or a map that's over the limit already.
+  claim succeeds
+    == ((every pin in pins {
+      any ring in first { ring.has(pin) }
+    })
+      and every ring in first {
+        every vertex in ring { vertex.fits(max_bits) }
+      })
+
+  claim if fails problem { problem.is_true_of(map, max_bits, pins) }
+
+  // Each ring of each polygon has the area that it had, and runs the same way.
+  claim if succeeds {
+    last = maps.rings_of(result.map.polygons)
+    result.map.is_laid_out_like(map)
+      and last.size == first.size
+      and every at, ring in last { doubled_area(ring).equals(doubled_area(first[at])) }
+  }
+
+  // Each pin and each junction is still a vertex of every ring that had it.
+  claim if succeeds {
+    every at, ring in maps.rings_of(result.map.polygons) {
+      every vertex in first[at] {
+        if pins.has(vertex) or is_junction(first, vertex) { ring.has(vertex) }
+      }
+    }
+  }
+
+  // No point is over the limit, in the result or on the way to it.
+  claim if succeeds {
+    (every ring in maps.rings_of(result.map.polygons) {
+      every vertex in ring { vertex.fits(max_bits) }
+    }) and every step in result.steps { step.added.fits(max_bits) }
+  }
+
   for number, polygon in map.polygons {
+    invariant every each in map.polygons[..number] {
+      every ring in each.rings {
+        every vertex in ring { vertex.fits(max_bits) }
+      }
+    }
+
     if find_over_limit(polygon.rings, max_bits) is some(at) { fail :vertex_over_limit(number, at) }
   }
 
   rings = map.rings()
   if stray_pin(rings, pins) is some(pin) { fail :pin_is_not_a_vertex(pin) }
-  greedy.reduce_map(map, target, greedy.Rules(pins + maps.junctions(rings).keys(), max_bits))
+  greedy.reduce_map(map, target, greedy.Rules(pins + junctions(rings).keys(), max_bits))
 }
 
 fn find_over_limit(rings: [List<Point>], max_bits: Size) -> Position? {

@@ -1,7 +1,10 @@
 // Maps of polygons that may share borders, which are checked as they're made.
 
+import ./area { after, before }
+import ./junctions { has_two_edges_each }
+import ./moves { vertices_differ }
 import ./point { Point }
-import ./polygon { Polygon, Position, positions }
+import ./polygon { Polygon, Position }
 import ./shape { are_rings }
 import ./sweep { find_clash }
 
@@ -49,7 +52,14 @@ pub fn PolygonMap.vertex_count(self) -> Int {
 
 // Every ring, a polygon at a time.
 pub fn PolygonMap.rings(self) -> List<List<Point>> {
-  claim are_rings(result)
+  claim result == rings_of(@polygons) and are_rings(result)
+  claim every ring in result { has_two_edges_each(ring) }
+
+  prove every polygon in @polygons {
+    every ring in polygon.rings { has_two_edges_each(ring) }
+  } by {
+    edges_differ(polygon)
+  }
 
   @polygons.flat_map(polygon => polygon.rings)
 }
@@ -64,23 +74,26 @@ pub fn PolygonMap.ring_names(self) -> List<MapRing> {
   names
 }
 
-// The vertices where three or more different edges end.
-pub fn junctions(rings: [List<Point>]) -> Set<Point> {
-  var found = Set<Point>(), first_seen = Map<Point, Position>()
-  for at in positions(rings) {
-    vertex = rings[at.ring][at.vertex]
-    first = first_seen.get_or_insert(vertex, at)
-    if not have_same_neighbors(rings, first, at) { found.add(vertex) }
-  }
-
-  found
+pub spec fn rings_of(polygons: [Polygon]) -> [List<Point>] {
+  polygons.flat_map(polygon => polygon.rings)
 }
 
-fn have_same_neighbors(rings: [List<Point>], first: Position, second: Position) -> Bool {
-  (one, other) = (rings[first.ring], rings[second.ring])
-  a = one[(first.vertex - 1).floor_mod(one.size)]
-  b = one[(first.vertex + 1) % one.size]
-  c = other[(second.vertex - 1).floor_mod(other.size)]
-  d = other[(second.vertex + 1) % other.size]
-  (a == c and b == d) or (a == d and b == c)
+// Whether two maps have as many polygons, with as many rings each, so that `rings_of` lines them
+// up.
+pub spec fn PolygonMap.is_laid_out_like(self, other: PolygonMap) -> Bool {
+  @polygons.size == other.polygons.size
+    and every at, polygon in @polygons { polygon.rings.size == other.polygons[at].rings.size }
+}
+
+proof fn edges_differ(polygon: Polygon) {
+  claim every ring in 0..polygon.rings.size { has_two_edges_each(polygon.rings[ring]) } by {
+    spec (points, size) = (polygon.rings[ring], polygon.rings[ring].size)
+    prove every at in 0..size { points[before(at, size)] != points[after(at, size)] } by {
+      vertices_differ(
+        polygon.rings,
+        Position { ring, vertex: before(at, size) },
+        Position { ring, vertex: after(at, size) },
+      )
+    }
+  }
 }

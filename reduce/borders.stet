@@ -17,26 +17,54 @@ pub data SimplifiedMap { map: PolygonMap, steps: List<MapStep>, stop: Stop }
 
 // The rules have to pin the map's junctions.
 pub fn reduce_map(map: PolygonMap, target: Size, rules: Rules) -> SimplifiedMap {
+  spec first = rings_of(map.polygons)
+  spec last = rings_of(result.map.polygons)
+
+  claim result.map.is_laid_out_like(map) and last.size == first.size
+  claim every at, ring in last { rules.allow(first[at], ring) }
+  claim every step in result.steps { step.added.fits(rules.max_bits) }
+  claim result.stop == :target_reached or rules.request().allows_no_move(last)
+  claim result.stop == :target_reached or result.stop == rules.request().reason(last)
+
   names = map.ring_names()
   var outline = Outline(map.rings()), steps = List<MapStep>()
   var queue = first_moves(outline)
+  spec start = outline.shape
 
   excess = map.vertex_count() - target
   while steps.size < excess {
+    invariant outline.rings.size == start.size
+      and every at, ring in outline.rings { rules.allow(start[at], ring.vertices) }
     invariant is_sound(queue, outline)
       and waits_are_blocked(queue, outline, [])
       and is_complete(queue, outline, rules, [])
 
     // Both rings offer a move on a shared border, and the earlier ring wins the tie.
     (move, added) = next_move(edit queue, outline, rules) else break
+    spec earlier = outline
     step = make_move(edit outline, edit queue, rules, move, added)
+    proof allowed_twice(
+      rules,
+      start[step.ring],
+      earlier.rings[step.ring].vertices,
+      outline.rings[step.ring].vertices,
+    )
     var rings: List<MapRing> = [names[step.ring]]
     while outline.find(step.removed.1) is some(left_over) {
+      invariant outline.rings.size == start.size
+        and every at, ring in outline.rings { rules.allow(start[at], ring.vertices) }
       invariant is_sound(queue, outline)
         and waits_are_blocked(queue, outline, [])
         and is_complete(queue, outline, rules, [])
 
+      spec behind = outline.rings[left_over.ring].vertices
       follow(edit outline, edit queue, proof_only(rules), step, left_over)
+      proof allowed_twice(
+        rules,
+        start[left_over.ring],
+        behind,
+        outline.rings[left_over.ring].vertices,
+      )
       rings.push(names[left_over.ring])
     }
 
@@ -49,7 +77,9 @@ pub fn reduce_map(map: PolygonMap, target: Size, rules: Rules) -> SimplifiedMap 
   }
 
   stop = if steps.size >= excess { :target_reached } else { why_stuck(outline, rules) }
-  SimplifiedMap { map: redrawn(map, outline.rings.map(ring => ring.points())), steps, stop }
+  reduced = redrawn(map, outline.rings.map(ring => ring.points()))
+  prove rings_of(reduced.polygons) == outline.shape
+  SimplifiedMap { map: reduced, steps, stop }
 }
 
 // Makes a step in another ring, which has its second removed vertex at `at`, and may run either
@@ -64,6 +94,11 @@ fn follow(
   proved require outline.has(at) and outline.path(at).b == step.removed.1
   proved require is_sound(queue, outline) and waits_are_blocked(queue, outline, [])
   proved require is_complete(queue, outline, rules, [])
+  proved require not rules.pins.has(step.removed.1) and step.added.fits(rules.max_bits)
+  proved require step.added == step.removed.0 or not rules.pins.has(step.removed.0)
+  claim outline.rings.size == old outline.rings.size
+  claim identical(outline.rings, (old outline.rings).with_item_at(at.ring, outline.rings[at.ring]))
+  claim rules.allow((old outline.rings)[at.ring].vertices, outline.rings[at.ring].vertices)
   claim is_sound(queue, outline) and waits_are_blocked(queue, outline, [])
   claim is_complete(queue, outline, rules, [])
 
@@ -74,7 +109,7 @@ fn follow(
   window = ring.window(first)
   e = if is_drop { window.b } else { step.added }
 
-  has_both = is_drop or window.b == step.removed.0 or window.c == step.removed.0
+  has_both = first == previous or window.c == step.removed.0
   if not (has_both and ring.can_collapse(first) and window.keeps_area_with(e)) {
     panic("rings that share a vertex share both its edges, unless it's a junction")
   }
@@ -86,8 +121,16 @@ fn follow(
 
 // Gives a map's polygons new rings, and checks the result as if it were an input.
 fn redrawn(map: PolygonMap, rings: [List<Point>]) -> PolygonMap {
+  proved require rings.size == rings_of(map.polygons).size
+  claim result.is_laid_out_like(map) and rings_of(result.polygons) == rings
+
   var polygons = List<Polygon>(), first: Size = 0
-  for polygon in map.polygons {
+  for done, polygon in map.polygons {
+    invariant polygons.size == done
+      and every at, each in polygons { each.rings.size == map.polygons[at].rings.size }
+    invariant first == rings_of(map.polygons[..done]).size
+    invariant first <= rings.size and rings_of(polygons) == rings[..first]
+
     end = first + polygon.rings.size
     reduced = from_rings(rings[first..end]) catch flaw {
       panic("simplifying broke a polygon: {flaw}")

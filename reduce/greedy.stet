@@ -5,7 +5,7 @@ part borders, proofs/greedy
 import ../geometry/area { doubled_area }
 import ../geometry/collapse { Placement, Window, cost, cost_is_ground, is_offered, is_placed }
 import ../geometry/fraction { Fraction }
-import ../geometry/map { MapRing, PolygonMap }
+import ../geometry/map { MapRing, PolygonMap, rings_of }
 import ../geometry/moves { clear_means_safe, is_clear, moved, safe_moves_leave_a_polygon }
 import ../geometry/point { Point }
 import ../geometry/polygon { Polygon, Position, from_rings }
