@@ -1,7 +1,7 @@
 # Notes
 
 ## Open questions
-None.
+- **Is a map of long, thin, slanted districts a slanted comb?** We take it that it is, so it may be slow, though its time then grows with the square of the number of districts. README.md gives the time for a pie of 2,500 slices. We find obstacles by upright boxes, so it would need another kind of search.
 
 ## What must always hold
 1. Every ring encloses exactly the area that it did before.

@@ -1,5 +1,5 @@
 # samearea
-Reduces a polygon's corners without changing its area. Each step replaces two neighboring vertices with one new point, placed so that the ring encloses exactly what it did, and takes the move that displaces the least ground. Coordinates are exact fractions, so "exactly" has no rounding in it.
+Reduces a polygon's corners without changing its area. Each step replaces two neighboring vertices with one new point, placed so that the ring encloses exactly what it did, and takes the move that displaces the least ground. Coordinates are exact fractions, so "exactly" has no rounding in it. It can also reduce [a whole map](#maps), so that neighbors keep one border.
 
 Add it with `stet add PATH_TO_THIS_FOLDER local/samearea`, and then:
 
@@ -56,6 +56,53 @@ The result has the reduced `polygon`, the `steps` and a `stop`. A step's `displa
 
 "Every move" means the one or two new points that are tried for each pair of vertices. Some other point with the same area may still have room.
 
+## Maps
+Districts that are simplified one at a time come apart. Put them in a map, and each move on a shared border is made in both at once:
+
+```stet
+import local/samearea { Point, Polygon, PolygonMap, simplify_map }
+
+fn ring(corners: [(Int, Int)]) -> List<Point> { corners.map(((x, y)) => Point(x, y)) }
+
+fn main() {
+  north = Polygon(ring([(0, 0), (12, 12), (24, 12), (36, 0), (18, 60)]))
+  south = Polygon(ring([(0, 0), (18, -30), (36, 0), (24, 12), (12, 12)]))
+  map = PolygonMap([north, south])
+
+  result = simplify_map(map, target: 5, max_bits: 64)
+
+  for step in result.steps {
+    (first, second) = step.removed
+    Console.print("{first} and {second} became {step.added} in {step.rings}")
+  }
+
+  Console.print("stopped: {result.stop}")
+  for district in result.map.polygons {
+    Console.print("{district.outer()}, of area {district.area()}")
+  }
+}
+```
+That's demo/districts.stet, and it prints:
+```
+(12, 12) and (24, 12) became (16, 16) in [ring 0 of polygon 0, ring 0 of polygon 1]
+stopped: target_reached
+[(0, 0), (16, 16), (36, 0), (18, 60)], of area 792
+[(0, 0), (18, -30), (36, 0), (16, 16)], of area 828
+```
+
+| Call | What it does |
+|-|-|
+| `PolygonMap(polygons)` | Checks that the polygons meet only at vertices that both have and along edges that both have, and that no ground is in two. One may lie in another's hole, or fill it. It fails with a `Clash`, whose `first` and `second` are the numbers of two that break this, counting from 0. It has `polygons`, and `vertex_count()`, in which a shared vertex counts once. |
+| `simplify_map(map, target, max_bits, pins)` | Removes vertices until the map's count is `target`, and returns the reduced `map`, the `steps` and a `stop`. It fails with a `BadMapRequest` if a pin is in no polygon, or a vertex is over the limit already, and then names that vertex's polygon too. |
+
+The rules are those of `simplify`, with these added:
+- A *junction*, where three or more different edges end, counts as pinned, also in `stop`. Above, those are (0, 0) and (36, 0). A pin holds in every polygon that has it.
+- A move is also refused, as `:would_cross`, if it would make any edges of the map cross or newly touch, or swallow another polygon.
+- Each step is the allowed move that displaces least in the whole map, and ties go to the earliest polygon.
+- A step's `rings` give the `polygon` and `ring` of each ring that it changed, earliest first. `removed` and `added` are as that first ring sees them, and `displacement` is counted once.
+
+Building and halving a grid of 2,500 districts and 100,000 vertices takes about 4 s, and one of 10,000 districts about 15 s (bench/maps.stet).
+
 ## Choosing the limit
 The limit is on coordinates only. A displacement or an area is exact, and may be longer.
 
@@ -71,7 +118,7 @@ A new point is made from four earlier ones, so fractions grow as points are repl
 With 1,024 bits, going from 100,000 vertices to 10,000 takes about 6 s and 250 MB, and from a million to 200,000 about 46 s and 1.8 GB. To total many displacements, use `to_float()`, since their exact sum has a huge denominator.
 
 In three cases the answers are still exact, but the time grows with the square of the number of vertices:
-- Many long, slanted edges lie close together. A slanted comb of 8,000 vertices takes about 20 s, where a coast takes 0.3 s.
+- Many long, slanted edges lie close together. A slanted comb of 8,000 vertices takes about 20 s, where a coast takes 0.3 s. Districts can make such a comb too: halving a pie of 2,500 thin slices, with 40 vertices along each cut, takes about 35 s.
 - An `F64` couldn't tell the vertices apart, because they differ only after the 16th digit or are beyond its range. Then 8,000 take about 45 s, so shift or scale such a shape first.
 - `area` and `ring_area` are given vertices that each have denominators of their own. Then 32,000 take about 3 s.
 
@@ -87,9 +134,15 @@ For every call of `simplify` that returns:
 - No vertex of the result, and no point that a step added, is over the limit.
 - It fails only for a pin that isn't a vertex, or a vertex that's over the limit already, and the `BadRequest` names one.
 
+For every call of `simplify_map` that returns:
+- Polygons and rings keep their order, and each ring has exactly the area that it had, and runs in the same direction.
+- Each pin and each junction is still a vertex of every ring that had it, in the same place.
+- No vertex of the result, and no point that a step added, is over the limit.
+- It fails only for a pin that's in no polygon, or a vertex that's over the limit already, and the `BadMapRequest` names one.
+
 `Polygon(outer, holes)` accepts exactly the rings that have three vertices or more, with their edges apart and their holes in place, and a `Flaw` that it reports is really there. A `Fraction`'s `add`, `sub`, `mul`, `div` and `compare` are exact.
 
-The claims are in samearea.stet. Their words are defined in reduce/promises.stet, and in geometry/ by area.stet, plane.stet, shape.stet, moves.stet, ground.stet and the top of collapse.stet.
+The claims are in samearea.stet. Their words are defined in reduce/promises.stet, and in geometry/ by area.stet, plane.stet, shape.stet, moves.stet, ground.stet, junctions.stet, map.stet and the top of collapse.stet.
 
 **Where the proofs stop:**
 - A "move" is one of those that are tried. For the edges a-b-c-d, that's the area-preserving point on the line ab or on the line cd, the middle of ad for a Z with equal halves, or dropping c from a straight side. It's allowed if it spares the pins, is within the limit, makes no edges touch, and carries no vertex of another ring into its own ring or out of it.
@@ -97,12 +150,16 @@ The claims are in samearea.stet. Their words are defined in reduce/promises.stet
 - They're about calls that return. It isn't proved that a call ends, or that it never panics.
 - They rely on the claims of Stet's own libraries, such as the arithmetic in `big`.
 
-**Checked on every call,** where a bug would panic: that a common divisor really divides, that a rounded number has the expected length, and that grouping the edges by place loses and repeats none. The result also goes through the same check as a caller's polygon, which it's proved to pass.
+**Checked on every call,** where a bug would panic: that a common divisor really divides, that a rounded number has the expected length, and that grouping the edges by place loses and repeats none. The result also goes through the same check as a caller's polygon, which it's proved to pass. For a map, it's checked that a step suits the neighbor's ring and keeps its area, which the proofs of area and pins rely on. A reduced map also goes through the same checks as a caller's polygons and map, and it isn't proved to pass them.
 
 **Only tested:**
 - That no other area-preserving point displaces less than the better of the two that are tried.
 - That fractions and points are in lowest terms. Comparing them with `==`, as is done to match a pin to a vertex, relies on that, and so does a point's size being no more than it has to be.
 - Parsing and printing, and `to_float`.
 - That the proofs' definitions mean what they should. A slow model, which shares no geometry with the package, has to choose exactly the same steps and reason, on crowded polygons of up to about 130 vertices, many of them full of ties.
-- That calls do return, on those and on a polygon of 30,000 vertices.
-- That the time grows about in step with the number of vertices, on coasts and on straight, zigzag and toothed sides.
+- That `PolygonMap` accepts exactly the maps that it should, and that a `Clash` is real. It's compared with a plain check of every pair of polygons.
+- That after every step on a map, neighbors share their whole border, no gap opens, no two polygons overlap, and those that were apart stay apart. The slow model checks that on crowded maps of up to about 70 vertices, and has to choose the same steps and reason.
+- A map's vertex count, that each step lowers it by one and none is taken past the target, and the rings that a step names.
+- That a map of one polygon gives the same steps, result and reason as `simplify`.
+- That calls do return, on those, on a polygon of 30,000 vertices and on a map of 2,500 districts.
+- That the time grows about in step with the number of vertices, on coasts and on straight, zigzag and toothed sides, and with the number of districts, in grids, rows, columns, enclaves, nests and fans.
