@@ -137,6 +137,9 @@ For every call of `simplify` that returns:
 For every call of `simplify_map` that returns:
 - Polygons and rings keep their order, and each ring has exactly the area that it had, and runs in the same direction.
 - Each pin and each junction is still a vertex of every ring that had it, in the same place.
+- Each step displaces the least of the allowed moves in the whole map, with ties settled in order, and reports that move's vertices and displacement.
+- No neighbor is left out of a step. Every ring that had the second removed vertex loses it, and gains the new point if there is one. No ring gains or loses a vertex that the step doesn't name, and the other rings don't change.
+- If the reason isn't `:target_reached`, no allowed move is left, and the reason is the first of the others that's true.
 - No vertex of the result, and no point that a step added, is over the limit.
 - It fails only for a pin that's in no polygon, or a vertex that's over the limit already, and the `BadMapRequest` names one.
 
@@ -145,7 +148,7 @@ For every call of `simplify_map` that returns:
 The claims are in samearea.stet. Their words are defined in reduce/promises.stet, and in geometry/ by area.stet, plane.stet, shape.stet, moves.stet, ground.stet, junctions.stet, map.stet and the top of collapse.stet.
 
 **Where the proofs stop:**
-- A "move" is one of those that are tried. For the edges a-b-c-d, that's the area-preserving point on the line ab or on the line cd, the middle of ad for a Z with equal halves, or dropping c from a straight side. It's allowed if it spares the pins, is within the limit, makes no edges touch, and carries no vertex of another ring into its own ring or out of it.
+- A "move" is one of those that are tried. For the edges a-b-c-d, that's the area-preserving point on the line ab or on the line cd, the middle of ad for a Z with equal halves, or dropping c from a straight side. It's allowed if it spares the pins, is within the limit, makes no edges touch, and carries no vertex of another ring into its own ring or out of it. In a map, it also spares the junctions, its new edges may touch others only by sharing a or d, and a drop from a straight side is taken to be clear.
 - Area is defined by the shoelace formula, and "inside" by the number of times that a ring winds around a point.
 - They're about calls that return. It isn't proved that a call ends, or that it never panics.
 - They rely on the claims of Stet's own libraries, such as the arithmetic in `big`.

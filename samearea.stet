@@ -211,6 +211,21 @@ pub fn simplify_map(
     }) and every step in result.steps { step.added.fits(max_bits) }
   }
 
+  // With the junctions pinned too, each step is the best allowed move, and is made in every ring
+  // that has it. It stops short of the target only when no move is allowed, with the true reason.
+  claim if succeeds {
+    last = maps.rings_of(result.map.polygons)
+    any rules: greedy.Rules {
+      rules.max_bits == max_bits
+        and (every vertex: Point {
+          rules.request().pins.has(vertex) == (pins.has(vertex) or is_junction(first, vertex))
+        })
+        and rules.request().leads_map(first, result.steps, last)
+        and (result.stop == :target_reached
+          or (rules.request().allows_no_move(last) and result.stop == rules.request().reason(last)))
+    }
+  }
+
   for number, polygon in map.polygons {
     invariant every each in map.polygons[..number] {
       every ring in each.rings {
@@ -223,7 +238,8 @@ pub fn simplify_map(
 
   rings = map.rings()
   if stray_pin(rings, pins) is some(pin) { fail :pin_is_not_a_vertex(pin) }
-  greedy.reduce_map(map, target, greedy.Rules(pins + junctions(rings).keys(), max_bits))
+  rules = greedy.Rules(pins + junctions(rings).keys(), max_bits)
+  greedy.reduce_map(map, target, rules)
 }
 
 fn find_over_limit(rings: [List<Point>], max_bits: Size) -> Position? {

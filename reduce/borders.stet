@@ -23,6 +23,7 @@ pub fn reduce_map(map: PolygonMap, target: Size, rules: Rules) -> SimplifiedMap 
   claim result.map.is_laid_out_like(map) and last.size == first.size
   claim every at, ring in last { rules.allow(first[at], ring) }
   claim every step in result.steps { step.added.fits(rules.max_bits) }
+  claim rules.request().leads_map(first, result.steps, last)
   claim result.stop == :target_reached or rules.request().allows_no_move(last)
   claim result.stop == :target_reached or result.stop == rules.request().reason(last)
 
@@ -30,9 +31,11 @@ pub fn reduce_map(map: PolygonMap, target: Size, rules: Rules) -> SimplifiedMap 
   var outline = Outline(map.rings()), steps = List<MapStep>()
   var queue = first_moves(outline)
   spec start = outline.shape
+  spec var shapes = [start][..]
 
   excess = map.vertex_count() - target
   while steps.size < excess {
+    invariant rules.request().is_map_history(shapes, start, steps, outline.shape)
     invariant outline.rings.size == start.size
       and every at, ring in outline.rings { rules.allow(start[at], ring.vertices) }
     invariant is_sound(queue, outline)
@@ -49,31 +52,46 @@ pub fn reduce_map(map: PolygonMap, target: Size, rules: Rules) -> SimplifiedMap 
       earlier.rings[step.ring].vertices,
       outline.rings[step.ring].vertices,
     )
+    spec (reported, alone) = (step, outline.shape)
     var rings: List<MapRing> = [names[step.ring]]
     while outline.find(step.removed.1) is some(left_over) {
+      invariant has_spread(earlier.shape, step.removed, step.added, outline.shape)
       invariant outline.rings.size == start.size
         and every at, ring in outline.rings { rules.allow(start[at], ring.vertices) }
       invariant is_sound(queue, outline)
         and waits_are_blocked(queue, outline, [])
         and is_complete(queue, outline, rules, [])
 
-      spec behind = outline.rings[left_over.ring].vertices
+      spec behind = outline.shape
       follow(edit outline, edit queue, proof_only(rules), step, left_over)
       proof allowed_twice(
         rules,
         start[left_over.ring],
-        behind,
+        behind[left_over.ring],
         outline.rings[left_over.ring].vertices,
       )
+      proof spreading_twice(earlier.shape, behind, outline.shape, step)
       rings.push(names[left_over.ring])
     }
 
-    steps.push(MapStep {
+    made = MapStep {
       rings,
       removed: step.removed,
       added: step.added,
       displacement: step.displacement,
-    })
+    }
+
+    proof map_step_is_reported(
+      rules,
+      earlier.shape,
+      choice_of(earlier, move),
+      reported,
+      alone,
+      made,
+      outline.shape,
+    )
+    spec shapes = shapes + [outline.shape]
+    steps.push(made)
   }
 
   stop = if steps.size >= excess { :target_reached } else { why_stuck(outline, rules) }
@@ -96,6 +114,7 @@ fn follow(
   proved require is_complete(queue, outline, rules, [])
   proved require not rules.pins.has(step.removed.1) and step.added.fits(rules.max_bits)
   proved require step.added == step.removed.0 or not rules.pins.has(step.removed.0)
+  claim has_spread(old outline.shape, step.removed, step.added, outline.shape)
   claim outline.rings.size == old outline.rings.size
   claim identical(outline.rings, (old outline.rings).with_item_at(at.ring, outline.rings[at.ring]))
   claim rules.allow((old outline.rings)[at.ring].vertices, outline.rings[at.ring].vertices)
@@ -116,7 +135,9 @@ fn follow(
 
   proof ring.links_follow_vertices(at.vertex)
   proof ring.links_follow_vertices(first)
+  spec earlier = outline.shape[at.ring]
   collapse(edit outline, edit queue, rules, Position { ..at, vertex: first }, e)
+  prove has_taken(earlier, step.removed, step.added, outline.shape[at.ring])
 }
 
 // Gives a map's polygons new rings, and checks the result as if it were an input.

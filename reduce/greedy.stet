@@ -1,6 +1,6 @@
 // Makes the cheapest allowed move, again and again.
 
-part borders, proofs/greedy
+part borders, proofs/borders, proofs/greedy
 
 import ../geometry/area { doubled_area }
 import ../geometry/collapse { Placement, Window, cost, cost_is_ground, is_offered, is_placed }
@@ -11,7 +11,10 @@ import ../geometry/point { Point }
 import ../geometry/polygon { Polygon, Position, from_rings }
 import ../geometry/shape { are_rings, has_vertex, is_polygon }
 import ./outline { Outline }
-import ./promises { Choice, Request, goes_before, is_clear_choice, new_point, reports }
+import ./promises {
+  Choice, Request, goes_before, has_spread, has_taken, is_clear_choice, new_point, reports,
+  reports_in_map,
+}
 import ./queue { Move, Queue, precedes }
 
 // Two neighboring vertices of a ring were replaced by one.
@@ -208,6 +211,7 @@ fn make_move(
     and rules.allow((old outline.rings)[result.ring].vertices, outline.rings[result.ring].vertices)
     and result.added.fits(rules.max_bits)
     and outline.shape.sum(ring => ring.size) == (old outline.shape).sum(ring => ring.size) - 1
+  claim has_spread(old outline.shape, result.removed, result.added, outline.shape)
 
   at = move.at
   ring = outline.rings[at.ring]
@@ -222,6 +226,7 @@ fn make_move(
   proof what_a_move_keeps(outline, move, step.added)
   proof outline.slots_have_vertices(at)
   collapse(edit outline, edit queue, proof_only(rules), at, step.added)
+  prove has_taken(earlier.shape[at.ring], step.removed, step.added, outline.shape[at.ring])
   proof step_is_reported(earlier, outline.shape, rules, move, step)
   step
 }

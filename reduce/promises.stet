@@ -1,5 +1,5 @@
-// What `simplify` promises about its steps and why they stop, in terms of plain rings. None of this
-// is compiled.
+// What `simplify` and `simplify_map` promise about their steps and why they stop, in terms of plain
+// rings. None of this is compiled.
 
 import ../geometry/collapse {
   Placement, cost, is_offered, is_placed, placed, simple_paths_have_a_move,
@@ -10,7 +10,7 @@ import ../geometry/point { Point }
 import ../geometry/polygon { Position }
 import ../geometry/ratio { Ratio }
 import ../geometry/shape { are_rings, edges_clash, is_polygon }
-import ./greedy { Step, Stop }
+import ./greedy { MapStep, Step, Stop }
 
 pub spec data Request { pins: List<Point>, max_bits: Int }
 
@@ -67,6 +67,83 @@ pub spec fn reports(
     and displaces(path.a, path.b, path.c, path.d, step.added, step.displacement.value())
     and step.displacement.value().equals(cost_of(earlier, choice))
     and later == moved(earlier, choice.at, step.added)
+}
+
+// Whether making the steps in order turns a map's rings from `first` into `last`.
+pub spec fn Request.leads_map(
+  self,
+  first: [List<Point>],
+  steps: [MapStep],
+  last: [List<Point>],
+) -> Bool {
+  any history: History { @is_map_history(history.shapes, first, steps, last) }
+}
+
+pub spec fn Request.is_map_history(
+  self,
+  shapes: [List<List<Point>>],
+  first: [List<Point>],
+  steps: [MapStep],
+  last: [List<Point>],
+) -> Bool {
+  shapes.size == steps.size + 1
+    and shapes[0] == first
+    and shapes[steps.size] == last
+    and every at, step in steps { @is_map_step(shapes[at], step, shapes[at + 1]) }
+}
+
+pub spec fn Request.is_map_step(
+  self,
+  earlier: [List<Point>],
+  step: MapStep,
+  later: [List<Point>],
+) -> Bool {
+  opaque
+
+  (any choice: Choice {
+    @is_best(earlier, choice) and reports_in_map(earlier, choice, step)
+  })
+    and has_spread(earlier, step.removed, step.added, later)
+    and every ring in later { not ring.has(step.removed.1) }
+}
+
+pub spec fn reports_in_map(earlier: [List<Point>], choice: Choice, step: MapStep) -> Bool {
+  alone = Step {
+    ring: choice.at.ring,
+    removed: step.removed,
+    added: step.added,
+    displacement: step.displacement,
+  }
+
+  can_move(earlier, choice.at)
+    and reports(earlier, choice, alone, moved(earlier, choice.at, step.added))
+}
+
+// Whether each ring is either unchanged, or had the second removed vertex and has taken the step.
+pub spec fn has_spread(
+  earlier: [List<Point>],
+  removed: (Point, Point),
+  added: Point,
+  later: [List<Point>],
+) -> Bool {
+  later.size == earlier.size and every at, ring in later {
+    ring == earlier[at] or has_taken(earlier[at], removed, added, ring)
+  }
+}
+
+pub spec fn has_taken(
+  earlier: [Point],
+  removed: (Point, Point),
+  added: Point,
+  later: [Point],
+) -> Bool {
+  is_drop = added == removed.0
+  earlier.has(removed.1)
+    and (is_drop or later.has(added))
+    and (every vertex in later { earlier.has(vertex) or vertex == added })
+    and every vertex in earlier {
+      later.has(vertex) or vertex == removed.1 or (vertex == removed.0 and not is_drop)
+    }
 }
 
 pub spec fn Request.is_best(self, rings: [List<Point>], choice: Choice) -> Bool {
