@@ -203,7 +203,6 @@ pub fn BoundsTree.search_from(self, start: Size) -> Search {
 
   var node = @node_of_item[start], pending: List<Size> = [node]
   while node > 1 {
-    invariant 1 <= node < @nodes.size and every each in pending { each >= 1 }
     invariant every leaf in @nodes.size / 2..@nodes.size {
       ways_to(leaf, pending) == Int(is_under(leaf, node))
     }
@@ -234,7 +233,6 @@ pub fn BoundsTree.next_near(self, edit search: Search, region: [Bounds]) -> Size
 
   leaves = @nodes.size / 2
   while search.pending.pop() is some(node) {
-    invariant every each in search.pending { each >= 1 }
     invariant every item in 0..@boxes.size {
       if @boxes[item].overlaps_any(region) {
         @visits_left(old search, item) == ways_to(@node_of_item[item], search.pending)

@@ -59,12 +59,6 @@ pub fn junctions(rings: [List<Point>]) -> Set<Point> {
     }
   }
 
-  prove every at: Position {
-    if has_vertex(rings, at) { is_settled(rings, at, found, first_seen) }
-  } by {
-    prove all.get(index_of(rings, at)) == at
-  }
-
   prove every vertex: Point {
     if not found.has(vertex) { not is_junction(rings, vertex) }
   } by {

@@ -84,7 +84,6 @@ pub proof fn clear_means_safe(rings: [List<Point>], at: Position, e: Point) {
   require are_rings(rings), can_move(rings, at), edges_are_apart(rings)
   claim is_clear(rings, at, e) == is_safe(rings, at, e)
 
-  unfold is_clear(rings, at, e)
   if path_at(rings[at.ring], at.vertex).only_drops(e) {
     dropping_is_safe(rings, at)
   } else if is_clear(rings, at, e) {

@@ -68,7 +68,6 @@ pub proof fn sliding_to_cd_displaces(
   claim displaces(a, b, c, d, e, ground)
 
   prove triangle(s, r, q) == -triangle(q, r, s) and triangle(r, q, p) == -triangle(p, q, r)
-  prove doubled(s, r, q, p) == -doubled(p, q, r, s) and triangle(s, new, p) == -triangle(p, new, s)
   slide_is_surrounded(s, r, q, p, new, ground)
 }
 

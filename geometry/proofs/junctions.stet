@@ -40,8 +40,6 @@ proof fn forks_are_junctions(
   spec one = path_at(rings[first.ring], first.vertex)
   spec other = path_at(rings[second.ring], second.vertex)
   spec third = if other.a == one.a or other.a == one.c { other.c } else { other.a }
-  prove has_edge_at(rings, first, vertex, one.a) and has_edge_at(rings, first, vertex, one.c)
-  prove has_edge_at(rings, second, vertex, third)
   prove Spokes { first: one.a, second: one.c, third }.meet_at(rings, vertex)
 }
 
@@ -57,14 +55,4 @@ proof fn the_rest_have_two_edges(
   }
 
   claim not is_junction(rings, vertex)
-
-  unfold is_junction(rings, vertex)
-  if first_seen.get(vertex) is some(first) and has_vertex(rings, first) {
-    spec path = path_at(rings[first.ring], first.vertex)
-    prove every end: Point {
-      if has_edge(rings, vertex, end) { end == path.a or end == path.c }
-    }
-  } else {
-    prove every end: Point { not has_edge(rings, vertex, end) }
-  }
 }

@@ -31,9 +31,7 @@ pub proof fn vertices_differ(rings: [List<Point>], first: Position, second: Posi
 
   spec (one, other) =
     (path_at(rings[first.ring], first.vertex), path_at(rings[second.ring], second.vertex))
-  prove not edges_clash(rings, first, second)
   shared_ends_meet(one.c, one.b, other.c)
-  shared_ends_meet(other.c, other.b, one.c)
   meeting_has_no_direction(one.c, one.b, other.b, other.c)
 }
 
@@ -82,9 +80,7 @@ proof fn what_is_in_the_way(rings: [List<Point>], at: Position, e: Point, edge: 
   windings_after_move(ring, at.vertex, e, from)
   places_show_positions(rings, at, edge)
   if edge_beside(rings, at, edge) is some(beside) {
-    unfold beside.obstructs(path, e)
     meeting_has_no_direction(e, path.d, beside.from, beside.to)
-    meeting_has_no_direction(path.d, e, beside.from, beside.to)
   }
 }
 
@@ -106,7 +102,6 @@ proof fn new_edges_are_apart(rings: [List<Point>], at: Position, e: Point) {
   places_show_positions(rings, at, from_d)
   if edge_beside(rings, at, into_a) is some(leading)
       and edge_beside(rings, at, from_d) is some(trailing) {
-    unfold trailing.obstructs(path, e)
     ends_lead_on(path.a, e, path.d, trailing.to)
     ends_lead_on(e, path.d, path.a, leading.from)
     meeting_has_no_direction(e, path.d, leading.from, leading.to)
@@ -141,7 +136,6 @@ proof fn edges_stay_apart(
   if has_vertex(later, first) and has_vertex(later, second) and first != second {
     spec (one, other) = (source(rings, at, first), source(rings, at, second))
     prove is_kept(rings, at, one) and kept(rings, at, one) == first
-    prove is_kept(rings, at, other) and kept(rings, at, other) == second
     clashing_is_mutual(later, first, second)
     places_show_positions(rings, at, one)
     places_show_positions(rings, at, other)
@@ -168,7 +162,6 @@ proof fn windings_after_move(ring: [Point], b: Int, e: Point, spot: Point) {
   } else {
     same_crossings(later, 0, ring, 0, b - 1, spot)
     same_crossings(later, b + 1, ring, b + 2, last - b - 1, spot)
-    unfold crossings(later, b + 1, spot) 3
   }
 }
 
@@ -239,11 +232,8 @@ proof fn nothing_is_in_the_way_of_dropping(rings: [List<Point>], at: Position, e
   claim not is_in_the_way(rings, at, path.b, edge)
 
   if edge_beside(rings, at, edge) is some(beside) {
-    prove not edges_clash(rings, at, c)
     prove not edges_clash(rings, position_of_a(rings, at), edge)
-    prove not edges_clash(rings, at, edge) and not edges_clash(rings, edge, at)
     prove not edges_clash(rings, c, edge)
-    unfold beside.obstructs(path, path.b)
     places_show_positions(rings, at, edge)
     meeting_has_no_direction(path.d, path.b, beside.from, beside.to)
     straight_sides_cross_alike(path.b, path.c, path.d, beside.from)

@@ -199,7 +199,6 @@ proof fn meeting_shows_in_turns(weights: Weights, a: Place, b: Place, c: Place, 
   triangles_blend(weights, a, b, c, d)
   triangles_blend(Weights { a: weights.c, b: weights.d, c: weights.a, d: weights.b }, c, d, a, b)
   signs_cancel(weights.c, abc, weights.d, abd)
-  signs_cancel(weights.a, cda, weights.b, cdb)
   if sign(abc) != sign(abd) {
     prove cdb * a.scale - cda * b.scale == abc * d.scale - abd * c.scale
   } else if run(a, b) != 0 {

@@ -29,6 +29,4 @@ proof fn map_step_is_reported(
   require has_spread(earlier, step.removed, step.added, later)
   require every ring in later { not ring.has(step.removed.1) }
   claim rules.request().is_map_step(earlier, made, later)
-
-  prove reports_in_map(earlier, choice, made)
 }

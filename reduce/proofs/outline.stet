@@ -23,10 +23,7 @@ proof fn Outline.edges_agree(self, edge: Position, at: Position) {
   require @has(at), @has(edge)
   claim @beside(edge, at) == edge_beside(@shape, @in_shape(at), @in_shape(edge))
 
-  spec other = @rings[edge.ring]
   @slots_have_vertices(at)
-  other.links_follow_vertices(edge.vertex)
-  other.links_follow_vertices(other.slot(edge.vertex).next)
 }
 
 pub proof fn Outline.blocked_moves_are_refused(self, edge: Position, at: Position, e: Point) {
@@ -35,7 +32,6 @@ pub proof fn Outline.blocked_moves_are_refused(self, edge: Position, at: Positio
 
   @edges_agree(edge, at)
   @slots_have_vertices(at)
-  prove is_in_the_way(@shape, @in_shape(at), e, @in_shape(edge))
 }
 
 proof fn Outline.unblocked_moves_are_clear(self, at: Position, e: Point) {
@@ -45,12 +41,8 @@ proof fn Outline.unblocked_moves_are_clear(self, at: Position, e: Point) {
 
   @slots_have_vertices(at)
   prove every edge: Position { not is_in_the_way(@shape, @in_shape(at), e, edge) } by {
-    @vertices_have_slots(edge)
-    @edges_agree(@in_slots(edge), at)
     prove not @blocks(@in_slots(edge), at, e)
   }
-
-  unfold is_clear(@shape, @in_shape(at), e)
 }
 
 spec fn region_of(path: Path, e: Point) -> [Bounds] {
@@ -95,7 +87,6 @@ proof fn Outline.obstacles_are_near(self, edge: Position, at: Position, e: Point
 
   claim @edges.get(item) == edge and @tree.boxes[item].overlaps_any(region_of(@path(at), e))
 
-  @item_of(edge)
   if @beside(edge, at) is some(beside) { obstructions_are_near(beside, @path(at), e) }
 }
 
@@ -107,10 +98,6 @@ proof fn Outline.vertices_are_near(self, at: Position) {
 
   claim @edges.get(item) == edge and @path(edge).b == vertex
   claim @tree.boxes[item].overlaps_any([box_at(vertex)])
-
-  @vertices_have_slots(at)
-  @slots_have_vertices(edge)
-  @item_of(edge)
 }
 
 proof fn obstructions_are_near(edge: Edge, path: Path, e: Point) {
@@ -228,7 +215,6 @@ proof fn Outline.far_moves_stay(self, later: Outline, at: Position, e: Point, ot
     ring.links_follow_vertices(at.vertex)
     ring.links_follow_vertices(links.previous)
     ring.links_follow_vertices(links.next)
-    ring.links_follow_vertices(ring.slot(links.next).next)
     ring.links_follow_vertices(other.vertex)
     ring.links_follow_vertices(far.next)
     ring.links_follow_vertices(far.previous)
