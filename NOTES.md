@@ -1,7 +1,7 @@
 # Notes
 
 ## Open questions
-- **Is a map of long, thin, slanted districts a slanted comb?** We take it that it is, so it may be slow, though its time then grows with the square of the number of districts. README.md gives the time for a pie of 2,500 slices. We find obstacles by upright boxes, so it would need another kind of search.
+- **Should a junction be dropped from a ring in which it's on a straight side?** The ticket for `drop_straight_vertices_in_map` says to drop every such vertex that isn't pinned. But where two districts meet along the straight side of a third, that would break rules 8 and 9: they'd no longer share their borders with it vertex for vertex, and `PolygonMap` would refuse the result. We keep the rules, so a junction stays in every ring that has it. To lose it anyway, pass that polygon alone to `drop_straight_vertices`.
 
 ## What must always hold
 1. Every ring encloses exactly the area that it did before.
@@ -17,13 +17,18 @@ Those hold for every polygon of a map too, where a shared vertex counts once, an
 8. After every step, neighbors still share their whole border, vertex for vertex. No gap opens, no two polygons overlap, and those that were apart stay apart.
 9. A junction never moves.
 
+Dropping the vertices on straight sides has no steps, target, limit or reason. It keeps rules 1 to 3, 8 and 9, and these:
+
+10. Every ring runs along exactly the same line as before. No corner is lost, and no vertex is added or moved.
+11. Doing it again, with the same pins, changes nothing.
+
 ## Other rules
 - A vertex on a straight side is dropped with no displacement, even between two pins. The step lists it and the vertex before it as removed, and that earlier vertex as added.
 - If the three edges make a Z with equal halves, as on a staircase, the new point is midway between its ends.
 - Of moves that displace the same ground, the one in the earliest ring is made, then the one at the earliest vertex, and then the one on the line ab.
 - Rings keep their order, and so do their vertices. A new point takes the place of the first of the two that it replaces.
 - A step's displacement is measured against the shape just before that step, and not against the input.
-- A pin may be listed twice.
+- A pin may be listed twice. If several pins miss, the first in the list is named.
 - On a shared border, each ring puts the new point in the place of the first of the two in its own order. Dropping a vertex from a straight side leaves the others where they are in both rings.
 - If several pairs of a map's polygons clash, the refusal names any one pair, with the lower number first.
 - If a request has both a vertex over the limit and a pin that misses, the vertex is reported. It's the earliest one, by polygon, ring and vertex.
