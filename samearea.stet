@@ -9,6 +9,7 @@ import ./geometry/map as maps
 import ./geometry/point
 import ./geometry/polygon as polygons
 import ./geometry/ratio
+import ./reduce/corners { trimmed, vertices_to_keep }
 import ./reduce/greedy
 import ./reduce/promises { Request }
 
@@ -29,7 +30,7 @@ pub type MapStep = greedy.MapStep
 // Only claims use this.
 pub type Ratio = ratio.Ratio
 
-// Why `simplify` couldn't start.
+// Why `simplify` or `drop_straight_vertices` couldn't start.
 pub type BadRequest = pin_is_not_a_vertex(Point) | vertex_over_limit(Position)
 
 pub BadRequest is Shown {
@@ -240,6 +241,13 @@ pub fn simplify_map(
   if stray_pin(rings, pins) is some(pin) { fail :pin_is_not_a_vertex(pin) }
   rules = greedy.Rules(pins + junctions(rings).keys(), max_bits)
   greedy.reduce_map(map, target, rules)
+}
+
+// Drops each vertex that lies exactly between its two neighbors, unless it's one of `pins`. The
+// shape doesn't change.
+pub fn drop_straight_vertices(polygon: Polygon, pins: [Point] = []) -> Polygon fails BadRequest {
+  if stray_pin(polygon.rings, pins) is some(pin) { fail :pin_is_not_a_vertex(pin) }
+  trimmed(polygon, vertices_to_keep(polygon.rings, pins))
 }
 
 fn find_over_limit(rings: [List<Point>], max_bits: Size) -> Position? {

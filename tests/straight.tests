@@ -1,0 +1,46 @@
+import samearea { BadRequest, Point, Polygon, drop_straight_vertices }
+import ./shapes { points, polygons }
+
+const plot = "0,0 2,0 4,0 4,1 4,3 4,4 0,4"
+const field = "0,0 10,0 10,10 5,10 0,10 | 2,2 4,2 6,2 4,4 2,6"
+const plain_field = "0,0 10,0 10,10 0,10 | 2,2 6,2 2,6"
+
+fn polygon(text: Str) -> Polygon { polygons([text])[0] }
+
+fn dropped(text: Str, pins: Str = "") -> Polygon {
+  drop_straight_vertices(polygon(text), points(pins))
+}
+
+test "the vertices on straight sides go, and the corners stay" {
+  expect drop_straight_vertices(polygon(plot)) == polygon("0,0 4,0 4,4 0,4")
+}
+
+test "a pin on a straight side stays" {
+  expect dropped(plot, pins: each("4,1 0,0", "4,1 4,1")) == polygon("0,0 4,0 4,1 4,4 0,4")
+}
+
+test "the first pin that isn't a vertex is named, even if it's on an edge" {
+  pins = each("3,0", "4,1 3,0 9,9")
+  expect dropped(plot, pins) fails BadRequest.pin_is_not_a_vertex(Point(3, 0))
+}
+
+test "a ring whose first vertex goes begins at the first that's left" {
+  expect dropped("2,0 3,0 4,0 2,2 0,4 0,0 1,0") == polygon("4,0 0,4 0,0")
+  expect dropped("1,0 0,0 0,4 2,2 4,0 3,0 2,0") == polygon("0,0 0,4 4,0")
+}
+
+test "a vertex has to be exactly on the line" {
+  expect dropped("0,0 1,1/3 3,1 0,5") == polygon("0,0 3,1 0,5")
+  bent = "0,0 1,0.{"3".repeat(each(6, 400))} 3,1 0,5"
+  expect dropped(bent) == polygon(bent)
+}
+
+test "coordinates may be of any length" {
+  zeros = "0".repeat(each(30, 5_000))
+  expect dropped("0,0 1{zeros},0 2{zeros},0 0,1") == polygon("0,0 2{zeros},0 0,1")
+}
+
+test "a hole is treated like an outer ring" {
+  expect dropped(field) == polygon(plain_field)
+  expect dropped(field, pins: "4,4") == polygon("0,0 10,0 10,10 0,10 | 2,2 6,2 4,4 2,6")
+}
