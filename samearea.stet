@@ -145,7 +145,7 @@ pub fn simplify(polygon: Polygon, target: Size, max_bits: Size, pins: [Point] = 
   simplified
 }
 
-// Why `simplify_map` couldn't start. The number is a polygon's.
+// Why `simplify_map` or `drop_straight_vertices_in_map` couldn't start. The number is a polygon's.
 pub type BadMapRequest = pin_is_not_a_vertex(Point) | vertex_over_limit(Size, Position)
 
 pub BadMapRequest is Shown {
@@ -248,6 +248,18 @@ pub fn simplify_map(
 pub fn drop_straight_vertices(polygon: Polygon, pins: [Point] = []) -> Polygon fails BadRequest {
   if stray_pin(polygon.rings, pins) is some(pin) { fail :pin_is_not_a_vertex(pin) }
   trimmed(polygon, vertices_to_keep(polygon.rings, pins))
+}
+
+// Does the same for every polygon of a map. A junction is a corner of some ring, so it stays in all
+// that have it, even one that runs straight through it. Otherwise they'd no longer share a border.
+pub fn drop_straight_vertices_in_map(map: PolygonMap, pins: [Point] = []) -> PolygonMap
+    fails BadMapRequest {
+  rings = map.rings()
+  if stray_pin(rings, pins) is some(pin) { fail :pin_is_not_a_vertex(pin) }
+  kept = vertices_to_keep(rings, pins)
+  PolygonMap(map.polygons.map(polygon => trimmed(polygon, kept))) catch clash {
+    panic("dropping straight vertices broke the map: {clash}")
+  }
 }
 
 fn find_over_limit(rings: [List<Point>], max_bits: Size) -> Position? {
