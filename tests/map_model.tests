@@ -9,7 +9,7 @@ import ./shapes { battlements, patchwork, restarted, tangle }
 
 fn vertices(map: [Rings]) -> Set<Spot> { Set.of(map.join([]).join([])) }
 
-fn junctions(map: [Rings]) -> Set<Spot> {
+pub fn junctions(map: [Rings]) -> Set<Spot> {
   var ends = Map<Spot, Set<Spot>>()
   for (from, to) in map.join([]).flat_map(ring => edges(ring)) {
     ends.get_or_insert(from, Set()).add(to)
@@ -76,7 +76,7 @@ fn true_reason(map: [Rings], free: [Move], target: Int) -> Stop {
 
 // For each pair of rings, whether they touch, and how many separate pieces their border has. That's
 // their shared vertices less their shared edges, so a gap or a new contact would change it.
-fn contacts(map: [Rings]) -> List<(Bool, Int)> {
+pub fn contacts(map: [Rings]) -> List<(Bool, Int)> {
   rings = map.join([])
   rings.flat_map(one => {
     sides = Set.of(edges(one) + edges(one.reversed()))
@@ -87,9 +87,9 @@ fn contacts(map: [Rings]) -> List<(Bool, Int)> {
   })
 }
 
-fn areas(map: [Rings]) -> List<Fraction> { map.join([]).map(ring => area(ring)) }
+pub fn areas(map: [Rings]) -> List<Fraction> { map.join([]).map(ring => area(ring)) }
 
-fn spots(map: PolygonMap) -> List<Rings> {
+pub fn spots(map: PolygonMap) -> List<Rings> {
   map.polygons.map(polygon => polygon.rings.map(ring => ring.map(spot)))
 }
 

@@ -84,7 +84,7 @@ fn is_within(a: Spot, b: Spot, middle: Spot) -> Bool {
   not is_apart([a.x, b.x], [middle.x]) and not is_apart([a.y, b.y], [middle.y])
 }
 
-fn is_on(a: Spot, b: Spot, middle: Spot) -> Bool {
+pub fn is_on(a: Spot, b: Spot, middle: Spot) -> Bool {
   is_within(a, b, middle) and sign(area([a, b, middle])) == 0
 }
 

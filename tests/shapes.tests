@@ -92,6 +92,39 @@ pub fn patchwork(edit rng: random.Rng, vertices: Size = 18) -> PolygonMap {
     map = PolygonMap(patched(edit rng, map)) catch _ { continue }
   }
 
+  reordered(edit rng, map)
+}
+
+// Adds vertices along a map's edges. Where there's room, a triangle is built against some of them,
+// which makes a junction on a straight side.
+pub fn subdivided(edit rng: random.Rng, take map: PolygonMap) -> PolygonMap {
+  var result = map
+  for _ in 0..12 {
+    rings = result.rings()
+    ring = rings[rng.below(rings.size)]
+    at = rng.below(ring.size)
+    (from, to) = (ring[at], ring[(at + 1) % ring.size])
+    middle = along(spot(from), spot(to), Fraction(1, 2 + rng.below(3))).point()
+    var all = result.polygons.map(polygon => polygon.rings)
+    bend(edit all, from, to, middle)
+    result = map_of(all) catch _ { panic("it's the same shape") }
+
+    for _ in 0..4 {
+      (x, y) = (rng.below(21) - 4, rng.below(21) - 4)
+      third = if rng.below(2) == 0 { to } else { near(edit rng, x, y) }
+      result = map_of(all + [[[middle, Point(x, y), third]]]) catch _ { continue }
+      break
+    }
+  }
+
+  reordered(edit rng, result)
+}
+
+fn map_of(all: [List<List<Point>>]) -> PolygonMap {
+  PolygonMap(all.map(rings => Polygon(rings[0], rings[1..])))
+}
+
+fn reordered(edit rng: random.Rng, map: PolygonMap) -> PolygonMap {
   var shuffled = map.polygons.map(polygon => restarted(edit rng, polygon))
   rng.shuffle(edit shuffled)
   PolygonMap(shuffled) catch _ { panic("it's the same map") }

@@ -1,6 +1,6 @@
 import samearea {
   BadMapRequest, BadRequest, Point, Polygon, PolygonMap, drop_straight_vertices,
-  drop_straight_vertices_in_map,
+  drop_straight_vertices_in_map, simplify,
 }
 import ./shapes { points, polygons }
 
@@ -95,4 +95,29 @@ test "a junction stays where a border ends partway along a side, or a corner tou
   inner = "4,4 3,3 4,3"
   expect dropped_in_map([field, inner]).polygons
     == polygons(["0,0 10,0 10,10 0,10 | 2,2 6,2 4,4 2,6", inner])
+}
+
+// The outline of the cells whose centers are within `radius` of the middle cell's.
+fn traced_disc(radius: Int) -> Polygon {
+  var quarter = List<(Int, Int)>(), x = radius, y = 0
+  while x > 0 or y < radius {
+    quarter.push((2 * x + 1, 2 * y + 1))
+    if x * x + (y + 1) * (y + 1) <= radius * radius { y += 1 } else { x -= 1 }
+  }
+
+  quarter.push((1, 2 * radius + 1))
+  var outline = List<Point>()
+  for _ in 0..4 {
+    outline.extend(quarter.map(((right, up)) => Point(right, up)))
+    quarter = quarter.map(((right, up)) => (-up, right))
+  }
+
+  Polygon(outline)
+}
+
+test "a disc that was traced from a raster keeps just its corners" {
+  disc = traced_disc(60)
+  result = drop_straight_vertices(disc)
+  expect disc.vertex_count() == 484 and result.vertex_count() == 292
+  expect result == simplify(disc, target: 292, max_bits: 64).polygon
 }
