@@ -6,6 +6,7 @@ import samearea { Fraction, Point, Polygon, PolygonMap, simplify, simplify_map }
 import ../bench/districts { Plan }
 import ../bench/drawn { Layout, Trim }
 import ../bench/island
+import ../bench/straight { Shape }
 
 // `times` gives the time of a yardstick and then that of the job. A busy machine can slow any one
 // run, so there are a few tries.
@@ -63,6 +64,19 @@ fn check_maps() {
   }
 }
 
+// Dropping the vertices on straight sides is no slower than simplifying to the same count.
+fn check_dropping() {
+  for shape in [Shape.coast, Shape.square, Shape.ponds] {
+    polygon = straight.polygon(shape, 30_000)
+    check_within(1, "dropping from a polygon: {shape}", () => straight.polygon_times(polygon))
+  }
+
+  for plan in Plan.all {
+    map = straight.map(plan, 400)
+    check_within(1, "dropping from a map: {plan}", () => straight.map_times(map))
+  }
+}
+
 // Every vertex has denominators of its own, as where one shape was cut by another, so the exact
 // area gets longer with each.
 fn check_measuring() {
@@ -112,6 +126,7 @@ fn check_arithmetic() {
 fn main() {
   check_reducing()
   check_maps()
+  check_dropping()
   check_arithmetic()
   check_measuring()
 }
