@@ -32,6 +32,53 @@ pub proof fn straight_sides_cross_alike(b: Point, c: Point, d: Point, spot: Poin
   passings_add_up(spot_weights(p, r, q), p, q, r, place(spot))
 }
 
+pub proof fn straight_sides_are_covered(b: Point, c: Point, d: Point, from: Point, to: Point) {
+  require runs_straight(b, c, d)
+  claim if meet(b, c, from, to) or meet(c, d, from, to) { meet(b, d, from, to) }
+
+  spec (p, q, r, s, t) = (place(b), place(c), place(d), place(from), place(to))
+  middle_is_between(b, c, d)
+  prove every part: Weights {
+    if part.join(p, q, s, t) or part.join(q, r, s, t) { meet(b, d, from, to) }
+  } by {
+    the_whole_has_the_point(spot_weights(p, r, q), part, p, q, r, s, t)
+  }
+}
+
+// Another point is in line with the whole side just when it's in line with either part.
+pub proof fn straight_sides_turn_alike(b: Point, c: Point, d: Point, other: Point) {
+  spec (p, q, r, s) = (place(b), place(c), place(d), place(other))
+
+  require runs_straight(b, c, d)
+
+  claim (triangle(s, p, q) == 0) == (triangle(s, p, r) == 0)
+  claim (triangle(q, r, s) == 0) == (triangle(p, r, s) == 0)
+
+  spec middle = spot_weights(p, r, q)
+  middle_is_between(b, c, d)
+  prove middle.b > 0 by {
+    if middle.b == 0 {
+      prove Weights { a: middle.c, b: 0, c: middle.a, d: 0 }.join(q, r, p, p)
+    }
+  }
+
+  prove middle.a > 0 by {
+    if middle.a == 0 {
+      prove Weights { a: 0, b: middle.c, c: middle.b, d: 0 }.join(p, q, r, r)
+    }
+  }
+
+  triangles_scale(middle, p, q, r, s)
+}
+
+pub proof fn turns_show_between(b: Point, c: Point, d: Point) {
+  require not doubles_back(b, c, d)
+  claim meet(b, d, c, c) == (triangle(place(b), place(c), place(d)) == 0)
+
+  lying_on_is_meeting(b, d, c)
+  if runs_straight(b, c, d) { middle_is_between(b, c, d) }
+}
+
 proof fn middle_is_between(b: Point, c: Point, d: Point) {
   spec (p, q, r) = (place(b), place(c), place(d))
 
@@ -92,6 +139,42 @@ proof fn one_part_has_the_point(
       d: weights.d * middle.a,
     }.join(c, d, from, to)
   }
+}
+
+proof fn the_whole_has_the_point(
+  middle: Weights,
+  part: Weights,
+  b: Place,
+  c: Place,
+  d: Place,
+  from: Place,
+  to: Place,
+) {
+  require middle.join(b, d, c, c), middle.d == 0
+  require part.join(b, c, from, to) or part.join(c, d, from, to)
+  claim any whole: Weights { whole.join(b, d, from, to) }
+
+  if part.join(b, c, from, to) {
+    prove Weights {
+      a: part.a * middle.c + part.b * middle.a,
+      b: part.b * middle.b,
+      c: part.c * middle.c,
+      d: part.d * middle.c,
+    }.join(b, d, from, to)
+  } else {
+    prove Weights {
+      a: part.a * middle.a,
+      b: part.b * middle.c + part.a * middle.b,
+      c: part.c * middle.c,
+      d: part.d * middle.c,
+    }.join(b, d, from, to)
+  }
+}
+
+proof fn triangles_scale(middle: Weights, b: Place, c: Place, d: Place, other: Place) {
+  require middle.join(b, d, c, c), middle.d == 0
+  claim middle.c * triangle(other, b, c) == middle.b * triangle(other, b, d)
+  claim middle.c * triangle(c, d, other) == middle.a * triangle(b, d, other)
 }
 
 proof fn passings_add_up(middle: Weights, b: Place, c: Place, d: Place, spot: Place) {
