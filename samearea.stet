@@ -9,7 +9,7 @@ import ./geometry/map as maps
 import ./geometry/point
 import ./geometry/polygon as polygons
 import ./geometry/ratio
-import ./reduce/corners { trimmed, vertices_to_keep }
+import ./reduce/corners { are_same_lines, is_trimmed, trimmed, vertices_to_keep }
 import ./reduce/greedy
 import ./reduce/promises { Request }
 
@@ -246,19 +246,90 @@ pub fn simplify_map(
 // Drops each vertex that lies exactly between its two neighbors, unless it's one of `pins`. The
 // shape doesn't change.
 pub fn drop_straight_vertices(polygon: Polygon, pins: [Point] = []) -> Polygon fails BadRequest {
+  // It fails only for a pin that misses.
+  claim succeeds == every pin in pins {
+    any ring in polygon.rings { ring.has(pin) }
+  }
+
+  claim if fails problem {
+    problem is :pin_is_not_a_vertex(_) and problem.is_true_of(polygon.rings, 0, pins)
+  }
+
+  // Just the corners and the pins are left, in their order.
+  claim if succeeds { is_trimmed(result.rings, polygon.rings, polygon.rings, pins) }
+
+  // No boundary shifts at all.
+  claim if succeeds { are_same_lines(result.rings, polygon.rings) }
+
   if stray_pin(polygon.rings, pins) is some(pin) { fail :pin_is_not_a_vertex(pin) }
+  proof corners.polygons_turn_at_corners(polygon)
   trimmed(polygon, vertices_to_keep(polygon.rings, pins))
+}
+
+// A second call finds all its pins, so it doesn't fail, and it changes nothing.
+pub proof fn dropping_again_changes_nothing(polygon: Polygon, pins: [Point]) {
+  claim if drop_straight_vertices(polygon, pins) returns once {
+    (every pin in pins {
+      any ring in once.rings { ring.has(pin) }
+    }) and if drop_straight_vertices(once, pins) returns twice { twice == once }
+  }
+
+  if drop_straight_vertices(polygon, pins) returns once {
+    corners.same_lines_have_same_corners(once.rings, polygon.rings)
+    corners.trimming_settles(once.rings, polygon.rings, once.rings, polygon.rings, pins)
+  }
 }
 
 // Does the same for every polygon of a map. A junction is a corner of some ring, so it stays in all
 // that have it, even one that runs straight through it. Otherwise they'd no longer share a border.
 pub fn drop_straight_vertices_in_map(map: PolygonMap, pins: [Point] = []) -> PolygonMap
     fails BadMapRequest {
+  spec first = maps.rings_of(map.polygons)
+
+  // It fails only for a pin that misses.
+  claim succeeds == every pin in pins {
+    any ring in first { ring.has(pin) }
+  }
+
+  claim if fails problem {
+    problem is :pin_is_not_a_vertex(_) and problem.is_true_of(map, 0, pins)
+  }
+
+  // Just the pins and the corners of any ring are left, in their order.
+  claim if succeeds {
+    result.polygons.size == map.polygons.size and every at, polygon in result.polygons {
+      is_trimmed(polygon.rings, map.polygons[at].rings, first, pins)
+    }
+  }
+
+  // No boundary shifts at all.
+  claim if succeeds {
+    every at, polygon in result.polygons { are_same_lines(polygon.rings, map.polygons[at].rings) }
+  }
+
   rings = map.rings()
   if stray_pin(rings, pins) is some(pin) { fail :pin_is_not_a_vertex(pin) }
+  prove every polygon in map.polygons {
+    every ring in polygon.rings { corners.turns_at_corners(ring) }
+  } by {
+    corners.polygons_turn_at_corners(polygon)
+  }
+
   kept = vertices_to_keep(rings, pins)
   PolygonMap(map.polygons.map(polygon => trimmed(polygon, kept))) catch clash {
     panic("dropping straight vertices broke the map: {clash}")
+  }
+}
+
+pub proof fn dropping_again_changes_no_map(map: PolygonMap, pins: [Point]) {
+  claim if drop_straight_vertices_in_map(map, pins) returns once {
+    (every pin in pins {
+      any ring in maps.rings_of(once.polygons) { ring.has(pin) }
+    }) and if drop_straight_vertices_in_map(once, pins) returns twice { twice == once }
+  }
+
+  if drop_straight_vertices_in_map(map, pins) returns once {
+    corners.trimming_settles_a_map(once.polygons, map.polygons, pins)
   }
 }
 
