@@ -91,6 +91,14 @@ pub fn from_rings(take rings: List<List<Point>>) -> Polygon fails Flaw {
   Polygon { rings }
 }
 
+// Skips the check, which is slow where long, slanted edges lie close together.
+pub fn from_proved_rings(take rings: List<List<Point>>) -> Polygon {
+  proved require is_polygon(rings)
+  claim result.rings == old rings
+
+  Polygon { rings }
+}
+
 pub fn Polygon.outer(self) -> [Point] { @rings[0] }
 
 pub fn Polygon.holes(self) -> [List<Point>] {

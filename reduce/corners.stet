@@ -10,7 +10,7 @@ import ../geometry/map { rings_of }
 import ../geometry/plane { place, triangle }
 import ../geometry/moves { path_at }
 import ../geometry/point { Point }
-import ../geometry/polygon { Polygon, Position, from_rings }
+import ../geometry/polygon { Polygon, Position, from_proved_rings }
 import ../geometry/ratio { equality_chains }
 import ../geometry/segments { turn }
 import ../geometry/shape { are_rings, is_polygon }
@@ -74,9 +74,5 @@ pub fn trimmed(polygon: Polygon, kept: Set<Point>) -> Polygon {
   rings = polygon.rings.map(ring => ring.filter(vertex => kept.has(vertex)))
   proof trimming_keeps_the_lines(polygon.rings, kept)
   prove rings == only(kept, polygon.rings)
-  from_rings(rings) catch flaw {
-    // This shows that the check can't fail.
-    prove false
-    panic("dropping straight vertices broke the polygon: {flaw}")
-  }
+  from_proved_rings(rings)
 }

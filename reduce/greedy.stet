@@ -106,7 +106,7 @@ pub fn reduce(polygon: Polygon, target: Size, rules: Rules) -> Simplified {
 
   stop = if steps.size >= excess { :target_reached } else { why_stuck(outline, rules) }
 
-  // This checks the whole result as if it were an input, which is the only way to make a Polygon.
+  // This checks the whole result as if it were an input.
   reduced = from_rings(outline.rings.map(ring => ring.points())) catch flaw {
     // This shows that the check can't fail.
     prove false

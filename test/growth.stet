@@ -66,10 +66,15 @@ fn check_maps() {
 
 // Dropping the vertices on straight sides is no slower than simplifying to the same count.
 fn check_dropping() {
-  for shape in [Shape.coast, Shape.square, Shape.ponds] {
-    polygon = straight.polygon(shape, 30_000)
+  for shape in Shape.all {
+    polygon = straight.polygon(shape, if shape == :comb { 3_000 } else { 30_000 })
     check_within(1, "dropping from a polygon: {shape}", () => straight.polygon_times(polygon))
   }
+
+  // Checking the result would take as long as simplifying does, since that's most of its time.
+  check_growth("dropping from a comb", 300, size => {
+    straight.polygon_times(straight.polygon(:comb, size)).1
+  })
 
   for plan in Plan.all {
     map = straight.map(plan, 400)
