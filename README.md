@@ -1,5 +1,5 @@
 # samearea
-Reduces a polygon's corners without changing its area. Each step replaces two neighboring vertices with one new point, placed so that the ring encloses exactly what it did, and takes the move that displaces the least ground. Coordinates are exact fractions, so "exactly" has no rounding in it. It can also reduce [a whole map](#maps), so that neighbors keep one border.
+Reduces a polygon's corners without changing its area. Each step replaces two neighboring vertices with one new point, placed so that the ring encloses exactly what it did, and takes the move that displaces the least ground. Coordinates are exact fractions, so "exactly" has no rounding in it. It can also reduce [a whole map](#maps), so that neighbors keep one border, or just [drop the vertices on straight sides](#straight-sides), which changes no shape.
 
 Add it with `stet add PATH_TO_THIS_FOLDER local/samearea`, and then:
 
@@ -103,6 +103,45 @@ The rules are those of `simplify`, with these added:
 
 Building and halving a grid of 2,500 districts and 100,000 vertices takes about 4 s, and one of 10,000 districts about 15 s (bench/maps.stet).
 
+## Straight sides
+An outline that was traced from a raster has a vertex at every cell. If the boundary mustn't shift at all, drop just those that lie exactly between their two neighbors:
+
+```stet
+import local/samearea {
+  Point, Polygon, PolygonMap, drop_straight_vertices, drop_straight_vertices_in_map,
+}
+
+fn ring(corners: [(Int, Int)]) -> List<Point> { corners.map(((x, y)) => Point(x, y)) }
+
+fn main() {
+  west = Polygon(ring([(0, 0), (2, 0), (4, 0), (4, 2), (4, 4), (0, 4)]))
+  east = Polygon(ring([(4, 0), (8, 0), (8, 4), (4, 4), (4, 2)]))
+
+  alone = drop_straight_vertices(west, pins: [Point(2, 0)])
+  Console.print("alone: {alone.outer()}")
+
+  map = drop_straight_vertices_in_map(PolygonMap([west, east]))
+  for district in map.polygons { Console.print("in the map: {district.outer()}") }
+}
+```
+That's demo/straight.stet, and it prints:
+```
+alone: [(0, 0), (2, 0), (4, 0), (4, 4), (0, 4)]
+in the map: [(0, 0), (4, 0), (4, 4), (0, 4)]
+in the map: [(4, 0), (8, 0), (8, 4), (4, 4)]
+```
+
+| Call | What it does |
+|-|-|
+| `drop_straight_vertices(polygon, pins)` | Returns the polygon without the vertices on the straight sides of its outer ring and holes, apart from any `pins`. It fails with a `BadRequest` if a pin isn't a vertex. |
+| `drop_straight_vertices_in_map(map, pins)` | Does the same for every polygon, and returns the map. It fails with a `BadMapRequest` if a pin is in no polygon. |
+
+- **In a map, a junction stays in every ring that has it, even one that runs straight through it.** Where two districts meet along the side of a third, that one keeps the vertex, so they still share their borders vertex for vertex.
+- Polygons, rings and the remaining vertices keep their order. If a ring's first vertex goes, it begins at the first that's left.
+- There's no target or limit, and coordinates may be of any length.
+
+A coast of a million vertices takes under 1 s, where simplifying it to the same count takes about 6 s. A grid of 2,500 districts and 200,000 vertices takes about 1 s, against 3 s (bench/straight.stet).
+
 ## Choosing the limit
 The limit is on coordinates only. A displacement or an area is exact, and may be longer.
 
@@ -143,9 +182,16 @@ For every call of `simplify_map` that returns:
 - No vertex of the result, and no point that a step added, is over the limit.
 - It fails only for a pin that's in no polygon, or a vertex that's over the limit already, and the `BadMapRequest` names one.
 
+For every call of `drop_straight_vertices` or `drop_straight_vertices_in_map` that returns:
+- Every ring passes through exactly the points that it did, has the same corners and the same area, and runs in the same direction. A corner is a vertex that isn't on the segment between its two neighbors.
+- Polygons and rings keep their order. Each ring is left with just its pins and its vertices that are a corner of any ring, in the order that it had them. So no vertex is added or moved, and a shared one stays in all its rings or in none.
+- In each polygon, no edges cross or touch, and every vertex of a hole is inside the outer ring and outside the other holes.
+- Doing it again with the same pins isn't refused, and changes nothing.
+- It fails only for a pin that isn't a vertex, and names one.
+
 `Polygon(outer, holes)` accepts exactly the rings that have three vertices or more, with their edges apart and their holes in place, and a `Flaw` that it reports is really there. A `Fraction`'s `add`, `sub`, `mul`, `div` and `compare` are exact.
 
-The claims are in samearea.stet. Their words are defined in reduce/promises.stet, and in geometry/ by area.stet, plane.stet, shape.stet, moves.stet, ground.stet, junctions.stet, map.stet and the top of collapse.stet.
+The claims are in samearea.stet. Their words are defined in reduce/promises.stet and the top of reduce/corners.stet, and in geometry/ by area.stet, plane.stet, shape.stet, moves.stet, ground.stet, line.stet, junctions.stet, map.stet and the top of collapse.stet.
 
 **Where the proofs stop:**
 - A "move" is one of those that are tried. For the edges a-b-c-d, that's the area-preserving point on the line ab or on the line cd, the middle of ad for a Z with equal halves, or dropping c from a straight side. It's allowed if it spares the pins, is within the limit, makes no edges touch, and carries no vertex of another ring into its own ring or out of it. In a map, it also spares the junctions, its new edges may touch others only by sharing a or d, and a drop from a straight side is taken to be clear.
@@ -153,7 +199,7 @@ The claims are in samearea.stet. Their words are defined in reduce/promises.stet
 - They're about calls that return. It isn't proved that a call ends, or that it never panics.
 - They rely on the claims of Stet's own libraries, such as the arithmetic in `big`.
 
-**Checked on every call,** where a bug would panic: that a common divisor really divides, that a rounded number has the expected length, and that grouping the edges by place loses and repeats none. The result also goes through the same check as a caller's polygon, which it's proved to pass. For a map, it's checked that a step suits the neighbor's ring and keeps its area, which the proofs of area and pins rely on. A reduced map also goes through the same checks as a caller's polygons and map, and it isn't proved to pass them.
+**Checked on every call,** where a bug would panic: that a common divisor really divides, that a rounded number has the expected length, and that grouping the edges by place loses and repeats none. The result of `simplify` also goes through the same check as a caller's polygon, which it's proved to pass. For a map, it's checked that a step suits the neighbor's ring and keeps its area, which the proofs of area and pins rely on. A reduced map also goes through the same checks as a caller's polygons and map, and it isn't proved to pass them. The same goes for the check of a map whose straight vertices were dropped.
 
 **Only tested:**
 - That no other area-preserving point displaces less than the better of the two that are tried.
@@ -164,5 +210,7 @@ The claims are in samearea.stet. Their words are defined in reduce/promises.stet
 - That after every step on a map, neighbors share their whole border, no gap opens, no two polygons overlap, and those that were apart stay apart. The slow model checks that on crowded maps of up to about 70 vertices, and has to choose the same steps and reason.
 - A map's vertex count, that each step lowers it by one and none is taken past the target, and the rings that a step names.
 - That a map of one polygon gives the same steps, result and reason as `simplify`.
+- That dropping straight vertices from a map keeps its junctions and no other unpinned vertex on a straight side, and that neighbors still share their whole border. Both calls are compared with a slow model, and with simplifying to the same count.
+- That dropping straight vertices is no slower than simplifying to the same count, on four kinds of polygon and seven kinds of map.
 - That calls do return, on those, on a polygon of 30,000 vertices and on a map of 2,500 districts.
 - That the time grows about in step with the number of vertices, on coasts and on straight, zigzag and toothed sides, and with the number of districts, in grids, rows, columns, enclaves, nests and fans.
