@@ -275,6 +275,7 @@ pub proof fn dropping_again_changes_nothing(polygon: Polygon, pins: [Point]) {
   }
 
   if drop_straight_vertices(polygon, pins) returns once {
+    // The corners are the same, so the same vertices are kept.
     corners.same_lines_have_same_corners(once.rings, polygon.rings)
     corners.trimming_settles(once.rings, polygon.rings, once.rings, polygon.rings, pins)
   }

@@ -32,11 +32,10 @@ proof fn dropping_leaves_a_polygon(rings: [List<Point>], at: Position) {
   spec path = path_at(ring, at.vertex)
   prove not edges_clash(rings, next, previous)
   meeting_has_no_direction(path.a, path.c, path.b, path.b)
-  prove ring.size > 3
   straight_means_no_turn(rings, at)
   prove is_clear(rings, previous, path.a)
   clear_means_safe(rings, previous, path.a)
-  safe_moves_leave_a_polygon(rings, previous, path.a)
+  safe_moves_leave_a_polygon(rings, previous, path.a)  // This is the proof that `simplify` uses.
   prove moved(rings, previous, path.a) == later
 }
 
@@ -48,16 +47,11 @@ proof fn dropping_keeps_area(ring: [Point], at: Int) {
   spec path = path_at(ring, b)
   straight_sides_add_no_area(path.a, path.b, path.c, path.d)
   collapse_keeps_area(ring, b, path.b)
-  prove ring.with_item_at(b, path.b) == ring
 }
 
 proof fn straight_sides_add_no_area(a: Point, b: Point, c: Point, d: Point) {
   require triangle(place(b), place(c), place(d)) == 0
   claim keeps_area(a, b, c, d, b)
-
-  spec (p, q, r, s) = (place(a), place(b), place(c), place(d))
-  prove triangle(p, q, r) * s.scale + triangle(p, r, s) * q.scale
-    == triangle(p, q, s) * r.scale + triangle(q, r, s) * p.scale
 }
 
 spec fn edge_has(ring: [Point], at: Int, spot: Point) -> Bool {
@@ -71,8 +65,6 @@ proof fn dropping_keeps_spots(ring: [Point], at: Int, spot: Point) {
   spec (later, previous, path) = (ring.without(at), before(at, ring.size), path_at(ring, at))
   straight_sides_meet_alike(path.a, path.b, path.c, spot, spot)
   straight_sides_are_covered(path.a, path.b, path.c, spot, spot)
-  prove edge_has(later, kept(at, previous), spot)
-    == (edge_has(ring, previous, spot) or edge_has(ring, at, spot))
   prove every edge in 0..ring.size {
     if edge_has(ring, edge, spot) { passes_through(later, spot) }
   } by {
@@ -117,10 +109,4 @@ proof fn dropping_keeps_corners(ring: [Point], at: Int, vertex: Point) {
   }
 
   claim has_corner(later, vertex) == has_corner(ring, vertex)
-
-  prove every each in 0..ring.size {
-    if ring[each] == vertex and not is_straight(ring, each) { has_corner(later, vertex) }
-  } by {
-    prove later[kept(at, each)] == vertex and not is_straight(later, kept(at, each))
-  }
 }

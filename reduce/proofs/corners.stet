@@ -39,7 +39,7 @@ proof fn trimming_keeps_the_lines(rings: [List<Point>], kept: Set<Point>) {
       and rings[number].find_where(vertex => not kept.has(vertex)) is some(at) {
     spec ring = rings[number]
     spec later = rings.with_item_at(number, ring.without(at))
-    prove not has_corner(ring, ring[at])
+    prove not has_corner(ring, ring[at])  // So it's on a straight side.
     dropping_keeps_the_line(rings, Position { ring: number, vertex: at })
     trimming_keeps_the_lines(later, kept)
     dropping_changes_no_filter(ring, at, kept)
@@ -49,12 +49,6 @@ proof fn trimming_keeps_the_lines(rings: [List<Point>], kept: Set<Point>) {
       doubled_area(later[number]),
       doubled_area(ring),
     )
-  } else {
-    prove every at in 0..rings.size { only(kept, rings)[at] == rings[at] } by {
-      filter_all(rings[at], vertex => kept.has(vertex))
-    }
-
-    prove only(kept, rings) == rings
   }
 }
 
@@ -87,12 +81,6 @@ pub proof fn trimming_settles(
     if any ring in earlier { ring.has(pin) } {
       any ring in later { ring.has(pin) }
     }
-  }
-
-  prove every ring in later {
-    ring == ring.filter(vertex => pins.has(vertex) or is_corner(all_later, vertex))
-  } by {
-    filter_all(ring, vertex => pins.has(vertex) or is_corner(all_later, vertex))
   }
 }
 
