@@ -163,7 +163,7 @@ In three cases the answers are still exact, but the time grows with the square o
 
 ## What's proved
 For every call of `simplify` that returns:
-- Each ring has exactly the area that it had, and runs in the same direction. `ring_area` and `area` measure that same area, so they give the same numbers before and after.
+- Each ring has exactly the area that it had, and runs in the same direction. `ring_area` and `area` give the same numbers before and after.
 - Each pinned vertex is still a vertex of its ring, in the same place.
 - After every step, no edges cross or touch, and every vertex of a hole is inside the outer ring and outside the other holes.
 - Making the steps in order turns the polygon into the result. In each, `removed` are two neighbors in `ring`, `added` takes their place, nothing else changes, and `displacement` is the area between the old edges and the new ones.
@@ -176,15 +176,15 @@ For every call of `simplify` that returns:
 For every call of `simplify_map` that returns:
 - Polygons and rings keep their order, and each ring has exactly the area that it had, and runs in the same direction.
 - Each pin and each junction is still a vertex of every ring that had it, in the same place.
-- Each step displaces the least of the allowed moves in the whole map, with ties settled in order, and reports that move's vertices and displacement.
-- No neighbor is left out of a step. Every ring that had the second removed vertex loses it, and gains the new point if there is one. No ring gains or loses a vertex that the step doesn't name, and the other rings don't change.
-- If the reason isn't `:target_reached`, no allowed move is left, and the reason is the first of the others that's true.
+- Each step reports the allowed move that displaces least in the whole map, with ties settled in order.
+- Every ring that had a step's second removed vertex loses it, and gains the new point if there is one. No ring gains or loses a vertex that the step doesn't name, and the other rings don't change. It's only tested that a new point replaces the first removed vertex too, and that each ring's vertices stay in order.
+- Any reason but `:target_reached` is true: no allowed move is left, and it's the first in the table that applies. **That a map stops at its target, and says `:target_reached` just then, is only tested.**
 - No vertex of the result, and no point that a step added, is over the limit.
 - It fails only for a pin that's in no polygon, or a vertex that's over the limit already, and the `BadMapRequest` names one.
 
 For every call of `drop_straight_vertices` or `drop_straight_vertices_in_map` that returns:
 - Every ring passes through exactly the points that it did, has the same corners and the same area, and runs in the same direction. A corner is a vertex that isn't on the segment between its two neighbors.
-- Polygons and rings keep their order. Each ring is left with just its pins and its vertices that are a corner of any ring, in the order that it had them. So no vertex is added or moved, and a shared one stays in all its rings or in none.
+- A vertex stays just when it's pinned or is a corner of some ring, so a shared one stays in all its rings or in none. No vertex is added or moved, and polygons, rings and vertices keep their order.
 - In each polygon, no edges cross or touch, and every vertex of a hole is inside the outer ring and outside the other holes.
 - Doing it again with the same pins isn't refused, and changes nothing.
 - It fails only for a pin that isn't a vertex, and names one.
@@ -194,23 +194,29 @@ For every call of `drop_straight_vertices` or `drop_straight_vertices_in_map` th
 The claims are in samearea.stet. Their words are defined in reduce/promises.stet and the top of reduce/corners.stet, and in geometry/ by area.stet, plane.stet, shape.stet, moves.stet, ground.stet, line.stet, junctions.stet, map.stet and the top of collapse.stet.
 
 **Where the proofs stop:**
-- A "move" is one of those that are tried. For the edges a-b-c-d, that's the area-preserving point on the line ab or on the line cd, the middle of ad for a Z with equal halves, or dropping c from a straight side. It's allowed if it spares the pins, is within the limit, makes no edges touch, and carries no vertex of another ring into its own ring or out of it. In a map, it also spares the junctions, its new edges may touch others only by sharing a or d, and a drop from a straight side is taken to be clear.
+- A "move" is one of those that are tried. For the edges a-b-c-d, it replaces b and c with the area-preserving point on the line ab or on the line cd, or with the middle of ad for a Z with equal halves. Or it drops c from a straight side.
+- A move is "allowed" if it spares the pins, is within the limit, makes no edges touch, and carries no vertex of another ring into its own ring or out of it.
+- In a map, an allowed move also spares the junctions, and its new edges may meet others at a and d. A drop from a straight side is never counted as touching anything.
+- **It isn't proved that a map's polygons still fit together,** after simplifying or after dropping straight vertices. That none overlap in the result is checked on every call. That neighbors still share their whole border, with no gap, is only tested.
 - Area is defined by the shoelace formula, and "inside" by the number of times that a ring winds around a point.
-- They're about calls that return. It isn't proved that a call ends, or that it never panics.
+- The proofs are about calls that return. It isn't proved that a call ends, or that it never panics.
 - They rely on the claims of Stet's own libraries, such as the arithmetic in `big`.
 
-**Checked on every call,** where a bug would panic: that a common divisor really divides, that a rounded number has the expected length, and that grouping the edges by place loses and repeats none. The result of `simplify` also goes through the same check as a caller's polygon, which it's proved to pass. For a map, it's checked that a step suits the neighbor's ring and keeps its area, which the proofs of area and pins rely on. A reduced map also goes through the same checks as a caller's polygons and map, and it isn't proved to pass them. The same goes for the check of a map whose straight vertices were dropped.
+**Checked on every call,** where a bug would panic:
+- A map that's returned passes the check of `PolygonMap`. After `simplify_map`, each of its polygons also passes the check of `Polygon`.
+- A step on a shared border fits the neighbor's ring, and keeps its area. So a map's areas and pins are proved only with the help of this check.
+- Inside the package, a common divisor really divides, a rounded number has the expected length, and grouping the edges by place loses and repeats none.
 
 **Only tested:**
 - That no other area-preserving point displaces less than the better of the two that are tried.
-- That fractions and points are in lowest terms. Comparing them with `==`, as is done to match a pin to a vertex, relies on that, and so does a point's size being no more than it has to be.
+- That fractions and points are in lowest terms. Without that, `==` could miss equal values, such as a pin and its vertex or two neighbors' shared vertex, and a point could be counted as over the limit when it isn't.
 - Parsing and printing, and `to_float`.
 - That the proofs' definitions mean what they should. A slow model, which shares no geometry with the package, has to choose exactly the same steps and reason, on crowded polygons of up to about 130 vertices, many of them full of ties.
 - That `PolygonMap` accepts exactly the maps that it should, and that a `Clash` is real. It's compared with a plain check of every pair of polygons.
-- That after every step on a map, neighbors share their whole border, no gap opens, no two polygons overlap, and those that were apart stay apart. The slow model checks that on crowded maps of up to about 70 vertices, and has to choose the same steps and reason.
-- A map's vertex count, that each step lowers it by one and none is taken past the target, and the rings that a step names.
+- That after every step on a map, each polygon is still valid, neighbors share their whole border, no gap opens, no two polygons overlap, and those that were apart stay apart. The slow model checks that on crowded maps of up to about 70 vertices, and has to choose the same steps and reason.
+- A map's `vertex_count`, that each step lowers it by one, and the `rings` that a step names.
 - That a map of one polygon gives the same steps, result and reason as `simplify`.
 - That dropping straight vertices from a map keeps its junctions and no other unpinned vertex on a straight side, and that neighbors still share their whole border. Both calls are compared with a slow model, and with simplifying to the same count.
 - That dropping straight vertices is no slower than simplifying to the same count, on four kinds of polygon and seven kinds of map.
 - That calls do return, on those, on a polygon of 30,000 vertices and on a map of 2,500 districts.
-- That the time grows about in step with the number of vertices, on coasts and on straight, zigzag and toothed sides, and with the number of districts, in grids, rows, columns, enclaves, nests and fans.
+- That the time grows about in step with the number of vertices, on coasts and on straight, zigzag and toothed sides, and with the number of districts, in grids, rows, columns, enclaves, nests and fans. Long, upright teeth and strips aren't among them, and can be slow (REVIEWS.md).
