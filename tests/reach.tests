@@ -1,0 +1,24 @@
+// A new point has to stay near the vertices that it replaces.
+
+import samearea { Fraction, Point, Polygon, PolygonMap, simplify, simplify_map }
+import ./shapes { points }
+
+// It's 23 m wide, in metres on a survey grid.
+const house = """
+  499978.033,5399998.802 500000,5400000 500000.708,5399987.019 499992.72,5399986.584
+  499992.774,5399985.585 499990.777,5399985.476 499990.723,5399986.475 499984.732,5399986.148
+  499984.459,5399991.14 499978.468,5399990.814
+  """
+
+test "a house doesn't grow a needle when the limit rules out its cheaper moves" {
+  polygon = Polygon(points(house))
+  result = simplify(polygon, target: 7, max_bits: 64)
+  last = result.steps[2]
+  expect last.removed == (polygon.outer()[8], polygon.outer()[9])
+  expect last.added == points("137945484266429/275903000,21603188117932039/4000593500")[0]
+  expect last.displacement == Fraction(23995815136371, 1600084000000)
+  expect result.stop == :target_reached
+
+  in_map = simplify_map(PolygonMap([polygon]), target: 7, max_bits: 64)
+  expect in_map.map.polygons == [result.polygon] and in_map.stop == :target_reached
+}
