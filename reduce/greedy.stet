@@ -34,6 +34,7 @@ pub type Stop =
   | only_triangles  // Every ring is down to three vertices.
   | all_pinned      // Every move would take away a pinned vertex.
   | would_cross     // Every other move would make edges touch, or carry a ring across another.
+  | too_far         // Every move that's left would put its point too far away.
   | fraction_limit  // Some move is refused only because its point would be over the limit.
 
 pub data Simplified { polygon: Polygon, steps: List<Step>, stop: Stop }

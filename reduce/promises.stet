@@ -9,6 +9,7 @@ import ../geometry/moves { Path, can_move, is_clear, moved, path_at }
 import ../geometry/point { Point }
 import ../geometry/polygon { Position }
 import ../geometry/ratio { Ratio }
+import ../geometry/reach { is_too_far }
 import ../geometry/shape { are_rings, edges_clash, is_polygon }
 import ./greedy { MapStep, Step, Stop }
 
@@ -51,7 +52,7 @@ pub spec fn Request.is_step(
   }
 }
 
-// Whether a step and the rings after it are just what a move does.
+// Whether a step and the rings after it are just what a move does, and its point isn't too far.
 pub spec fn reports(
   earlier: [List<Point>],
   choice: Choice,
@@ -64,6 +65,7 @@ pub spec fn reports(
     and step.removed == (path.b, path.c)
     and new_point(path, choice.placement) == step.added
     and is_placed(path.a, path.b, path.c, path.d, choice.placement, step.added)
+    and not is_too_far(path.a, path.b, path.c, path.d, step.added)
     and displaces(path.a, path.b, path.c, path.d, step.added, step.displacement.value())
     and step.displacement.value().equals(cost_of(earlier, choice))
     and later == moved(earlier, choice.at, step.added)
@@ -179,6 +181,12 @@ pub spec fn Request.reason(self, rings: [List<Point>]) -> Stop {
     return :would_cross
   }
 
+  if every choice: Choice {
+    not (@is_free(rings, choice) and is_clear_choice(rings, choice) and is_near(rings, choice))
+  } {
+    return :too_far
+  }
+
   :fraction_limit
 }
 
@@ -205,7 +213,7 @@ pub spec fn Request.allows_no_move(self, rings: [List<Point>]) -> Bool {
   every choice: Choice { not @allows(rings, choice) }
 }
 
-// Whether a move spares the pins, is within the limit and is clear. For one polygon,
+// Whether a move spares the pins, is within the limit, isn't too far and is clear. For one polygon,
 // `clear_means_safe` shows that the clear moves are exactly the safe ones.
 pub spec fn Request.allows(self, rings: [List<Point>], choice: Choice) -> Bool {
   if not can_move(rings, choice.at) { return false }
@@ -224,8 +232,20 @@ pub spec fn is_clear_choice(rings: [List<Point>], choice: Choice) -> Bool {
     and is_clear(rings, choice.at, e)
 }
 
+pub spec fn is_near(rings: [List<Point>], choice: Choice) -> Bool {
+  can_move(rings, choice.at)
+    and stays_near(path_at(rings[choice.at.ring], choice.at.vertex), choice.placement)
+}
+
 pub spec fn Request.permits(self, path: Path, placement: Placement) -> Bool {
-  @leaves_free(path, placement) and new_point(path, placement) is some(e) and e.fits(@max_bits)
+  @leaves_free(path, placement)
+    and stays_near(path, placement)
+    and new_point(path, placement) is some(e)
+    and e.fits(@max_bits)
+}
+
+pub spec fn stays_near(path: Path, placement: Placement) -> Bool {
+  new_point(path, placement) is some(e) and not is_too_far(path.a, path.b, path.c, path.d, e)
 }
 
 // Whether there's such a move, and it takes away no pinned vertex.

@@ -52,7 +52,7 @@ fn leaves_a_map(move: Move, map: [Rings]) -> Bool {
 fn best_move(map: [Rings], moves: [Move], max_bits: Size) -> Move? {
   var left = moves.filter(move => move.fits(max_bits))
   left.sort_with((a, b) => a.displacement.compare(b.displacement) < 0)
-  left.first_where(move => leaves_a_map(move, map))
+  left.first_where(move => not move.is_too_far() and leaves_a_map(move, map))
 }
 
 fn step_of(move: Move, map: [Rings]) -> MapStep {
@@ -71,7 +71,9 @@ fn true_reason(map: [Rings], free: [Move], target: Int) -> Stop {
   if vertices(map).size <= target { return :target_reached }
   if map.join([]).all(ring => ring.size == 3) { return :only_triangles }
   if free.is_empty() { return :all_pinned }
-  if free.any(move => leaves_a_map(move, map)) { :fraction_limit } else { :would_cross }
+  if not free.any(move => leaves_a_map(move, map)) { return :would_cross }
+  near = free.filter(move => not move.is_too_far())
+  if near.any(move => leaves_a_map(move, map)) { :fraction_limit } else { :too_far }
 }
 
 // For each pair of rings, whether they touch, and how many separate pieces their border has. That's

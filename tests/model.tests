@@ -2,7 +2,9 @@
 
 import random
 import samearea { Fraction, Point, Polygon, Step, Stop, simplify }
-import ./plain { Spot, along, area, edges, is_polygon, meet, over, sign, spot, surrounded }
+import ./plain {
+  Spot, along, area, edges, is_polygon, meet, over, sign, spot, squared_length, surrounded,
+}
 import ./shapes { battlements, points, restarted, tangle }
 
 pub type Rings = List<List<Spot>>
@@ -73,6 +75,14 @@ pub fn Move.fits(self, max_bits: Int) -> Bool {
   parts.all(part => part.magnitude.shr(max_bits).is_zero())
 }
 
+// Twice as far is four times the square.
+pub fn Move.is_too_far(self) -> Bool {
+  var lengths = edges(@path)[..3].map(((from, to)) => squared_length(from, to))
+  lengths.sort_with((a, b) => a.compare(b) > 0)
+  limit = lengths[0].mul(Fraction(4))
+  @path[1..3].all(gone => squared_length(gone, @added).compare(limit) > 0)
+}
+
 fn Move.step(self) -> Step {
   removed = (@path[1].point(), @path[2].point())
   Step { ring: @ring, removed, added: @added.point(), displacement: @displacement }
@@ -82,7 +92,7 @@ fn Move.step(self) -> Step {
 fn best_move(rings: Rings, moves: [Move], pins: [Spot], max_bits: Size) -> Move? {
   var left = moves.filter(move => move.keeps(pins) and move.fits(max_bits))
   left.sort_with((a, b) => a.displacement.compare(b.displacement) < 0)
-  left.first_where(move => move.leaves_a_polygon(rings))
+  left.first_where(move => not move.is_too_far() and move.leaves_a_polygon(rings))
 }
 
 fn true_reason(rings: Rings, moves: [Move], target: Int, pins: [Spot]) -> Stop {
@@ -90,7 +100,9 @@ fn true_reason(rings: Rings, moves: [Move], target: Int, pins: [Spot]) -> Stop {
   if rings.all(ring => ring.size == 3) { return :only_triangles }
   free = moves.filter(move => move.keeps(pins))
   if free.is_empty() { return :all_pinned }
-  if free.any(move => move.leaves_a_polygon(rings)) { :fraction_limit } else { :would_cross }
+  if not free.any(move => move.leaves_a_polygon(rings)) { return :would_cross }
+  near = free.filter(move => not move.is_too_far())
+  if near.any(move => move.leaves_a_polygon(rings)) { :fraction_limit } else { :too_far }
 }
 
 fn check(polygon: Polygon, target: Size, max_bits: Size, pinned: [Point]) {

@@ -16,6 +16,11 @@ pub fn along(a: Spot, b: Spot, share: Fraction) -> Spot {
   Spot { x: a.x.add(b.x.sub(a.x).mul(share)), y: a.y.add(b.y.sub(a.y).mul(share)) }
 }
 
+pub fn squared_length(a: Spot, b: Spot) -> Fraction {
+  (across, up) = (b.x.sub(a.x), b.y.sub(a.y))
+  across.mul(across).add(up.mul(up))
+}
+
 pub fn edges(ring: [Spot]) -> List<(Spot, Spot)> {
   List.filled_by(ring.size, at => (ring[at], ring[(at + 1) % ring.size]))
 }
