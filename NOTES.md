@@ -1,14 +1,14 @@
 # Notes
 
 ## Open questions
-- **Should a junction be dropped from a ring in which it's on a straight side?** The ticket for `drop_straight_vertices_in_map` says to drop every such vertex that isn't pinned. But where two districts meet along the straight side of a third, that would break rules 8 and 9: they'd no longer share their borders with it vertex for vertex, and `PolygonMap` would refuse the result. We keep the rules, so a junction stays in every ring that has it. To lose it anyway, pass that polygon alone to `drop_straight_vertices`.
+None.
 
 ## What must always hold
 1. Every ring encloses exactly the area that it did before.
 2. A vertex that I pinned is still a vertex, in the same place.
 3. No edges of a polygon cross or touch, and every hole is still inside the outer ring and outside the other holes.
 4. Each step removes exactly one vertex, and none is taken once my target is reached.
-5. No coordinate is longer than my limit.
+5. No coordinate is longer than my limit, and no step adds a point that's too far, whatever the limit. For the edges a-b-c-d, that's farther from b, and also from c, than twice the longest of the three.
 6. Each step is the allowed move that displaces the least ground, and reports how much that was.
 7. The reason for stopping is true.
 

@@ -52,9 +52,12 @@ The result has the reduced `polygon`, the `steps` and a `stop`. A step's `displa
 | `:only_triangles` | Every ring is down to three vertices. |
 | `:all_pinned` | Every move would take away a pinned vertex. |
 | `:would_cross` | Every move that the pins allow would make edges cross or touch, carry a hole outside, or put one hole in another. |
+| `:too_far` | Some move spares the pins and crosses nothing, but every such move is too far. |
 | `:fraction_limit` | A higher `max_bits` would allow another step. |
 
 "Every move" means the one or two new points that are tried for each pair of vertices. Some other point with the same area may still have room.
+
+**A move that's too far is never made,** whatever the limit, since a long, thin needle can hold the same area and displace very little. For the edges a-b-c-d, a move is *too far* if its new point is farther from b, and also from c, than twice the longest of those three edges. Distances are in a straight line and compared exactly, and exactly twice isn't too far. The step is then the cheapest of the other allowed moves, which may be the other point for the same pair. **This limits each step, and not how far the line strays over many,** because a step can lengthen the edges that the next is measured by.
 
 ## Maps
 Districts that are simplified one at a time come apart. Put them in a map, and each move on a shared border is made in both at once:
@@ -167,7 +170,7 @@ For every call of `simplify` that returns:
 - Each pinned vertex is still a vertex of its ring, in the same place.
 - After every step, no edges cross or touch, and every vertex of a hole is inside the outer ring and outside the other holes.
 - Making the steps in order turns the polygon into the result. In each, `removed` are two neighbors in `ring`, `added` takes their place, nothing else changes, and `displacement` is the area between the old edges and the new ones.
-- Each step displaces the least of the allowed moves, with ties settled as NOTES.md says.
+- Each step displaces the least of the allowed moves, with ties settled as NOTES.md says. No step adds a point that's too far.
 - The polygon has lost exactly one vertex for each step, and no step took it below the target. The reason is `:target_reached` exactly when it's within the target.
 - Otherwise no allowed move is left, and the reason is the first in the table above that's true.
 - No vertex of the result, and no point that a step added, is over the limit.
@@ -176,7 +179,7 @@ For every call of `simplify` that returns:
 For every call of `simplify_map` that returns:
 - Polygons and rings keep their order, and each ring has exactly the area that it had, and runs in the same direction.
 - Each pin and each junction is still a vertex of every ring that had it, in the same place.
-- Each step reports the allowed move that displaces least in the whole map, with ties settled in order.
+- Each step reports the allowed move that displaces least in the whole map, with ties settled in order. No step adds a point that's too far.
 - Every ring that had a step's second removed vertex loses it, and gains the new point if there is one. No ring gains or loses a vertex that the step doesn't name, and the other rings don't change. It's only tested that a new point replaces the first removed vertex too, and that each ring's vertices stay in order.
 - Any reason but `:target_reached` is true: no allowed move is left, and it's the first in the table that applies. **That a map stops at its target, and says `:target_reached` just then, is only tested.**
 - No vertex of the result, and no point that a step added, is over the limit.
@@ -191,11 +194,11 @@ For every call of `drop_straight_vertices` or `drop_straight_vertices_in_map` th
 
 `Polygon(outer, holes)` accepts exactly the rings that have three vertices or more, with their edges apart and their holes in place, and a `Flaw` that it reports is really there. A `Fraction`'s `add`, `sub`, `mul`, `div` and `compare` are exact.
 
-The claims are in samearea.stet. Their words are defined in reduce/promises.stet and the top of reduce/corners.stet, and in geometry/ by area.stet, plane.stet, shape.stet, moves.stet, ground.stet, line.stet, junctions.stet, map.stet and the top of collapse.stet.
+The claims are in samearea.stet. Their words are defined in reduce/promises.stet and the top of reduce/corners.stet, and in geometry/ by area.stet, plane.stet, shape.stet, moves.stet, ground.stet, line.stet, junctions.stet, map.stet and the tops of collapse.stet and reach.stet.
 
 **Where the proofs stop:**
 - A "move" is one of those that are tried. For the edges a-b-c-d, it replaces b and c with the area-preserving point on the line ab or on the line cd, or with the middle of ad for a Z with equal halves. Or it drops c from a straight side.
-- A move is "allowed" if it spares the pins, is within the limit, makes no edges touch, and carries no vertex of another ring into its own ring or out of it.
+- A move is "allowed" if it spares the pins, is within the limit, isn't too far, makes no edges touch, and carries no vertex of another ring into its own ring or out of it.
 - In a map, an allowed move also spares the junctions, and its new edges may meet others at a and d. A drop from a straight side is never counted as touching anything.
 - **It isn't proved that a map's polygons still fit together,** after simplifying or after dropping straight vertices. That none overlap in the result is checked on every call. That neighbors still share their whole border, with no gap, is only tested.
 - Area is defined by the shoelace formula, and "inside" by the number of times that a ring winds around a point.

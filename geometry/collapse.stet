@@ -16,6 +16,7 @@ import ./ground {
 import ./plane { Place, Weights, blend, meet, place, rise, run, size, triangle }
 import ./point { Point, determinant, from_scaled }
 import ./ratio { Ratio }
+import ./reach { is_too_far, is_within_reach }
 import ./rounding { rank, rank_of, ranks_keep_order }
 import ./segments { signed_weights_join }
 
@@ -162,6 +163,12 @@ pub fn Window.keeps_area_with(self, e: Point) -> Bool {
 
   earlier = @abc.mul(@d.scale).add(@acd.mul(@b.scale)).mul(e.scale)
   earlier.compare(determinant(@a, e, @d).mul(@b.scale).mul(@c.scale)) == 0
+}
+
+pub fn Window.reaches(self, e: Point) -> Bool {
+  claim result == not is_too_far(@a, @b, @c, @d, e)
+
+  is_within_reach(@a, @b, @c, @d, e)
 }
 
 // The new point of a move that's offered.

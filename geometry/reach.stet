@@ -1,5 +1,6 @@
 // How far a move's new point may be from the vertices that it replaces.
 
+import big { Integer }
 import ./plane { place, rise, run }
 import ./point { Point }
 import ./ratio { Ratio }
@@ -19,4 +20,40 @@ spec fn squared_distance(from: Point, to: Point) -> Ratio {
   (p, q) = (place(from), place(to))
   scale = p.scale * q.scale
   Ratio { top: run(p, q) * run(p, q) + rise(p, q) * rise(p, q), bottom: scale * scale }
+}
+
+pub fn is_within_reach(a: Point, b: Point, c: Point, d: Point, e: Point) -> Bool {
+  claim result == not is_too_far(a, b, c, d, e)
+
+  proof unfold is_too_far(a, b, c, d, e)
+
+  // Most steps on a traced outline only drop a vertex, and need no measuring.
+  if e == b { return true }
+  is_in_reach(Length(b, e), a, b, c, d) or is_in_reach(Length(c, e), a, b, c, d)
+}
+
+fn is_in_reach(gap: Length, a: Point, b: Point, c: Point, d: Point) -> Bool {
+  gap.is_within_twice(Length(b, c))
+    or gap.is_within_twice(Length(a, b))
+    or gap.is_within_twice(Length(c, d))
+}
+
+// A distance, kept as its square. It's only compared, so it isn't put in lowest terms.
+type Length { top: Integer, bottom: Integer }
+
+spec fn Length.squared(self) -> Ratio { Ratio { top: @top.value(), bottom: @bottom.value() } }
+
+fn Length.new(from: Point, to: Point) -> Length {
+  claim result.squared() == squared_distance(from, to)
+
+  across = to.scaled_x.mul(from.scale).sub(from.scaled_x.mul(to.scale))
+  up = to.scaled_y.mul(from.scale).sub(from.scaled_y.mul(to.scale))
+  scale = from.scale.mul(to.scale)
+  Length { top: across.mul(across).add(up.mul(up)), bottom: scale.mul(scale) }
+}
+
+fn Length.is_within_twice(self, other: Length) -> Bool {
+  claim result == not other.squared().times(Ratio { top: 4, bottom: 1 }).is_below(@squared())
+
+  @top.mul(other.bottom).compare(other.top.mul_int(4).mul(@bottom)) <= 0
 }

@@ -12,8 +12,8 @@ import ../geometry/polygon { Polygon, Position, from_rings }
 import ../geometry/shape { are_rings, has_vertex, is_polygon }
 import ./outline { Outline }
 import ./promises {
-  Choice, Request, goes_before, has_spread, has_taken, is_clear_choice, new_point, reports,
-  reports_in_map,
+  Choice, Request, goes_before, has_spread, has_taken, new_point, reports, reports_in_map,
+  stays_near,
 }
 import ./queue { Move, Queue, precedes }
 
@@ -176,7 +176,7 @@ fn next_move(edit queue: Queue, outline: Outline, rules: Rules) -> (Move, Point)
     window = outline.rings[move.at.ring].window(move.at.vertex)
     if not spares_pins(window, move.placement, rules.pins) { continue }
     added = window.new_point(move.placement)
-    if not added.fits(rules.max_bits) { continue }
+    if not (added.fits(rules.max_bits) and window.reaches(added)) { continue }
     obstacle = outline.obstacle(move.at, added) else {
       proof first_move_is_best(earlier, outline, rules, move, added)
       return (move, added)
@@ -284,52 +284,53 @@ fn renew(edit queue: Queue, outline: Outline, changed: [Position]) {
   }
 }
 
-// The queue is empty, so a move that has no obstacle must have been over the limit.
+// The queue is empty, so a move that has no obstacle must have been too far or over the limit. The
+// reason is the latest that any one move gives.
 fn why_stuck(outline: Outline, rules: Rules) -> Stop {
   claim result != :target_reached
   claim result == rules.request().reason(outline.shape)
 
-  proof unfold rules.request().reason(outline.shape)
-  if outline.rings.all(ring => ring.size == 3) { return :only_triangles }
-  var has_free_move = false
-  for done, at in outline.edges {
-    invariant has_free_move
-      == any each in outline.edges[..done] { has_free_move_at(outline, rules, each) }
-    invariant every each in outline.edges[..done] { not has_clear_move_at(outline, rules, each) }
-
-    match reason_at(outline, rules, at) {
-      :fraction_limit => {
-        proof moves_by_slot(outline, rules)
-        return :fraction_limit
-      }
-      :would_cross => has_free_move = true
-      else => {}
-    }
+  if outline.rings.all(ring => ring.size == 3) {
+    proof unfold rules.request().reason(outline.shape)
+    return :only_triangles
   }
 
-  proof moves_by_slot(outline, rules)
-  if has_free_move { :would_cross } else { :all_pinned }
+  var stop = Stop.all_pinned
+  for done, at in outline.edges {
+    invariant is_given(outline, rules, stop)
+    invariant every each in outline.edges[..done] { gives_at_most(outline, rules, each, stop) }
+
+    stop = latest_reason(outline, rules, at, stop)
+  }
+
+  proof latest_reason_is_true(outline, rules, stop)
+  stop
 }
 
-// The reason, if this position's moves were the only ones.
-fn reason_at(outline: Outline, rules: Rules, at: Position) -> Stop {
-  claim result
-    == if has_clear_move_at(outline, rules, at) {
-      Stop.fraction_limit
-    } else if has_free_move_at(outline, rules, at) {
-      Stop.would_cross
-    } else {
-      Stop.all_pinned
-    }
+// The latest of `so_far` and the reasons that this position's moves give.
+fn latest_reason(outline: Outline, rules: Rules, at: Position, so_far: Stop) -> Stop {
+  proved require is_given(outline, rules, so_far)
+  claim is_given(outline, rules, result) and gives_at_most(outline, rules, at, result)
+  claim Int(result) >= Int(so_far)
 
   ring = outline.rings[at.ring]
-  var stop = Stop.all_pinned
-  if not ring.can_collapse(at.vertex) { return stop }
+  var stop = so_far
+  if stop == :fraction_limit or not ring.can_collapse(at.vertex) { return stop }
   window = ring.window(at.vertex)
-  for placement in Placement.all {
+  for done, placement in Placement.all {
+    invariant is_given(outline, rules, stop) and Int(stop) >= Int(so_far)
+    invariant every each in Placement.all[..done] {
+      Int(reason_from(outline, rules, at, each)) <= Int(stop)
+    }
+
+    spec given = reason_from(outline, rules, at, placement)
     if not (window.allows(placement) and spares_pins(window, placement, rules.pins)) { continue }
-    if outline.obstacle(at, window.new_point(placement)) is none { return :fraction_limit }
-    stop = :would_cross
+    if stop == :all_pinned { stop = :would_cross }
+    added = window.new_point(placement)
+    if_clear: Stop = if window.reaches(added) { :fraction_limit } else { :too_far }
+
+    // A needle can pass many edges, so it's searched only if that could change the answer.
+    if Int(if_clear) > Int(stop) and outline.obstacle(at, added) is none { stop = if_clear }
   }
 
   stop

@@ -2,10 +2,12 @@
 
 import math { tau }
 import random
-import samearea { Fraction, Point, Polygon, PolygonMap, simplify, simplify_map }
+import samearea {
+  Fraction, Point, Polygon, PolygonMap, Simplified, SimplifiedMap, Stop, simplify, simplify_map,
+}
 import ../bench/island { whole }
 import ./plain { spot, squared_length }
-import ./shapes { points }
+import ./shapes { points, square }
 
 // It's 23 m wide, in metres on a survey grid.
 const house = """
@@ -25,6 +27,71 @@ test "a house doesn't grow a needle when the limit rules out its cheaper moves" 
 
   in_map = simplify_map(PolygonMap([polygon]), target: 7, max_bits: 64)
   expect in_map.map.polygons == [result.polygon] and in_map.stop == :target_reached
+}
+
+test "the house's steps that aren't too far are still made" {
+  (tight, loose) =
+    (simplify(Polygon(points(house)), 7, 64), simplify(Polygon(points(house)), 7, 256))
+  expect tight.steps[..2] == loose.steps[..2]
+  expect loose.steps.map(step => step.added) == points("""
+    1000676800767153/2001374750,43229588068612131/8005499000
+    10004739506722303/20009753500,216104785778119153/40019507000
+    2132635116617255211699/4265355678960500,46065723475321721344089/8530711357921000
+    """)
+}
+
+// Reduces a ring whose first and last vertices are pinned to a triangle, if it can.
+fn capped(text: Str, max_bits: Size = 64) -> Simplified {
+  ring = points(text)
+  simplify(Polygon(ring), target: 3, max_bits: max_bits, pins: [ring[0], ring[3]])
+}
+
+test "exactly twice the longest edge isn't too far" {
+  result = capped("0,0 0,4 5,4 2,0")
+  expect result.polygon.outer() == points("0,0 0,14 2,0")
+  expect result.steps[0].displacement == Fraction(100, 7) and result.stop == :target_reached
+}
+
+test "the pair's other point is used if the first is too far" {
+  expect capped("2,0 5,4 0,4 0,0").polygon.outer() == points("2,0 0,14 0,0")
+}
+
+test "the limit is the reason only if a higher one would allow a step" {
+  (ring, max_bits, stop) = each(
+    ("0,0 0,4 5,4 2,0", 3, Stop.fraction_limit),
+    ("0,0 0,4 5,4 19/10,0", 64, Stop.too_far),
+    ("0,0 0,4 5,4 1,0", 3, Stop.too_far),
+  )
+
+  result = capped(ring, max_bits)
+  expect result.steps.is_empty() and result.stop == stop
+}
+
+test "a point is too far by however little, even where floats can't tell" {
+  expect capped("0,0 0,4 5,4 1.{"9".repeat(40)},0", max_bits: 999).stop == :too_far
+}
+
+const funnel = "0,0 0,4 5,4 1,0"
+
+test "a move that would cross is refused for that, even if it's too far as well" {
+  (side, stop) = each((100, Stop.too_far), (8, Stop.would_cross))
+  frame = square(-side, -side, 2 * side)
+  (polygon, pins) = (Polygon(frame, [points(funnel)]), frame + points("0,0 1,0"))
+  expect simplify(polygon, 7, 64, pins) == Simplified { polygon, steps: [], stop }
+
+  map = PolygonMap([polygon, Polygon(points(funnel))])
+  expect simplify_map(map, 7, 64, pins) == SimplifiedMap { map, steps: [], stop }
+}
+
+test "a move that's too far doesn't hide one that's only over the limit" {
+  frame = square(-100, -100, 200)
+  polygon = Polygon(frame, [points(funnel), points("20,0 20,20 45,20 33,0")])
+  pins = frame + points("0,0 1,0 20,0 33,0")
+  expect simplify(polygon, 7, 7, pins) == Simplified { polygon, steps: [], stop: :fraction_limit }
+
+  result = simplify(polygon, 7, 64, pins)
+  expect result.polygon.holes() == [points(funnel), points("20,0 20,760/13 33,0")]
+  expect result.stop == :too_far
 }
 
 // Walls that are square, but for being rounded to millimetres, so opposite ones are nearly
