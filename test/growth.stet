@@ -1,5 +1,4 @@
-// Checks that the time grows in step with the size of the input. Each job is compared with another,
-// so the machine's speed doesn't matter.
+// Checks that the time grows in step with the size of the input.
 
 import big { Integer }
 import samearea { Fraction, Point, Polygon, PolygonMap, simplify, simplify_map }
@@ -7,24 +6,7 @@ import ../bench/districts { Plan }
 import ../bench/drawn { Layout, Trim }
 import ../bench/island
 import ../bench/straight { Shape }
-
-// `times` gives the time of a yardstick and then that of the job. A busy machine can slow any one
-// run, so there are a few tries.
-fn check_within(factor: Int, job: Str, times: fn() -> (Duration, Duration)) {
-  for _ in 0..4 {
-    (yardstick, took) = times()
-    if took < yardstick * factor { return }
-    Log.line("{job}: {took}, which is over {factor} times {yardstick}")
-  }
-
-  panic("the time grows too fast: {job}")
-}
-
-// Ten times the input should take about ten times as long, and takes a hundred if the time grows
-// with its square.
-fn check_growth(job: Str, size: Size, time_for: fn(Size) -> Duration) {
-  check_within(30, job, () => (time_for(size), time_for(10 * size)))
-}
+import ./timing { check_growth, check_within }
 
 fn time_to_reduce(rings: [List<Point>], max_bits: Size = 32) -> Duration {
   start = Clock.monotonic()
