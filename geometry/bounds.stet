@@ -22,7 +22,7 @@ pub const nowhere = Bounds {
 }
 
 pub fn Bounds.of(points: [Point]) -> Bounds {
-  claim every point in points { result.left <= box_at(point).left }
+  claim every point in points { result.contains(box_at(point)) }
 
   var bounds = nowhere
   for point in points { bounds = bounds.union(Bounds.at(point)) }
@@ -57,6 +57,8 @@ pub fn Bounds.union(self, other: Bounds) -> Bounds {
     top: max(@top, other.top),
   }
 }
+
+pub spec fn Bounds.contains(self, other: Bounds) -> Bool { @union(other) == self }
 
 pub fn Bounds.overlaps(self, other: Bounds) -> Bool {
   @left <= other.right and other.left <= @right and @bottom <= other.top and other.bottom <= @top

@@ -3,14 +3,13 @@
 part proofs/polygon
 
 import ./area { after, doubled_area, enclosed_area, net_area, net_areas_agree }
-import ./bounds {
-  Bounds, BoundsTree, box_at, box_of, boxes_show_crossing, boxes_show_meeting, is_above, nowhere,
-}
+import ./bounds { Bounds, BoundsTree, box_at, box_of, boxes_show_meeting, nowhere }
 import ./fraction { Fraction }
-import ./plane { crossing, meet, meeting_is_mutual, shared_ends_meet }
+import ./plane { meet, meeting_is_mutual, shared_ends_meet }
 import ./point { Point, signed_area }
 import ./ratio { sums_of_equals }
-import ./segments { beside, crossings_differ_by_sides, folds_back, touches, winding }
+import ./runs { no_windings_outside, windings_around }
+import ./segments { beside, crossings_differ_by_sides, folds_back, touches }
 import ./shape {
   crossings, edges_are_apart, edges_clash, has_vertex, is_in_place, is_polygon, windings,
 }
@@ -303,7 +302,7 @@ fn check_holes(rings: [List<Point>]) fails Flaw {
   }
 }
 
-// Each edge adds to the windings of the first vertices that are on its left.
+// The other rings whose first vertices are inside one.
 fn rings_inside(rings: [List<Point>], container: Size, starts: BoundsTree) -> Set<Size> {
   proved require container < rings.size and starts.boxes.size == rings.size
   proved require every at, ring in rings { ring.size >= 3 and starts.boxes[at] == box_at(ring[0]) }
@@ -313,54 +312,21 @@ fn rings_inside(rings: [List<Point>], container: Size, starts: BoundsTree) -> Se
   }
 
   ring = rings[container]
-  left = Bounds.of(ring).left
-  var totals = Map<Size, Int>()
-  for at, from in ring {
-    invariant every other, _ in totals { other < rings.size and other != container }
-    invariant every other in 0..rings.size {
-      other == container
-        or (totals.get(other) else 0) == crossings_within(ring, at, left, rings[other][0])
-    }
-
-    to = ring[following(at, ring.size)]
-    strip = Bounds { ..Bounds.at(from).union(Bounds.at(to)), left }
-    nearby = starts.near([strip])
-    spec earlier = totals
-    for done, other in nearby {
-      invariant every each in 0..rings.size {
-        each == container
-          or (totals.get(each) else 0)
-            == (earlier.get(each) else 0)
-              + if nearby[..done].has(each) { crossing(from, to, rings[each][0]) } else { 0 }
-      }
-
-      proof no_repeats(nearby, done)
-      if other == container { continue }
-      totals.get_or_insert(other, 0) += winding(from, to, rings[other][0])
-    }
-
-    prove every other in 0..rings.size {
-      other == container
-        or (totals.get(other) else 0) == crossings_within(ring, at + 1, left, rings[other][0])
-    } by {
-      boxes_show_crossing(from, to, rings[other][0])
-      prove nearby.has(other) == starts.boxes[other].overlaps(strip)
-    }
-  }
-
+  bounds = Bounds.of(ring)
+  nearby = starts.near([bounds]).filter(other => other != container)
   prove every other in 0..rings.size {
-    crossings_within(ring, ring.size, left, rings[other][0]) == windings(ring, rings[other][0])
+    other == container or nearby.has(other) or windings(ring, rings[other][0]) == 0
   } by {
-    nothing_is_left_of(ring, left, rings[other][0])
+    no_windings_outside(ring, bounds, rings[other][0])
   }
 
   var inside = Set<Size>()
-  for other, total in totals {
-    invariant every each in 0..rings.size {
-      inside.has(each) == (not _rest.has(each) and (totals.get(each) else 0) != 0)
+  for at, total in windings_around(ring, nearby.map(other => rings[other][0])) {
+    invariant every other: Size {
+      inside.has(other) == (nearby[..at].has(other) and windings(ring, rings[other][0]) != 0)
     }
 
-    if total != 0 { inside.add(other) }
+    if total != 0 { inside.add(nearby[at]) }
   }
 
   inside

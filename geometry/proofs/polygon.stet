@@ -77,32 +77,6 @@ proof fn later_edges_are_enough(rings: [List<Point>], edges: [Position]) {
   }
 }
 
-proof fn no_repeats(items: [Size], at: Int) {
-  require 0 <= at < items.size, items.count_of(items[at]) <= 1
-  claim not items[..at].has(items[at])
-}
-
-// `rings_inside` doesn't count crossings for a spot that's to the left of the whole ring.
-spec fn crossings_within(ring: [Point], edges: Int, left: Int, spot: Point) -> Int {
-  if box_at(spot).left < left { 0 } else { crossings(ring, edges, spot) }
-}
-
-proof fn nothing_is_left_of(ring: [Point], left: Int, spot: Point) {
-  require ring.size >= 1, every point in ring { left <= box_at(point).left }
-  claim if box_at(spot).left < left { windings(ring, spot) == 0 }
-
-  if box_at(spot).left < left { crossings_cancel(ring, ring.size, spot) }
-}
-
-proof fn crossings_cancel(ring: [Point], edges: Int, spot: Point) {
-  require 1 <= edges <= ring.size, every point in ring { box_at(spot).left < box_at(point).left }
-  claim crossings(ring, edges, spot)
-    == Int(is_above(ring[after(edges - 1, ring.size)], spot)) - Int(is_above(ring[0], spot))
-
-  boxes_show_crossing(ring[edges - 1], ring[after(edges - 1, ring.size)], spot)
-  if edges > 1 { crossings_cancel(ring, edges - 1, spot) }
-}
-
 proof fn first_vertices_are_enough(rings: [List<Point>]) {
   require edges_are_apart(rings), rings.size <= Size.largest()
   require every ring in rings { 3 <= ring.size <= Size.largest() }
