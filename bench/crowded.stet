@@ -6,6 +6,8 @@ pub type Kind =
   | wall      // It has short teeth, with a small hole beside each.
   | wall_map  // The same, with a district in each hole.
   | comb      // It has a hole in each tooth.
+  | chart     // The outline of a bar chart, with tall, thin bars.
+  | fields    // A map of tall strips.
 
 // One of the 16 ways to give the same shape.
 pub data View { is_backward: Bool, flips_x: Bool, flips_y: Bool, swaps: Bool }
@@ -28,6 +30,8 @@ pub fn shape(kind: Kind, count: Size) -> List<Rings> {
     :wall => [wall(count)]
     :wall_map => with_holes_filled(wall(count))
     :comb => [comb(count)]
+    :chart => [[chart(count)]]
+    :fields => fields(count)
   }
 }
 
@@ -57,6 +61,27 @@ fn comb(teeth: Size) -> Rings {
   [outer] + holes
 }
 
+fn chart(bars: Size) -> List<Corner> {
+  var ring: List<Corner> = [(bars, 0), (0, 0)]
+  for at in 0..bars {
+    height = 1 + (7_919 * at * at + at) % 1_000_003
+    ring.extend([(at, height), (at + 1, height)])
+  }
+
+  ring
+}
+
+fn fields(count: Size) -> List<Rings> {
+  height = 1_000_000
+  bottom = List.filled_by(count + 1, at => (10 * at, 7_919 * at * at % 1_009))
+  top = List.filled_by(count + 1, at => (10 * at, height + 7_919 * at * at % 1_013))
+  List<Rings>.filled_by(count, at => {
+    right = (10 * at + 7, height + 1_100)
+    left = (10 * at + 3, height + 1_200)
+    [[bottom[at], bottom[at + 1], top[at + 1], right, left, top[at]]]
+  })
+}
+
 fn View.of(self, ring: [Corner]) -> List<Point> {
   points = ring.map(((x, y)) => {
     (right, up) = (if @flips_x { -x } else { x }, if @flips_y { -y } else { y })
@@ -68,8 +93,9 @@ fn View.of(self, ring: [Corner]) -> List<Point> {
 
 // The percentage of a shape's vertices to keep.
 pub table share_kept(kind: Kind) -> Size {
-  :comb => 90
-  else  => 50
+  :comb   => 90
+  :fields => 76
+  else    => 50
 }
 
 // The time to check a shape and reduce it to `percent` of its vertices. Several polygons are a map.

@@ -8,6 +8,8 @@ import ./timing { check_growth }
 table smaller_count(kind: Kind) -> Size {
   :wall or :wall_map => 500
   :comb              => 200
+  :chart             => 800
+  :fields            => 800
 }
 
 fn check_known_shapes() {
