@@ -55,7 +55,48 @@ fn check_holes_among_teeth() {
   }
 }
 
+// A square with thin bars of any height on all four sides.
+fn skylines(edit rng: random.Rng, bars: Size) -> Rings {
+  var side: List<Corner> = [(0, 0), (1, 0)]
+  for x in 1..bars {
+    tip = -1 - rng.below(1_000) * bars - x
+    side.extend([(x, tip), (x + 1, tip)])
+  }
+
+  [on_each_side([side + [(bars, 0)]], bars + 1).join([])]
+}
+
+// A corridor that winds outward, so that its long walls lie side by side in both directions.
+fn spiral(turns: Size) -> Rings {
+  var inner = List<Corner>(), outer = List<Corner>()
+  for r in 4..4 * turns by 4 {
+    inner.extend([(-r, -r), (r + 4, -r), (r + 4, r + 4), (-r - 4, r + 4)])
+    outer.extend([(-r - 1, -r - 1), (r + 5, -r - 1), (r + 5, r + 5), (-r - 5, r + 5)])
+  }
+
+  [inner + outer.reversed()]
+}
+
+// Long edges may point any of the four ways, and x and y may be in very different units.
+fn check_long_edges() {
+  var rng = random.new(2)
+  for stretch in [1, 1_000_000] {
+    check_growth("skylines, stretched by {stretch}", 800, bars => {
+      time_to_reduce([stretched(skylines(edit rng, bars), stretch)], views[rng.below(16)], 50)
+    })
+
+    check_growth("a spiral, stretched by {stretch}", 500, turns => {
+      time_to_reduce([stretched(spiral(turns), stretch)], views[rng.below(16)], 50)
+    })
+  }
+}
+
+fn stretched(rings: [List<Corner>], factor: Int) -> Rings {
+  rings.map(ring => ring.map(((x, y)) => (x, y * factor)))
+}
+
 fn main() {
   check_holes_among_teeth()
+  check_long_edges()
   check_known_shapes()
 }
