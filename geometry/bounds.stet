@@ -96,7 +96,9 @@ pub fn BoundsTree.new(boxes: [Bounds]) -> BoundsTree {
   while leaves < boxes.size { leaves *= 2 }
 
   var item_at_leaf = List<Size>.filled_by(boxes.size, item => item)
-  group_by_place(edit item_at_leaf, boxes, leaves)
+  xs = boxes.map(box => Span(box.left, box.right))
+  ys = boxes.map(box => Span(box.bottom, box.top))
+  group_by_place(edit item_at_leaf, xs, ys, leaves)
 
   var nodes = List.filled(2 * leaves, nowhere), node_of_item = List<Size>.filled(boxes.size, 0)
   for leaf, item in item_at_leaf {
@@ -124,26 +126,49 @@ pub fn BoundsTree.new(boxes: [Bounds]) -> BoundsTree {
   BoundsTree { nodes, item_at_leaf, node_of_item, boxes: proof_only(boxes) }
 }
 
+// Roughly where a box is along one axis.
+type Span { middle: F64, length: F64 }
+
+fn Span.new(low: Int, high: Int) -> Span {
+  (from, to) = (to_float(low), to_float(high))
+  Span { middle: from / 2.0 + to / 2.0, length: to - from }
+}
+
 // Orders the items under a node that has `leaves` leaves, so that each child gets one side of the
-// region.
-fn group_by_place(edit items: [Size], boxes: [Bounds], leaves: Size) {
+// region. The cut goes the way that passes through fewer boxes, which doesn't depend on the units
+// of x and y. Cutting across long edges would leave both children as large as their parent.
+fn group_by_place(edit items: [Size], xs: [Span], ys: [Span], leaves: Size) {
   decreases leaves
 
   if items.size <= 2 or leaves <= 2 { return }
-  var region = nowhere
-  for item in items { region = region.union(boxes[item]) }
-
-  is_wide =
-    to_float(region.right) - to_float(region.left) > to_float(region.top) - to_float(region.bottom)
   half = min(leaves / 2, items.size)
   if half < items.size {
+    (first, second) = if cost_of_cut(items, xs) < cost_of_cut(items, ys) {
+      (xs, ys)
+    } else {
+      (ys, xs)
+    }
+
     sorted.select_nth(edit items, half, (a, b) => {
-      if is_wide { boxes[a].left < boxes[b].left } else { boxes[a].bottom < boxes[b].bottom }
+      (first[a].middle, second[a].middle) < (first[b].middle, second[b].middle)
     })
   }
 
-  group_by_place(edit items[..half], boxes, leaves / 2)
-  group_by_place(edit items[half..], boxes, leaves / 2)
+  group_by_place(edit items[..half], xs, ys, leaves / 2)
+  group_by_place(edit items[half..], xs, ys, leaves / 2)
+}
+
+// About how many boxes a cut would pass through. Where that's the same both ways, as for points,
+// the cut goes across the wider spread.
+fn cost_of_cut(items: [Size], spans: [Span]) -> (F64, F64) {
+  var low = F64.infinity(), high = -F64.infinity(), total = 0.0
+  for item in items {
+    low = min(low, spans[item].middle)
+    high = max(high, spans[item].middle)
+    total += spans[item].length
+  }
+
+  (if high > low { total / (high - low) } else { F64.infinity() }, low - high)
 }
 
 pub fn BoundsTree.get(self, item: Size) -> Bounds {
