@@ -3,6 +3,7 @@
 import samearea { Point, Polygon, PolygonMap, simplify, simplify_map }
 
 pub type Kind =
+  | sawtooth  // It's slanted, and has a small hole beside each tooth.
   | wall      // It has short teeth, with a small hole beside each.
   | wall_map  // The same, with a district in each hole.
   | comb      // It has a hole in each tooth.
@@ -27,6 +28,7 @@ pub type Rings = List<List<Corner>>
 // Returns the polygons of a shape that has `count` teeth, bars or strips.
 pub fn shape(kind: Kind, count: Size) -> List<Rings> {
   match kind {
+    :sawtooth => [turned(sawtooth(count), (1, 1))]
     :wall => [wall(count)]
     :wall_map => with_holes_filled(wall(count))
     :comb => [comb(count)]
@@ -35,8 +37,25 @@ pub fn shape(kind: Kind, count: Size) -> List<Rings> {
   }
 }
 
+// Turns a shape, and enlarges it, so that (1, 0) goes to `way`.
+pub fn turned(rings: [List<Corner>], way: Corner) -> Rings {
+  rings.map(ring => ring.map(((x, y)) => (x * way.0 - y * way.1, x * way.1 + y * way.0)))
+}
+
 fn with_holes_filled(rings: Rings) -> List<Rings> {
   [rings] + rings[1..].map(hole => List.filled(1, hole))
+}
+
+fn sawtooth(teeth: Size) -> Rings {
+  var outer: List<Corner> = [(-50, 0)], holes = Rings()
+  end = 200 * teeth
+  for x in 0..end by 200 {
+    outer.extend([(x + 30, 10), (x + 70, 40), (x + 100, 40)])
+    holes.push([(x, 41), (x + 2, 41), (x + 2, 54), (x, 54)])
+  }
+
+  outer.extend([(end + 50, 0), (end + 50, end), (-50, end)])
+  [outer] + holes
 }
 
 fn wall(teeth: Size) -> Rings {

@@ -7,6 +7,7 @@ import ./timing { check_growth }
 // Each is large enough to show any growth with the square of its size.
 table smaller_count(kind: Kind) -> Size {
   :wall or :wall_map => 500
+  :sawtooth          => 150
   :comb              => 200
   :chart             => 800
   :fields            => 800
