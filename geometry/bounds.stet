@@ -60,6 +60,10 @@ pub fn Bounds.union(self, other: Bounds) -> Bounds {
 
 pub spec fn Bounds.contains(self, other: Bounds) -> Bool { @union(other) == self }
 
+pub spec fn Bounds.is_somewhere(self) -> Bool {
+  @left <= @right < Int.max_value() and @bottom <= @top
+}
+
 pub fn Bounds.overlaps(self, other: Bounds) -> Bool {
   @left <= other.right and other.left <= @right and @bottom <= other.top and other.bottom <= @top
 }
@@ -177,9 +181,82 @@ pub fn BoundsTree.get(self, item: Size) -> Bounds {
   @nodes[@node_of_item[item]]
 }
 
+// A box around all the items.
+pub fn BoundsTree.bounds(self) -> Bounds { @nodes[1] }
+
+// A group is the items under one node. They stay the same as their boxes change.
+pub spec fn BoundsTree.is_in(self, item: Int, group: Int) -> Bool {
+  @node_of_item.get(item) is some(leaf) and is_under(leaf, group)
+}
+
+pub spec fn BoundsTree.group_count(self) -> Int { @nodes.size }
+
+pub type Contents = nothing | one(Size) | halves(Size, Size)
+
+// What a group has, apart from items whose boxes are `nowhere`.
+pub fn BoundsTree.contents(self, group: Size) -> Contents {
+  require group >= 1
+  claim if result is :one(item) { item < @boxes.size }
+  claim if result is :halves(first, second) { group < first < second < @group_count() }
+  claim every item, box in @boxes {
+    if @is_in(item, group) and box.is_somewhere() {
+      match result {
+        :nothing => false
+        :one(only) => item == only
+        :halves(first, second) => @is_in(item, first) or @is_in(item, second)
+      }
+    }
+  }
+
+  leaves = @nodes.size / 2
+  is_empty = @nodes[group] == nowhere
+  prove every item, box in @boxes {
+    if @is_in(item, group) and box.is_somewhere() { @nodes[group].overlaps_any([box]) }
+  } by {
+    what_is_under(@nodes, group, [box])
+  }
+
+  proof what_is_under(@nodes, group, [])
+  if is_empty { return :nothing }
+  if group < leaves {
+    :halves(2 * group, 2 * group + 1)
+  } else {
+    :one(@item_at_leaf[group - leaves])
+  }
+}
+
+// Every group that an item is in.
+pub fn BoundsTree.groups_of(self, item: Size) -> List<Size> {
+  claim every group: Size {
+    if @is_in(item, group) { result.has(group) }
+  }
+
+  var node = @node_of_item[item], groups: List<Size> = [node]
+  while node > 1 {
+    invariant groups.has(node)
+    invariant every group: Size {
+      if @is_in(item, group) { groups.has(group) or is_under(node, group) }
+    }
+
+    node /= 2
+    groups.push(node)
+  }
+
+  groups
+}
+
+// The largest groups that an item isn't in, if they overlap or touch any of `region`.
+pub fn BoundsTree.groups_beside(self, item: Size, region: [Bounds]) -> List<Size> {
+  @search_from(item).pending
+    .filter(node => node != @node_of_item[item] and @nodes[node].overlaps_any(region))
+}
+
 // Replaces an item's box. No search finds an item whose box is `nowhere`.
 pub fn BoundsTree.set(edit self, item: Size, bounds: Bounds) {
   claim item < @boxes.size and @boxes == (old @boxes).with_item_at(item, bounds)
+  claim every each: Int {
+    every group: Int { @is_in(each, group) == (old self).is_in(each, group) }
+  }
 
   var node = @node_of_item[item]
   @nodes[node] = bounds
@@ -203,7 +280,7 @@ pub fn BoundsTree.near(self, region: [Bounds]) -> List<Size> {
 
   proof every_leaf_is_under_the_root(@nodes.size)
   var found = List<Size>(), search = Search { pending: [1] }
-  while @next_near(edit search, region) is some(next) {
+  while @next_near(edit search, region, _ => true) is some(next) {
     invariant every item in 0..@boxes.size {
       if @boxes[item].overlaps_any(region) {
         found.count_of(item) + @visits_left(search, item) == 1
@@ -244,8 +321,14 @@ pub fn BoundsTree.search_from(self, start: Size) -> Search {
   Search { pending }
 }
 
-// Takes a search as far as the next item whose box overlaps or touches any of `region`.
-pub fn BoundsTree.next_near(self, edit search: Search, region: [Bounds]) -> Size? {
+// Takes a search as far as the next item whose box overlaps or touches any of `region`. It leaves
+// out each group that isn't wanted.
+pub fn BoundsTree.next_near(
+  self,
+  edit search: Search,
+  region: [Bounds],
+  is_wanted: pure fn(Size) -> Bool,
+) -> Size? {
   claim if result is some(item) {
     item < @boxes.size and @boxes[item].overlaps_any(region)
   } else {
@@ -253,7 +336,8 @@ pub fn BoundsTree.next_near(self, edit search: Search, region: [Bounds]) -> Size
   }
 
   claim every item in 0..@boxes.size {
-    if @boxes[item].overlaps_any(region) {
+    if @boxes[item].overlaps_any(region)
+        and every group: Size { not @is_in(item, group) or is_wanted(group) } {
       @visits_left(old search, item) == @visits_left(search, item) + Int(result == item)
     }
   }
@@ -261,14 +345,15 @@ pub fn BoundsTree.next_near(self, edit search: Search, region: [Bounds]) -> Size
   leaves = @nodes.size / 2
   while search.pending.pop() is some(node) {
     invariant every item in 0..@boxes.size {
-      if @boxes[item].overlaps_any(region) {
+      if @boxes[item].overlaps_any(region)
+          and every group: Size { not @is_in(item, group) or is_wanted(group) } {
         @visits_left(old search, item) == ways_to(@node_of_item[item], search.pending)
       }
     }
 
     is_near = @nodes[node].overlaps_any(region)
     proof what_is_under(@nodes, node, region)
-    if not is_near { continue }
+    if not (is_near and is_wanted(node)) { continue }
     if node >= leaves { return @item_at_leaf[node - leaves] }
     search.pending.extend([2 * node, 2 * node + 1])
   }

@@ -36,7 +36,7 @@ test "a search from any item comes to that one first, and to all that a scan wou
   tree = BoundsTree(boxes)
   for start, sought in boxes {
     var search = tree.search_from(start), found = List<Size>()
-    while tree.next_near(edit search, [sought]) is some(item) { found.push(item) }
+    while tree.next_near(edit search, [sought], _ => true) is some(item) { found.push(item) }
     items = List<Size>.filled_by(boxes.size, item => item)
     expect found[0] == start
       and found.sorted() == items.filter(item => boxes[item].overlaps(sought))

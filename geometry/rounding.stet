@@ -45,6 +45,9 @@ fn rank_of_size(top: Nat, bottom: Nat) -> Int {
 // Roughly the number that a rank stands for.
 pub fn to_float(rank: Int) -> F64 { F64(rank.sign()) * F64.from_bits(u64(rank.abs())) }
 
+// The power of two in a rank's float.
+pub fn exponent(rank: Int) -> Int { (rank / leading_one).abs() - 1023 }
+
 pub spec fn rank_of(number: Ratio) -> Int {
   opaque
 

@@ -3,18 +3,23 @@
 //
 // A Position here is a ring and one of its slots. A move is named by the Position of its b.
 
-part proofs/outline
+part slants, proofs/outline, proofs/slants
 
+import arrays
 import ../geometry/bounds {
   Bounds, BoundsTree, box_at, box_of, boxes_show_crossing, boxes_show_meeting, nowhere,
 }
 import ../geometry/moves {
   Edge, Path, can_move, edge_beside, is_clear, is_in_the_way, moved, path_at,
 }
+import ../geometry/plane { Place, crossing }
 import ../geometry/point { Point }
 import ../geometry/polygon { Polygon, Position, edge_bounds, index_of, positions, vertices_before }
 import ../geometry/segments { folds_back, touches, turn, winding }
 import ../geometry/shape { are_rings, has_vertex, is_polygon }
+import ../geometry/slabs {
+  Grid, Slab, Slope, are_apart, is_in_cells, slabs_show_meeting, slabs_show_winding, slope_between,
+}
 import ./ring { Ring }
 
 pub type Outline {
@@ -23,6 +28,9 @@ pub type Outline {
   pub readonly edges: List<Position>,
   first_edge_of_ring: List<Size>,
   tree: BoundsTree,
+  grid: Grid,
+  // Some of the tree's groups have a slab around their edges.
+  slabs: Map<Size, Slab>,
   // The rings as plain lists.
   pub readonly shape: ProofOnly<List<List<Point>>>,
 }
@@ -39,6 +47,7 @@ pub type Outline {
       @edges.get(@first_edge_of_ring[edge.ring] + edge.vertex) == edge
     }
   }
+  claim are_fitted(@slabs, @grid, @tree, @rings, @edges)
 
 spec fn has_slot(rings: [Ring], at: Position) -> Bool {
   at.ring < rings.size and at.vertex < rings[at.ring].slots.size
@@ -65,9 +74,12 @@ pub fn Outline.new(rings: [List<Point>]) -> Outline {
   }
 
   edges = positions(rings)
+  tree = BoundsTree(edge_bounds(rings, edges))
   Outline {
     rings: rings.map(points => Ring(points)),
-    tree: BoundsTree(edge_bounds(rings, edges)),
+    grid: Grid(tree.bounds()),
+    slabs: Map(),
+    tree,
     edges,
     first_edge_of_ring,
     shape: proof_only(rings),
@@ -82,7 +94,7 @@ pub fn Outline.obstacle(self, at: Position, e: Point) -> Position? {
   claim if result is some(edge) { @blocks(edge, at, e) }
 
   ring = @rings[at.ring]
-  (a_slot, c_slot) = (ring.previous(at.vertex), ring.next(at.vertex))
+  c_slot = ring.next(at.vertex)
 
   // Dropping a vertex from a straight side leaves the ring where it was, so it's always safe. Such
   // moves come one after another along the side, and a search for each would cover all of it again.
@@ -92,15 +104,14 @@ pub fn Outline.obstacle(self, at: Position, e: Point) -> Position? {
     return none
   }
 
-  // These cover the triangles from e to each old edge. One box around a move at a corner would take
-  // in every ring that's nested there.
-  tip = Bounds.at(e)
-  region = [a_slot, at.vertex, c_slot].map(slot => @bounds(at.ring, slot).union(tip))
-  proof @region_of_move(at, e, region)
+  region = @region(at, e)
+  var seen = 0, fan: Fan? = none
+  proof @obstacles_are_not_skipped(at, e)
 
   // A large move in a crowded place has many edges in reach, and is usually blocked by a close one.
   var search = @tree.search_from(@first_edge_of_ring[at.ring] + at.vertex)
-  while @tree.next_near(edit search, region) is some(item) {
+  while @tree.next_near(edit search, region, group => not @can_skip(group, fan)) is some(item) {
+    invariant if fan is some(known) { known.is_around(@grid, @path(at), e) }
     invariant every each in 0..@edges.size {
       if @tree.boxes[each].overlaps_any(region) and @blocks(@edges[each], at, e) {
         @tree.visits_left(search, each) == 1
@@ -112,12 +123,29 @@ pub fn Outline.obstacle(self, at: Position, e: Point) -> Position? {
       proof @blocked_moves_are_refused(edge, at, e)
       return edge
     }
+
+    seen += 1
+    if seen == crowd { fan = @fan(at, e) }
   }
 
   prove every edge: Position { not @blocks(edge, at, e) } by { @obstacles_are_near(edge, at, e) }
 
   proof @unblocked_moves_are_clear(at, e)
   none
+}
+
+// Boxes that cover the triangles from e to each old edge. One box around a move at a corner would
+// take in every ring that's nested there.
+fn Outline.region(self, at: Position, e: Point) -> List<Bounds> {
+  proved require @has(at)
+  claim result == region_of(@path(at), e) and not nowhere.overlaps_any(result)
+
+  ring = @rings[at.ring]
+  tip = Bounds.at(e)
+  slots = [ring.previous(at.vertex), at.vertex, ring.next(at.vertex)]
+  region = slots.map(slot => @bounds(at.ring, slot).union(tip))
+  proof @region_of_move(at, e, region)
+  region
 }
 
 fn Outline.is_blocked_by(self, edge: Position, at: Position, e: Point) -> Bool {
@@ -193,15 +221,17 @@ pub fn Outline.collapse(edit self, at: Position, e: Point) {
   claim @rings[at.ring].is_collapse_of((old @rings)[at.ring], at.vertex, e)
   claim @rings[at.ring].is_relinked_from((old @rings)[at.ring], at.vertex, e)
 
+  @fit_slabs(at, e)
+  first = @first_edge_of_ring[at.ring]
+  a = @rings[at.ring].previous(at.vertex)
+  c = @rings[at.ring].next(at.vertex)
+  @drop_slabs([first + a, first + at.vertex, first + c])
   proof @rings[at.ring].links_follow_vertices(at.vertex)
   spec earlier = self
   spec later = moved(@shape, @in_shape(at), e)
-  a = @rings[at.ring].previous(at.vertex)
-  c = @rings[at.ring].next(at.vertex)
   @rings[at.ring].collapse(at.vertex, e)
   @shape = proof_only(later)
   proof other_boxes_stay(earlier.rings[at.ring], @rings[at.ring], at.vertex, e)
-  first = @first_edge_of_ring[at.ring]
   @tree.set(first + a, bounds_of_edge(@rings[at.ring], a))
   @tree.set(first + at.vertex, bounds_of_edge(@rings[at.ring], at.vertex))
   @tree.set(first + c, nowhere)
@@ -213,6 +243,8 @@ pub fn Outline.collapse(edit self, at: Position, e: Point) {
     earlier.item_of(Position { ring: at.ring, vertex: c })
     cases item == first + a, item == first + at.vertex, item == first + c, edge.ring == at.ring
   }
+
+  proof earlier.other_slabs_stay(@tree, @rings, at, e)
 }
 
 fn Outline.bounds(self, ring: Size, slot: Size) -> Bounds {

@@ -76,6 +76,26 @@ test "a new point can't land on a neighbor's vertex" {
   expect obstacle([hill, "16,16 18,20 16,20"], 0)?.ring == 1
 }
 
+// One long edge, from (40, 30) to (4000, 3000), has a row of 90 specks 2 above it.
+fn long_shore() -> Outline {
+  specks = List.filled_by(90, at => {
+    (x, y) = (200 + 40 * at, 152 + 30 * at)
+    List<Point>.filled_by(3, corner => Point(x + corner % 2, y + 2 * corner))
+  })
+
+  Outline([points("-9,0 0,0 8,-1 20,12 40,30 4000,3000 -9,3000")] + specks)
+}
+
+test "a long move finds an obstacle in a row that slabs let it skip when it's clear" {
+  var outline = long_shore()
+  at = Position { ring: 0, vertex: 3 }
+  outline.fit_slabs(at, Point(20, 15))
+  expect outline.slabs.size > 90 and outline.obstacle(at, Point(20, 15)) is none
+
+  // This new edge passes above the lowest corner of the first few specks.
+  expect outline.obstacle(at, Point(24, 21))?.ring is some(1..=90)
+}
+
 test "a vertex is found for as long as any ring has it" {
   var outline = Outline([hill, "0,0 12,12 24,12 36,0 18,60"].map(points))
   outline.collapse(Position { ring: 0, vertex: 1 }, Point(16, 16))

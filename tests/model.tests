@@ -2,6 +2,7 @@
 
 import random
 import samearea { Fraction, Point, Polygon, Step, Stop, simplify }
+import ../bench/crowded
 import ./plain {
   Spot, along, area, edges, is_polygon, meet, over, sign, spot, squared_length, surrounded,
 }
@@ -168,4 +169,12 @@ test "moves are judged by where the edges are now" {
 
   rings = text.split('|').map(points)
   check(Polygon(rings[0], rings[1..]), target: 0, max_bits: 60, pinned: [])
+}
+
+// The long edge comes to have more holes in its box than are searched one by one.
+test "a long edge that swallows tooth after tooth agrees with the model" {
+  set_time_limit(120s)
+  corners = crowded.turned(crowded.shape(:sawtooth, 18)[0], each((1, 0), (3, -7)))
+  rings = corners.map(ring => ring.map(((x, y)) => Point(x, y)))
+  check(Polygon(rings[0], rings[1..]), target: 0, max_bits: 256, pinned: [])
 }

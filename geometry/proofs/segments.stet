@@ -60,7 +60,7 @@ proof fn lying_on_is_meeting(a: Point, b: Point, spot: Point) {
   if lies_on(p, q, r) { weights_of_spot(p, q, r) }
 }
 
-proof fn turn_shows_crossing(from: Point, to: Point, spot: Point) {
+pub proof fn turn_shows_crossing(from: Point, to: Point, spot: Point) {
   spec (a, b, s) = (place(from), place(to), place(spot))
   spec direction = Int(rise(s, b) > 0) - Int(rise(s, a) > 0)
   claim crossing(from, to, spot) == if sign(triangle(a, b, s)) == direction { direction } else { 0 }

@@ -1,0 +1,142 @@
+// Shows that the slabs stay around their edges, and that no obstacle is skipped because of one.
+
+part of outline
+
+spec fn are_fitted(
+  slabs: Map<Size, Slab>,
+  grid: Grid,
+  tree: BoundsTree,
+  rings: [Ring],
+  edges: [Position],
+) -> Bool {
+  every group, slab in slabs { encloses(slab, group, grid, tree, rings, edges) }
+}
+
+spec fn encloses(
+  slab: Slab,
+  group: Size,
+  grid: Grid,
+  tree: BoundsTree,
+  rings: [Ring],
+  edges: [Position],
+) -> Bool {
+  opaque
+
+  every item, edge in edges {
+    if tree.is_in(item, group) { has_edge(slab, grid, rings, edge) }
+  }
+}
+
+// Whether a slab has both ends of the edge from a slot, if that's in use.
+spec fn has_edge(slab: Slab, grid: Grid, rings: [Ring], edge: Position) -> Bool {
+  ring = rings.get(edge.ring) else return true
+  start = ring.slot(edge.vertex)
+  not ring.has(edge.vertex)
+    or (grid.has(slab, start.point) and grid.has(slab, ring.slot(start.next).point))
+}
+
+spec fn Fan.is_around(self, grid: Grid, path: Path, e: Point) -> Bool {
+  have_triangle(@triangles[0], grid, path.a, path.b, e)
+    and have_triangle(@triangles[1], grid, path.b, path.c, e)
+    and have_triangle(@triangles[2], grid, path.c, path.d, e)
+}
+
+spec fn have_triangle(sides: [Slab], grid: Grid, p: Point, q: Point, r: Point) -> Bool {
+  every side in sides {
+    grid.has(side, p) and grid.has(side, q) and grid.has(side, r)
+  }
+}
+
+spec fn Fan.is_apart_from(self, slab: Slab) -> Bool {
+  every sides in @triangles {
+    any side in sides { are_apart(side, slab) }
+  }
+}
+
+proof fn Outline.obstacles_are_not_skipped(self, at: Position, e: Point) {
+  claim every fan: Fan {
+    every group, slab in @slabs {
+      every item, edge in @edges {
+        if fan.is_around(@grid, @path(at), e)
+            and @tree.is_in(item, group)
+            and @blocks(edge, at, e) {
+          not fan.is_apart_from(slab)
+        }
+      }
+    }
+  } by {
+    if @beside(edge, at) is some(beside) {
+      obstructions_are_not_apart(beside, @path(at), e, @grid, fan, slab)
+    }
+  }
+}
+
+proof fn obstructions_are_not_apart(
+  edge: Edge,
+  path: Path,
+  e: Point,
+  grid: Grid,
+  fan: Fan,
+  slab: Slab,
+) {
+  require fan.is_around(grid, path, e), fan.is_apart_from(slab)
+  require grid.has(slab, edge.from), grid.has(slab, edge.to)
+  claim not edge.obstructs(path, e)
+
+  unfold edge.obstructs(path, e)
+  triangle_is_clear(fan.triangles[0], grid, slab, edge, path.a, path.b, e)
+  triangle_is_clear(fan.triangles[1], grid, slab, edge, path.b, path.c, e)
+  triangle_is_clear(fan.triangles[2], grid, slab, edge, path.c, path.d, e)
+  prove every end in [path.a, path.b, path.c, path.d] {
+    crossing(end, e, edge.from) == -crossing(e, end, edge.from)
+  }
+}
+
+proof fn triangle_is_clear(
+  sides: [Slab],
+  grid: Grid,
+  slab: Slab,
+  edge: Edge,
+  p: Point,
+  q: Point,
+  e: Point,
+) {
+  require have_triangle(sides, grid, p, q, e), any side in sides { are_apart(side, slab) }
+  require grid.has(slab, edge.from), grid.has(slab, edge.to)
+  claim not edge.clashes_with(p, e) and not edge.clashes_with(q, e)
+  claim crossing(p, q, edge.from) + crossing(q, e, edge.from) + crossing(e, p, edge.from) == 0
+
+  if sides.first_where(side => are_apart(side, slab)) is some(side) {
+    slabs_show_meeting(grid, side, slab, p, e, edge.from, edge.to)
+    slabs_show_meeting(grid, side, slab, q, e, edge.from, edge.to)
+    slabs_show_winding(grid, side, slab, p, q, e, edge.from)
+  }
+}
+
+proof fn Outline.other_slabs_stay(self, tree: BoundsTree, rings: [Ring], at: Position, e: Point) {
+  require @has(at), rings.size == @rings.size
+  require identical(rings, @rings.with_item_at(at.ring, rings[at.ring]))
+  require rings[at.ring].is_relinked_from(@rings[at.ring], at.vertex, e)
+  require every item: Int {
+    every group: Int { tree.is_in(item, group) == @tree.is_in(item, group) }
+  }
+
+  require every group, _ in @slabs {
+    every item, edge in @edges {
+      if @is_replaced(at, edge) { not @tree.is_in(item, group) }
+    }
+  }
+
+  claim are_fitted(@slabs, @grid, tree, rings, @edges)
+
+  prove every group, slab in @slabs { encloses(slab, group, @grid, tree, rings, @edges) } by {
+    unfold encloses(slab, group, @grid, @tree, @rings, @edges)
+    unfold encloses(slab, group, @grid, tree, rings, @edges)
+    prove every item, edge in @edges {
+      if tree.is_in(item, group) { has_edge(slab, @grid, rings, edge) }
+    } by {
+      @rings[at.ring].links_follow_vertices(at.vertex)
+      if @has(edge) { @rings[edge.ring].links_follow_vertices(edge.vertex) }
+    }
+  }
+}
