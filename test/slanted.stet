@@ -38,10 +38,20 @@ fn drawn(seed: u64, count: Size) -> Rings {
   turned([side + [(end + 50, end), (-50, end)]] + holes, way)
 }
 
+// The sawtooth, with an island under each tooth, so that the long edge runs between two rows.
+fn channel(count: Size) -> List<Rings> {
+  islands = repeated([(76, 15), (78, 15), (77, 11)], count - 15)
+  shape(:sawtooth, count) + islands.map(island => turned([island], (1, 1)))
+}
+
 fn main() {
   for way in ways {
     check_growth("the sawtooth, turned by {way}", 150, count => {
       time_to_reduce([turned(shape(:sawtooth, count)[0], way)], views[0], 50)
+    })
+
+    check_growth("the channel, turned by {way}", 400, count => {
+      time_to_reduce(channel(count).map(rings => turned(rings, way)), views[0], 65)
     })
   }
 
