@@ -92,6 +92,12 @@ pub spec fn Slab.has(self, at: Place) -> Bool {
     and @low * at.scale <= slope_run * at.y - @slope * at.x <= @high * at.scale
 }
 
+pub spec fn Slab.holds(self, other: Slab) -> Bool {
+  every at: Place {
+    if at.scale > 0 and other.has(at) { @has(at) }
+  }
+}
+
 // The whole of a box.
 pub fn Slab.new(cells: Bounds, slope: Slope) -> Slab {
   claim result.slope == slope
@@ -126,10 +132,7 @@ pub fn Slab.empty(slope: Slope) -> Slab {
 
 pub fn Slab.union(self, other: Slab) -> Slab {
   proved require @slope == other.slope
-  claim result.slope == @slope
-  claim every at: Place {
-    if at.scale > 0 and (@has(at) or other.has(at)) { result.has(at) }
-  }
+  claim result.slope == @slope and result.holds(self) and result.holds(other)
 
   Slab {
     cells: @cells.union(other.cells),
@@ -141,11 +144,9 @@ pub fn Slab.union(self, other: Slab) -> Slab {
 
 // A slab around this one, with another slope. The more the slopes differ, the looser it is.
 pub fn Slab.turned(self, slope: Slope) -> Slab {
-  claim result.slope == slope
-  claim every at: Place {
-    if at.scale > 0 and @has(at) { result.has(at) }
-  }
+  claim result.slope == slope and result.holds(self)
 
+  if @cells == nowhere { return Slab.empty(slope) }
   whole = Slab(@cells, slope)
   (least, most) = cells_times(@cells, i128(@slope) - i128(slope))
   (low, high) = (@low + least, @high + most)
@@ -157,6 +158,9 @@ pub fn Slab.turned(self, slope: Slope) -> Slab {
 
   Slab { ..whole, low: max(whole.low, low), high: min(whole.high, high) }
 }
+
+// Of two slabs with one slope, whether all of this one is above the other.
+pub fn Slab.is_above(self, other: Slab) -> Bool { @low > other.high }
 
 // True only if the two have no place in common. It measures across this one's lines.
 pub fn Slab.misses(self, other: Slab) -> Bool {

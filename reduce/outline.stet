@@ -29,8 +29,8 @@ pub type Outline {
   first_edge_of_ring: List<Size>,
   tree: BoundsTree,
   grid: Grid,
-  // Some of the tree's groups have a slab around their edges.
-  slabs: Map<Size, Slab>,
+  // Some of the tree's groups have slabs around their edges.
+  slabs: Map<Size, Banks>,
   // The rings as plain lists.
   pub readonly shape: ProofOnly<List<List<Point>>>,
 }

@@ -77,13 +77,13 @@ test "a new point can't land on a neighbor's vertex" {
 }
 
 // One long edge, from (40, 30) to (4000, 3000), has a row of 90 specks 2 above it.
-fn long_shore() -> Outline {
+fn long_shore(others: [List<Point>] = []) -> Outline {
   specks = List.filled_by(90, at => {
     (x, y) = (200 + 40 * at, 152 + 30 * at)
     List<Point>.filled_by(3, corner => Point(x + corner % 2, y + 2 * corner))
   })
 
-  Outline([points("-9,0 0,0 8,-1 20,12 40,30 4000,3000 -9,3000")] + specks)
+  Outline([points("-9,0 0,0 8,-1 20,12 40,30 4000,3000 -9,3000")] + specks + others)
 }
 
 test "a long move finds an obstacle in a row that slabs let it skip when it's clear" {
@@ -94,6 +94,20 @@ test "a long move finds an obstacle in a row that slabs let it skip when it's cl
 
   // This new edge passes above the lowest corner of the first few specks.
   expect outline.obstacle(at, Point(24, 21))?.ring is some(1..=90)
+}
+
+test "a long move passes between two rows, and finds an obstacle in either" {
+  islands = List.filled_by(90, at => {
+    (x, y) = (200 + 40 * at, 148 + 30 * at)
+    List<Point>.filled_by(3, corner => Point(x - corner % 2, y - 2 * corner))
+  })
+
+  var outline = long_shore(islands)
+  at = Position { ring: 0, vertex: 3 }
+  outline.fit_slabs(at, Point(20, 15))
+  expect outline.obstacle(at, Point(20, 15)) is none
+  expect outline.obstacle(at, Point(24, 21))?.ring is some(1..=90)
+  expect outline.obstacle(at, Point(24, 15))?.ring is some(91..=180)
 }
 
 test "a vertex is found for as long as any ring has it" {

@@ -8,8 +8,44 @@ part of outline
 const crowd = 16
 
 // The triangles from a move's new point to each of its old edges. Each has a slab around it along
-// each of its sides. `slope` is that of the longer new edge.
-type Fan { triangles: [[Slab; 3]; 3], slope: Slope }
+// each of its sides. `line` runs along the longer new edge.
+type Fan { triangles: [[Slab; 3]; 3], line: Slab }
+
+// Each of a group's edges is in one of two slabs, so that a move can pass between two rows.
+type Banks { lower: Slab, upper: Slab }
+
+fn Banks.new(line: Slab) -> Banks {
+  claim result.runs_along(line)
+
+  Banks { lower: Slab.empty(line.slope), upper: Slab.empty(line.slope) }
+}
+
+// Adds a slab to the bank that's on its side of `line`.
+fn Banks.add(edit self, slab: Slab, line: Slab) {
+  proved require @runs_along(line)
+  claim @runs_along(line) and @lower.holds((old self).lower) and @upper.holds((old self).upper)
+  claim @lower.holds(slab) or @upper.holds(slab)
+
+  alike = slab.turned(line.slope)
+  if alike.is_above(line) { @upper = @upper.union(alike) } else { @lower = @lower.union(alike) }
+}
+
+fn Banks.along(self, line: Slab) -> Banks {
+  claim result.runs_along(line) and result.hold(self)
+
+  var banks = Banks(line)
+  banks.add(@lower, line)
+  banks.add(@upper, line)
+  banks
+}
+
+fn Banks.union(self, other: Banks) -> Banks {
+  proved require @lower.slope == other.lower.slope and @upper.slope == other.upper.slope
+  claim result.lower.slope == @lower.slope and result.upper.slope == @upper.slope
+  claim result.hold(self) and result.hold(other)
+
+  Banks { lower: @lower.union(other.lower), upper: @upper.union(other.upper) }
+}
 
 fn Outline.fan(self, at: Position, e: Point) -> Fan? {
   proved require @has(at)
@@ -26,7 +62,7 @@ fn Outline.fan(self, at: Position, e: Point) -> Fan? {
   end = if extent(a.union(tip)) > extent(d.union(tip)) { a } else { d }
   Fan {
     triangles: [around_triangle(a, b, tip), around_triangle(b, c, tip), around_triangle(c, d, tip)],
-    slope: slope_between(end, tip),
+    line: Slab(tip, slope_between(end, tip)),
   }
 }
 
@@ -46,14 +82,16 @@ fn around_triangle(p: Bounds, q: Bounds, r: Bounds) -> [Slab; 3] {
   })
 }
 
-fn Fan.misses(self, slab: Slab) -> Bool {
-  claim if result { @is_apart_from(slab) }
+fn Fan.misses(self, banks: Banks) -> Bool {
+  claim if result { @is_apart_from(banks.lower) and @is_apart_from(banks.upper) }
 
-  @triangles.all(sides => sides.any(side => side.misses(slab)))
+  @triangles.all(sides => {
+    sides.any(side => side.misses(banks.lower)) and sides.any(side => side.misses(banks.upper))
+  })
 }
 
 fn Outline.can_skip(self, group: Size, fan: Fan?) -> Bool {
-  fan is some(move) and @slabs.get(group) is some(slab) and move.misses(slab)
+  fan is some(move) and @slabs.get(group) is some(banks) and move.misses(banks)
 }
 
 // If a move has a crowd of edges in its boxes, fits slabs to the groups that it couldn't skip.
@@ -78,34 +116,35 @@ fn Outline.fit_slabs(edit self, at: Position, e: Point) {
   @slabs = slabs
 }
 
-// Returns a slab around a group's edges, unless one is off the grid.
-fn Outline.fit(self, edit slabs: Map<Size, Slab>, group: Size, fan: Fan) -> Slab? {
+// Returns banks that have a group's edges, unless one is off the grid.
+fn Outline.fit(self, edit slabs: Map<Size, Banks>, group: Size, fan: Fan) -> Banks? {
   proved require are_fitted(slabs, @grid, @tree, @rings, @edges)
   claim are_fitted(slabs, @grid, @tree, @rings, @edges)
-  claim if result is some(slab) {
-    slab.slope == fan.slope and encloses(slab, group, @grid, @tree, @rings, @edges)
+  claim if result is some(banks) {
+    banks.runs_along(fan.line) and encloses(banks, group, @grid, @tree, @rings, @edges)
   }
 
   claim terminates
   decreases max(@tree.group_count() - group, 0)
 
-  if slabs.get(group) is some(known) and fan.misses(known) { return known.turned(fan.slope) }
-  slab = match @tree.contents(group) {
-    :nothing => return Slab.empty(fan.slope)
-    :one(item) => try @slab_of_edge(@edges[item], fan.slope)
+  if slabs.get(group) is some(known) and fan.misses(known) { return known.along(fan.line) }
+  var banks = Banks(fan.line)
+  match @tree.contents(group) {
+    :nothing => return banks
+    :one(item) => banks.add(try @slab_of_edge(@edges[item], fan.line.slope), fan.line)
     :halves(first, second) => {
       // allow(deep-input): it goes down one level of the tree, which is balanced.
       (one, other) = (@fit(edit slabs, first, fan), @fit(edit slabs, second, fan))
-      (try one).union(try other)
+      banks = (try one).union(try other)
     }
   }
 
-  slabs[group] = slab
-  slab
+  slabs[group] = banks
+  banks
 }
 
 fn Outline.slab_of_edge(self, edge: Position, slope: Slope) -> Slab? {
-  claim if result is some(slab) { slab.slope == slope and has_edge(slab, @grid, @rings, edge) }
+  claim if result is some(slab) { has_edge(slab, @grid, @rings, edge) }
 
   ring = @rings[edge.ring]
   from = try @grid.cell(ring.point(edge.vertex))

@@ -3,17 +3,17 @@
 part of outline
 
 spec fn are_fitted(
-  slabs: Map<Size, Slab>,
+  slabs: Map<Size, Banks>,
   grid: Grid,
   tree: BoundsTree,
   rings: [Ring],
   edges: [Position],
 ) -> Bool {
-  every group, slab in slabs { encloses(slab, group, grid, tree, rings, edges) }
+  every group, banks in slabs { encloses(banks, group, grid, tree, rings, edges) }
 }
 
 spec fn encloses(
-  slab: Slab,
+  banks: Banks,
   group: Size,
   grid: Grid,
   tree: BoundsTree,
@@ -23,7 +23,9 @@ spec fn encloses(
   opaque
 
   every item, edge in edges {
-    if tree.is_in(item, group) { has_edge(slab, grid, rings, edge) }
+    if tree.is_in(item, group) {
+      has_edge(banks.lower, grid, rings, edge) or has_edge(banks.upper, grid, rings, edge)
+    }
   }
 }
 
@@ -33,6 +35,15 @@ spec fn has_edge(slab: Slab, grid: Grid, rings: [Ring], edge: Position) -> Bool 
   start = ring.slot(edge.vertex)
   not ring.has(edge.vertex)
     or (grid.has(slab, start.point) and grid.has(slab, ring.slot(start.next).point))
+}
+
+spec fn Banks.runs_along(self, line: Slab) -> Bool {
+  @lower.slope == line.slope and @upper.slope == line.slope
+}
+
+spec fn Banks.hold(self, other: Banks) -> Bool {
+  (@lower.holds(other.lower) or @upper.holds(other.lower))
+    and (@lower.holds(other.upper) or @upper.holds(other.upper))
 }
 
 spec fn Fan.is_around(self, grid: Grid, path: Path, e: Point) -> Bool {
@@ -55,18 +66,19 @@ spec fn Fan.is_apart_from(self, slab: Slab) -> Bool {
 
 proof fn Outline.obstacles_are_not_skipped(self, at: Position, e: Point) {
   claim every fan: Fan {
-    every group, slab in @slabs {
+    every group, banks in @slabs {
       every item, edge in @edges {
         if fan.is_around(@grid, @path(at), e)
             and @tree.is_in(item, group)
             and @blocks(edge, at, e) {
-          not fan.is_apart_from(slab)
+          not (fan.is_apart_from(banks.lower) and fan.is_apart_from(banks.upper))
         }
       }
     }
   } by {
     if @beside(edge, at) is some(beside) {
-      obstructions_are_not_apart(beside, @path(at), e, @grid, fan, slab)
+      obstructions_are_not_apart(beside, @path(at), e, @grid, fan, banks.lower)
+      obstructions_are_not_apart(beside, @path(at), e, @grid, fan, banks.upper)
     }
   }
 }
@@ -129,11 +141,13 @@ proof fn Outline.other_slabs_stay(self, tree: BoundsTree, rings: [Ring], at: Pos
 
   claim are_fitted(@slabs, @grid, tree, rings, @edges)
 
-  prove every group, slab in @slabs { encloses(slab, group, @grid, tree, rings, @edges) } by {
-    unfold encloses(slab, group, @grid, @tree, @rings, @edges)
-    unfold encloses(slab, group, @grid, tree, rings, @edges)
+  prove every group, banks in @slabs { encloses(banks, group, @grid, tree, rings, @edges) } by {
+    unfold encloses(banks, group, @grid, @tree, @rings, @edges)
+    unfold encloses(banks, group, @grid, tree, rings, @edges)
     prove every item, edge in @edges {
-      if tree.is_in(item, group) { has_edge(slab, @grid, rings, edge) }
+      if tree.is_in(item, group) {
+        has_edge(banks.lower, @grid, rings, edge) or has_edge(banks.upper, @grid, rings, edge)
+      }
     } by {
       @rings[at.ring].links_follow_vertices(at.vertex)
       if @has(edge) { @rings[edge.ring].links_follow_vertices(edge.vertex) }
