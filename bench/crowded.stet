@@ -33,13 +33,17 @@ pub fn shape(kind: Kind, count: Size) -> List<Rings> {
     :wall_map => with_holes_filled(wall(count))
     :comb => [comb(count)]
     :chart => [[chart(count)]]
-    :fields => fields(count)
+    :fields => fields(count, 1_000_000)
   }
 }
 
 // Turns a shape, and enlarges it, so that (1, 0) goes to `way`.
 pub fn turned(rings: [List<Corner>], way: Corner) -> Rings {
   rings.map(ring => ring.map(((x, y)) => (x * way.0 - y * way.1, x * way.1 + y * way.0)))
+}
+
+pub fn stretched(rings: [List<Corner>], factor: Int) -> Rings {
+  rings.map(ring => ring.map(((x, y)) => (x * factor, y)))
 }
 
 fn with_holes_filled(rings: Rings) -> List<Rings> {
@@ -90,8 +94,7 @@ fn chart(bars: Size) -> List<Corner> {
   ring
 }
 
-fn fields(count: Size) -> List<Rings> {
-  height = 1_000_000
+pub fn fields(count: Size, height: Int) -> List<Rings> {
   bottom = List.filled_by(count + 1, at => (10 * at, 7_919 * at * at % 1_009))
   top = List.filled_by(count + 1, at => (10 * at, height + 7_919 * at * at % 1_013))
   List<Rings>.filled_by(count, at => {

@@ -1,27 +1,8 @@
-// Checks that the time grows in step with the size of shapes whose parts lie close together.
+// Checks that the time grows in step with the size of drawn shapes with long edges and holes.
 
 import random
-import ../bench/crowded { Corner, Kind, Rings, shape, share_kept, time_to_reduce, views }
+import ../bench/crowded { Corner, Rings, stretched, time_to_reduce, views }
 import ./timing { check_growth }
-
-// Each is large enough to show any growth with the square of its size.
-table smaller_count(kind: Kind) -> Size {
-  :wall or :wall_map => 500
-  :sawtooth          => 150
-  :comb              => 200
-  :chart             => 800
-  :fields            => 800
-}
-
-fn check_known_shapes() {
-  for kind in Kind.all {
-    for view in views {
-      check_growth("{kind}, {view}", smaller_count(kind), count => {
-        time_to_reduce(shape(kind, count), view, share_kept(kind))
-      })
-    }
-  }
-}
 
 // A square with teeth on all four sides, so that it's slow if any direction is. Each tooth has a
 // hole, and `levels` is how many heights they come in.
@@ -92,12 +73,7 @@ fn check_long_edges() {
   }
 }
 
-fn stretched(rings: [List<Corner>], factor: Int) -> Rings {
-  rings.map(ring => ring.map(((x, y)) => (x, y * factor)))
-}
-
 fn main() {
   check_holes_among_teeth()
   check_long_edges()
-  check_known_shapes()
 }

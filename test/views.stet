@@ -1,0 +1,24 @@
+// Checks that the time grows in step with the size of each crowded shape, whichever way its rings
+// run, and when it's mirrored or has x and y swapped.
+
+import ../bench/crowded { Kind, shape, share_kept, time_to_reduce, views }
+import ./timing { check_growth }
+
+// Each is large enough to show any growth with the square of its size.
+table smaller_count(kind: Kind) -> Size {
+  :wall or :wall_map => 500
+  :sawtooth          => 150
+  :comb              => 200
+  :chart             => 800
+  :fields            => 800
+}
+
+fn main() {
+  for kind in Kind.all {
+    for view in views {
+      check_growth("{kind}, {view}", smaller_count(kind), count => {
+        time_to_reduce(shape(kind, count), view, share_kept(kind))
+      })
+    }
+  }
+}
