@@ -138,6 +138,9 @@ fn Span.new(low: Int, high: Int) -> Span {
   Span { middle: from / 2.0 + to / 2.0, length: to - from }
 }
 
+// Roughly the length of a box's longer side.
+pub fn Bounds.length(self) -> F64 { max(Span(@left, @right).length, Span(@bottom, @top).length) }
+
 // Orders the items under a node that has `leaves` leaves, so that each child gets one side of the
 // region. The cut goes the way that passes through fewer boxes, which doesn't depend on the units
 // of x and y. Cutting across long edges would leave both children as large as their parent.

@@ -94,11 +94,22 @@ fn Outline.can_skip(self, group: Size, fan: Fan?) -> Bool {
   fan is some(move) and @slabs.get(group) is some(banks) and move.misses(banks)
 }
 
-// If a move has a crowd of edges in its boxes, fits slabs to the groups that it couldn't skip.
+// Whether one of a move's edges is far longer than both the others. Only such an edge can swallow
+// many others without growing much, and so pass the same groups again and again.
+fn Outline.is_lopsided(self, at: Position) -> Bool {
+  ring = @rings[at.ring]
+  slots = [ring.previous(at.vertex), at.vertex, ring.next(at.vertex)]
+  var lengths = arrays.map(slots, slot => @bounds(at.ring, slot).length())
+  lengths.sort_by(length => length)
+  lengths[2] > F64(crowd) * lengths[1]
+}
+
+// If a lopsided move has a crowd of edges in its boxes, fits slabs to the groups that it couldn't
+// skip.
 fn Outline.fit_slabs(edit self, at: Position, e: Point) {
   proved require @has(at)
 
-  if e == @rings[at.ring].point(at.vertex) { return }
+  if e == @rings[at.ring].point(at.vertex) or not @is_lopsided(at) { return }
   (item, region) = (@first_edge_of_ring[at.ring] + at.vertex, @region(at, e))
   var search = @tree.search_from(item)
   for _ in 0..crowd {
