@@ -215,8 +215,6 @@ pub fn BoundsTree.contents(self, group: Size) -> Contents {
   is_empty = @nodes[group] == nowhere
   prove every item, box in @boxes {
     if @is_in(item, group) and box.is_somewhere() { @nodes[group].overlaps_any([box]) }
-  } by {
-    what_is_under(@nodes, group, [box])
   }
 
   proof what_is_under(@nodes, group, [])

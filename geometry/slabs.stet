@@ -149,14 +149,8 @@ pub fn Slab.turned(self, slope: Slope) -> Slab {
   if @cells == nowhere { return Slab.empty(slope) }
   whole = Slab(@cells, slope)
   (least, most) = cells_times(@cells, i128(@slope) - i128(slope))
-  (low, high) = (@low + least, @high + most)
-  prove every at: Place {
-    if at.scale > 0 and @has(at) {
-      low * at.scale <= slope_run * at.y - slope * at.x <= high * at.scale
-    }
-  }
 
-  Slab { ..whole, low: max(whole.low, low), high: min(whole.high, high) }
+  Slab { ..whole, low: max(whole.low, @low + least), high: min(whole.high, @high + most) }
 }
 
 // Of two slabs with one slope, whether all of this one is above the other.

@@ -290,13 +290,11 @@ fn why_stuck(outline: Outline, rules: Rules) -> Stop {
   claim result != :target_reached
   claim result == rules.request().reason(outline.shape)
 
-  if outline.rings.all(ring => ring.size == 3) {
-    proof unfold rules.request().reason(outline.shape)
-    return :only_triangles
-  }
+  if outline.rings.all(ring => ring.size == 3) { return :only_triangles }
 
   var stop = Stop.all_pinned
   for done, at in outline.edges {
+    // Some move gives this reason, and none so far gives a later one.
     invariant is_given(outline, rules, stop)
     invariant every each in outline.edges[..done] { gives_at_most(outline, rules, each, stop) }
 

@@ -205,7 +205,6 @@ pub proof fn Request.reason_is_the_latest(self, rings: [List<Point>], stop: Stop
   require stop == :all_pinned or any choice: Choice { @reason_from(rings, choice) == stop }
   claim stop == @reason(rings)
 
-  unfold @reason(rings)
   prove every choice: Choice {
     given = @reason_from(rings, choice)
     is_open = @is_free(rings, choice) and is_clear_choice(rings, choice)

@@ -51,7 +51,6 @@ fn Outline.fan(self, at: Position, e: Point) -> Fan? {
   proved require @has(at)
   claim if result is some(fan) { fan.is_around(@grid, @path(at), e) }
 
-  proof @rings[at.ring].links_follow_vertices(at.vertex)
   ring = @rings[at.ring]
   c_slot = ring.next(at.vertex)
   a = try @grid.cell(ring.point(ring.previous(at.vertex)))
@@ -118,11 +117,7 @@ fn Outline.fit_slabs(edit self, at: Position, e: Point) {
 
   fan = @fan(at, e) else return
   var slabs = replace(edit @slabs, Map())
-  for group in @tree.groups_beside(item, region) {
-    invariant are_fitted(slabs, @grid, @tree, @rings, @edges)
-
-    _ = @fit(edit slabs, group, fan)
-  }
+  for group in @tree.groups_beside(item, region) { _ = @fit(edit slabs, group, fan) }
 
   @slabs = slabs
 }

@@ -19,7 +19,6 @@ pub proof fn slabs_show_meeting(
 
   claim not meet(a, b, c, d)
 
-  unfold meet(a, b, c, d)
   prove every weights: Weights { not weights.join(p, q, r, s) } by {
     if weights.join(p, q, r, s) {
       blends_stay_inside(grid, one, p, weights.a, q, weights.b)
@@ -111,14 +110,11 @@ proof fn averages_are_shared(
   blends_stay_inside(grid, one, p, u, q, v)
   blends_stay_inside(grid, one, blend(p, u, q, v), 1, r, w)
   blends_stay_inside(grid, other, s, whole, s, 0)
-  prove grid.scaled(average).scale > 0
 }
 
 proof fn blends_stay_inside(grid: Grid, slab: Slab, a: Place, p: Int, b: Place, q: Int) {
   require p >= 0, q >= 0, slab.has(grid.scaled(a)), slab.has(grid.scaled(b))
   claim slab.has(grid.scaled(blend(a, p, b, q)))
-
-  prove grid.scaled(blend(a, p, b, q)) == blend(grid.scaled(a), p, grid.scaled(b), q)
 
   slabs_are_convex(slab, grid.scaled(a), p, grid.scaled(b), q)
 }
@@ -126,8 +122,4 @@ proof fn blends_stay_inside(grid: Grid, slab: Slab, a: Place, p: Int, b: Place, 
 proof fn slabs_are_convex(slab: Slab, a: Place, p: Int, b: Place, q: Int) {
   require p >= 0, q >= 0, slab.has(a), slab.has(b)
   claim slab.has(blend(a, p, b, q))
-
-  unfold slab.has(a)
-  unfold slab.has(b)
-  unfold slab.has(blend(a, p, b, q))
 }

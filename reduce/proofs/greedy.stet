@@ -316,7 +316,6 @@ proof fn latest_reason_is_true(outline: Outline, rules: Rules, stop: Stop) {
       spec at = outline.in_slots(choice.at)
       outline.vertices_have_slots(choice.at)
       outline.item_of(at)
-      prove gives_at_most(outline, rules, at, stop)
       slots_give_the_same_reason(outline, rules, at, choice.placement)
     }
   }

@@ -99,9 +99,6 @@ proof fn obstructions_are_not_apart(
   triangle_is_clear(fan.triangles[0], grid, slab, edge, path.a, path.b, e)
   triangle_is_clear(fan.triangles[1], grid, slab, edge, path.b, path.c, e)
   triangle_is_clear(fan.triangles[2], grid, slab, edge, path.c, path.d, e)
-  prove every end in [path.a, path.b, path.c, path.d] {
-    crossing(end, e, edge.from) == -crossing(e, end, edge.from)
-  }
 }
 
 proof fn triangle_is_clear(
@@ -142,14 +139,11 @@ proof fn Outline.other_slabs_stay(self, tree: BoundsTree, rings: [Ring], at: Pos
   claim are_fitted(@slabs, @grid, tree, rings, @edges)
 
   prove every group, banks in @slabs { encloses(banks, group, @grid, tree, rings, @edges) } by {
-    unfold encloses(banks, group, @grid, @tree, @rings, @edges)
-    unfold encloses(banks, group, @grid, tree, rings, @edges)
     prove every item, edge in @edges {
       if tree.is_in(item, group) {
         has_edge(banks.lower, @grid, rings, edge) or has_edge(banks.upper, @grid, rings, edge)
       }
     } by {
-      @rings[at.ring].links_follow_vertices(at.vertex)
       if @has(edge) { @rings[edge.ring].links_follow_vertices(edge.vertex) }
     }
   }
