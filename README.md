@@ -104,7 +104,7 @@ The rules are those of `simplify`, with these added:
 - Each step is the allowed move that displaces least in the whole map, and ties go to the earliest polygon.
 - A step's `rings` give the `polygon` and `ring` of each ring that it changed, earliest first. `removed` and `added` are as that first ring sees them, and `displacement` is counted once.
 
-Building and halving a grid of 2,500 districts and 100,000 vertices takes about 4 s, and one of 10,000 districts about 15 s (bench/maps.stet).
+Building and halving a grid of 2,500 districts and 100,000 vertices takes about 3 s, and one of 10,000 districts about 14 s (bench/maps.stet).
 
 ## Straight sides
 An outline that was traced from a raster has a vertex at every cell. If the boundary mustn't shift at all, drop just those that lie exactly between their two neighbors:
@@ -143,7 +143,7 @@ in the map: [(4, 0), (8, 0), (8, 4), (4, 4)]
 - Polygons, rings and the remaining vertices keep their order. If a ring's first vertex goes, it begins at the first that's left.
 - There's no target or limit, and coordinates may be of any length.
 
-A coast of a million vertices takes under 1 s, where simplifying it to the same count takes about 6 s. A grid of 2,500 districts and 200,000 vertices takes about 1 s, against 3 s (bench/straight.stet).
+A coast of a million vertices takes under 1 s, where simplifying it to the same count takes about 5 s. A grid of 2,500 districts and 200,000 vertices takes about 1 s, against 3 s (bench/straight.stet).
 
 ## Choosing the limit
 The limit is on coordinates only. A displacement or an area is exact, and may be longer.
@@ -152,15 +152,30 @@ A new point is made from four earlier ones, so fractions grow as points are repl
 
 | `max_bits` | Vertices left | Time |
 |-:|-:|-:|
-| 64 | 4,675 | 0.2 s |
-| 256 | 1,328 | 0.4 s |
-| 1,024 | 571 | 0.6 s |
-| 4,096 | 193 | 1.7 s |
+| 64 | 4,695 | 0.1 s |
+| 256 | 1,374 | 0.3 s |
+| 1,024 | 591 | 0.4 s |
+| 4,096 | 195 | 1.1 s |
 
-With 1,024 bits, going from 100,000 vertices to 10,000 takes about 6 s and 250 MB, and from a million to 200,000 about 46 s and 1.8 GB. To total many displacements, use `to_float()`, since their exact sum has a huge denominator.
+With 1,024 bits, going from 100,000 vertices to 10,000 takes about 4 s and 250 MB, and from a million to 200,000 about 31 s and 1.8 GB. To total many displacements, use `to_float()`, since their exact sum has a huge denominator.
 
-In three cases the answers are still exact, but the time grows with the square of the number of vertices:
+**A huge limit can take minutes on a small polygon,** since nothing then stops the fractions from growing. With a billion bits, that coast of 10,000 vertices takes about 7 s to reduce to 100, and 140 s to reduce to 20. So if the reason is `:fraction_limit`, raise the limit a little at a time.
+
+## Crowded shapes
+Teeth, rows of holes and long upright edges take a time that's about in step with their number, whichever way they face or their rings run. These include checking the input, and have a limit of 256 bits (bench/crowded.stet):
+
+| Shape | Vertices | Kept | Time |
+|-|-:|-:|-:|
+| A slanted sawtooth, with holes beside it | 42,004 | 50% | 0.6 s |
+| A wall of short teeth, with holes beside it | 160,004 | 50% | 4.3 s |
+| The same as a map, with a district in each hole | 160,004 | 50% | 5.4 s |
+| A comb, with a hole in each tooth | 70,002 | 90% | 0.3 s |
+| The outline of a bar chart | 50,002 | 50% | 0.5 s |
+| A map of 40,000 tall strip fields | 160,002 | 76% | 2.1 s |
+
+In four cases the answers are still exact, but the time grows with the square of the number of vertices:
 - Many long, slanted edges lie close together. A slanted comb of 8,000 vertices takes about 20 s, where a coast takes 0.3 s. Districts can make such a comb too: halving a pie of 2,500 thin slices, with 40 vertices along each cut, takes about 35 s.
+- Many holes are each wrapped in many edges, as when a spiral has a hole in every turn, or L-shaped holes fit one around another. Checking that 4,000 such holes are in place takes about 1 s, and simplifying checks its result too.
 - An `F64` couldn't tell the vertices apart, because they differ only after the 16th digit or are beyond its range. Then 8,000 take about 45 s, so shift or scale such a shape first.
 - `area` and `ring_area` are given vertices that each have denominators of their own. Then 32,000 take about 3 s.
 
@@ -222,4 +237,5 @@ The claims are in samearea.stet. Their words are defined in reduce/promises.stet
 - That dropping straight vertices from a map keeps its junctions and no other unpinned vertex on a straight side, and that neighbors still share their whole border. Both calls are compared with a slow model, and with simplifying to the same count.
 - That dropping straight vertices is no slower than simplifying to the same count, on four kinds of polygon and seven kinds of map.
 - That calls do return, on those, on a polygon of 30,000 vertices and on a map of 2,500 districts.
-- That the time grows about in step with the number of vertices, on coasts and on straight, zigzag and toothed sides, and with the number of districts, in grids, rows, columns, enclaves, nests and fans. Long, upright teeth and strips aren't among them, and can be slow (REVIEWS.md).
+- That the time grows about in step with the number of vertices, on coasts and on straight, zigzag and toothed sides, and with the number of districts, in grids, rows, columns, enclaves, nests and fans. It does on the crowded shapes above too, each listed backward, mirrored and with x and y swapped, and on drawn cogs, skylines and spirals, and toothed sides at six slants with a row of holes or another side close by.
+- That none of 2,000 drawn houses, up to 35 m across, gets a vertex 150 m away when it's halved with 64 bits.

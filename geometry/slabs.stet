@@ -149,7 +149,6 @@ pub fn Slab.turned(self, slope: Slope) -> Slab {
   if @cells == nowhere { return Slab.empty(slope) }
   whole = Slab(@cells, slope)
   (least, most) = cells_times(@cells, i128(@slope) - i128(slope))
-
   Slab { ..whole, low: max(whole.low, @low + least), high: min(whole.high, @high + most) }
 }
 
