@@ -5,7 +5,6 @@
 
 part slants, proofs/outline, proofs/slants
 
-import arrays
 import ../geometry/bounds {
   Bounds, BoundsTree, box_at, box_of, boxes_show_crossing, boxes_show_meeting, nowhere,
 }

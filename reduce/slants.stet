@@ -9,7 +9,7 @@ const crowd = 16
 
 // The triangles from a move's new point to each of its old edges. Each has a slab around it along
 // each of its sides. `line` runs along the longer new edge.
-type Fan { triangles: [[Slab; 3]; 3], line: Slab }
+type Fan { triangles: [List<Slab>; 3], line: Slab }
 
 // Each of a group's edges is in one of two slabs, so that a move can pass between two rows.
 type Banks { lower: Slab, upper: Slab }
@@ -67,7 +67,7 @@ fn Outline.fan(self, at: Position, e: Point) -> Fan? {
 
 fn extent(cells: Bounds) -> Int { max(cells.right - cells.left, cells.top - cells.bottom) }
 
-fn around_triangle(p: Bounds, q: Bounds, r: Bounds) -> [Slab; 3] {
+fn around_triangle(p: Bounds, q: Bounds, r: Bounds) -> List<Slab> {
   claim every side in result {
     every at: Place {
       if at.scale > 0 and (is_in_cells(at, p) or is_in_cells(at, q) or is_in_cells(at, r)) {
@@ -76,9 +76,8 @@ fn around_triangle(p: Bounds, q: Bounds, r: Bounds) -> [Slab; 3] {
     }
   }
 
-  arrays.map([slope_between(p, q), slope_between(q, r), slope_between(r, p)], slope => {
-    Slab(p, slope).union(Slab(q, slope)).union(Slab(r, slope))
-  })
+  slopes = [slope_between(p, q), slope_between(q, r), slope_between(r, p)]
+  slopes.map(slope => Slab(p, slope).union(Slab(q, slope)).union(Slab(r, slope)))
 }
 
 fn Fan.misses(self, banks: Banks) -> Bool {
@@ -98,7 +97,7 @@ fn Outline.can_skip(self, group: Size, fan: Fan?) -> Bool {
 fn Outline.is_lopsided(self, at: Position) -> Bool {
   ring = @rings[at.ring]
   slots = [ring.previous(at.vertex), at.vertex, ring.next(at.vertex)]
-  var lengths = arrays.map(slots, slot => @bounds(at.ring, slot).length())
+  var lengths = slots.map(slot => @bounds(at.ring, slot).length())
   lengths.sort_by(length => length)
   lengths[2] > F64(crowd) * lengths[1]
 }
