@@ -13,8 +13,8 @@ table smaller_count(kind: Kind) -> Size {
   :fields            => 800
 }
 
-fn main() {
-  for kind in Kind.all {
+pub fn check_views(kinds: [Kind]) {
+  for kind in kinds {
     for view in views {
       check_growth("{kind}, {view}", smaller_count(kind), count => {
         time_to_reduce(shape(kind, count), view, share_kept(kind))
@@ -22,3 +22,8 @@ fn main() {
     }
   }
 }
+
+pub fn is_map(kind: Kind) -> Bool { shape(kind, 2).size > 1 }
+
+// The maps are in map_views.stet, so that each script takes under a minute.
+fn main() { check_views(Kind.all.filter(kind => not is_map(kind))) }
