@@ -1,6 +1,8 @@
 import ./tests/shapes { points, square }
 
 const hill = "0,0 12,12 24,12 36,0 18,-30"
+const fence = "0,0 6,-1 12,0 13,5 12,9 7,10 3,9 -1,6"
+const pond = "4,3 7,3 8,5 6,6 4,5"
 
 test "the move that displaces the least is made, and reported" {
   result = simplify(Polygon(points(hill)), target: 4, max_bits: 64)
@@ -21,6 +23,23 @@ test "vertices on straight sides go first, and cost nothing" {
   result = simplify(Polygon(points("1,0 2,0 3,0 3,1 3,3 0,3 0,0")), target: 4, max_bits: 64)
   expect result.polygon.outer() == points("3,0 3,3 0,3 0,0")
   expect result.steps.all(step => step.displacement == Fraction(0))
+}
+
+test "a Z with equal halves becomes the point midway between its ends" {
+  polygon = Polygon(points("0,0 2,0 2,2 4,2 4,9 0,9"))
+  result = simplify(polygon, target: 5, max_bits: 64, pins: points("0,0 4,2 4,9 0,9"))
+  removed = (Point(2, 0), Point(2, 2))
+  expect result.steps == [Step { ring: 0, removed, added: Point(2, 1), displacement: Fraction(2) }]
+  expect result.stop == :target_reached
+}
+
+test "simplifying in stages gives the same steps as doing it at once" {
+  (field, pins) = (Polygon(points(fence), [points(pond)]), points("0,0"))
+  first = simplify(field, 11, 64, pins)
+  second = simplify(first.polygon, 9, 64, pins)
+  at_once = simplify(field, 9, 64, pins)
+  expect at_once.steps.size == 4 and first.steps + second.steps == at_once.steps
+  expect second.polygon == at_once.polygon
 }
 
 test "a ring never has fewer than three vertices" {
@@ -63,6 +82,15 @@ test "a pin on a straight side is kept" {
   expect result.polygon.outer().has(Point(2, 0))
 }
 
+test "a pin on a hole is kept" {
+  field = Polygon(points(fence), [points(pond)])
+  result = simplify(field, target: 12, max_bits: 64, pins: points("6,6"))
+  removed = (Point(4, 5), Point(4, 3))
+  added = Point.of(Fraction(8, 3), Fraction(3))
+  expect result.steps == [Step { ring: 1, removed, added, displacement: Fraction(8, 5) }]
+  expect result.polygon.holes() == [points("7,3 8,5 6,6 8/3,3")]
+}
+
 test "a pin has to be a vertex" {
   expect simplify(
     Polygon(points(hill)),
@@ -92,6 +120,13 @@ test "a polygon that's already over the limit is refused" {
     ring: 1,
     vertex: 2,
   })
+}
+
+test "of several faults, the first vertex over the limit is named, or else the first stray pin" {
+  polygon = Polygon(square(0, 0, 7), [points("1,1 2,1 1,9/8"), points("4,4 41/8,4 4,41/8")])
+  pins = points("0,0 5,5 3,3")
+  expect simplify(polygon, 99, 3, pins) fails :vertex_over_limit(Position { ring: 1, vertex: 2 })
+  expect simplify(polygon, 99, 6, pins) fails BadRequest.pin_is_not_a_vertex(Point(5, 5))
 }
 
 test "of equal moves, the one in the earliest ring and at the earliest vertex is made" {

@@ -42,6 +42,34 @@ test "a tie goes to the earliest polygon, and the step is as that one sees it" {
   expect result.steps == [step([(0, 0), (1, 0)], "24,12 12,12 20,16", Fraction(36))]
 }
 
+test "a shared pair may be last and first in both rings" {
+  result = simplified(["24,12 36,0 18,60 0,0 12,12", "12,12 0,0 18,-30 36,0 24,12"], target: 5)
+  expect result.steps == [step([(0, 0), (1, 0)], "12,12 24,12 16,16", Fraction(36))]
+  expect result.map.polygons == polygons(["36,0 18,60 0,0 16,16", "0,0 18,-30 36,0 16,16"])
+}
+
+test "a move on a border between two junctions isn't made if it's too far" {
+  pins = "50,0 0,50 -50,0"
+  near = simplified(["0,0 0,4 5,4 2,0", "0,0 0,4 5,4 2,0 {pins}"], pins: pins)
+  expect near.steps == [step([(0, 0), (1, 0)], "0,4 5,4 0,14", Fraction(100, 7))]
+  expect near.map.polygons == polygons(["0,0 0,14 2,0", "0,0 0,14 2,0 {pins}"])
+  expect near.stop == :all_pinned
+
+  far = simplified(["0,0 0,4 5,4 19/10,0", "0,0 0,4 5,4 19/10,0 {pins}"], pins: pins)
+  expect far.steps.is_empty() and far.stop == :too_far
+}
+
+test "a move on a shared border has to be within the limit" {
+  texts: List<Str> = ["0,0 1,1 2,1 3,0 1,3", "0,0 1,-3 3,0 2,1 1,1"]
+  tight = simplified(texts, target: 5, max_bits: 2)
+  expect tight.steps.is_empty() and tight.stop == :fraction_limit
+
+  loose = simplified(texts, target: 5, max_bits: 3)
+  expect loose.steps == [step([(0, 0), (1, 0)], "1,1 2,1 4/3,4/3", Fraction(1, 4))]
+  expect loose.map.polygons == polygons(["0,0 4/3,4/3 3,0 1,3", "0,0 1,-3 3,0 4/3,4/3"])
+  expect loose.stop == :target_reached
+}
+
 test "junctions count as pinned" {
   result = simplified([north, south])
   expect result.steps == [step([(0, 0), (1, 0)], "12,12 24,12 16,16", Fraction(36))]
@@ -109,6 +137,15 @@ test "a pin has to be a vertex of some polygon" {
   map = PolygonMap(polygons([north, south][..each(0, 2)]))
   message = "{simplify_map(map, 0, 64, points("1,1")).stop}" catch problem { "{problem}" }
   expect message == "the pin (1, 1) isn't a vertex of the map"
+}
+
+test "the first of several pins that miss is named" {
+  expect simplified(
+    ["0,0 7,0 7,7 0,7 | 1,1 2,1 1,9/8 | 4,4 41/8,4 4,41/8"],
+    target: 99,
+    pins: "0,0 5,5 3,3",
+    max_bits: 6,
+  ) fails BadMapRequest.pin_is_not_a_vertex(Point(5, 5))
 }
 
 test "a vertex that's over the limit is named with its polygon, ahead of a pin that misses" {

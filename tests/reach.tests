@@ -52,6 +52,20 @@ test "exactly twice the longest edge isn't too far" {
   expect result.steps[0].displacement == Fraction(100, 7) and result.stop == :target_reached
 }
 
+test "the longest edge counts even if it isn't the middle one" {
+  (ring, reduced) =
+    each(("0,0 0,10 2,10 1,0", "0,0 0,30 1,0"), ("1,0 2,10 0,10 0,0", "1,0 4,30 0,0"))
+
+  result = capped(ring)
+  expect result.polygon.outer() == points(reduced)
+  expect result.steps.map(step => step.displacement) == [Fraction(40, 3)]
+}
+
+test "a point can be too far for a longest edge that isn't the middle one" {
+  result = capped("0,0 0,10 3,10 1,0")
+  expect result.steps.is_empty() and result.stop == :too_far
+}
+
 test "the pair's other point is used if the first is too far" {
   expect capped("2,0 5,4 0,4 0,0").polygon.outer() == points("2,0 0,14 0,0")
 }
