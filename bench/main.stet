@@ -1,7 +1,7 @@
 // Times the package on a ragged island with lakes.
 
 import samearea { Polygon, simplify }
-import ./island
+import ./shapes/island
 
 fn main() -> u8 {
   numbers = Env.args().map(arg => Size.of(try arg.to_int()))

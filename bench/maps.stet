@@ -1,7 +1,7 @@
 // Times building and halving a map.
 
 import samearea { PolygonMap, simplify_map }
-import ./districts { Plan }
+import ./shapes/districts { Plan }
 
 fn main() -> u8 {
   [name, number] = Env.args() else return usage()

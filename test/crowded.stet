@@ -1,7 +1,8 @@
 // Checks that the time grows in step with the size of drawn shapes with long edges and holes.
 
 import random
-import ../bench/crowded { Corner, Rings, stretched, time_to_reduce, views }
+import ../bench/shapes/drawing { Corner, Rings, on_each_side, stretched, views }
+import ../bench/timer { time_to_reduce }
 import ./timing { check_growth }
 
 // A square with teeth on all four sides, so that it's slow if any direction is. Each tooth has a
@@ -17,22 +18,12 @@ fn cog(edit rng: random.Rng, teeth: Size, levels: Size) -> Rings {
   [on_each_side([side], 8 * teeth).join([])] + on_each_side(holes, 8 * teeth)
 }
 
-// Copies what's drawn along the bottom of a square to all its sides, in order.
-fn on_each_side(bottom: Rings, width: Int) -> Rings {
-  var all = Rings(), turned = copy bottom
-  for _ in 0..4 {
-    all.extend(turned)
-    turned = turned.map(ring => ring.map(((x, y)) => (width - y, x)))
-  }
-
-  all
-}
-
 fn check_holes_among_teeth() {
   var rng = random.new(1)
   for levels in [1, 3, 50] {
     check_growth("a cog with {levels} levels", 200, teeth => {
-      time_to_reduce([cog(edit rng, teeth, levels)], views[rng.below(16)], 95)
+      rings = cog(edit rng, teeth, levels)
+      time_to_reduce(views[rng.below(16)].of([rings]), :percent(95))
     })
   }
 }
@@ -64,11 +55,13 @@ fn check_long_edges() {
   var rng = random.new(2)
   for stretch in [1, 1_000_000] {
     check_growth("skylines, stretched by {stretch}", 800, bars => {
-      time_to_reduce([stretched(skylines(edit rng, bars), stretch)], views[rng.below(16)], 50)
+      rings = stretched(skylines(edit rng, bars), stretch)
+      time_to_reduce(views[rng.below(16)].of([rings]), :percent(50))
     })
 
     check_growth("a spiral, stretched by {stretch}", 500, turns => {
-      time_to_reduce([stretched(spiral(turns), stretch)], views[rng.below(16)], 50)
+      rings = stretched(spiral(turns), stretch)
+      time_to_reduce(views[rng.below(16)].of([rings]), :percent(50))
     })
   }
 }

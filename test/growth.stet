@@ -1,30 +1,28 @@
 // Checks that the time grows in step with the size of the input.
 
 import big { Integer }
-import samearea { Fraction, Point, Polygon, PolygonMap, simplify, simplify_map }
-import ../bench/districts { Plan }
-import ../bench/drawn { Layout, Trim }
-import ../bench/island
-import ../bench/straight { Shape }
+import samearea { Fraction, Point, Polygon }
+import ../bench/shapes/districts { Plan }
+import ../bench/shapes/regular { Layout, Trim }
+import ../bench/shapes/island
+import ../bench/shapes/straight { Shape }
+import ../bench/timer { time_to_reduce, time_to_reduce_map, times_to_drop, times_to_drop_in_map }
 import ./timing { check_growth, check_within }
-
-fn time_to_reduce(rings: [List<Point>], max_bits: Size = 32) -> Duration {
-  start = Clock.monotonic()
-  polygon = Polygon(rings[0], rings[1..]) catch flaw { panic("{flaw}") }
-  _ = simplify(polygon, target: 4, max_bits: max_bits) catch problem { panic("{problem}") }
-  Clock.monotonic() - start
-}
 
 fn check_reducing() {
   check_growth("an island", 500, size => {
-    time_to_reduce([island.coast(size)] + island.lakes(size / 100))
+    time_to_reduce([[island.coast(size)] + island.lakes(size / 100)], :vertices(4), max_bits: 32)
   })
 
   for layout in Layout.all {
     for trim in Trim.all {
       for is_slanted in [false, true] {
         check_growth("{layout}, {trim}, slanted: {is_slanted}", 500, size => {
-          time_to_reduce(drawn.rings(layout, trim, is_slanted, size))
+          time_to_reduce(
+            [regular.rings(layout, trim, is_slanted, size)],
+            :vertices(4),
+            max_bits: 32,
+          )
         })
       }
     }
@@ -34,14 +32,7 @@ fn check_reducing() {
 fn check_maps() {
   for plan in Plan.all {
     check_growth("districts: {plan}", 100, count => {
-      polygons = districts.polygons(plan, count)
-      start = Clock.monotonic()
-      map = PolygonMap(polygons) catch clash { panic("{clash}") }
-      _ = simplify_map(map, map.vertex_count() / 2, max_bits: 64) catch problem {
-        panic("{problem}")
-      }
-
-      Clock.monotonic() - start
+      time_to_reduce_map(districts.polygons(plan, count), :percent(50), max_bits: 64)
     })
   }
 }
@@ -49,18 +40,18 @@ fn check_maps() {
 // Dropping the vertices on straight sides is no slower than simplifying to the same count.
 fn check_dropping() {
   for shape in Shape.all {
-    polygon = straight.polygon(shape, if shape == :comb { 3_000 } else { 30_000 })
-    check_within(1, "dropping from a polygon: {shape}", () => straight.polygon_times(polygon))
+    polygon = straight.polygon(shape, if shape == :slanted_comb { 3_000 } else { 30_000 })
+    check_within(1, "dropping from a polygon: {shape}", () => times_to_drop(polygon))
   }
 
   // Checking the result would take as long as simplifying does, since that's most of its time.
-  check_growth("dropping from a comb", 300, size => {
-    straight.polygon_times(straight.polygon(:comb, size)).1
+  check_growth("dropping from a slanted comb", 300, size => {
+    times_to_drop(straight.polygon(:slanted_comb, size)).1
   })
 
   for plan in Plan.all {
     map = straight.map(plan, 400)
-    check_within(1, "dropping from a map: {plan}", () => straight.map_times(map))
+    check_within(1, "dropping from a map: {plan}", () => times_to_drop_in_map(map))
   }
 }
 
@@ -75,7 +66,7 @@ fn check_measuring() {
 
   polygon = Polygon(outer) catch flaw { panic("{flaw}") }
   check_within(4, "an area in unlike fractions", () => {
-    reducing = time_to_reduce([outer], max_bits: 256)
+    reducing = time_to_reduce([[outer]], :vertices(4))
     start = Clock.monotonic()
     if polygon.area().bits() < outer.size { panic("the area should be a long fraction") }
     (reducing, Clock.monotonic() - start)

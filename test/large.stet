@@ -2,8 +2,8 @@
 // promises on the results.
 
 import samearea { Point, Polygon, PolygonMap, simplify, simplify_map }
-import ../bench/districts
-import ../bench/island
+import ../bench/shapes/districts
+import ../bench/shapes/island
 
 fn check(is_kept: Bool, promise: Str) {
   if not is_kept { panic("not true: {promise}") }

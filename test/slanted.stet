@@ -3,7 +3,9 @@
 // swallows tooth after tooth, so this draws many.
 
 import random
-import ../bench/crowded { Corner, Rings, shape, time_to_reduce, turned, views }
+import ../bench/shapes/crowded { shape }
+import ../bench/shapes/drawing { Corner, Rings, placed, turned, views }
+import ../bench/timer { time_to_reduce }
 import ./timing { check_growth }
 
 const ways: List<Corner> = [(1, 0), (1, 1), (4, 3), (12, 5), (100, 1), (7, 2)]
@@ -47,17 +49,17 @@ fn channel(count: Size) -> List<Rings> {
 fn main() {
   for way in ways {
     check_growth("the sawtooth, turned by {way}", 150, count => {
-      time_to_reduce([turned(shape(:sawtooth, count)[0], way)], views[0], 50)
+      time_to_reduce([placed(turned(shape(:sawtooth, count)[0], way))], :percent(50))
     })
 
     check_growth("the channel, turned by {way}", 400, count => {
-      time_to_reduce(channel(count).map(rings => turned(rings, way)), views[0], 65)
+      time_to_reduce(channel(count).map(rings => placed(turned(rings, way))), :percent(65))
     })
   }
 
   for seed in 0..60 {
     check_growth("the side from seed {seed}", 120, count => {
-      time_to_reduce([drawn(u64(seed), count)], views[seed % 16], 30)
+      time_to_reduce(views[seed % 16].of([drawn(u64(seed), count)]), :percent(30))
     })
   }
 }

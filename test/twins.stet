@@ -1,7 +1,10 @@
 // Checks that each crowded shape, at full size, takes about as long as a twin that's easy for
 // boxes.
 
-import ../bench/crowded { Kind, View, fields, shape, share_kept, stretched, time_to_reduce, views }
+import samearea { Point }
+import ../bench/shapes/crowded { Kind, fields, shape, share_kept }
+import ../bench/shapes/drawing { View, placed, stretched, views }
+import ../bench/timer { Target, time_to_reduce }
 import ./timing { check_within }
 
 table full_count(kind: Kind) -> Size {
@@ -12,22 +15,22 @@ table full_count(kind: Kind) -> Size {
   :fields            => 40_000
 }
 
-fn time_of_twin(kind: Kind) -> Duration {
-  (count, share) = (full_count(kind), share_kept(kind))
+fn twin(kind: Kind, count: Size) -> List<List<List<Point>>> {
   match kind {
-    :sawtooth | :wall | :wall_map =>
-      time_to_reduce(shape(kind, count), View { ..views[0], is_backward: true }, share)
-    :comb => time_to_reduce(shape(kind, count), View { ..views[0], swaps: true }, share)
-    :chart => time_to_reduce([stretched(shape(kind, count)[0], 1_000_000)], views[0], share)
-    :fields => time_to_reduce(fields(count, 2_000), views[0], share)
+    :sawtooth | :wall | :wall_map => View { ..views[0], is_backward: true }.of(shape(kind, count))
+    :comb => View { ..views[0], swaps: true }.of(shape(kind, count))
+    :chart => [placed(stretched(shape(kind, count)[0], 1_000_000))]
+    :fields => fields(count, 2_000).map(rings => placed(rings))
   }
 }
 
 fn main() {
   for kind in Kind.all {
+    count = full_count(kind)
+    target = Target.percent(share_kept(kind))
     check_within(4, "{kind}, against its twin", () => {
-      took = time_to_reduce(shape(kind, full_count(kind)), views[0], share_kept(kind))
-      (time_of_twin(kind), took)
+      took = time_to_reduce(shape(kind, count).map(rings => placed(rings)), target)
+      (time_to_reduce(twin(kind, count), target), took)
     })
   }
 }

@@ -1,7 +1,9 @@
 // Checks that the time grows in step with the size of each crowded shape, whichever way its rings
 // run, and when it's mirrored or has x and y swapped.
 
-import ../bench/crowded { Kind, shape, share_kept, time_to_reduce, views }
+import ../bench/shapes/crowded { Kind, shape, share_kept }
+import ../bench/shapes/drawing { views }
+import ../bench/timer { time_to_reduce }
 import ./timing { check_growth }
 
 // Each is large enough to show any growth with the square of its size.
@@ -17,7 +19,7 @@ pub fn check_views(kinds: [Kind]) {
   for kind in kinds {
     for view in views {
       check_growth("{kind}, {view}", smaller_count(kind), count => {
-        time_to_reduce(shape(kind, count), view, share_kept(kind))
+        time_to_reduce(view.of(shape(kind, count)), :percent(share_kept(kind)))
       })
     }
   }

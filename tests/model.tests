@@ -2,7 +2,8 @@
 
 import random
 import samearea { Fraction, Point, Polygon, Step, Stop, simplify }
-import ../bench/crowded
+import ../bench/shapes/crowded
+import ../bench/shapes/drawing { placed, turned }
 import ./plain {
   Spot, along, area, edges, is_polygon, meet, over, sign, spot, squared_length, surrounded,
 }
@@ -174,7 +175,6 @@ test "moves are judged by where the edges are now" {
 // The long edge comes to have more holes in its box than are searched one by one.
 test "a long edge that swallows tooth after tooth agrees with the model" {
   set_time_limit(120s)
-  corners = crowded.turned(crowded.shape(:sawtooth, 18)[0], each((1, 0), (3, -7)))
-  rings = corners.map(ring => ring.map(((x, y)) => Point(x, y)))
+  rings = placed(turned(crowded.shape(:sawtooth, 18)[0], each((1, 0), (3, -7))))
   check(Polygon(rings[0], rings[1..]), target: 0, max_bits: 256, pinned: [])
 }

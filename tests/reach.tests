@@ -5,7 +5,7 @@ import random
 import samearea {
   Fraction, Point, Polygon, PolygonMap, Simplified, SimplifiedMap, Stop, simplify, simplify_map,
 }
-import ../bench/island { whole }
+import ../bench/shapes/drawing { whole }
 import ./plain { spot, squared_length }
 import ./shapes { points, square }
 

@@ -2,18 +2,17 @@
 // moves tie, so they're reduced in a very different order from a ragged coast.
 
 import samearea { Point }
+import ./drawing { Corner, Rings, on_each_side, placed, turned }
 
 // What's repeated along a side, once in every four units. A slanted zigzag is a staircase.
 pub type Trim = straight | zigzag | sawtooth | battlements
 
 pub type Layout = square | strip | square_with_ponds
 
-type Corner = (Int, Int)
-
 // Returns the outer ring and then the holes. Slanting a shape makes the box around a long edge take
 // in much that isn't near the edge.
 pub fn rings(layout: Layout, trim: Trim, is_slanted: Bool, vertices: Size) -> List<List<Point>> {
-  upright: List<List<Corner>> = match layout {
+  upright: Rings = match layout {
     :square => [square(trim, vertices)]
     :strip => [strip(trim, vertices)]
     :square_with_ponds => {
@@ -22,9 +21,7 @@ pub fn rings(layout: Layout, trim: Trim, is_slanted: Bool, vertices: Size) -> Li
     }
   }
 
-  upright.map(ring => ring.map(((x, y)) => {
-    if is_slanted { Point(x + y, y - x) } else { Point(x, y) }
-  }))
+  placed(if is_slanted { turned(upright, (1, -1)) } else { upright })
 }
 
 // Runs along the x axis from 0, and stays at or below y = 2. Its ends are left plain.
@@ -45,10 +42,7 @@ fn side(trim: Trim, vertices: Size) -> List<Corner> {
 fn square(trim: Trim, vertices: Size) -> List<Corner> {
   var bottom = side(trim, vertices / 4)
   (width, _) = bottom.pop() else panic("a side has two ends")
-  bottom
-    + bottom.map(((x, y)) => (width - y, x))
-    + bottom.map(((x, y)) => (width - x, width - y))
-    + bottom.map(((x, y)) => (y, width - x))
+  on_each_side([bottom], width).join([])
 }
 
 fn strip(trim: Trim, vertices: Size) -> List<Corner> {
@@ -57,7 +51,7 @@ fn strip(trim: Trim, vertices: Size) -> List<Corner> {
 }
 
 // Small triangles, spread over the middle of a square.
-fn ponds(width: Int, count: Size) -> List<List<Corner>> {
+fn ponds(width: Int, count: Size) -> Rings {
   columns = count.isqrt() + 1
   spacing = width / 2 / columns
   List.filled_by(count, at => {

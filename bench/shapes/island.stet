@@ -3,6 +3,7 @@
 import math { tau }
 import random
 import samearea { Point }
+import ./drawing { whole }
 
 const radius = 100_000_000.0
 
@@ -35,8 +36,4 @@ fn ragged_ring(seed: u64, x: F64, y: F64, size: F64, count: Size) -> List<Point>
 
     Point(whole(x + size * distance * angle.cos()), whole(y + size * distance * angle.sin()))
   })
-}
-
-pub fn whole(x: F64) -> Int {
-  x.round().to_int() else panic("the island is far smaller than an Int")
 }

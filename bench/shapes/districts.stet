@@ -3,7 +3,7 @@
 import math { tau }
 import random
 import samearea { Point, Polygon }
-import ./island { whole }
+import ./drawing { Corner, whole }
 
 pub type Plan =
   | grid
@@ -13,8 +13,6 @@ pub type Plan =
   | nest      // Each fills the hole of the next.
   | frames    // A nest of plain squares, so nearly every move is blocked.
   | fan       // They all meet at one vertex.
-
-type Corner = (Int, Int)
 
 const width = 10_000
 
