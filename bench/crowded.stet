@@ -1,6 +1,6 @@
 // Times one of the crowded shapes, in one view.
 
-import ./shapes/crowded { Kind, shape, share_kept }
+import ./shapes/crowded { Kind, shape }
 import ./shapes/drawing { views }
 import ./timer { time_to_reduce }
 
@@ -10,7 +10,7 @@ fn main() -> u8 {
   count = Size.of(number.to_int() else return usage()) else return usage()
   view = views.get(view_number.to_int() else return usage()) else return usage()
 
-  took = time_to_reduce(view.of(shape(kind, count)), :percent(share_kept(kind)))
+  took = time_to_reduce(view.of(shape(kind, count)), :percent(kind.percent_kept))
   Console.print("checked and reduced in {took}")
   0
 }

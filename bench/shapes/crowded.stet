@@ -3,22 +3,33 @@
 
 import ./drawing { Corner, Rings, turned }
 
-pub type Kind =
-  | sawtooth  // It's slanted, and has a small hole beside each tooth.
-  | wall      // It has short teeth, with a small hole beside each.
-  | wall_map  // The same, with a district in each hole.
-  | comb      // It has a hole in each tooth.
-  | chart     // The outline of a bar chart, with tall, thin bars.
-  | fields    // A map of tall strips.
+// The counts are of teeth, bars or strips. `small_count` is just enough to show growth with the
+// square of the size, and `percent_kept` is how far the shape is reduced.
+pub table Kind | small_count: Size | full_count: Size | percent_kept: Size {
+  sawtooth     | 150               | 6_000            | 50
+  wall         | 500               | 20_000           | 50
+  wall_map     | 500               | 20_000           | 50
+  comb         | 200               | 10_000           | 90
+  chart        | 800               | 25_000           | 50
+  fields       | 800               | 40_000           | 76
+}
+
+pub fn Kind.is_map(self) -> Bool { shape(self, 2).size > 1 }
 
 // Returns the polygons of a shape that has `count` teeth, bars or strips.
 pub fn shape(kind: Kind, count: Size) -> List<Rings> {
   match kind {
+    // It's slanted, and has a small hole beside each tooth.
     :sawtooth => [turned(sawtooth(count), (1, 1))]
+    // It has short teeth, with a small hole beside each.
     :wall => [wall(count)]
+    // The same, with a district in each hole.
     :wall_map => with_holes_filled(wall(count))
+    // It's upright, and has a hole in each tooth.
     :comb => [comb(count)]
+    // The outline of a bar chart, with tall, thin bars.
     :chart => [[chart(count)]]
+    // A map of tall strips.
     :fields => fields(count, 1_000_000)
   }
 }
@@ -79,11 +90,4 @@ pub fn fields(count: Size, height: Int) -> List<Rings> {
     left = (10 * at + 3, height + 1_200)
     [[bottom[at], bottom[at + 1], top[at + 1], right, left, top[at]]]
   })
-}
-
-// The percentage of a shape's vertices to keep.
-pub table share_kept(kind: Kind) -> Size {
-  :comb   => 90
-  :fields => 76
-  else    => 50
 }

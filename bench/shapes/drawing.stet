@@ -31,7 +31,7 @@ pub fn placed(rings: [List<Corner>]) -> List<List<Point>> {
   rings.map(ring => ring.map(((x, y)) => Point(x, y)))
 }
 
-// One of the 16 ways to give the same shape.
+// One of the 16 ways to give the same shape: listed backward, mirrored, or with x and y swapped.
 pub data View { is_backward: Bool, flips_x: Bool, flips_y: Bool, swaps: Bool }
 
 pub const views: List<View> = List.filled_by(16, bits => View {

@@ -2,18 +2,10 @@
 // boxes.
 
 import samearea { Point }
-import ../bench/shapes/crowded { Kind, fields, shape, share_kept }
+import ../bench/shapes/crowded { Kind, fields, shape }
 import ../bench/shapes/drawing { View, placed, stretched, views }
 import ../bench/timer { Target, time_to_reduce }
-import ./timing { check_within }
-
-table full_count(kind: Kind) -> Size {
-  :sawtooth          => 6_000
-  :wall or :wall_map => 20_000
-  :comb              => 10_000
-  :chart             => 25_000
-  :fields            => 40_000
-}
+import ./helpers/timing { check_within }
 
 fn twin(kind: Kind, count: Size) -> List<List<List<Point>>> {
   match kind {
@@ -26,8 +18,7 @@ fn twin(kind: Kind, count: Size) -> List<List<List<Point>>> {
 
 fn main() {
   for kind in Kind.all {
-    count = full_count(kind)
-    target = Target.percent(share_kept(kind))
+    (count, target) = (kind.full_count, Target.percent(kind.percent_kept))
     check_within(4, "{kind}, against its twin", () => {
       took = time_to_reduce(shape(kind, count).map(rings => placed(rings)), target)
       (time_to_reduce(twin(kind, count), target), took)
