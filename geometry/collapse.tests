@@ -1,5 +1,5 @@
-import ../tests/plain { Spot, area, spot, surrounded }
-import ../tests/shapes { points }
+import ../tests/helpers/plain { Spot, area, spot, surrounded }
+import ../tests/helpers/written { points }
 import ./segments { folds_back, touches }
 
 // Describes each move as its new point and its displacement.

@@ -1,5 +1,5 @@
 import random
-import ../tests/shapes { patched, patchwork }
+import ../tests/helpers/drawn { patched, patchwork }
 
 test "the answer is the same however the line is cut up" (seed: u64) {
   set_time_limit(120s)

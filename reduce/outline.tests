@@ -1,4 +1,4 @@
-import ../tests/shapes { points }
+import ../tests/helpers/written { points }
 
 // The move at vertex 1 gains the triangle (12, 12), (16, 16), (21, 12), and loses the triangle
 // (21, 12), (24, 12), (36, 0).

@@ -1,7 +1,8 @@
 import random
 import samearea { Fraction, Polygon, Position }
-import ./plain { is_polygon, spot }
-import ./shapes { points, scribbled, square, tangle }
+import ./helpers/drawn { scribbled, tangle }
+import ./helpers/plain { is_polygon, spot }
+import ./helpers/written { points, square }
 
 test "a polygon's area leaves out its holes, whichever way they run" {
   polygon = Polygon(square(0, 0, 10), [square(1, 1, 2), points("5,5 5,6 11/2,5")])

@@ -6,8 +6,8 @@ import samearea {
   Fraction, Point, Polygon, PolygonMap, Simplified, SimplifiedMap, Stop, simplify, simplify_map,
 }
 import ../bench/shapes/drawing { whole }
-import ./plain { spot, squared_length }
-import ./shapes { points, square }
+import ./helpers/plain { spot, squared_length }
+import ./helpers/written { points, square }
 
 // It's 23 m wide, in metres on a survey grid.
 const house = """

@@ -2,15 +2,13 @@ import samearea {
   BadMapRequest, BadRequest, Point, Polygon, PolygonMap, drop_straight_vertices,
   drop_straight_vertices_in_map, simplify,
 }
-import ./shapes { points, polygons }
+import ./helpers/written { points, polygon, polygons }
 
 const plot = "0,0 2,0 4,0 4,1 4,3 4,4 0,4"
 const field = "0,0 10,0 10,10 5,10 0,10 | 2,2 4,2 6,2 4,4 2,6"
 const plain_field = "0,0 10,0 10,10 0,10 | 2,2 6,2 2,6"
 const west = "0,0 2,0 4,0 4,2 4,4 0,4"
 const east = "4,0 8,0 8,4 4,4 4,2"
-
-fn polygon(text: Str) -> Polygon { polygons([text])[0] }
 
 fn dropped(text: Str, pins: Str = "") -> Polygon {
   drop_straight_vertices(polygon(text), points(pins))

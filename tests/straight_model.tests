@@ -5,10 +5,8 @@ import samearea {
   Point, Polygon, PolygonMap, drop_straight_vertices, drop_straight_vertices_in_map, simplify,
   simplify_map,
 }
-import ./map_model { areas, contacts, junctions, spots }
-import ./model { Rings }
-import ./plain { Spot, is_on, spot }
-import ./shapes { patchwork, subdivided, tangle }
+import ./helpers/drawn { patchwork, some_pins, subdivided, tangle }
+import ./helpers/plain { Rings, Spot, areas, contacts, is_on, junctions, spot, spots }
 
 fn without_straight(ring: [Spot], spared: [Spot]) -> List<Spot> {
   var left = List<Spot>()
@@ -22,11 +20,6 @@ fn without_straight(ring: [Spot], spared: [Spot]) -> List<Spot> {
 
 fn modeled(map: [Rings], spared: [Spot]) -> List<Rings> {
   map.map(rings => rings.map(ring => without_straight(ring, spared)))
-}
-
-fn some_pins(edit rng: random.Rng, rings: [List<Point>]) -> List<Point> {
-  odds = rng.below(3)
-  rings.join([]).filter(_ => rng.below(8) < odds)
 }
 
 fn check_polygon(polygon: Polygon, pins: [Point]) {
@@ -51,7 +44,7 @@ test "a polygon loses just the unpinned vertices on its straight sides" (seed: u
   set_time_limit(120s)
   var rng = random.new(seed)
   for polygon in subdivided(edit rng, PolygonMap([tangle(edit rng)])).polygons {
-    check_polygon(polygon, some_pins(edit rng, polygon.rings))
+    check_polygon(polygon, some_pins(edit rng, polygon.rings, odds: rng.below(3)))
   }
 }
 
@@ -59,7 +52,7 @@ test "a map loses those too, apart from junctions, and keeps its borders" (seed:
   set_time_limit(120s)
   var rng = random.new(seed)
   map = subdivided(edit rng, patchwork(edit rng))
-  check_map(map, some_pins(edit rng, map.rings()))
+  check_map(map, some_pins(edit rng, map.rings(), odds: rng.below(3)))
 }
 
 test "junctions on straight sides are common in those maps" {

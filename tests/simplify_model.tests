@@ -1,55 +1,13 @@
 // Replays each result a step at a time, and judges every step by trying all the moves there were.
 
 import random
-import samearea { Fraction, Point, Polygon, Step, Stop, simplify }
+import samearea { Point, Polygon, Step, Stop, simplify }
 import ../bench/shapes/crowded
 import ../bench/shapes/drawing { placed, turned }
-import ./plain {
-  Spot, along, area, edges, is_polygon, meet, over, sign, spot, squared_length, surrounded,
-}
-import ./shapes { battlements, points, restarted, tangle }
-
-pub type Rings = List<List<Spot>>
-
-pub data Move { ring: Size, at: Size, path: List<Spot>, added: Spot, displacement: Fraction }
-
-// The new spots for each path that has been seen, with their displacements. Measuring those takes
-// most of the model's time.
-pub type Measured = Map<List<Spot>, List<(Spot, Fraction)>>
-
-// The points on the lines ab and cd that keep the area, and the middle of ad if that does.
-fn new_spots(a: Spot, b: Spot, c: Spot, d: Spot) -> List<Spot> {
-  wanted = area([a, b, c, d])
-  if sign(area([b, c, d])) == 0 { return [b] }
-
-  // Dropping b counts as a move of the vertex before it.
-  if sign(area([a, b, c])) == 0 { return [] }
-  if sign(wanted) == 0 { return [along(a, d, Fraction(1, 2))] }
-  [(a, b), (d, c)].filter_map(((end, toward)) => {
-    whole = area([a, toward, d])
-    if sign(whole) == 0 { none } else { some(along(end, toward, over(wanted, whole))) }
-  })
-}
-
-fn measure(path: [Spot]) -> List<(Spot, Fraction)> {
-  new_spots(path[0], path[1], path[2], path[3]).map(added => (added, surrounded(path + [added])))
-}
-
-// Lists the moves in the order that settles ties: by ring, then by vertex, and then ab before cd.
-pub fn all_moves(rings: Rings, edit measured: Measured) -> List<Move> {
-  var moves = List<Move>()
-  for ring, spots in rings {
-    if spots.size == 3 { continue }
-    for at in 0..spots.size {
-      path = List.filled_by(4, k => spots[(at + k - 1).floor_mod(spots.size)])
-      for (added, displacement) in measured.get_or_insert_by(path, () => measure(path)) {
-        moves.push(Move { ring, at, path, added, displacement })
-      }
-    }
-  }
-
-  moves
-}
+import ./helpers/drawn { battlements, restarted, some_pins, tangle }
+import ./helpers/moves { Measured, Move, all_moves }
+import ./helpers/plain { Rings, Spot, area, edges, is_polygon, meet, spot }
+import ./helpers/written
 
 fn Move.applied(self, rings: Rings) -> Rings {
   var after = copy rings
@@ -66,23 +24,6 @@ fn Move.leaves_a_polygon(self, rings: Rings) -> Bool {
   }))
 
   not is_crossed and is_polygon(@applied(rings))
-}
-
-pub fn Move.keeps(self, pins: [Spot]) -> Bool {
-  @path[1..3].all(gone => gone == @added or not pins.has(gone))
-}
-
-pub fn Move.fits(self, max_bits: Int) -> Bool {
-  parts = [@added.x.numerator, @added.x.denominator, @added.y.numerator, @added.y.denominator]
-  parts.all(part => part.magnitude.shr(max_bits).is_zero())
-}
-
-// Twice as far is four times the square.
-pub fn Move.is_too_far(self) -> Bool {
-  var lengths = edges(@path)[..3].map(((from, to)) => squared_length(from, to))
-  lengths.sort_with((a, b) => a.compare(b) > 0)
-  limit = lengths[0].mul(Fraction(4))
-  @path[1..3].all(gone => squared_length(gone, @added).compare(limit) > 0)
 }
 
 fn Move.step(self) -> Step {
@@ -129,16 +70,14 @@ fn check(polygon: Polygon, target: Size, max_bits: Size, pinned: [Point]) {
   if result.stop != :target_reached { expect best_move(rings, left, pins, max_bits) is none }
 }
 
-fn some_vertices(edit rng: random.Rng, polygon: Polygon) -> List<Point> {
-  odds = [0, 0, 1, 4][rng.below(4)]
-  polygon.rings.join([]).filter(_ => rng.below(8) < odds)
-}
+// The odds in eight of pinning a vertex, one of which is drawn for each polygon.
+const pin_odds: List<Size> = [0, 0, 1, 4]
 
 test "every step is the cheapest allowed move, and the reason for stopping is true" (seed: u64) {
   set_time_limit(120s)
   var rng = random.new(seed)
   polygon = tangle(edit rng)
-  pins = some_vertices(edit rng, polygon)
+  pins = some_pins(edit rng, polygon.rings, pin_odds[rng.below(4)])
   check(polygon, target: rng.below(14), max_bits: [6, 8, 16, 60][rng.below(4)], pinned: pins)
 }
 
@@ -146,7 +85,8 @@ test "ties are settled in order, wherever the rings start and whichever way they
   set_time_limit(120s)
   var rng = random.new(seed)
   polygon = restarted(edit rng, battlements(edit rng, 2))
-  check(polygon, target: 0, max_bits: 24, pinned: some_vertices(edit rng, polygon))
+  pins = some_pins(edit rng, polygon.rings, pin_odds[rng.below(4)])
+  check(polygon, target: 0, max_bits: 24, pinned: pins)
 }
 
 test "long runs on large polygons agree with the model" {
@@ -155,7 +95,7 @@ test "long runs on large polygons agree with the model" {
   shape = if each(false, true) { battlements(edit rng, 14) } else { tangle(edit rng, 100) }
   polygon = restarted(edit rng, shape)
   expect polygon.vertex_count() >= 100
-  pins = polygon.rings.join([]).filter(_ => rng.below(20) == 0)
+  pins = some_pins(edit rng, polygon.rings, odds: 1, out_of: 20)
   check(polygon, target: 0, max_bits: [12, 60][rng.below(2)], pinned: pins)
 }
 
@@ -168,8 +108,7 @@ test "moves are judged by where the edges are now" {
     "4,4 1,7 0,0 11,0 9,8 11,7 11,11 0,11 2,7 9,6 9,2 | 5.5,2.5 6.5,2.5 5,2 1,1 | 2,8 2.5,8 2,7.5",
   )
 
-  rings = text.split('|').map(points)
-  check(Polygon(rings[0], rings[1..]), target: 0, max_bits: 60, pinned: [])
+  check(written.polygon(text), target: 0, max_bits: 60, pinned: [])
 }
 
 // The long edge comes to have more holes in its box than are searched one by one.

@@ -2,22 +2,14 @@
 // were.
 
 import random
-import samearea { Fraction, MapRing, MapStep, Point, PolygonMap, Stop, simplify, simplify_map }
-import ./model { Measured, Move, Rings, all_moves }
-import ./plain { Spot, area, clash, edges, is_polygon, spot }
-import ./shapes { battlements, patchwork, restarted, tangle }
+import samearea { MapRing, MapStep, Point, PolygonMap, Stop, simplify, simplify_map }
+import ./helpers/drawn { battlements, patchwork, restarted, some_pins, tangle }
+import ./helpers/moves { Measured, Move, all_moves }
+import ./helpers/plain {
+  Rings, Spot, areas, clash, contacts, edges, is_polygon, junctions, spot, spots,
+}
 
 fn vertices(map: [Rings]) -> Set<Spot> { Set.of(map.join([]).join([])) }
-
-pub fn junctions(map: [Rings]) -> Set<Spot> {
-  var ends = Map<Spot, Set<Spot>>()
-  for (from, to) in map.join([]).flat_map(ring => edges(ring)) {
-    ends.get_or_insert(from, Set()).add(to)
-    ends.get_or_insert(to, Set()).add(from)
-  }
-
-  Set.of(ends.keys().filter(vertex => ends[vertex].size >= 3))
-}
 
 // Of the vertices that go, the first in the ring's own order gives its place to a new point.
 fn applied_to_ring(move: Move, ring: [Spot]) -> List<Spot> {
@@ -76,25 +68,6 @@ fn true_reason(map: [Rings], free: [Move], target: Int) -> Stop {
   if near.any(move => leaves_a_map(move, map)) { :fraction_limit } else { :too_far }
 }
 
-// For each pair of rings, whether they touch, and how many separate pieces their border has. That's
-// their shared vertices less their shared edges, so a gap or a new contact would change it.
-pub fn contacts(map: [Rings]) -> List<(Bool, Int)> {
-  rings = map.join([])
-  rings.flat_map(one => {
-    sides = Set.of(edges(one) + edges(one.reversed()))
-    rings.map(other => {
-      shared = other.count(vertex => one.has(vertex))
-      (shared > 0, shared - edges(other).count(edge => sides.has(edge)))
-    })
-  })
-}
-
-pub fn areas(map: [Rings]) -> List<Fraction> { map.join([]).map(ring => area(ring)) }
-
-pub fn spots(map: PolygonMap) -> List<Rings> {
-  map.polygons.map(polygon => polygon.rings.map(ring => ring.map(spot)))
-}
-
 fn check(input: PolygonMap, target: Size, max_bits: Size, pinned: [Point]) {
   result = simplify_map(input, target, max_bits, pinned)
   var map = spots(input), measured = Measured()
@@ -120,8 +93,7 @@ test "every step is the cheapest allowed move in the map, and the reason is true
   set_time_limit(120s)
   var rng = random.new(seed)
   map = patchwork(edit rng)
-  odds = [0, 0, 0, 2][rng.below(4)]
-  pins = map.rings().join([]).filter(_ => rng.below(8) < odds)
+  pins = some_pins(edit rng, map.rings(), odds: [0, 0, 0, 2][rng.below(4)])
   check(map, target: rng.below(16), max_bits: [6, 8, 16, 60][rng.below(4)], pinned: pins)
 }
 
@@ -139,7 +111,7 @@ test "a map of one polygon is simplified just as the polygon is" (seed: u64) {
   shape = if rng.below(2) == 0 { battlements(edit rng, 3) } else { tangle(edit rng) }
   polygon = restarted(edit rng, shape)
   (target, max_bits) = (rng.below(14), [6, 8, 16, 60][rng.below(4)])
-  pins = polygon.rings.join([]).filter(_ => rng.below(8) == 0)
+  pins = some_pins(edit rng, polygon.rings, odds: 1)
   alone = simplify(polygon, target, max_bits, pins)
   in_map = simplify_map(PolygonMap([polygon]), target, max_bits, pins)
   expect in_map.map.polygons == [alone.polygon] and in_map.stop == alone.stop

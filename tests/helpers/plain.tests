@@ -1,12 +1,19 @@
 // Slow, plain geometry in fractions, for the tests to compare with. It uses none of the package's
 // geometry, and shouldn't be merged with it.
 
-import samearea { Fraction, Point }
+import samearea { Fraction, Point, PolygonMap }
 
 pub data Spot { x: Fraction, y: Fraction }
 
+// A polygon's outer ring, and then its holes.
+pub type Rings = List<List<Spot>>
+
 pub fn spot(point: Point) -> Spot { Spot { x: point.x(), y: point.y() } }
 pub fn Spot.point(self) -> Point { Point.of(@x, @y) }
+
+pub fn spots(map: PolygonMap) -> List<Rings> {
+  map.polygons.map(polygon => polygon.rings.map(ring => ring.map(spot)))
+}
 
 pub fn sign(number: Fraction) -> Int { number.numerator.sign() }
 pub fn over(top: Fraction, bottom: Fraction) -> Fraction { top.div(bottom) else panic("by zero") }
@@ -155,3 +162,28 @@ fn overlap(these: [(Spot, Spot)], those: [(Spot, Spot)]) -> Bool {
 
   false
 }
+
+pub fn junctions(map: [Rings]) -> Set<Spot> {
+  var ends = Map<Spot, Set<Spot>>()
+  for (from, to) in map.join([]).flat_map(ring => edges(ring)) {
+    ends.get_or_insert(from, Set()).add(to)
+    ends.get_or_insert(to, Set()).add(from)
+  }
+
+  Set.of(ends.keys().filter(vertex => ends[vertex].size >= 3))
+}
+
+// For each pair of rings, whether they touch, and how many separate pieces their border has. That's
+// their shared vertices less their shared edges, so a gap or a new contact would change it.
+pub fn contacts(map: [Rings]) -> List<(Bool, Int)> {
+  rings = map.join([])
+  rings.flat_map(one => {
+    sides = Set.of(edges(one) + edges(one.reversed()))
+    rings.map(other => {
+      shared = other.count(vertex => one.has(vertex))
+      (shared > 0, shared - edges(other).count(edge => sides.has(edge)))
+    })
+  })
+}
+
+pub fn areas(map: [Rings]) -> List<Fraction> { map.join([]).map(ring => area(ring)) }

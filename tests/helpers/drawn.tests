@@ -1,19 +1,18 @@
-// Shapes for the other tests.
+// Shapes and pins that are drawn at random.
 
 import random
 import samearea { Fraction, Point, Polygon, PolygonMap }
 import ./plain { along, spot }
+import ./written { polygons, square }
 
-// Reads points such as "0,0 4,0 1/2,3".
-pub fn points(text: Str) -> List<Point> {
-  text.words().map(word => {
-    [x, y] = word.split(',').filter_map(part => Fraction.parse(part)) else panic("not a point")
-    Point.of(x, y)
-  })
-}
-
-pub fn square(x: Int, y: Int, side: Int) -> List<Point> {
-  [Point(x, y), Point(x + side, y), Point(x + side, y + side), Point(x, y + side)]
+// Picks each vertex with a chance of `odds` in `out_of`.
+pub fn some_pins(
+  edit rng: random.Rng,
+  rings: [List<Point>],
+  odds: Size,
+  out_of: Size = 8,
+) -> List<Point> {
+  rings.join([]).filter(_ => rng.below(out_of) < odds)
 }
 
 // A jagged, crowded polygon on a coarse grid, where ties, straight sides and near misses are
@@ -74,14 +73,6 @@ pub fn scribbled(edit rng: random.Rng, polygon: Polygon, side: Int) -> List<List
 
 fn near(edit rng: random.Rng, x: Int, y: Int) -> Point {
   Point.of(Fraction(2 * x + rng.below(4), 2), Fraction(2 * y + rng.below(4), 2))
-}
-
-// Reads polygons, each with a "|" before every hole.
-pub fn polygons(texts: [Str]) -> List<Polygon> {
-  texts.map(text => {
-    rings = text.split('|').map(points)
-    Polygon(rings[0], rings[1..]) catch flaw { panic("{flaw}") }
-  })
 }
 
 // A crowded map on a coarse grid, with shared borders, corners that touch, islands and enclaves.

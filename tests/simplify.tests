@@ -1,4 +1,5 @@
-import ./tests/shapes { points, square }
+import samearea { BadRequest, Fraction, Point, Polygon, Position, Simplified, Step, simplify }
+import ./helpers/written { points, square }
 
 const hill = "0,0 12,12 24,12 36,0 18,-30"
 const fence = "0,0 6,-1 12,0 13,5 12,9 7,10 3,9 -1,6"

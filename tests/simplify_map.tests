@@ -2,7 +2,7 @@ import samearea {
   BadMapRequest, Fraction, MapRing, MapStep, Point, PolygonMap, Position, SimplifiedMap,
   simplify_map,
 }
-import ./shapes { points, polygons }
+import ./helpers/written { points, polygons }
 
 const north = "0,0 12,12 24,12 36,0 18,60"
 const south = "0,0 18,-30 36,0 24,12 12,12"

@@ -1,7 +1,8 @@
 import random
 import samearea { Clash, PolygonMap }
-import ./plain { clash, spot }
-import ./shapes { patched, patchwork, polygons }
+import ./helpers/drawn { patched, patchwork }
+import ./helpers/plain { clash, spot }
+import ./helpers/written { polygons }
 
 const block = "0,0 4,0 4,4 0,4"
 const frame = "-9,-9 9,-9 9,9 -9,9 | 0,0 0,4 4,4 4,0"
