@@ -2,6 +2,7 @@
 
 part proofs/junctions
 
+import ./around { following, preceding }
 import ./moves { Path, path_at }
 import ./point { Point }
 import ./polygon { Position, index_of, positions }
@@ -73,11 +74,7 @@ fn have_same_neighbors(rings: [List<Point>], first: Position, second: Position) 
   claim result == are_alike(rings, first, second)
 
   (one, other) = (rings[first.ring], rings[second.ring])
-  (a, b) = neighbors(first.vertex, one.size)
-  (c, d) = neighbors(second.vertex, other.size)
+  (a, b) = (preceding(first.vertex, one.size), following(first.vertex, one.size))
+  (c, d) = (preceding(second.vertex, other.size), following(second.vertex, other.size))
   (one[a] == other[c] and one[b] == other[d]) or (one[a] == other[d] and one[b] == other[c])
-}
-
-fn neighbors(at: Size, size: Size) -> (Int, Int) {
-  (if at == 0 { size - 1 } else { at - 1 }, if at == size - 1 { 0 } else { at + 1 })
 }

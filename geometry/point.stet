@@ -2,6 +2,7 @@
 
 import big { Integer }
 import ./area { doubled_area, scaled_term, scaled_triangle, shoelace_term, shoelace_terms }
+import ./around { following }
 import ./plane { place, rise, run, sign }
 import ./ratio { Ratio, equality_chains, sums_of_equals, total }
 import ./fraction { Fraction, divide_exactly }
@@ -110,7 +111,7 @@ pub fn signed_area(ring: [Point]) -> Fraction {
   for at, from in ring {
     invariant doubled.value().equals(total(shoelace_terms(ring)[..at]))
 
-    to = ring[if at + 1 == ring.size { 0 } else { at + 1 }]
+    to = ring[following(at, ring.size)]
     term = Fraction.of(cross(from, to), from.scale.mul(to.scale))
     spec (so_far, exact) = (doubled.value(), shoelace_terms(ring))
     doubled = doubled.add(term)

@@ -3,6 +3,7 @@
 part proofs/polygon
 
 import ./area { after, doubled_area, enclosed_area, net_area, net_areas_agree }
+import ./around { following }
 import ./bounds { Bounds, BoundsTree, box_at, box_of, boxes_show_meeting, nowhere }
 import ./fraction { Fraction }
 import ./plane { meet, meeting_is_mutual, shared_ends_meet }
@@ -218,10 +219,6 @@ pub spec fn box_of_edge(rings: [List<Point>], edge: Position) -> Bounds {
   if not has_vertex(rings, edge) { return nowhere }
   ring = rings[edge.ring]
   box_of(ring[edge.vertex], ring[after(edge.vertex, ring.size)])
-}
-
-fn following(vertex: Size, size: Size) -> Size {
-  if vertex + 1 == size { 0 } else { vertex + 1 }
 }
 
 fn check_edges(rings: [List<Point>]) fails Flaw {

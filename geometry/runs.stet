@@ -4,6 +4,7 @@
 // they add up to what its two ends show. So only a run whose box holds the spot is looked into.
 
 import ./area { after }
+import ./around { following }
 import ./bounds { Bounds, box_at, box_of, boxes_show_crossing, is_above }
 import ./point { Point, compare_y }
 import ./segments { winding }
@@ -51,7 +52,7 @@ fn Run.new(ring: [Point], first: Size, end: Size) -> Run {
   decreases end - first
 
   if end - first <= 1 {
-    bounds = Bounds.at(ring[first]).union(Bounds.at(ring[if end == ring.size { 0 } else { end }]))
+    bounds = Bounds.at(ring[first]).union(Bounds.at(ring[following(first, ring.size)]))
     return Run { first, end, bounds, halves: [], ring: proof_only(ring) }
   }
 
@@ -65,7 +66,7 @@ fn Run.crossings(self, ring: [Point], spot: Point, box: Bounds) -> Int {
   proved require @ring == ring and box == box_at(spot)
   claim result == crossings(ring, @end, spot) - crossings(ring, @first, spot)
 
-  (from, to) = (ring[@first], ring[if @end == ring.size { 0 } else { @end }])
+  (from, to) = (ring[@first], ring[following(@end - 1, ring.size)])
   if not @bounds.overlaps(box) {
     proof ends_are_enough(ring, @first, @end, @bounds, spot)
     if not faces(box, @bounds) { return 0 }

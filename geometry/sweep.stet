@@ -4,6 +4,7 @@
 // Only edges that are next to each other on the line are compared. A search by boxes would compare
 // every pair of polygons that are nested, or that fan out from one vertex.
 
+import ./around { following, preceding }
 import ./point { Point, compare_x, compare_y }
 import ./polygon { Polygon }
 import ./segments { turn }
@@ -96,11 +97,11 @@ fn corners(polygons: [Polygon]) -> List<Corner> {
   var all = List<Corner>()
   for polygon, each in polygons {
     for number, ring in each.rings {
-      forward = if is_counterclockwise(ring) == (number == 0) { 1 } else { -1 }
+      is_backward = is_counterclockwise(ring) != (number == 0)
       for at, vertex in ring {
-        previous = ring[(at - forward).floor_mod(ring.size)]
-        next = ring[(at + forward).floor_mod(ring.size)]
-        all.push(Corner { previous, vertex, next, polygon })
+        var previous = preceding(at, ring.size), next = following(at, ring.size)
+        if is_backward { swap(edit previous, edit next) }
+        all.push(Corner { previous: ring[previous], vertex, next: ring[next], polygon })
       }
     }
   }
@@ -115,7 +116,7 @@ fn is_counterclockwise(ring: [Point]) -> Bool {
     if comes_first(vertex, ring[first]) { first = at }
   }
 
-  turn(ring[(first - 1).floor_mod(ring.size)], ring[first], ring[(first + 1) % ring.size]) > 0
+  turn(ring[preceding(first, ring.size)], ring[first], ring[following(first, ring.size)]) > 0
 }
 
 fn Corner.sides_ahead(self) -> List<Side> {

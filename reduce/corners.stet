@@ -3,6 +3,7 @@
 part proofs/corners
 
 import ../geometry/area { doubled_area }
+import ../geometry/around { following, preceding }
 import ../geometry/line {
   dropping_keeps_the_line, has_corner, is_corner, is_same_line, is_straight, straight_means_no_turn,
 }
@@ -53,8 +54,8 @@ pub fn vertices_to_keep(rings: [List<Point>], pins: [Point]) -> Set<Point> {
             or any seen in 0..at { ring[seen] == each and not is_straight(ring, seen) })
       }
 
-      previous = ring[if at == 0 { ring.size - 1 } else { at - 1 }]
-      next = ring[if at == ring.size - 1 { 0 } else { at + 1 }]
+      previous = ring[preceding(at, ring.size)]
+      next = ring[following(at, ring.size)]
       if turn(previous, vertex, next) != 0 { kept.add(vertex) }
     }
 

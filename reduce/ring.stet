@@ -1,6 +1,7 @@
 // A ring that can lose vertices in constant time.
 
 import ../geometry/area { after, before, collapse_keeps_area, doubled_area, keeps_area }
+import ../geometry/around { following, preceding }
 import ../geometry/collapse { Window }
 import ../geometry/moves { Path, collapsed, path_at }
 import ../geometry/point { Point }
@@ -40,11 +41,10 @@ pub fn Ring.new(points: [Point]) -> Ring {
       and result.slots[at].next == after(at, points.size)
   }
 
-  last = points.size - 1
   slots = List.filled_by(points.size, at => Slot {
     point: points[at],
-    previous: if at == 0 { last } else { at - 1 },
-    next: if at == last { 0 } else { at + 1 },
+    previous: preceding(at, points.size),
+    next: following(at, points.size),
     is_used: true,
   })
 
