@@ -215,13 +215,8 @@ fn make_move(
   claim has_spread(old outline.shape, result.removed, result.added, outline.shape)
 
   at = move.at
-  ring = outline.rings[at.ring]
-  step = Step {
-    ring: at.ring,
-    removed: (ring.point(at.vertex), ring.point(ring.next(at.vertex))),
-    added,
-    displacement: move.displacement.fraction(),
-  }
+  (_, b, c, _) = outline.rings[at.ring].move_vertices(at.vertex)
+  step = Step { ring: at.ring, removed: (b, c), added, displacement: move.displacement.fraction() }
 
   spec earlier = outline
   proof what_a_move_keeps(outline, move, step.added)
@@ -250,7 +245,7 @@ fn collapse(
   claim outline.rings[at.ring].is_collapse_of((old outline.rings)[at.ring], at.vertex, e)
 
   ring = outline.rings[at.ring]
-  (a, b, c) = (ring.previous(at.vertex), at.vertex, ring.next(at.vertex))
+  [a, b, c] = ring.move_edges(at.vertex)
   changed_windows =
     [ring.previous(a), a, b, c, ring.next(c)].map(vertex => Position { ..at, vertex })
   changed_edges = [a, b, c].map(vertex => Position { ..at, vertex })

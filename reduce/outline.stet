@@ -92,13 +92,11 @@ pub fn Outline.obstacle(self, at: Position, e: Point) -> Position? {
   claim (result is none) == is_clear(@shape, @in_shape(at), e)
   claim if result is some(edge) { @blocks(edge, at, e) }
 
-  ring = @rings[at.ring]
-  c_slot = ring.next(at.vertex)
+  (_, b, c, d) = @rings[at.ring].move_vertices(at.vertex)
 
   // Dropping a vertex from a straight side leaves the ring where it was, so it's always safe. Such
   // moves come one after another along the side, and a search for each would cover all of it again.
-  if e == ring.point(at.vertex)
-      and turn(e, ring.point(c_slot), ring.point(ring.next(c_slot))) == 0 {
+  if e == b and turn(b, c, d) == 0 {
     proof @slots_have_vertices(at)
     return none
   }
@@ -139,9 +137,8 @@ fn Outline.region(self, at: Position, e: Point) -> List<Bounds> {
   proved require @has(at)
   claim result == region_of(@path(at), e) and not nowhere.overlaps_any(result)
 
-  ring = @rings[at.ring]
   tip = Bounds.at(e)
-  slots = [ring.previous(at.vertex), at.vertex, ring.next(at.vertex)]
+  slots = @rings[at.ring].move_edges(at.vertex)
   region = slots.map(slot => @bounds(at.ring, slot).union(tip))
   proof @region_of_move(at, e, region)
   region
@@ -151,12 +148,7 @@ fn Outline.is_blocked_by(self, edge: Position, at: Position, e: Point) -> Bool {
   proved require @has(at) and @has(edge) and not @path(at).only_drops(e)
   claim result == @blocks(edge, at, e)
 
-  ring = @rings[at.ring]
-  c_slot = ring.next(at.vertex)
-  a = ring.point(ring.previous(at.vertex))
-  b = ring.point(at.vertex)
-  c = ring.point(c_slot)
-  d = ring.point(ring.next(c_slot))
+  (a, b, c, d) = @rings[at.ring].move_vertices(at.vertex)
   from = @rings[edge.ring].point(edge.vertex)
   to = @rings[edge.ring].point(@rings[edge.ring].next(edge.vertex))
 
@@ -222,9 +214,8 @@ pub fn Outline.collapse(edit self, at: Position, e: Point) {
 
   @fit_slabs(at, e)
   first = @first_edge_of_ring[at.ring]
-  a = @rings[at.ring].previous(at.vertex)
-  c = @rings[at.ring].next(at.vertex)
-  @drop_slabs([first + a, first + at.vertex, first + c])
+  [a, b, c] = @rings[at.ring].move_edges(at.vertex)
+  @drop_slabs([first + a, first + b, first + c])
   proof @rings[at.ring].links_follow_vertices(at.vertex)
   spec earlier = self
   spec later = moved(@shape, @in_shape(at), e)
@@ -232,7 +223,7 @@ pub fn Outline.collapse(edit self, at: Position, e: Point) {
   @shape = proof_only(later)
   proof other_boxes_stay(earlier.rings[at.ring], @rings[at.ring], at.vertex, e)
   @tree.set(first + a, bounds_of_edge(@rings[at.ring], a))
-  @tree.set(first + at.vertex, bounds_of_edge(@rings[at.ring], at.vertex))
+  @tree.set(first + b, bounds_of_edge(@rings[at.ring], b))
   @tree.set(first + c, nowhere)
   prove every item, edge in @edges {
     @tree.boxes[item] == box_of_slot(@rings[edge.ring], edge.vertex)
@@ -240,7 +231,7 @@ pub fn Outline.collapse(edit self, at: Position, e: Point) {
     earlier.item_of(Position { ring: at.ring, vertex: a })
     earlier.item_of(at)
     earlier.item_of(Position { ring: at.ring, vertex: c })
-    cases item == first + a, item == first + at.vertex, item == first + c, edge.ring == at.ring
+    cases item == first + a, item == first + b, item == first + c, edge.ring == at.ring
   }
 
   proof earlier.other_slabs_stay(@tree, @rings, at, e)

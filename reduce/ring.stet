@@ -63,10 +63,18 @@ pub fn Ring.point(self, slot: Size) -> read Point { @slots[slot].point }
 pub fn Ring.previous(self, slot: Size) -> Size { @slots[slot].previous }
 pub fn Ring.next(self, slot: Size) -> Size { @slots[slot].next }
 
-// The four vertices of which `b` is the second.
-pub fn Ring.window(self, b: Size) -> Window {
+// The four vertices, a to d, of the move whose b is in this slot.
+pub fn Ring.move_vertices(self, b: Size) -> (read Point, read Point, read Point, read Point) {
   c = @next(b)
-  Window(@point(@previous(b)), @point(b), @point(c), @point(@next(c)))
+  (@point(@previous(b)), @point(b), @point(c), @point(@next(c)))
+}
+
+// The slots that its three edges start at, which are those of a, b and c.
+pub fn Ring.move_edges(self, b: Size) -> [Size; 3] { [@previous(b), b, @next(b)] }
+
+pub fn Ring.window(self, slot: Size) -> Window {
+  (a, b, c, d) = @move_vertices(slot)
+  Window(a, b, c, d)
 }
 
 pub fn Ring.can_collapse(self, b: Size) -> Bool { @has(b) and @size > 3 }

@@ -51,12 +51,11 @@ fn Outline.fan(self, at: Position, e: Point) -> Fan? {
   proved require @has(at)
   claim if result is some(fan) { fan.is_around(@grid, @path(at), e) }
 
-  ring = @rings[at.ring]
-  c_slot = ring.next(at.vertex)
-  a = try @grid.cell(ring.point(ring.previous(at.vertex)))
-  b = try @grid.cell(ring.point(at.vertex))
-  c = try @grid.cell(ring.point(c_slot))
-  d = try @grid.cell(ring.point(ring.next(c_slot)))
+  vertices = @rings[at.ring].move_vertices(at.vertex)
+  a = try @grid.cell(vertices.0)
+  b = try @grid.cell(vertices.1)
+  c = try @grid.cell(vertices.2)
+  d = try @grid.cell(vertices.3)
   tip = try @grid.cell(e)
   end = if extent(a.union(tip)) > extent(d.union(tip)) { a } else { d }
   Fan {
@@ -95,8 +94,7 @@ fn Outline.can_skip(self, group: Size, fan: Fan?) -> Bool {
 // Whether one of a move's edges is far longer than both the others. Only such an edge can swallow
 // many others without growing much, and so pass the same groups again and again.
 fn Outline.is_lopsided(self, at: Position) -> Bool {
-  ring = @rings[at.ring]
-  slots = [ring.previous(at.vertex), at.vertex, ring.next(at.vertex)]
+  slots = @rings[at.ring].move_edges(at.vertex)
   var lengths = slots.map(slot => @bounds(at.ring, slot).length())
   lengths.sort_by(length => length)
   lengths[2] > F64(crowd) * lengths[1]
