@@ -4,7 +4,7 @@ part proofs/polygon
 
 import ./area { after, doubled_area, enclosed_area, net_area, net_areas_agree }
 import ./around { following }
-import ./bounds { Bounds, BoundsTree, box_at, box_of, boxes_show_meeting, nowhere }
+import ./bounds { Bounds, box_at, box_of, boxes_show_meeting, nowhere }
 import ./fraction { Fraction }
 import ./plane { meet, meeting_is_mutual, shared_ends_meet }
 import ./point { Point, signed_area }
@@ -14,6 +14,7 @@ import ./segments { beside, crossings_differ_by_sides, folds_back, touches }
 import ./shape {
   crossings, edges_are_apart, edges_clash, has_vertex, is_in_place, is_polygon, windings,
 }
+import ./tree { BoundsTree }
 
 // Ring 0 is the outer ring, and the rest are holes. No two edges touch, apart from neighbors at
 // their shared vertex, and each hole is inside the outer ring and outside the other holes.

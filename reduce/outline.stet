@@ -6,7 +6,7 @@
 part slants, proofs/outline, proofs/slants
 
 import ../geometry/bounds {
-  Bounds, BoundsTree, box_at, box_of, boxes_show_crossing, boxes_show_meeting, nowhere,
+  Bounds, box_at, box_of, boxes_show_crossing, boxes_show_meeting, nowhere,
 }
 import ../geometry/moves {
   Edge, Path, can_move, edge_beside, is_clear, is_in_the_way, moved, path_at,
@@ -19,6 +19,7 @@ import ../geometry/shape { are_rings, has_vertex, is_polygon }
 import ../geometry/slabs {
   Grid, Slab, Slope, are_apart, is_in_cells, slabs_show_meeting, slabs_show_winding, slope_between,
 }
+import ../geometry/tree { BoundsTree }
 import ./ring { Ring }
 
 pub type Outline {
