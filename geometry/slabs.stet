@@ -1,4 +1,4 @@
-// Bounds that can slant, to tell that a long edge misses a row of small ones that's inside its box.
+// Boxes that can slant, to tell that a long edge misses a row of small ones that's inside its box.
 //
 // Slanting takes sums and products, so these are in the cells of an even grid, and not in ranks.
 // Like boxes, they only choose what to test exactly.
@@ -6,7 +6,7 @@
 part proofs/slabs
 
 import big { Integer }
-import ./bounds { Bounds, nowhere }
+import ./bounds { Bounds }
 import ./plane { Place, Weights, blend, crossing, meet, place, rise, run, sign, triangle }
 import ./point { Point }
 import ./rounding { exponent }
@@ -29,6 +29,33 @@ pub fn Grid.new(bounds: Bounds) -> Grid {
   Grid { cells: one.shl(max(shift, 0)), length: one.shl(max(-shift, 0)) }
 }
 
+// A box whose sides are lines of the grid. It's a type of its own because a `Bounds` holds ranks,
+// which can't be compared with these.
+pub type Cells { left: Int, bottom: Int, right: Int, top: Int }
+
+const no_cells = Cells {
+  left: Int.max_value(),
+  bottom: Int.max_value(),
+  right: Int.min_value(),
+  top: Int.min_value(),
+}
+
+pub fn Cells.union(self, other: Cells) -> Cells {
+  Cells {
+    left: min(@left, other.left),
+    bottom: min(@bottom, other.bottom),
+    right: max(@right, other.right),
+    top: max(@top, other.top),
+  }
+}
+
+fn Cells.overlaps(self, other: Cells) -> Bool {
+  @left <= other.right and other.left <= @right and @bottom <= other.top and other.bottom <= @top
+}
+
+// The length of the longer side.
+pub fn Cells.length(self) -> Int { max(@right - @left, @top - @bottom) }
+
 // A place, measured in cells.
 pub spec fn Grid.scaled(self, at: Place) -> Place {
   Place { x: at.x * @cells.value(), y: at.y * @cells.value(), scale: at.scale * @length.value() }
@@ -45,13 +72,13 @@ pub spec fn Grid.place(self, point: Point) -> Place {
 pub spec fn Grid.has(self, slab: Slab, point: Point) -> Bool { slab.has(@place(point)) }
 
 // The square that a point is in, unless it's off the grid.
-pub fn Grid.cell(self, point: Point) -> Bounds? {
+pub fn Grid.cell(self, point: Point) -> Cells? {
   claim if result is some(cell) { is_in_cells(@place(point), cell) }
 
   scale = point.scale.mul(@length)
   x = try floor(point.scaled_x.mul(@cells), scale)
   y = try floor(point.scaled_y.mul(@cells), scale)
-  Bounds { left: x, bottom: y, right: x + 1, top: y + 1 }
+  Cells { left: x, bottom: y, right: x + 1, top: y + 1 }
 }
 
 fn floor(top: Integer, bottom: Integer) -> Int? {
@@ -65,7 +92,7 @@ fn floor(top: Integer, bottom: Integer) -> Int? {
   if -last_cell <= whole < last_cell { whole } else { none }
 }
 
-pub spec fn is_in_cells(at: Place, cells: Bounds) -> Bool {
+pub spec fn is_in_cells(at: Place, cells: Cells) -> Bool {
   cells.left * at.scale <= at.x <= cells.right * at.scale
     and cells.bottom * at.scale <= at.y <= cells.top * at.scale
 }
@@ -76,14 +103,14 @@ const slope_run = 1 << 31
 pub type Slope = Int where -(1 << 62) <= it <= 1 << 62
 
 // Roughly the slope of the line through two cells. Any other would be right too, but looser.
-pub fn slope_between(from: Bounds, to: Bounds) -> Slope {
+pub fn slope_between(from: Cells, to: Cells) -> Slope {
   steepness = F64(to.bottom - from.bottom) / F64(to.left - from.left)
   (steepness * F64(slope_run)).to_int_clamped(-(1 << 62), 1 << 62)
 }
 
 // The part of a box that's between two parallel lines. A place's offset says which such line it's
 // on, and is slope_run * y - slope * x.
-pub type Slab { cells: Bounds, pub readonly slope: Slope, low: i128, high: i128 }
+pub type Slab { cells: Cells, pub readonly slope: Slope, low: i128, high: i128 }
 
 pub spec fn Slab.has(self, at: Place) -> Bool {
   opaque
@@ -99,7 +126,7 @@ pub spec fn Slab.holds(self, other: Slab) -> Bool {
 }
 
 // The whole of a box.
-pub fn Slab.new(cells: Bounds, slope: Slope) -> Slab {
+pub fn Slab.new(cells: Cells, slope: Slope) -> Slab {
   claim result.slope == slope
   claim every at: Place {
     if at.scale > 0 and is_in_cells(at, cells) { result.has(at) }
@@ -112,7 +139,7 @@ pub fn Slab.new(cells: Bounds, slope: Slope) -> Slab {
 }
 
 // The range of x * factor in a box.
-fn cells_times(cells: Bounds, factor: i128) -> (i128, i128) {
+fn cells_times(cells: Cells, factor: i128) -> (i128, i128) {
   claim every at: Place {
     if at.scale > 0 and is_in_cells(at, cells) {
       result.0 * at.scale <= factor * at.x <= result.1 * at.scale
@@ -127,7 +154,7 @@ fn cells_times(cells: Bounds, factor: i128) -> (i128, i128) {
 pub fn Slab.empty(slope: Slope) -> Slab {
   claim result.slope == slope
 
-  Slab { cells: nowhere, slope, low: i128.max_value(), high: i128.min_value() }
+  Slab { cells: no_cells, slope, low: i128.max_value(), high: i128.min_value() }
 }
 
 pub fn Slab.union(self, other: Slab) -> Slab {
@@ -146,7 +173,7 @@ pub fn Slab.union(self, other: Slab) -> Slab {
 pub fn Slab.turned(self, slope: Slope) -> Slab {
   claim result.slope == slope and result.holds(self)
 
-  if @cells == nowhere { return Slab.empty(slope) }
+  if @cells == no_cells { return Slab.empty(slope) }
   whole = Slab(@cells, slope)
   (least, most) = cells_times(@cells, i128(@slope) - i128(slope))
   Slab { ..whole, low: max(whole.low, @low + least), high: min(whole.high, @high + most) }

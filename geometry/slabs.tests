@@ -9,7 +9,7 @@ fn Sample.point(self, unit: Fraction) -> Point {
   Point.of(Fraction(@x, 3).mul(unit), Fraction(@y, 3).mul(unit))
 }
 
-fn cell_of(grid: Grid, point: Point) -> Bounds { grid.cell(point) else panic("it's on the grid") }
+fn cell_of(grid: Grid, point: Point) -> Cells { grid.cell(point) else panic("it's on the grid") }
 
 fn along(grid: Grid, from: Point, to: Point) -> Slab {
   (first, last) = (cell_of(grid, from), cell_of(grid, to))

@@ -17,7 +17,8 @@ import ../geometry/polygon { Polygon, Position, edge_bounds, index_of, positions
 import ../geometry/segments { folds_back, touches, turn, winding }
 import ../geometry/shape { are_rings, has_vertex, is_polygon }
 import ../geometry/slabs {
-  Grid, Slab, Slope, are_apart, is_in_cells, slabs_show_meeting, slabs_show_winding, slope_between,
+  Cells, Grid, Slab, Slope, are_apart, is_in_cells, slabs_show_meeting, slabs_show_winding,
+  slope_between,
 }
 import ../geometry/tree { BoundsTree }
 import ./ring { Ring }

@@ -57,16 +57,14 @@ fn Outline.fan(self, at: Position, e: Point) -> Fan? {
   c = try @grid.cell(vertices.2)
   d = try @grid.cell(vertices.3)
   tip = try @grid.cell(e)
-  end = if extent(a.union(tip)) > extent(d.union(tip)) { a } else { d }
+  end = if a.union(tip).length() > d.union(tip).length() { a } else { d }
   Fan {
     triangles: [around_triangle(a, b, tip), around_triangle(b, c, tip), around_triangle(c, d, tip)],
     line: Slab(tip, slope_between(end, tip)),
   }
 }
 
-fn extent(cells: Bounds) -> Int { max(cells.right - cells.left, cells.top - cells.bottom) }
-
-fn around_triangle(p: Bounds, q: Bounds, r: Bounds) -> List<Slab> {
+fn around_triangle(p: Cells, q: Cells, r: Cells) -> List<Slab> {
   claim every side in result {
     every at: Place {
       if at.scale > 0 and (is_in_cells(at, p) or is_in_cells(at, q) or is_in_cells(at, r)) {
