@@ -1,7 +1,7 @@
 // Boxes that can slant, to tell that a long edge misses a row of small ones that's inside its box.
 //
 // Slanting takes sums and products, so these are in the cells of an even grid, and not in ranks.
-// Like boxes, they only choose what to test exactly.
+// Like boxes, they only choose what to test exactly. reduce/banks.stet says how they're used.
 
 part proofs/slabs
 

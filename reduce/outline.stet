@@ -3,7 +3,7 @@
 //
 // A Position here is a ring and one of its slots. A move is named by the Position of its b.
 
-part slants, proofs/outline, proofs/slants
+part banks, proofs/banks, proofs/outline
 
 import ../geometry/bounds {
   Bounds, box_at, box_of, boxes_show_crossing, boxes_show_meeting, nowhere,
@@ -30,8 +30,8 @@ pub type Outline {
   first_edge_of_ring: List<Size>,
   tree: BoundsTree,
   grid: Grid,
-  // Some of the tree's groups have slabs around their edges.
-  slabs: Map<Size, Banks>,
+  // Only the groups that a long move has passed have these. banks.stet explains them.
+  banks_of_group: Map<Size, Banks>,
   // The rings as plain lists.
   pub readonly shape: ProofOnly<List<List<Point>>>,
 }
@@ -48,7 +48,7 @@ pub type Outline {
       @edges.get(@first_edge_of_ring[edge.ring] + edge.vertex) == edge
     }
   }
-  claim are_fitted(@slabs, @grid, @tree, @rings, @edges)
+  claim are_fitted(@banks_of_group, @grid, @tree, @rings, @edges)
 
 spec fn has_slot(rings: [Ring], at: Position) -> Bool {
   at.ring < rings.size and at.vertex < rings[at.ring].slots.size
@@ -79,7 +79,7 @@ pub fn Outline.new(rings: [List<Point>]) -> Outline {
   Outline {
     rings: rings.map(points => Ring(points)),
     grid: Grid(tree.bounds()),
-    slabs: Map(),
+    banks_of_group: Map(),
     tree,
     edges,
     first_edge_of_ring,
@@ -124,7 +124,7 @@ pub fn Outline.obstacle(self, at: Position, e: Point) -> Position? {
     }
 
     seen += 1
-    if seen == crowd { fan = @fan(at, e) }
+    if seen == crowd_size { fan = @fan(at, e) }
   }
 
   prove every edge: Position { not @blocks(edge, at, e) } by { @obstacles_are_near(edge, at, e) }
@@ -214,10 +214,12 @@ pub fn Outline.collapse(edit self, at: Position, e: Point) {
   claim @rings[at.ring].is_collapse_of((old @rings)[at.ring], at.vertex, e)
   claim @rings[at.ring].is_relinked_from((old @rings)[at.ring], at.vertex, e)
 
-  @fit_slabs(at, e)
+  // Fitting goes by the move's old edges, so it comes before they change. The groups that it fits
+  // may have ab or cd in them, so dropping comes after it. The other banks serve the next move.
+  @fit_banks(at, e)
   first = @first_edge_of_ring[at.ring]
   [a, b, c] = @rings[at.ring].move_edges(at.vertex)
-  @drop_slabs([first + a, first + b, first + c])
+  @drop_banks([first + a, first + b, first + c])
   proof @rings[at.ring].links_follow_vertices(at.vertex)
   spec earlier = self
   spec later = moved(@shape, @in_shape(at), e)
@@ -236,7 +238,7 @@ pub fn Outline.collapse(edit self, at: Position, e: Point) {
     cases item == first + a, item == first + b, item == first + c, edge.ring == at.ring
   }
 
-  proof earlier.other_slabs_stay(@tree, @rings, at, e)
+  proof earlier.other_banks_stay(@tree, @rings, at, e)
 }
 
 fn Outline.bounds(self, ring: Size, slot: Size) -> Bounds {

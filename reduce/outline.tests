@@ -86,11 +86,11 @@ fn long_shore(others: [List<Point>] = []) -> Outline {
   Outline([points("-9,0 0,0 8,-1 20,12 40,30 4000,3000 -9,3000")] + specks + others)
 }
 
-test "a long move finds an obstacle in a row that slabs let it skip when it's clear" {
+test "a long move finds an obstacle in a row that banks let it skip when it's clear" {
   var outline = long_shore()
   at = Position { ring: 0, vertex: 3 }
-  outline.fit_slabs(at, Point(20, 15))
-  expect outline.slabs.size > 90 and outline.obstacle(at, Point(20, 15)) is none
+  outline.fit_banks(at, Point(20, 15))
+  expect outline.banks_of_group.size > 90 and outline.obstacle(at, Point(20, 15)) is none
 
   // This new edge passes above the lowest corner of the first few specks.
   expect outline.obstacle(at, Point(24, 21))?.ring is some(1..=90)
@@ -104,7 +104,7 @@ test "a long move passes between two rows, and finds an obstacle in either" {
 
   var outline = long_shore(islands)
   at = Position { ring: 0, vertex: 3 }
-  outline.fit_slabs(at, Point(20, 15))
+  outline.fit_banks(at, Point(20, 15))
   expect outline.obstacle(at, Point(20, 15)) is none
   expect outline.obstacle(at, Point(24, 21))?.ring is some(1..=90)
   expect outline.obstacle(at, Point(24, 15))?.ring is some(91..=180)

@@ -1,17 +1,30 @@
-// Keeps slabs around the groups of edges that long moves pass, so that the next such move can skip
-// them. An edge that swallows a toothed side may turn a little at every tooth, and its box holds
-// all that it has passed.
+// Lets a long, slanted move skip the groups of edges that are inside its boxes but beside it. An
+// edge that swallows a toothed side may turn a little at every tooth, and its box holds all that it
+// has passed, so each step would otherwise test all of that again.
+//
+// - A group is the edges under one node of the outline's tree.
+// - A `Slab` is the part of a box that's between two parallel lines, so it can be long, thin and
+//   slanted. Its geometry is in geometry/slabs.stet.
+// - `Banks` are two slabs that hold one group, with each of its edges in one or the other.
+// - A `Fan` is the slabs around the ground that one move sweeps.
+//
+// `Outline.obstacle` skips a group if the move's fan misses both its banks. `Outline.collapse` fits
+// banks to the groups beside a move that it makes, since the next move there will have much the
+// same slant, and drops those of each group whose edges change. Banks never change an answer.
 
 part of outline
 
-// A move with this many edges in its boxes is worth using slabs for.
-const crowd = 16
+// A move with this many edges in its boxes is worth making a fan and banks for.
+const crowd_size = 16
+
+// A move is lopsided if its longest edge is over this many times as long as the next.
+const lopsided_ratio = 16.0
 
 // The triangles from a move's new point to each of its old edges. Each has a slab around it along
 // each of its sides. `line` runs along the longer new edge.
 type Fan { triangles: [List<Slab>; 3], line: Slab }
 
-// Each of a group's edges is in one of two slabs, so that a move can pass between two rows.
+// A group has two slabs, and not one, so that a move can pass between two rows.
 type Banks { lower: Slab, upper: Slab }
 
 fn Banks.new(line: Slab) -> Banks {
@@ -86,7 +99,7 @@ fn Fan.misses(self, banks: Banks) -> Bool {
 }
 
 fn Outline.can_skip(self, group: Size, fan: Fan?) -> Bool {
-  fan is some(move) and @slabs.get(group) is some(banks) and move.misses(banks)
+  fan is some(move) and @banks_of_group.get(group) is some(banks) and move.misses(banks)
 }
 
 // Whether one of a move's edges is far longer than both the others. Only such an edge can swallow
@@ -95,32 +108,32 @@ fn Outline.is_lopsided(self, at: Position) -> Bool {
   slots = @rings[at.ring].move_edges(at.vertex)
   var lengths = slots.map(slot => @bounds(at.ring, slot).length())
   lengths.sort_by(length => length)
-  lengths[2] > F64(crowd) * lengths[1]
+  lengths[2] > lopsided_ratio * lengths[1]
 }
 
-// If a lopsided move has a crowd of edges in its boxes, fits slabs to the groups that it couldn't
+// If a lopsided move has a crowd of edges in its boxes, fits banks to the groups that it couldn't
 // skip.
-fn Outline.fit_slabs(edit self, at: Position, e: Point) {
+fn Outline.fit_banks(edit self, at: Position, e: Point) {
   proved require @has(at)
 
   if e == @rings[at.ring].point(at.vertex) or not @is_lopsided(at) { return }
   (item, region) = (@first_edge_of_ring[at.ring] + at.vertex, @region(at, e))
   var search = @tree.search_from(item)
-  for _ in 0..crowd {
+  for _ in 0..crowd_size {
     if @tree.next_near(edit search, region, _ => true) is none { return }
   }
 
   fan = @fan(at, e) else return
-  var slabs = replace(edit @slabs, Map())
-  for group in @tree.groups_beside(item, region) { _ = @fit(edit slabs, group, fan) }
+  var fitted = replace(edit @banks_of_group, Map())
+  for group in @tree.groups_beside(item, region) { _ = @fit(edit fitted, group, fan) }
 
-  @slabs = slabs
+  @banks_of_group = fitted
 }
 
 // Returns banks that have a group's edges, unless one is off the grid.
-fn Outline.fit(self, edit slabs: Map<Size, Banks>, group: Size, fan: Fan) -> Banks? {
-  proved require are_fitted(slabs, @grid, @tree, @rings, @edges)
-  claim are_fitted(slabs, @grid, @tree, @rings, @edges)
+fn Outline.fit(self, edit fitted: Map<Size, Banks>, group: Size, fan: Fan) -> Banks? {
+  proved require are_fitted(fitted, @grid, @tree, @rings, @edges)
+  claim are_fitted(fitted, @grid, @tree, @rings, @edges)
   claim if result is some(banks) {
     banks.runs_along(fan.line) and encloses(banks, group, @grid, @tree, @rings, @edges)
   }
@@ -128,19 +141,19 @@ fn Outline.fit(self, edit slabs: Map<Size, Banks>, group: Size, fan: Fan) -> Ban
   claim terminates
   decreases max(@tree.group_count() - group, 0)
 
-  if slabs.get(group) is some(known) and fan.misses(known) { return known.along(fan.line) }
+  if fitted.get(group) is some(known) and fan.misses(known) { return known.along(fan.line) }
   var banks = Banks(fan.line)
   match @tree.contents(group) {
     :nothing => return banks
     :one(item) => banks.add(try @slab_of_edge(@edges[item], fan.line.slope), fan.line)
     :halves(first, second) => {
       // allow(deep-input): it goes down one level of the tree, which is balanced.
-      (one, other) = (@fit(edit slabs, first, fan), @fit(edit slabs, second, fan))
+      (one, other) = (@fit(edit fitted, first, fan), @fit(edit fitted, second, fan))
       banks = (try one).union(try other)
     }
   }
 
-  slabs[group] = banks
+  fitted[group] = banks
   banks
 }
 
@@ -153,14 +166,14 @@ fn Outline.slab_of_edge(self, edge: Position, slope: Slope) -> Slab? {
   Slab(from, slope).union(Slab(to, slope))
 }
 
-// Forgets the slabs around edges that are about to change.
-fn Outline.drop_slabs(edit self, items: [Size]) {
-  claim every group, _ in @slabs {
+// Forgets the banks around edges that are about to change.
+fn Outline.drop_banks(edit self, items: [Size]) {
+  claim every group, _ in @banks_of_group {
     every item in items { not @tree.is_in(item, group) }
   }
 
-  if @slabs.is_empty() { return }
+  if @banks_of_group.is_empty() { return }
   for item in items {
-    for group in @tree.groups_of(item) { _ = @slabs.swap_remove(group) }
+    for group in @tree.groups_of(item) { _ = @banks_of_group.swap_remove(group) }
   }
 }

@@ -1,15 +1,15 @@
-// Shows that the slabs stay around their edges, and that no obstacle is skipped because of one.
+// Shows that the banks stay around their edges, and that no obstacle is skipped because of them.
 
 part of outline
 
 spec fn are_fitted(
-  slabs: Map<Size, Banks>,
+  fitted: Map<Size, Banks>,
   grid: Grid,
   tree: BoundsTree,
   rings: [Ring],
   edges: [Position],
 ) -> Bool {
-  every group, banks in slabs { encloses(banks, group, grid, tree, rings, edges) }
+  every group, banks in fitted { encloses(banks, group, grid, tree, rings, edges) }
 }
 
 spec fn encloses(
@@ -66,7 +66,7 @@ spec fn Fan.is_apart_from(self, slab: Slab) -> Bool {
 
 proof fn Outline.obstacles_are_not_skipped(self, at: Position, e: Point) {
   claim every fan: Fan {
-    every group, banks in @slabs {
+    every group, banks in @banks_of_group {
       every item, edge in @edges {
         if fan.is_around(@grid, @path(at), e)
             and @tree.is_in(item, group)
@@ -122,7 +122,7 @@ proof fn triangle_is_clear(
   }
 }
 
-proof fn Outline.other_slabs_stay(self, tree: BoundsTree, rings: [Ring], at: Position, e: Point) {
+proof fn Outline.other_banks_stay(self, tree: BoundsTree, rings: [Ring], at: Position, e: Point) {
   require @has(at), rings.size == @rings.size
   require identical(rings, @rings.with_item_at(at.ring, rings[at.ring]))
   require rings[at.ring].is_relinked_from(@rings[at.ring], at.vertex, e)
@@ -130,15 +130,17 @@ proof fn Outline.other_slabs_stay(self, tree: BoundsTree, rings: [Ring], at: Pos
     every group: Int { tree.is_in(item, group) == @tree.is_in(item, group) }
   }
 
-  require every group, _ in @slabs {
+  require every group, _ in @banks_of_group {
     every item, edge in @edges {
       if @is_replaced(at, edge) { not @tree.is_in(item, group) }
     }
   }
 
-  claim are_fitted(@slabs, @grid, tree, rings, @edges)
+  claim are_fitted(@banks_of_group, @grid, tree, rings, @edges)
 
-  prove every group, banks in @slabs { encloses(banks, group, @grid, tree, rings, @edges) } by {
+  prove every group, banks in @banks_of_group {
+    encloses(banks, group, @grid, tree, rings, @edges)
+  } by {
     prove every item, edge in @edges {
       if tree.is_in(item, group) {
         has_edge(banks.lower, @grid, rings, edge) or has_edge(banks.upper, @grid, rings, edge)
