@@ -16,7 +16,6 @@ import ./ground {
 import ./plane { Place, Weights, blend, meet, place, rise, run, size, triangle }
 import ./point { Point, determinant, from_scaled }
 import ./ratio { Ratio }
-import ./reach { is_too_far, is_within_reach }
 import ./rounding { rank, rank_of, ranks_keep_order }
 import ./segments { signed_weights_join }
 
@@ -130,7 +129,7 @@ pub fn Window.new(a: Point, b: Point, c: Point, d: Point) -> Window {
   }
 }
 
-pub fn Window.allows(self, placement: Placement) -> Bool {
+pub fn Window.offers(self, placement: Placement) -> Bool {
   claim result == is_offered(@a, @b, @c, @d, placement)
 
   proof unfold is_offered(@a, @b, @c, @d, placement)
@@ -148,7 +147,7 @@ pub fn Window.allows(self, placement: Placement) -> Bool {
 }
 
 pub fn Window.new_point(self, placement: Placement) -> Point {
-  require @allows(placement)
+  require @offers(placement)
   claim keeps_area(@a, @b, @c, @d, result)
   claim if placement == :at_b { result == @b }
   claim is_placed(@a, @b, @c, @d, placement, result)
@@ -163,12 +162,6 @@ pub fn Window.keeps_area_with(self, e: Point) -> Bool {
 
   earlier = @abc.mul(@d.scale).add(@acd.mul(@b.scale)).mul(e.scale)
   earlier.compare(determinant(@a, e, @d).mul(@b.scale).mul(@c.scale)) == 0
-}
-
-pub fn Window.reaches(self, e: Point) -> Bool {
-  claim result == not is_too_far(@a, @b, @c, @d, e)
-
-  is_within_reach(@a, @b, @c, @d, e)
 }
 
 // The new point of a move that's offered.
@@ -221,7 +214,7 @@ fn slide(a: Point, b: Point, c: Point, d: Point) -> Point {
 // of the trapezoid that bd and ce make, and for e on ab they come to
 // 2 * area(abc) * area(bcd) / (area(abc) + area(abd)).
 pub fn Window.displacement(self, placement: Placement) -> Displacement {
-  require @allows(placement)
+  require @offers(placement)
   claim result.value() == cost(@a, @b, @c, @d, placement)
 
   proof cost_in_sizes(@a, @b, @c, @d, placement)

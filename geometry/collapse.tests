@@ -6,8 +6,8 @@ import ./segments { folds_back, touches }
 fn moves(path: Str) -> Text {
   [a, b, c, d] = points(path) else panic("a window has four points")
   window = Window(a, b, c, d)
-  allowed = Placement.all.filter(placement => window.allows(placement))
-  allowed.map(at => "{window.new_point(at)} {window.displacement(at).fraction()}").join(", ")
+  offered = Placement.all.filter(placement => window.offers(placement))
+  offered.map(at => "{window.new_point(at)} {window.displacement(at).fraction()}").join(", ")
 }
 
 test moves {
@@ -38,7 +38,7 @@ test "a move keeps the area, and displaces what it says" (samples: [Sample; 4]) 
   if not is_simple(a, b, c, d) { return }
   window = Window(a, b, c, d)
   path = [a, b, c, d].map(spot)
-  for placement in Placement.all.filter(placement => window.allows(placement)) {
+  for placement in Placement.all.filter(placement => window.offers(placement)) {
     e = spot(window.new_point(placement))
     expect area([path[0], e, path[3]]) == area(path)
     expect window.displacement(placement).fraction() == surrounded(path + [e])
@@ -49,13 +49,13 @@ test "no other point that keeps the area displaces less" (samples: [Sample; 4], 
   [a, b, c, d] = samples.map(sample => sample.point()) else panic("there are four")
   if not is_simple(a, b, c, d) { return }
   window = Window(a, b, c, d)
-  allowed = Placement.all.filter(placement => window.allows(placement))
-  first = allowed.first() else return
+  offered = Placement.all.filter(placement => window.offers(placement))
+  first = offered.first() else return
   e = spot(window.new_point(first))
   share = Fraction(shift, 32)
   other = Spot { x: e.x.add(d.x().sub(a.x()).mul(share)), y: e.y.add(d.y().sub(a.y()).mul(share)) }
   ground = surrounded([a, b, c, d].map(spot) + [other])
-  expect allowed.any(placement => window.displacement(placement).fraction().compare(ground) <= 0)
+  expect offered.any(placement => window.displacement(placement).fraction().compare(ground) <= 0)
 }
 
 test "displacements that round to one float are still told apart" {

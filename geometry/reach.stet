@@ -1,6 +1,7 @@
 // How far a move's new point may be from the vertices that it replaces.
 
 import big { Integer }
+import ./collapse { Window }
 import ./plane { place, rise, run }
 import ./point { Point }
 import ./ratio { Ratio }
@@ -22,20 +23,15 @@ spec fn squared_distance(from: Point, to: Point) -> Ratio {
   Ratio { top: run(p, q) * run(p, q) + rise(p, q) * rise(p, q), bottom: scale * scale }
 }
 
-pub fn is_within_reach(a: Point, b: Point, c: Point, d: Point, e: Point) -> Bool {
-  claim result == not is_too_far(a, b, c, d, e)
+pub fn is_within_reach(window: Window, e: Point) -> Bool {
+  claim result == not is_too_far(window.a, window.b, window.c, window.d, e)
 
-  proof unfold is_too_far(a, b, c, d, e)
+  proof unfold is_too_far(window.a, window.b, window.c, window.d, e)
 
   // Most steps on a traced outline only drop a vertex, and need no measuring.
-  if e == b { return true }
-  is_in_reach(Length(b, e), a, b, c, d) or is_in_reach(Length(c, e), a, b, c, d)
-}
-
-fn is_in_reach(gap: Length, a: Point, b: Point, c: Point, d: Point) -> Bool {
-  gap.is_within_twice(Length(b, c))
-    or gap.is_within_twice(Length(a, b))
-    or gap.is_within_twice(Length(c, d))
+  if e == window.b { return true }
+  Length(window.b, e).is_within_twice_an_edge(window)
+    or Length(window.c, e).is_within_twice_an_edge(window)
 }
 
 // A distance, kept as its square. It's only compared, so it isn't put in lowest terms.
@@ -50,6 +46,12 @@ fn Length.new(from: Point, to: Point) -> Length {
   up = to.scaled_y.mul(from.scale).sub(from.scaled_y.mul(to.scale))
   scale = from.scale.mul(to.scale)
   Length { top: across.mul(across).add(up.mul(up)), bottom: scale.mul(scale) }
+}
+
+fn Length.is_within_twice_an_edge(self, window: Window) -> Bool {
+  @is_within_twice(Length(window.b, window.c))
+    or @is_within_twice(Length(window.a, window.b))
+    or @is_within_twice(Length(window.c, window.d))
 }
 
 fn Length.is_within_twice(self, other: Length) -> Bool {

@@ -21,7 +21,7 @@ pub fn reduce_map(map: PolygonMap, target: Size, rules: Rules) -> SimplifiedMap 
   spec last = rings_of(result.map.polygons)
 
   claim result.map.is_laid_out_like(map) and last.size == first.size
-  claim every at, ring in last { rules.allow(first[at], ring) }
+  claim every at, ring in last { rules.are_kept(first[at], ring) }
   claim every step in result.steps { step.added.fits(rules.max_bits) }
   claim rules.request().leads_map(first, result.steps, last)
   claim result.stop == :target_reached or rules.request().allows_no_move(last)
@@ -37,7 +37,7 @@ pub fn reduce_map(map: PolygonMap, target: Size, rules: Rules) -> SimplifiedMap 
   while steps.size < excess {
     invariant rules.request().is_map_history(shapes, start, steps, outline.shape)
     invariant outline.rings.size == start.size
-      and every at, ring in outline.rings { rules.allow(start[at], ring.vertices) }
+      and every at, ring in outline.rings { rules.are_kept(start[at], ring.vertices) }
     invariant is_sound(queue, outline)
       and waits_are_blocked(queue, outline, [])
       and is_complete(queue, outline, rules, [])
@@ -46,7 +46,7 @@ pub fn reduce_map(map: PolygonMap, target: Size, rules: Rules) -> SimplifiedMap 
     (move, added) = next_move(edit queue, outline, rules) else break
     spec earlier = outline
     step = make_move(edit outline, edit queue, rules, move, added)
-    proof allowed_twice(
+    proof kept_twice(
       rules,
       start[step.ring],
       earlier.rings[step.ring].vertices,
@@ -57,14 +57,14 @@ pub fn reduce_map(map: PolygonMap, target: Size, rules: Rules) -> SimplifiedMap 
     while outline.find(step.removed.1) is some(left_over) {
       invariant has_spread(earlier.shape, step.removed, step.added, outline.shape)
       invariant outline.rings.size == start.size
-        and every at, ring in outline.rings { rules.allow(start[at], ring.vertices) }
+        and every at, ring in outline.rings { rules.are_kept(start[at], ring.vertices) }
       invariant is_sound(queue, outline)
         and waits_are_blocked(queue, outline, [])
         and is_complete(queue, outline, rules, [])
 
       spec behind = outline.shape
       follow(edit outline, edit queue, proof_only(rules), step, left_over)
-      proof allowed_twice(
+      proof kept_twice(
         rules,
         start[left_over.ring],
         behind[left_over.ring],
@@ -117,7 +117,7 @@ fn follow(
   claim has_spread(old outline.shape, step.removed, step.added, outline.shape)
   claim outline.rings.size == old outline.rings.size
   claim identical(outline.rings, (old outline.rings).with_item_at(at.ring, outline.rings[at.ring]))
-  claim rules.allow((old outline.rings)[at.ring].vertices, outline.rings[at.ring].vertices)
+  claim rules.are_kept((old outline.rings)[at.ring].vertices, outline.rings[at.ring].vertices)
   claim is_sound(queue, outline) and waits_are_blocked(queue, outline, [])
   claim is_complete(queue, outline, rules, [])
 

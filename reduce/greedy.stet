@@ -9,6 +9,7 @@ import ../geometry/map { MapRing, PolygonMap, rings_of }
 import ../geometry/moves { clear_means_safe, is_clear, moved, safe_moves_leave_a_polygon }
 import ../geometry/point { Point }
 import ../geometry/polygon { Polygon, Position, from_rings }
+import ../geometry/reach { is_within_reach }
 import ../geometry/shape { are_rings, has_vertex, is_polygon }
 import ./outline { Outline }
 import ./promises {
@@ -57,7 +58,7 @@ pub spec fn Rules.request(self) -> Request { Request { pins: @listed_pins, max_b
 
 // Whether the ring `later` has the same area as `earlier`, has all its pins, and has no new vertex
 // that's over the limit.
-pub spec fn Rules.allow(self, earlier: [Point], later: [Point]) -> Bool {
+pub spec fn Rules.are_kept(self, earlier: [Point], later: [Point]) -> Bool {
   doubled_area(later).equals(doubled_area(earlier))
     and (every vertex in earlier { later.has(vertex) or not @pins.has(vertex) })
     and every vertex in later { earlier.has(vertex) or vertex.fits(@max_bits) }
@@ -65,7 +66,7 @@ pub spec fn Rules.allow(self, earlier: [Point], later: [Point]) -> Bool {
 
 pub fn reduce(polygon: Polygon, target: Size, rules: Rules) -> Simplified {
   claim result.polygon.rings.size == polygon.rings.size
-  claim every at, ring in result.polygon.rings { rules.allow(polygon.rings[at], ring) }
+  claim every at, ring in result.polygon.rings { rules.are_kept(polygon.rings[at], ring) }
   claim result.polygon.exact_count() + result.steps.size == polygon.exact_count()
   claim result.steps.size <= max(polygon.exact_count() - target, 0)
   claim (result.stop == :target_reached) == (result.polygon.exact_count() <= target)
@@ -81,7 +82,7 @@ pub fn reduce(polygon: Polygon, target: Size, rules: Rules) -> Simplified {
 
   excess = polygon.vertex_count() - target
   while steps.size < excess {
-    invariant every at, ring in outline.rings { rules.allow(polygon.rings[at], ring.vertices) }
+    invariant every at, ring in outline.rings { rules.are_kept(polygon.rings[at], ring.vertices) }
     invariant outline.shape.sum(ring => ring.size) + steps.size == polygon.exact_count()
     invariant rules.request().is_history(shapes, polygon.rings, steps, outline.shape)
     invariant is_polygon(outline.shape)
@@ -96,7 +97,7 @@ pub fn reduce(polygon: Polygon, target: Size, rules: Rules) -> Simplified {
     step = make_move(edit outline, edit queue, rules, move, added)
     proof steps_leave_a_polygon(rules, earlier.shape, choice_of(earlier, move), step, outline.shape)
     spec shapes = shapes + [outline.shape]
-    proof allowed_twice(
+    proof kept_twice(
       rules,
       polygon.rings[step.ring],
       earlier.rings[step.ring].vertices,
@@ -141,7 +142,7 @@ fn offer_moves(edit queue: Queue, outline: Outline, at: Position) {
       not is_offered(window.a, window.b, window.c, window.d, each) or queue.holds(at, each)
     }
 
-    if window.allows(placement) { queue.offer(at, placement, window.displacement(placement)) }
+    if window.offers(placement) { queue.offer(at, placement, window.displacement(placement)) }
   }
 }
 
@@ -176,7 +177,7 @@ fn next_move(edit queue: Queue, outline: Outline, rules: Rules) -> (Move, Point)
     window = outline.rings[move.at.ring].window(move.at.vertex)
     if not spares_pins(window, move.placement, rules.pins) { continue }
     added = window.new_point(move.placement)
-    if not (added.fits(rules.max_bits) and window.reaches(added)) { continue }
+    if not (added.fits(rules.max_bits) and is_within_reach(window, added)) { continue }
     obstacle = outline.obstacle(move.at, added) else {
       proof first_move_is_best(earlier, outline, rules, move, added)
       return (move, added)
@@ -209,7 +210,10 @@ fn make_move(
       outline.rings,
       (old outline.rings).with_item_at(result.ring, outline.rings[result.ring]),
     )
-    and rules.allow((old outline.rings)[result.ring].vertices, outline.rings[result.ring].vertices)
+    and rules.are_kept(
+      (old outline.rings)[result.ring].vertices,
+      outline.rings[result.ring].vertices,
+    )
     and result.added.fits(rules.max_bits)
     and outline.shape.sum(ring => ring.size) == (old outline.shape).sum(ring => ring.size) - 1
   claim has_spread(old outline.shape, result.removed, result.added, outline.shape)
@@ -317,10 +321,10 @@ fn latest_reason(outline: Outline, rules: Rules, at: Position, so_far: Stop) -> 
     }
 
     spec given = reason_from(outline, rules, at, placement)
-    if not (window.allows(placement) and spares_pins(window, placement, rules.pins)) { continue }
+    if not (window.offers(placement) and spares_pins(window, placement, rules.pins)) { continue }
     if stop == :all_pinned { stop = :would_cross }
     added = window.new_point(placement)
-    if_clear: Stop = if window.reaches(added) { :fraction_limit } else { :too_far }
+    if_clear: Stop = if is_within_reach(window, added) { :fraction_limit } else { :too_far }
 
     // A needle can pass many edges, so it's searched only if that could change the answer.
     if Int(if_clear) > Int(stop) and outline.obstacle(at, added) is none { stop = if_clear }

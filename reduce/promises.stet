@@ -242,7 +242,7 @@ pub spec fn Request.allows_no_move(self, rings: [List<Point>]) -> Bool {
 pub spec fn Request.allows(self, rings: [List<Point>], choice: Choice) -> Bool {
   if not can_move(rings, choice.at) { return false }
   path = path_at(rings[choice.at.ring], choice.at.vertex)
-  @permits(path, choice.placement) and is_clear_choice(rings, choice)
+  @is_candidate(path, choice.placement) and is_clear_choice(rings, choice)
 }
 
 pub spec fn Request.is_free(self, rings: [List<Point>], choice: Choice) -> Bool {
@@ -261,7 +261,8 @@ pub spec fn is_near(rings: [List<Point>], choice: Choice) -> Bool {
     and stays_near(path_at(rings[choice.at.ring], choice.at.vertex), choice.placement)
 }
 
-pub spec fn Request.permits(self, path: Path, placement: Placement) -> Bool {
+// Whether a move would be allowed if no other edges were in its way.
+pub spec fn Request.is_candidate(self, path: Path, placement: Placement) -> Bool {
   @leaves_free(path, placement)
     and stays_near(path, placement)
     and new_point(path, placement) is some(e)

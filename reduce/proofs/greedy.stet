@@ -33,11 +33,11 @@ spec fn waits_are_blocked(queue: Queue, outline: Outline, stale: [Position]) -> 
   }
 }
 
-// Whether the queue has each move that the pins and the limit permit, except at a few positions.
+// Whether the queue has each move that's a candidate, except at a few positions.
 spec fn is_complete(queue: Queue, outline: Outline, rules: Rules, skipped: [Position]) -> Bool {
   every at: Position {
     every placement: Placement {
-      if outline.can_collapse(at) and rules.request().permits(outline.path(at), placement) {
+      if outline.can_collapse(at) and rules.request().is_candidate(outline.path(at), placement) {
         queue.holds(at, placement) or skipped.has(at)
       }
     }
@@ -81,7 +81,7 @@ spec fn is_renewed(queue: Queue, earlier: Queue, outline: Outline, changed: [Pos
 
 spec fn can_make(outline: Outline, rules: Rules, move: Move, added: Point) -> Bool {
   is_right(outline, move)
-    and rules.request().permits(outline.path(move.at), move.placement)
+    and rules.request().is_candidate(outline.path(move.at), move.placement)
     and new_point(outline.path(move.at), move.placement) == added
     and is_clear(outline.shape, outline.in_shape(move.at), added)
 }
@@ -346,7 +346,7 @@ proof fn slots_give_the_same_reason(
   outline.slots_have_vertices(at)
 }
 
-proof fn allowed_twice(rules: Rules, first: [Point], second: [Point], third: [Point]) {
-  require rules.allow(first, second), rules.allow(second, third)
-  claim rules.allow(first, third)
+proof fn kept_twice(rules: Rules, first: [Point], second: [Point], third: [Point]) {
+  require rules.are_kept(first, second), rules.are_kept(second, third)
+  claim rules.are_kept(first, third)
 }
