@@ -11,7 +11,7 @@ import ./geometry/polygon as polygons
 import ./geometry/ratio
 import ./reduce/corners { are_same_lines, is_trimmed, trimmed, vertices_to_keep }
 import ./reduce/greedy
-import ./reduce/promises { Request }
+import ./reduce/promises { Request, all_fit, are_vertices, is_over_limit, is_stray }
 
 pub type Fraction = fraction.Fraction
 pub type Point = point.Point
@@ -50,10 +50,8 @@ pub spec fn BadRequest.is_true_of(
   pins: [Point],
 ) -> Bool {
   match self {
-    :pin_is_not_a_vertex(pin) => pins.has(pin) and every ring in rings { not ring.has(pin) }
-    :vertex_over_limit(at) => rings.get(at.ring) is some(ring)
-      and ring.get(at.vertex) is some(vertex)
-      and not vertex.fits(max_bits)
+    :pin_is_not_a_vertex(pin) => is_stray(pin, pins, rings)
+    :vertex_over_limit(at) => is_over_limit(rings, at, max_bits)
   }
 }
 
@@ -63,14 +61,7 @@ pub spec fn BadRequest.is_true_of(
 pub fn simplify(polygon: Polygon, target: Size, max_bits: Size, pins: [Point] = []) -> Simplified
     fails BadRequest {
   // It fails only for a pin that misses, or a polygon that's over the limit already.
-  claim succeeds
-    == ((every pin in pins {
-      any ring in polygon.rings { ring.has(pin) }
-    })
-      and every ring in polygon.rings {
-        every vertex in ring { vertex.fits(max_bits) }
-      })
-
+  claim succeeds == (are_vertices(pins, polygon.rings) and all_fit(polygon.rings, max_bits))
   claim if fails problem { problem.is_true_of(polygon.rings, max_bits, pins) }
 
   // Each ring has the area that it had, and runs the same way.
@@ -113,9 +104,8 @@ pub fn simplify(polygon: Polygon, target: Size, max_bits: Size, pins: [Point] = 
 
   // No point is over the limit, in the result or on the way to it.
   claim if succeeds {
-    (every ring in result.polygon.rings {
-      every vertex in ring { vertex.fits(max_bits) }
-    }) and every step in result.steps { step.added.fits(max_bits) }
+    all_fit(result.polygon.rings, max_bits)
+      and every step in result.steps { step.added.fits(max_bits) }
   }
 
   // The steps lead from the polygon to the result. Each is the best allowed move, reports what it
@@ -160,10 +150,9 @@ pub BadMapRequest is Shown {
 
 pub spec fn BadMapRequest.is_true_of(self, map: PolygonMap, max_bits: Size, pins: [Point]) -> Bool {
   match self {
-    :pin_is_not_a_vertex(pin) =>
-      BadRequest.pin_is_not_a_vertex(pin).is_true_of(maps.rings_of(map.polygons), max_bits, pins)
-    :vertex_over_limit(number, at) => map.polygons.get(number) is some(polygon)
-      and BadRequest.vertex_over_limit(at).is_true_of(polygon.rings, max_bits, pins)
+    :pin_is_not_a_vertex(pin) => is_stray(pin, pins, maps.rings_of(map.polygons))
+    :vertex_over_limit(number, at) =>
+      map.polygons.get(number) is some(polygon) and is_over_limit(polygon.rings, at, max_bits)
   }
 }
 
@@ -178,14 +167,7 @@ pub fn simplify_map(
   spec first = maps.rings_of(map.polygons)
 
   // It fails only for a pin that misses, or a map that's over the limit already.
-  claim succeeds
-    == ((every pin in pins {
-      any ring in first { ring.has(pin) }
-    })
-      and every ring in first {
-        every vertex in ring { vertex.fits(max_bits) }
-      })
-
+  claim succeeds == (are_vertices(pins, first) and all_fit(first, max_bits))
   claim if fails problem { problem.is_true_of(map, max_bits, pins) }
 
   // Each ring of each polygon has the area that it had, and runs the same way.
@@ -207,9 +189,8 @@ pub fn simplify_map(
 
   // No point is over the limit, in the result or on the way to it.
   claim if succeeds {
-    (every ring in maps.rings_of(result.map.polygons) {
-      every vertex in ring { vertex.fits(max_bits) }
-    }) and every step in result.steps { step.added.fits(max_bits) }
+    all_fit(maps.rings_of(result.map.polygons), max_bits)
+      and every step in result.steps { step.added.fits(max_bits) }
   }
 
   // With the junctions pinned too, each step is the best allowed move, and is made in every ring
@@ -228,11 +209,7 @@ pub fn simplify_map(
   }
 
   for number, polygon in map.polygons {
-    invariant every each in map.polygons[..number] {
-      every ring in each.rings {
-        every vertex in ring { vertex.fits(max_bits) }
-      }
-    }
+    invariant every each in map.polygons[..number] { all_fit(each.rings, max_bits) }
 
     if find_over_limit(polygon.rings, max_bits) is some(at) { fail :vertex_over_limit(number, at) }
   }
@@ -247,12 +224,9 @@ pub fn simplify_map(
 // shape doesn't change.
 pub fn drop_straight_vertices(polygon: Polygon, pins: [Point] = []) -> Polygon fails BadRequest {
   // It fails only for a pin that misses.
-  claim succeeds == every pin in pins {
-    any ring in polygon.rings { ring.has(pin) }
-  }
-
+  claim succeeds == are_vertices(pins, polygon.rings)
   claim if fails problem {
-    problem is :pin_is_not_a_vertex(_) and problem.is_true_of(polygon.rings, 0, pins)
+    problem is :pin_is_not_a_vertex(pin) and is_stray(pin, pins, polygon.rings)
   }
 
   // Just the corners and the pins are left, in their order.
@@ -269,9 +243,8 @@ pub fn drop_straight_vertices(polygon: Polygon, pins: [Point] = []) -> Polygon f
 // A second call finds all its pins, so it doesn't fail, and it changes nothing.
 pub proof fn dropping_again_changes_nothing(polygon: Polygon, pins: [Point]) {
   claim if drop_straight_vertices(polygon, pins) returns once {
-    (every pin in pins {
-      any ring in once.rings { ring.has(pin) }
-    }) and if drop_straight_vertices(once, pins) returns twice { twice == once }
+    are_vertices(pins, once.rings)
+      and if drop_straight_vertices(once, pins) returns twice { twice == once }
   }
 
   if drop_straight_vertices(polygon, pins) returns once {
@@ -288,12 +261,9 @@ pub fn drop_straight_vertices_in_map(map: PolygonMap, pins: [Point] = []) -> Pol
   spec first = maps.rings_of(map.polygons)
 
   // It fails only for a pin that misses.
-  claim succeeds == every pin in pins {
-    any ring in first { ring.has(pin) }
-  }
-
+  claim succeeds == are_vertices(pins, first)
   claim if fails problem {
-    problem is :pin_is_not_a_vertex(_) and problem.is_true_of(map, 0, pins)
+    problem is :pin_is_not_a_vertex(pin) and is_stray(pin, pins, first)
   }
 
   // Just the pins and the corners of any ring are left, in their order.
@@ -324,9 +294,8 @@ pub fn drop_straight_vertices_in_map(map: PolygonMap, pins: [Point] = []) -> Pol
 
 pub proof fn dropping_again_changes_no_map(map: PolygonMap, pins: [Point]) {
   claim if drop_straight_vertices_in_map(map, pins) returns once {
-    (every pin in pins {
-      any ring in maps.rings_of(once.polygons) { ring.has(pin) }
-    }) and if drop_straight_vertices_in_map(once, pins) returns twice { twice == once }
+    are_vertices(pins, maps.rings_of(once.polygons))
+      and if drop_straight_vertices_in_map(once, pins) returns twice { twice == once }
   }
 
   if drop_straight_vertices_in_map(map, pins) returns once {
@@ -335,13 +304,8 @@ pub proof fn dropping_again_changes_no_map(map: PolygonMap, pins: [Point]) {
 }
 
 fn find_over_limit(rings: [List<Point>], max_bits: Size) -> Position? {
-  claim (result is none) == every ring in rings {
-    every vertex in ring { vertex.fits(max_bits) }
-  }
-
-  claim if result is some(at) {
-    BadRequest.vertex_over_limit(at).is_true_of(rings, max_bits, [])
-  }
+  claim (result is none) == all_fit(rings, max_bits)
+  claim if result is some(at) { is_over_limit(rings, at, max_bits) }
 
   for ring, points in rings {
     if points.find_where(each => not each.fits(max_bits)) is some(vertex) {
@@ -354,13 +318,8 @@ fn find_over_limit(rings: [List<Point>], max_bits: Size) -> Position? {
 
 // A pin that misses is a mistake, and the vertex that it was meant for would be free to move.
 fn stray_pin(rings: [List<Point>], pins: [Point]) -> Point? {
-  claim (result is none) == every pin in pins {
-    any ring in rings { ring.has(pin) }
-  }
-
-  claim if result is some(pin) {
-    BadRequest.pin_is_not_a_vertex(pin).is_true_of(rings, 0, pins)
-  }
+  claim (result is none) == are_vertices(pins, rings)
+  claim if result is some(pin) { is_stray(pin, pins, rings) }
 
   var vertices = Set<Point>()
   for ring in rings { vertices.extend(ring) }

@@ -1,5 +1,5 @@
-// What `simplify` and `simplify_map` promise about their steps and why they stop, in terms of plain
-// rings. None of this is compiled.
+// What `simplify` and `simplify_map` promise about what they refuse, their steps and why they stop,
+// in terms of plain rings. None of this is compiled.
 
 import ../geometry/collapse {
   Placement, cost, is_offered, is_placed, placed, simple_paths_have_a_move,
@@ -14,6 +14,31 @@ import ../geometry/shape { are_rings, edges_clash, is_polygon }
 import ./greedy { MapStep, Step, Stop }
 
 pub spec data Request { pins: List<Point>, max_bits: Int }
+
+// Whether each pin is a vertex of some ring.
+pub spec fn are_vertices(pins: [Point], rings: [List<Point>]) -> Bool {
+  every pin in pins {
+    any ring in rings { ring.has(pin) }
+  }
+}
+
+// Whether this is one of the pins, and no ring has it.
+pub spec fn is_stray(pin: Point, pins: [Point], rings: [List<Point>]) -> Bool {
+  pins.has(pin) and every ring in rings { not ring.has(pin) }
+}
+
+// Whether every vertex is within the limit.
+pub spec fn all_fit(rings: [List<Point>], max_bits: Size) -> Bool {
+  every ring in rings {
+    every vertex in ring { vertex.fits(max_bits) }
+  }
+}
+
+pub spec fn is_over_limit(rings: [List<Point>], at: Position, max_bits: Size) -> Bool {
+  rings.get(at.ring) is some(ring)
+    and ring.get(at.vertex) is some(vertex)
+    and not vertex.fits(max_bits)
+}
 
 // A move, whose b is at `at`.
 pub spec data Choice { at: Position, placement: Placement }
