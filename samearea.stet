@@ -12,6 +12,8 @@ import ./geometry/ratio
 import ./reduce/corners { are_same_lines, is_trimmed, trimmed, vertices_to_keep }
 import ./reduce/greedy
 import ./reduce/promises { Request, all_fit, are_vertices, is_over_limit, is_stray }
+import ./reduce/rules { Rules }
+import ./reduce/stop
 
 pub type Fraction = fraction.Fraction
 pub type Point = point.Point
@@ -23,7 +25,7 @@ pub type MapRing = maps.MapRing
 pub type Clash = maps.Clash
 pub type Simplified = greedy.Simplified
 pub type Step = greedy.Step
-pub type Stop = greedy.Stop
+pub type Stop = stop.Stop
 pub type SimplifiedMap = greedy.SimplifiedMap
 pub type MapStep = greedy.MapStep
 
@@ -129,7 +131,7 @@ pub fn simplify(polygon: Polygon, target: Size, max_bits: Size, pins: [Point] = 
 
   if find_over_limit(polygon.rings, max_bits) is some(at) { fail :vertex_over_limit(at) }
   if stray_pin(polygon.rings, pins) is some(pin) { fail :pin_is_not_a_vertex(pin) }
-  simplified = greedy.reduce(polygon, target, greedy.Rules(pins, max_bits))
+  simplified = greedy.reduce(polygon, target, Rules(pins, max_bits))
   proof polygons.measurements_agree(simplified.polygon, polygon)
   proof Request { pins, max_bits }.all_pinned_needs_pins(simplified.polygon.rings)
   simplified
@@ -197,7 +199,7 @@ pub fn simplify_map(
   // that has it. It stops short of the target only when no move is allowed, with the true reason.
   claim if succeeds {
     last = maps.rings_of(result.map.polygons)
-    any rules: greedy.Rules {
+    any rules: Rules {
       rules.max_bits == max_bits
         and (every vertex: Point {
           rules.request().pins.has(vertex) == (pins.has(vertex) or is_junction(first, vertex))
@@ -216,7 +218,7 @@ pub fn simplify_map(
 
   rings = map.rings()
   if stray_pin(rings, pins) is some(pin) { fail :pin_is_not_a_vertex(pin) }
-  rules = greedy.Rules(pins + junctions(rings).keys(), max_bits)
+  rules = Rules(pins + junctions(rings).keys(), max_bits)
   greedy.reduce_map(map, target, rules)
 }
 

@@ -2,8 +2,7 @@
 
 part borders, proofs/borders, proofs/greedy
 
-import ../geometry/area { doubled_area }
-import ../geometry/collapse { Placement, Window, cost, cost_is_ground, is_offered, is_placed }
+import ../geometry/collapse { Placement, cost, cost_is_ground, is_offered, is_placed }
 import ../geometry/fraction { Fraction }
 import ../geometry/map { MapRing, PolygonMap, rings_of }
 import ../geometry/moves { clear_means_safe, is_clear, moved, safe_moves_leave_a_polygon }
@@ -12,11 +11,10 @@ import ../geometry/polygon { Polygon, Position, from_rings }
 import ../geometry/reach { is_within_reach }
 import ../geometry/shape { are_rings, has_vertex, is_polygon }
 import ./outline { Outline }
-import ./promises {
-  Choice, Request, goes_before, has_spread, has_taken, new_point, reports, reports_in_map,
-  stays_near,
-}
+import ./promises { Choice, goes_before, has_spread, has_taken, new_point, reports, reports_in_map }
 import ./queue { Move, Queue, precedes }
+import ./rules { Rules, kept_twice }
+import ./stop { Stop, why_stuck }
 
 // Two neighboring vertices of a ring were replaced by one.
 pub data Step {
@@ -29,40 +27,7 @@ pub data Step {
   displacement: Fraction,
 }
 
-// Why there were no more steps. It's the first of these that's true.
-pub type Stop =
-  | target_reached
-  | only_triangles  // Every ring is down to three vertices.
-  | all_pinned      // Every move would take away a pinned vertex.
-  | would_cross     // Every other move would make edges touch, or carry a ring across another.
-  | too_far         // Every move that's left would put its point too far away.
-  | fraction_limit  // Some move is refused only because its point would be over the limit.
-
 pub data Simplified { polygon: Polygon, steps: List<Step>, stop: Stop }
-
-// What the caller asks of every step.
-pub type Rules {
-  pub readonly pins: Set<Point>,
-  pub readonly max_bits: Size,
-  listed_pins: ProofOnly<List<Point>>,
-}
-  claim every pin: Point { @pins.has(pin) == @listed_pins.has(pin) }
-
-pub fn Rules.new(pins: [Point], max_bits: Size) -> Rules {
-  claim result.request() == Request { pins, max_bits }
-
-  Rules { pins: Set.of(pins), max_bits, listed_pins: proof_only(pins) }
-}
-
-pub spec fn Rules.request(self) -> Request { Request { pins: @listed_pins, max_bits: @max_bits } }
-
-// Whether the ring `later` has the same area as `earlier`, has all its pins, and has no new vertex
-// that's over the limit.
-pub spec fn Rules.are_kept(self, earlier: [Point], later: [Point]) -> Bool {
-  doubled_area(later).equals(doubled_area(earlier))
-    and (every vertex in earlier { later.has(vertex) or not @pins.has(vertex) })
-    and every vertex in later { earlier.has(vertex) or vertex.fits(@max_bits) }
-}
 
 pub fn reduce(polygon: Polygon, target: Size, rules: Rules) -> Simplified {
   claim result.polygon.rings.size == polygon.rings.size
@@ -146,10 +111,6 @@ fn offer_moves(edit queue: Queue, outline: Outline, at: Position) {
   }
 }
 
-fn spares_pins(window: Window, placement: Placement, pins: Set<Point>) -> Bool {
-  not pins.has(window.c) and (placement == :at_b or not pins.has(window.b))
-}
-
 // Takes moves from the queue until one is allowed, and returns that with its new point.
 fn next_move(edit queue: Queue, outline: Outline, rules: Rules) -> (Move, Point)? {
   proved require is_sound(queue, outline) and waits_are_blocked(queue, outline, [])
@@ -175,7 +136,7 @@ fn next_move(edit queue: Queue, outline: Outline, rules: Rules) -> (Move, Point)
 
     prove keeps_all_but(queue, earlier, move)
     window = outline.rings[move.at.ring].window(move.at.vertex)
-    if not spares_pins(window, move.placement, rules.pins) { continue }
+    if not rules.leave_free(window, move.placement) { continue }
     added = window.new_point(move.placement)
     if not (added.fits(rules.max_bits) and is_within_reach(window, added)) { continue }
     obstacle = outline.obstacle(move.at, added) else {
@@ -281,54 +242,4 @@ fn renew(edit queue: Queue, outline: Outline, changed: [Position]) {
     offer_moves(edit queue, outline, at)
     proof renewing_keeps_the_rest(queue, earlier, outline, [at])
   }
-}
-
-// The queue is empty, so a move that has no obstacle must have been too far or over the limit. The
-// reason is the latest that any one move gives.
-fn why_stuck(outline: Outline, rules: Rules) -> Stop {
-  claim result != :target_reached
-  claim result == rules.request().reason(outline.shape)
-
-  if outline.rings.all(ring => ring.size == 3) { return :only_triangles }
-
-  var stop = Stop.all_pinned
-  for done, at in outline.edges {
-    // Some move gives this reason, and none so far gives a later one.
-    invariant is_given(outline, rules, stop)
-    invariant every each in outline.edges[..done] { gives_at_most(outline, rules, each, stop) }
-
-    stop = latest_reason(outline, rules, at, stop)
-  }
-
-  proof latest_reason_is_true(outline, rules, stop)
-  stop
-}
-
-// The latest of `so_far` and the reasons that this position's moves give.
-fn latest_reason(outline: Outline, rules: Rules, at: Position, so_far: Stop) -> Stop {
-  proved require is_given(outline, rules, so_far)
-  claim is_given(outline, rules, result) and gives_at_most(outline, rules, at, result)
-  claim Int(result) >= Int(so_far)
-
-  ring = outline.rings[at.ring]
-  var stop = so_far
-  if stop == :fraction_limit or not ring.can_collapse(at.vertex) { return stop }
-  window = ring.window(at.vertex)
-  for done, placement in Placement.all {
-    invariant is_given(outline, rules, stop) and Int(stop) >= Int(so_far)
-    invariant every each in Placement.all[..done] {
-      Int(reason_from(outline, rules, at, each)) <= Int(stop)
-    }
-
-    spec given = reason_from(outline, rules, at, placement)
-    if not (window.offers(placement) and spares_pins(window, placement, rules.pins)) { continue }
-    if stop == :all_pinned { stop = :would_cross }
-    added = window.new_point(placement)
-    if_clear: Stop = if is_within_reach(window, added) { :fraction_limit } else { :too_far }
-
-    // A needle can pass many edges, so it's searched only if that could change the answer.
-    if Int(if_clear) > Int(stop) and outline.obstacle(at, added) is none { stop = if_clear }
-  }
-
-  stop
 }

@@ -11,7 +11,8 @@ import ../geometry/polygon { Position }
 import ../geometry/ratio { Ratio }
 import ../geometry/reach { is_too_far }
 import ../geometry/shape { are_rings, edges_clash, is_polygon }
-import ./greedy { MapStep, Step, Stop }
+import ./greedy { MapStep, Step }
+import ./stop { Stop }
 
 pub spec data Request { pins: List<Point>, max_bits: Int }
 
@@ -213,30 +214,6 @@ pub spec fn Request.reason(self, rings: [List<Point>]) -> Stop {
   }
 
   :fraction_limit
-}
-
-// The reason to give if this were the only move.
-pub spec fn Request.reason_from(self, rings: [List<Point>], choice: Choice) -> Stop {
-  opaque
-
-  if not @is_free(rings, choice) { return :all_pinned }
-  if not is_clear_choice(rings, choice) { return :would_cross }
-  if is_near(rings, choice) { :fraction_limit } else { :too_far }
-}
-
-pub proof fn Request.reason_is_the_latest(self, rings: [List<Point>], stop: Stop) {
-  require any ring in rings { ring.size != 3 }
-  require every choice: Choice { Int(@reason_from(rings, choice)) <= Int(stop) }
-  require stop == :all_pinned or any choice: Choice { @reason_from(rings, choice) == stop }
-  claim stop == @reason(rings)
-
-  prove every choice: Choice {
-    given = @reason_from(rings, choice)
-    is_open = @is_free(rings, choice) and is_clear_choice(rings, choice)
-    (given == :all_pinned) == not @is_free(rings, choice)
-      and (Int(given) > Int(Stop.would_cross)) == is_open
-      and (given == :fraction_limit) == (is_open and is_near(rings, choice))
-  }
 }
 
 // Pins can't be blamed for a ring that has none: one with a vertex to spare always has a move.

@@ -278,75 +278,3 @@ proof fn renewing_catches_up(
   earlier.what_collapsing_leaves(outline, at, e)
   renewing_keeps_the_rest(queue, stale, outline, windows)
 }
-
-// This is `Request.reason_from`, by slots.
-spec fn reason_from(outline: Outline, rules: Rules, at: Position, placement: Placement) -> Stop {
-  if not outline.can_collapse(at) { return :all_pinned }
-  path = outline.path(at)
-  if not rules.request().leaves_free(path, placement) { return :all_pinned }
-  e = new_point(path, placement) else return :would_cross
-  if not is_clear(outline.shape, outline.in_shape(at), e) { return :would_cross }
-  if stays_near(path, placement) { :fraction_limit } else { :too_far }
-}
-
-// Whether some move gives this reason or a later one. The first reason needs no move.
-spec fn is_given(outline: Outline, rules: Rules, stop: Stop) -> Bool {
-  stop == :all_pinned
-    or (Int(stop) > Int(Stop.all_pinned) and any at: Position {
-      any placement: Placement { Int(reason_from(outline, rules, at, placement)) >= Int(stop) }
-    })
-}
-
-spec fn gives_at_most(outline: Outline, rules: Rules, at: Position, stop: Stop) -> Bool {
-  every placement: Placement { Int(reason_from(outline, rules, at, placement)) <= Int(stop) }
-}
-
-// Going through the slots comes to every move of the plain rings, and no others.
-proof fn latest_reason_is_true(outline: Outline, rules: Rules, stop: Stop) {
-  spec (request, shape) = (rules.request(), outline.shape)
-
-  require any ring in outline.rings { ring.size != 3 }
-  require is_given(outline, rules, stop)
-  require every at in outline.edges { gives_at_most(outline, rules, at, stop) }
-
-  claim stop == request.reason(shape)
-
-  prove every choice: Choice { Int(request.reason_from(shape, choice)) <= Int(stop) } by {
-    if request.is_free(shape, choice) {
-      spec at = outline.in_slots(choice.at)
-      outline.vertices_have_slots(choice.at)
-      outline.item_of(at)
-      slots_give_the_same_reason(outline, rules, at, choice.placement)
-    }
-  }
-
-  prove every at: Position {
-    every placement: Placement {
-      reason_from(outline, rules, at, placement) == :all_pinned or any choice: Choice {
-        request.reason_from(shape, choice) == reason_from(outline, rules, at, placement)
-      }
-    }
-  } by {
-    if outline.has(at) { slots_give_the_same_reason(outline, rules, at, placement) }
-  }
-
-  request.reason_is_the_latest(shape, stop)
-}
-
-proof fn slots_give_the_same_reason(
-  outline: Outline,
-  rules: Rules,
-  at: Position,
-  placement: Placement,
-) {
-  require outline.has(at)
-  claim rules.request().reason_from(outline.shape, Choice { at: outline.in_shape(at), placement })
-    == reason_from(outline, rules, at, placement)
-
-  outline.slots_have_vertices(at)
-}
-
-proof fn kept_twice(rules: Rules, first: [Point], second: [Point], third: [Point]) {
-  require rules.are_kept(first, second), rules.are_kept(second, third)
-  claim rules.are_kept(first, third)
-}
