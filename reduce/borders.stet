@@ -38,9 +38,7 @@ pub fn reduce_map(map: PolygonMap, target: Size, rules: Rules) -> SimplifiedMap 
     invariant rules.request().is_map_history(shapes, start, steps, outline.shape)
     invariant outline.rings.size == start.size
       and every at, ring in outline.rings { rules.are_kept(start[at], ring.vertices) }
-    invariant is_sound(queue, outline)
-      and waits_are_blocked(queue, outline, [])
-      and is_complete(queue, outline, rules, [])
+    invariant is_up_to_date(queue, outline, rules, [])
 
     // Both rings offer a move on a shared border, and the earlier ring wins the tie.
     (move, added) = next_move(edit queue, outline, rules) else break
@@ -58,9 +56,7 @@ pub fn reduce_map(map: PolygonMap, target: Size, rules: Rules) -> SimplifiedMap 
       invariant has_spread(earlier.shape, step.removed, step.added, outline.shape)
       invariant outline.rings.size == start.size
         and every at, ring in outline.rings { rules.are_kept(start[at], ring.vertices) }
-      invariant is_sound(queue, outline)
-        and waits_are_blocked(queue, outline, [])
-        and is_complete(queue, outline, rules, [])
+      invariant is_up_to_date(queue, outline, rules, [])
 
       spec behind = outline.shape
       follow(edit outline, edit queue, proof_only(rules), step, left_over)
@@ -110,16 +106,14 @@ fn follow(
   at: Position,
 ) {
   proved require outline.has(at) and outline.path(at).b == step.removed.1
-  proved require is_sound(queue, outline) and waits_are_blocked(queue, outline, [])
-  proved require is_complete(queue, outline, rules, [])
+  proved require is_up_to_date(queue, outline, rules, [])
   proved require not rules.pins.has(step.removed.1) and step.added.fits(rules.max_bits)
   proved require step.added == step.removed.0 or not rules.pins.has(step.removed.0)
   claim has_spread(old outline.shape, step.removed, step.added, outline.shape)
   claim outline.rings.size == old outline.rings.size
   claim identical(outline.rings, (old outline.rings).with_item_at(at.ring, outline.rings[at.ring]))
   claim rules.are_kept((old outline.rings)[at.ring].vertices, outline.rings[at.ring].vertices)
-  claim is_sound(queue, outline) and waits_are_blocked(queue, outline, [])
-  claim is_complete(queue, outline, rules, [])
+  claim is_up_to_date(queue, outline, rules, [])
 
   ring = outline.rings[at.ring]
   previous = ring.previous(at.vertex)

@@ -51,11 +51,7 @@ pub fn reduce(polygon: Polygon, target: Size, rules: Rules) -> Simplified {
     invariant outline.shape.sum(ring => ring.size) + steps.size == polygon.exact_count()
     invariant rules.request().is_history(shapes, polygon.rings, steps, outline.shape)
     invariant is_polygon(outline.shape)
-
-    // The queue has every move that might be made, and sets one aside only while it's blocked.
-    invariant is_sound(queue, outline)
-      and waits_are_blocked(queue, outline, [])
-      and is_complete(queue, outline, rules, [])
+    invariant is_up_to_date(queue, outline, rules, [])
 
     (move, added) = next_move(edit queue, outline, rules) else break
     spec earlier = outline
@@ -113,20 +109,17 @@ fn offer_moves(edit queue: Queue, outline: Outline, at: Position) {
 
 // Takes moves from the queue until one is allowed, and returns that with its new point.
 fn next_move(edit queue: Queue, outline: Outline, rules: Rules) -> (Move, Point)? {
-  proved require is_sound(queue, outline) and waits_are_blocked(queue, outline, [])
-  proved require is_complete(queue, outline, rules, [])
-  claim is_sound(queue, outline) and waits_are_blocked(queue, outline, [])
+  proved require is_up_to_date(queue, outline, rules, [])
   claim if result is some((move, added)) {
     can_make(outline, rules, move, added)
       and rules.request().is_best(outline.shape, choice_of(outline, move))
-      and is_complete(queue, outline, rules, [move.at])
+      and is_up_to_date(queue, outline, rules, [move.at])
   } else {
-    rules.request().allows_no_move(outline.shape)
+    rules.request().allows_no_move(outline.shape) and is_up_to_date(queue, outline, rules, [])
   }
 
   loop {
-    invariant is_sound(queue, outline) and waits_are_blocked(queue, outline, [])
-    invariant is_complete(queue, outline, rules, [])
+    invariant is_up_to_date(queue, outline, rules, [])
 
     spec earlier = queue
     move = queue.pop() else {
@@ -159,10 +152,8 @@ fn make_move(
   take added: Point,
 ) -> Step {
   proved require can_make(outline, rules, move, added)
-  proved require is_sound(queue, outline) and waits_are_blocked(queue, outline, [])
-  proved require is_complete(queue, outline, rules, [move.at])
-  claim is_sound(queue, outline) and waits_are_blocked(queue, outline, [])
-  claim is_complete(queue, outline, rules, [])
+  proved require is_up_to_date(queue, outline, rules, [move.at])
+  claim is_up_to_date(queue, outline, rules, [])
   claim reports(old outline.shape, choice_of(old outline, move), result, outline.shape)
   claim not rules.pins.has(result.removed.1)
     and (result.added == result.removed.0 or not rules.pins.has(result.removed.0))
@@ -201,10 +192,8 @@ fn collapse(
   e: Point,
 ) {
   proved require outline.can_collapse(at) and outline.rings[at.ring].keeps_area_with(at.vertex, e)
-  proved require is_sound(queue, outline) and waits_are_blocked(queue, outline, [])
-  proved require is_complete(queue, outline, rules, [at])
-  claim is_sound(queue, outline) and waits_are_blocked(queue, outline, [])
-  claim is_complete(queue, outline, rules, [])
+  proved require is_up_to_date(queue, outline, rules, [at])
+  claim is_up_to_date(queue, outline, rules, [])
   claim outline.shape == moved(old outline.shape, (old outline).in_shape(at), e)
   claim (old outline).has_collapsed_to(outline, at, e)
   claim outline.rings[at.ring].is_collapse_of((old outline.rings)[at.ring], at.vertex, e)

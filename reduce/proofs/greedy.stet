@@ -2,6 +2,14 @@
 
 part of greedy
 
+// Whether the queue has every move that might be made, except at a few positions, has no wrong
+// ones, and sets one aside only while it's blocked.
+spec fn is_up_to_date(queue: Queue, outline: Outline, rules: Rules, skipped: [Position]) -> Bool {
+  is_sound(queue, outline)
+    and waits_are_blocked(queue, outline, [])
+    and is_complete(queue, outline, rules, skipped)
+}
+
 // Whether a move is one that the outline has now, with the right displacement.
 spec fn is_right(outline: Outline, move: Move) -> Bool {
   if not outline.can_collapse(move.at) { return false }
@@ -149,8 +157,7 @@ proof fn steps_leave_a_polygon(
 
 // An allowed move isn't blocked, so it can't have been set aside.
 proof fn allowed_moves_are_ready(queue: Queue, outline: Outline, rules: Rules, choice: Choice) {
-  require is_sound(queue, outline), waits_are_blocked(queue, outline, [])
-  require is_complete(queue, outline, rules, []), rules.request().allows(outline.shape, choice)
+  require is_up_to_date(queue, outline, rules, []), rules.request().allows(outline.shape, choice)
   claim any move: Move { queue.is_ready(move) and choice_of(outline, move) == choice }
 
   spec at = outline.in_slots(choice.at)
@@ -171,8 +178,7 @@ proof fn allowed_moves_are_ready(queue: Queue, outline: Outline, rules: Rules, c
 }
 
 proof fn empty_queue_allows_no_move(queue: Queue, outline: Outline, rules: Rules) {
-  require is_sound(queue, outline), waits_are_blocked(queue, outline, [])
-  require is_complete(queue, outline, rules, []), every move: Move { not queue.is_ready(move) }
+  require is_up_to_date(queue, outline, rules, []), every move: Move { not queue.is_ready(move) }
   claim rules.request().allows_no_move(outline.shape)
 
   prove every choice: Choice { not rules.request().allows(outline.shape, choice) } by {
@@ -189,8 +195,7 @@ proof fn first_move_is_best(
 ) {
   spec choice = choice_of(outline, first)
 
-  require is_sound(queue, outline), waits_are_blocked(queue, outline, [])
-  require is_complete(queue, outline, rules, []), can_make(outline, rules, first, added)
+  require is_up_to_date(queue, outline, rules, []), can_make(outline, rules, first, added)
   require every move: Move { not (queue.is_ready(move) and precedes(move, first)) }
 
   claim rules.request().is_best(outline.shape, choice)
@@ -267,8 +272,7 @@ proof fn renewing_catches_up(
   require earlier.has_collapsed_to(outline, at, e)
   require every other: Position { windows.has(other) == earlier.is_near_move(at, other) }
   require every other: Position { edges.has(other) == earlier.is_replaced(at, other) }
-  require is_sound(stale, earlier), waits_are_blocked(stale, earlier, [])
-  require is_complete(stale, earlier, rules, [at])
+  require is_up_to_date(stale, earlier, rules, [at])
   require is_renewed(queue, stale, outline, windows),
     every each in windows { has_every_move(queue, outline, each) }
 
