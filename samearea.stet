@@ -131,7 +131,7 @@ pub fn simplify(polygon: Polygon, target: Size, max_bits: Size, pins: [Point] = 
 
   if find_over_limit(polygon.rings, max_bits) is some(at) { fail :vertex_over_limit(at) }
   if stray_pin(polygon.rings, pins) is some(pin) { fail :pin_is_not_a_vertex(pin) }
-  simplified = greedy.reduce(polygon, target, Rules(pins, max_bits))
+  simplified = greedy.reduce_polygon(polygon, target, Rules(pins, max_bits))
   proof polygons.measurements_agree(simplified.polygon, polygon)
   proof Request { pins, max_bits }.all_pinned_needs_pins(simplified.polygon.rings)
   simplified

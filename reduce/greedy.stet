@@ -1,6 +1,9 @@
 // Makes the cheapest allowed move, again and again.
+//
+// A `Reducer` chooses and makes the moves, and says why they ended. reduce_polygon.stet and
+// reduce_map.stet each drive one, since a map's step has more to do, and less is proved of it.
 
-part borders, proofs/borders, proofs/greedy
+part reduce_map, reduce_polygon, proofs/greedy, proofs/reduce_map
 
 import ../geometry/collapse { Placement, cost, cost_is_ground, is_offered, is_placed }
 import ../geometry/fraction { Fraction }
@@ -27,57 +30,74 @@ pub data Step {
   displacement: Fraction,
 }
 
-pub data Simplified { polygon: Polygon, steps: List<Step>, stop: Stop }
+// The rings of a polygon or of a map, with the moves that they have left.
+type Reducer {
+  outline: Outline,
+  queue: Queue,
+  rules: read Rules,
+  // How many more steps it would take to reach the target.
+  excess: Int,
+  start: ProofOnly<List<List<Point>>>,
+}
+  claim is_up_to_date(@queue, @outline, @rules, [])
+  claim @outline.rings.size == @start.size
+    and every at, ring in @outline.rings { @rules.are_kept(@start[at], ring.vertices) }
 
-pub fn reduce(polygon: Polygon, target: Size, rules: Rules) -> Simplified {
-  claim result.polygon.rings.size == polygon.rings.size
-  claim every at, ring in result.polygon.rings { rules.are_kept(polygon.rings[at], ring) }
-  claim result.polygon.exact_count() + result.steps.size == polygon.exact_count()
-  claim result.steps.size <= max(polygon.exact_count() - target, 0)
-  claim (result.stop == :target_reached) == (result.polygon.exact_count() <= target)
-  claim every step in result.steps { step.added.fits(rules.max_bits) }
-  claim rules.request().leads(polygon.rings, result.steps, result.polygon.rings)
-  claim result.stop == :target_reached or rules.request().allows_no_move(result.polygon.rings)
-  claim result.stop == :target_reached
-    or result.stop == rules.request().reason(result.polygon.rings)
+fn Reducer.new(rings: [List<Point>], rules: Rules, excess: Int) -> Reducer {
+  proved require are_rings(rings)
+  claim result.start == rings and result.outline.shape == rings
+  claim identical(result.rules, rules) and result.excess == excess
 
-  var outline = Outline(polygon.rings), steps = List<Step>()
-  var queue = first_moves(outline)
-  spec var shapes = [polygon.rings][..]
+  outline = Outline(rings)
+  Reducer { queue: first_moves(outline), outline, rules, excess, start: proof_only(rings) }
+}
 
-  excess = polygon.vertex_count() - target
-  while steps.size < excess {
-    invariant every at, ring in outline.rings { rules.are_kept(polygon.rings[at], ring.vertices) }
-    invariant outline.shape.sum(ring => ring.size) + steps.size == polygon.exact_count()
-    invariant rules.request().is_history(shapes, polygon.rings, steps, outline.shape)
-    invariant is_polygon(outline.shape)
-    invariant is_up_to_date(queue, outline, rules, [])
+// Makes the best allowed move in the ring that offers it, unless the target is reached or there's
+// no such move.
+fn Reducer.step(edit self) -> Step? {
+  spec earlier = old @outline.shape
 
-    (move, added) = next_move(edit queue, outline, rules) else break
-    spec earlier = outline
-    step = make_move(edit outline, edit queue, rules, move, added)
-    proof steps_leave_a_polygon(rules, earlier.shape, choice_of(earlier, move), step, outline.shape)
-    spec shapes = shapes + [outline.shape]
-    proof kept_twice(
-      rules,
-      polygon.rings[step.ring],
-      earlier.rings[step.ring].vertices,
-      outline.rings[step.ring].vertices,
-    )
-    steps.push(step)
+  claim if result is some(step) {
+    old @excess > 0
+      and @excess == old @excess - 1
+      and is_best_step(@rules, earlier, step, @outline.shape)
+      and respects(@rules, step)
+      and has_spread(earlier, step.removed, step.added, @outline.shape)
+      and @outline.shape.sum(ring => ring.size) == earlier.sum(ring => ring.size) - 1
+  } else {
+    @outline.shape == earlier
+      and @excess == old @excess
+      and (@excess <= 0 or @rules.request().allows_no_move(@outline.shape))
   }
 
-  stop = if steps.size >= excess { :target_reached } else { why_stuck(outline, rules) }
+  if @excess <= 0 { return none }
+  (move, added) = try next_move(edit @queue, @outline, @rules)
+  spec behind = @outline
+  step = make_move(edit @outline, edit @queue, @rules, move, added)
+  prove reports(behind.shape, choice_of(behind, move), step, @outline.shape)
+  proof kept_twice(
+    @rules,
+    @start[step.ring],
+    behind.rings[step.ring].vertices,
+    @outline.rings[step.ring].vertices,
+  )
+  @excess -= 1
+  step
+}
 
-  // This checks the whole result as if it were an input.
-  reduced = from_rings(outline.rings.map(ring => ring.points())) catch flaw {
-    // This shows that the check can't fail.
-    prove false
-    panic("simplifying broke the polygon: {flaw}")
-  }
+// Why `step` returned none.
+fn Reducer.stop(self) -> Stop {
+  claim result
+    == if @excess <= 0 { :target_reached } else { @rules.request().reason(@outline.shape) }
+  claim (result == :target_reached) == (@excess <= 0)
 
-  prove reduced.rings == outline.shape
-  Simplified { polygon: reduced, steps, stop }
+  if @excess <= 0 { :target_reached } else { why_stuck(@outline, @rules) }
+}
+
+fn Reducer.rings(self) -> List<List<Point>> {
+  claim result == @outline.shape
+
+  @outline.rings.map(ring => ring.points())
 }
 
 fn first_moves(outline: Outline) -> Queue {
@@ -155,8 +175,7 @@ fn make_move(
   proved require is_up_to_date(queue, outline, rules, [move.at])
   claim is_up_to_date(queue, outline, rules, [])
   claim reports(old outline.shape, choice_of(old outline, move), result, outline.shape)
-  claim not rules.pins.has(result.removed.1)
-    and (result.added == result.removed.0 or not rules.pins.has(result.removed.0))
+  claim respects(rules, result)
   claim result.ring < outline.rings.size
     and identical(
       outline.rings,
@@ -166,7 +185,6 @@ fn make_move(
       (old outline.rings)[result.ring].vertices,
       outline.rings[result.ring].vertices,
     )
-    and result.added.fits(rules.max_bits)
     and outline.shape.sum(ring => ring.size) == (old outline.shape).sum(ring => ring.size) - 1
   claim has_spread(old outline.shape, result.removed, result.added, outline.shape)
 

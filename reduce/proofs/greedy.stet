@@ -94,6 +94,25 @@ spec fn can_make(outline: Outline, rules: Rules, move: Move, added: Point) -> Bo
     and is_clear(outline.shape, outline.in_shape(move.at), added)
 }
 
+// Whether a step and the rings after it are just what the best allowed move does.
+spec fn is_best_step(
+  rules: Rules,
+  earlier: [List<Point>],
+  step: Step,
+  later: [List<Point>],
+) -> Bool {
+  any choice: Choice {
+    rules.request().is_best(earlier, choice) and reports(earlier, choice, step, later)
+  }
+}
+
+// Whether a step takes away no pinned vertex, and its point is within the limit.
+spec fn respects(rules: Rules, step: Step) -> Bool {
+  not rules.pins.has(step.removed.1)
+    and (step.added == step.removed.0 or not rules.pins.has(step.removed.0))
+    and step.added.fits(rules.max_bits)
+}
+
 spec fn choice_of(outline: Outline, move: Move) -> Choice {
   Choice { at: outline.in_shape(move.at), placement: move.placement }
 }
@@ -143,16 +162,20 @@ proof fn step_is_reported(
 proof fn steps_leave_a_polygon(
   rules: Rules,
   earlier: [List<Point>],
-  choice: Choice,
   step: Step,
   later: [List<Point>],
 ) {
-  require are_rings(earlier), is_polygon(earlier), rules.request().is_best(earlier, choice)
-  require reports(earlier, choice, step, later)
+  require are_rings(earlier), is_polygon(earlier), is_best_step(rules, earlier, step, later)
   claim is_polygon(later) and rules.request().is_step(earlier, step, later)
 
-  clear_means_safe(earlier, choice.at, step.added)
-  safe_moves_leave_a_polygon(earlier, choice.at, step.added)
+  prove every choice: Choice {
+    if rules.request().is_best(earlier, choice) and reports(earlier, choice, step, later) {
+      is_polygon(later)
+    }
+  } by {
+    clear_means_safe(earlier, choice.at, step.added)
+    safe_moves_leave_a_polygon(earlier, choice.at, step.added)
+  }
 }
 
 // An allowed move isn't blocked, so it can't have been set aside.

@@ -28,45 +28,24 @@ pub fn reduce_map(map: PolygonMap, target: Size, rules: Rules) -> SimplifiedMap 
   claim result.stop == :target_reached or result.stop == rules.request().reason(last)
 
   names = map.ring_names()
-  var outline = Outline(map.rings()), steps = List<MapStep>()
-  var queue = first_moves(outline)
-  spec start = outline.shape
-  spec var shapes = [start][..]
+  var reducer = Reducer(map.rings(), rules, excess: map.vertex_count() - target)
+  var steps = List<MapStep>()
+  spec var shapes = [first][..]
 
-  excess = map.vertex_count() - target
-  while steps.size < excess {
-    invariant rules.request().is_map_history(shapes, start, steps, outline.shape)
-    invariant outline.rings.size == start.size
-      and every at, ring in outline.rings { rules.are_kept(start[at], ring.vertices) }
-    invariant is_up_to_date(queue, outline, rules, [])
+  loop {
+    invariant rules.request().is_map_history(shapes, first, steps, reducer.outline.shape)
 
     // Both rings offer a move on a shared border, and the earlier ring wins the tie.
-    (move, added) = next_move(edit queue, outline, rules) else break
-    spec earlier = outline
-    step = make_move(edit outline, edit queue, rules, move, added)
-    proof kept_twice(
-      rules,
-      start[step.ring],
-      earlier.rings[step.ring].vertices,
-      outline.rings[step.ring].vertices,
-    )
-    spec (reported, alone) = (step, outline.shape)
+    spec earlier = reducer.outline.shape
+    step = reducer.step() else break
+    spec (reported, alone) = (step, reducer.outline.shape)
     var rings: List<MapRing> = [names[step.ring]]
-    while outline.find(step.removed.1) is some(left_over) {
-      invariant has_spread(earlier.shape, step.removed, step.added, outline.shape)
-      invariant outline.rings.size == start.size
-        and every at, ring in outline.rings { rules.are_kept(start[at], ring.vertices) }
-      invariant is_up_to_date(queue, outline, rules, [])
+    while reducer.outline.find(step.removed.1) is some(left_over) {
+      invariant has_spread(earlier, step.removed, step.added, reducer.outline.shape)
 
-      spec behind = outline.shape
-      follow(edit outline, edit queue, proof_only(rules), step, left_over)
-      proof kept_twice(
-        rules,
-        start[left_over.ring],
-        behind[left_over.ring],
-        outline.rings[left_over.ring].vertices,
-      )
-      proof spreading_twice(earlier.shape, behind, outline.shape, step)
+      spec behind = reducer.outline.shape
+      reducer.follow(step, left_over)
+      proof spreading_twice(earlier, behind, reducer.outline.shape, step)
       rings.push(names[left_over.ring])
     }
 
@@ -77,45 +56,22 @@ pub fn reduce_map(map: PolygonMap, target: Size, rules: Rules) -> SimplifiedMap 
       displacement: step.displacement,
     }
 
-    proof map_step_is_reported(
-      rules,
-      earlier.shape,
-      choice_of(earlier, move),
-      reported,
-      alone,
-      made,
-      outline.shape,
-    )
-    spec shapes = shapes + [outline.shape]
+    proof map_step_is_reported(rules, earlier, reported, alone, made, reducer.outline.shape)
+    spec shapes = shapes + [reducer.outline.shape]
     steps.push(made)
   }
 
-  stop = if steps.size >= excess { :target_reached } else { why_stuck(outline, rules) }
-  reduced = redrawn(map, outline.rings.map(ring => ring.points()))
-  prove rings_of(reduced.polygons) == outline.shape
-  SimplifiedMap { map: reduced, steps, stop }
+  SimplifiedMap { map: redrawn(map, reducer.rings()), steps, stop: reducer.stop() }
 }
 
 // Makes a step in another ring, which has its second removed vertex at `at`, and may run either
 // way.
-fn follow(
-  edit outline: Outline,
-  edit queue: Queue,
-  rules: ProofOnly<Rules>,
-  step: Step,
-  at: Position,
-) {
-  proved require outline.has(at) and outline.path(at).b == step.removed.1
-  proved require is_up_to_date(queue, outline, rules, [])
-  proved require not rules.pins.has(step.removed.1) and step.added.fits(rules.max_bits)
-  proved require step.added == step.removed.0 or not rules.pins.has(step.removed.0)
-  claim has_spread(old outline.shape, step.removed, step.added, outline.shape)
-  claim outline.rings.size == old outline.rings.size
-  claim identical(outline.rings, (old outline.rings).with_item_at(at.ring, outline.rings[at.ring]))
-  claim rules.are_kept((old outline.rings)[at.ring].vertices, outline.rings[at.ring].vertices)
-  claim is_up_to_date(queue, outline, rules, [])
+fn Reducer.follow(edit self, step: Step, at: Position) {
+  proved require @outline.has(at) and @outline.path(at).b == step.removed.1
+  proved require respects(@rules, step)
+  claim has_spread(old @outline.shape, step.removed, step.added, @outline.shape)
 
-  ring = outline.rings[at.ring]
+  ring = @outline.rings[at.ring]
   previous = ring.previous(at.vertex)
   is_drop = step.added == step.removed.0
   first = if is_drop or ring.point(previous) == step.removed.0 { previous } else { at.vertex }
@@ -129,9 +85,10 @@ fn follow(
 
   proof ring.links_follow_vertices(at.vertex)
   proof ring.links_follow_vertices(first)
-  spec earlier = outline.shape[at.ring]
-  collapse(edit outline, edit queue, rules, Position { ..at, vertex: first }, e)
-  prove has_taken(earlier, step.removed, step.added, outline.shape[at.ring])
+  spec earlier = @outline.shape[at.ring]
+  collapse(edit @outline, edit @queue, proof_only(@rules), Position { ..at, vertex: first }, e)
+  prove has_taken(earlier, step.removed, step.added, @outline.shape[at.ring])
+  proof kept_twice(@rules, @start[at.ring], earlier, @outline.rings[at.ring].vertices)
 }
 
 // Gives a map's polygons new rings, and checks the result as if it were an input.

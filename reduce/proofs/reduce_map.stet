@@ -16,13 +16,12 @@ proof fn spreading_twice(
 proof fn map_step_is_reported(
   rules: Rules,
   earlier: [List<Point>],
-  choice: Choice,
   step: Step,
   alone: [List<Point>],
   made: MapStep,
   later: [List<Point>],
 ) {
-  require rules.request().is_best(earlier, choice), reports(earlier, choice, step, alone)
+  require is_best_step(rules, earlier, step, alone)
   require made.removed == step.removed,
     made.added == step.added,
     made.displacement == step.displacement
