@@ -5,7 +5,7 @@ pub module
 import ./geometry/area { doubled_area }
 import ./geometry/fraction
 import ./geometry/junctions { is_junction, junctions }
-import ./geometry/map as maps
+import ./geometry/polygon_map as maps
 import ./geometry/point
 import ./geometry/polygon as polygons
 import ./geometry/ratio

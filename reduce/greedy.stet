@@ -7,7 +7,7 @@ part reduce_map, reduce_polygon, proofs/greedy, proofs/reduce_map
 
 import ../geometry/collapse { Placement, cost, cost_is_ground, is_offered, is_placed }
 import ../geometry/fraction { Fraction }
-import ../geometry/map { MapRing, PolygonMap, rings_of }
+import ../geometry/polygon_map { MapRing, PolygonMap, rings_of }
 import ../geometry/moves { clear_means_safe, is_clear, moved, safe_moves_leave_a_polygon }
 import ../geometry/point { Point }
 import ../geometry/polygon { Polygon, Position, from_rings }
