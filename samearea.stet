@@ -113,7 +113,9 @@ pub fn simplify(polygon: Polygon, target: Size, max_bits: Size, pins: [Point] = 
   // The steps lead from the polygon to the result. Each is the best allowed move, reports what it
   // did and the ground that it displaced, and leaves a polygon.
   claim if succeeds {
-    Request { pins, max_bits }.leads(polygon.rings, result.steps, result.polygon.rings)
+    Request { pins, max_bits }.leads(
+      polygon.rings, result.steps, result.polygon.rings, Request.is_step,
+    )
   }
 
   // It stops short of the target only when no move is allowed, and then gives the true reason.
@@ -204,7 +206,7 @@ pub fn simplify_map(
         and (every vertex: Point {
           rules.request().pins.has(vertex) == (pins.has(vertex) or is_junction(first, vertex))
         })
-        and rules.request().leads_map(first, result.steps, last)
+        and rules.request().leads(first, result.steps, last, Request.is_map_step)
         and (result.stop == :target_reached
           or (rules.request().allows_no_move(last) and result.stop == rules.request().reason(last)))
     }

@@ -14,7 +14,9 @@ import ../geometry/polygon { Polygon, Position, from_rings }
 import ../geometry/reach { is_within_reach }
 import ../geometry/shape { are_rings, has_vertex, is_polygon }
 import ./outline { Outline }
-import ./promises { Choice, goes_before, has_spread, has_taken, new_point, reports, reports_in_map }
+import ./promises {
+  Choice, Request, goes_before, has_spread, has_taken, new_point, reports, reports_in_map,
+}
 import ./queue { Move, Queue, precedes }
 import ./rules { Rules, kept_twice }
 import ./stop { Stop, why_stuck }

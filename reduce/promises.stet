@@ -47,22 +47,30 @@ pub spec data Choice { at: Position, placement: Placement }
 // The rings before the first step, and after each one.
 pub spec data History { shapes: List<List<List<Point>>> }
 
-// Whether making the steps in order turns the rings `first` into `last`, by way of polygons.
-pub spec fn Request.leads(self, first: [List<Point>], steps: [Step], last: [List<Point>]) -> Bool {
-  any history: History { @is_history(history.shapes, first, steps, last) }
+// Whether making the steps in order turns the rings `first` into `last`. `is_step` judges each one,
+// and is `Request.is_step` for a polygon, or `Request.is_map_step` for a map.
+pub spec fn Request.leads<S>(
+  self,
+  first: [List<Point>],
+  steps: [S],
+  last: [List<Point>],
+  is_step: pure fn(Request, [List<Point>], S, [List<Point>]) -> Bool,
+) -> Bool {
+  any history: History { @is_history(history.shapes, first, steps, last, is_step) }
 }
 
-pub spec fn Request.is_history(
+pub spec fn Request.is_history<S>(
   self,
   shapes: [List<List<Point>>],
   first: [List<Point>],
-  steps: [Step],
+  steps: [S],
   last: [List<Point>],
+  is_step: pure fn(Request, [List<Point>], S, [List<Point>]) -> Bool,
 ) -> Bool {
   shapes.size == steps.size + 1
     and shapes[0] == first
     and shapes[steps.size] == last
-    and every at, step in steps { @is_step(shapes[at], step, shapes[at + 1]) }
+    and every at, step in steps { is_step(self, shapes[at], step, shapes[at + 1]) }
 }
 
 pub spec fn Request.is_step(
@@ -95,29 +103,6 @@ pub spec fn reports(
     and displaces(path.a, path.b, path.c, path.d, step.added, step.displacement.value())
     and step.displacement.value().equals(cost_of(earlier, choice))
     and later == moved(earlier, choice.at, step.added)
-}
-
-// Whether making the steps in order turns a map's rings from `first` into `last`.
-pub spec fn Request.leads_map(
-  self,
-  first: [List<Point>],
-  steps: [MapStep],
-  last: [List<Point>],
-) -> Bool {
-  any history: History { @is_map_history(history.shapes, first, steps, last) }
-}
-
-pub spec fn Request.is_map_history(
-  self,
-  shapes: [List<List<Point>>],
-  first: [List<Point>],
-  steps: [MapStep],
-  last: [List<Point>],
-) -> Bool {
-  shapes.size == steps.size + 1
-    and shapes[0] == first
-    and shapes[steps.size] == last
-    and every at, step in steps { @is_map_step(shapes[at], step, shapes[at + 1]) }
 }
 
 pub spec fn Request.is_map_step(

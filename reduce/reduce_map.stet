@@ -23,7 +23,7 @@ pub fn reduce_map(map: PolygonMap, target: Size, rules: Rules) -> SimplifiedMap 
   claim result.map.is_laid_out_like(map) and last.size == first.size
   claim every at, ring in last { rules.are_kept(first[at], ring) }
   claim every step in result.steps { step.added.fits(rules.max_bits) }
-  claim rules.request().leads_map(first, result.steps, last)
+  claim rules.request().leads(first, result.steps, last, Request.is_map_step)
   claim result.stop == :target_reached or rules.request().allows_no_move(last)
   claim result.stop == :target_reached or result.stop == rules.request().reason(last)
 
@@ -33,7 +33,8 @@ pub fn reduce_map(map: PolygonMap, target: Size, rules: Rules) -> SimplifiedMap 
   spec var shapes = [first][..]
 
   loop {
-    invariant rules.request().is_map_history(shapes, first, steps, reducer.outline.shape)
+    invariant rules.request()
+      .is_history(shapes, first, steps, reducer.outline.shape, Request.is_map_step)
 
     // Both rings offer a move on a shared border, and the earlier ring wins the tie.
     spec earlier = reducer.outline.shape

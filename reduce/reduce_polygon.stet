@@ -11,7 +11,7 @@ pub fn reduce_polygon(polygon: Polygon, target: Size, rules: Rules) -> Simplifie
   claim result.steps.size <= max(polygon.exact_count() - target, 0)
   claim (result.stop == :target_reached) == (result.polygon.exact_count() <= target)
   claim every step in result.steps { step.added.fits(rules.max_bits) }
-  claim rules.request().leads(polygon.rings, result.steps, result.polygon.rings)
+  claim rules.request().leads(polygon.rings, result.steps, result.polygon.rings, Request.is_step)
   claim result.stop == :target_reached or rules.request().allows_no_move(result.polygon.rings)
   claim result.stop == :target_reached
     or result.stop == rules.request().reason(result.polygon.rings)
@@ -26,7 +26,7 @@ pub fn reduce_polygon(polygon: Polygon, target: Size, rules: Rules) -> Simplifie
     invariant reducer.excess + steps.size == polygon.exact_count() - target
     invariant steps.is_empty() or reducer.excess >= 0
     invariant earlier.sum(ring => ring.size) + steps.size == polygon.exact_count()
-    invariant rules.request().is_history(shapes, polygon.rings, steps, earlier)
+    invariant rules.request().is_history(shapes, polygon.rings, steps, earlier, Request.is_step)
     invariant is_polygon(earlier)
 
     step = reducer.step() else break
