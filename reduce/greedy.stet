@@ -10,7 +10,7 @@ import ../geometry/fraction { Fraction }
 import ../geometry/polygon_map { MapRing, PolygonMap, rings_of }
 import ../geometry/moves { clear_means_safe, is_clear, moved, safe_moves_leave_a_polygon }
 import ../geometry/point { Point }
-import ../geometry/polygon { Polygon, Position, from_rings }
+import ../geometry/polygon { Polygon, Position, from_proved_rings, from_rings }
 import ../geometry/reach { is_within_reach }
 import ../geometry/shape { are_rings, has_vertex, is_polygon }
 import ./outline { Outline }

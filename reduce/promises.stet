@@ -73,6 +73,7 @@ pub spec fn Request.is_history<S>(
     and every at, step in steps { is_step(self, shapes[at], step, shapes[at + 1]) }
 }
 
+// Whether a step is the best allowed move, and leaves a polygon.
 pub spec fn Request.is_step(
   self,
   earlier: [List<Point>],
@@ -105,6 +106,8 @@ pub spec fn reports(
     and later == moved(earlier, choice.at, step.added)
 }
 
+// A map's step may change a second ring, so this says which vertices each ring gains and loses, and
+// not just what the rings become. It doesn't say that they're still a map, which isn't proved.
 pub spec fn Request.is_map_step(
   self,
   earlier: [List<Point>],

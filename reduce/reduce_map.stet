@@ -92,7 +92,8 @@ fn Reducer.follow(edit self, step: Step, at: Position) {
   proof kept_twice(@rules, @start[at.ring], earlier, @outline.rings[at.ring].vertices)
 }
 
-// Gives a map's polygons new rings, and checks the result as if it were an input.
+// Gives a map's polygons new rings, and checks the result as if it were an input. A lone polygon's
+// result needs no check, since it's proved to be valid, but a map's isn't.
 fn redrawn(map: PolygonMap, rings: [List<Point>]) -> PolygonMap {
   proved require rings.size == rings_of(map.polygons).size
   claim result.is_laid_out_like(map) and rings_of(result.polygons) == rings

@@ -35,12 +35,5 @@ pub fn reduce_polygon(polygon: Polygon, target: Size, rules: Rules) -> Simplifie
     steps.push(step)
   }
 
-  // This checks the whole result as if it were an input.
-  reduced = from_rings(reducer.rings()) catch flaw {
-    // This shows that the check can't fail.
-    prove false
-    panic("simplifying broke the polygon: {flaw}")
-  }
-
-  Simplified { polygon: reduced, steps, stop: reducer.stop() }
+  Simplified { polygon: from_proved_rings(reducer.rings()), steps, stop: reducer.stop() }
 }

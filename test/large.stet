@@ -17,6 +17,7 @@ fn check_polygon() {
 
   check(result.stop == :target_reached and reduced.vertex_count() == 5_000, "the target is reached")
   check(result.steps.size == 25_000, "each step removes one vertex")
+  check(Polygon(reduced.outer(), reduced.holes()) == reduced, "it passes the check of an input")
   check(pins.all(pin => reduced.outer().has(pin)), "the pins stay")
   for at, ring in reduced.rings {
     check(reduced.ring_area(at) == polygon.ring_area(at), "each ring keeps its area")

@@ -12,7 +12,7 @@ fn main() {
     check_within(1, "dropping from a polygon: {shape}", () => times_to_drop(polygon))
   }
 
-  // Checking the result would take as long as simplifying does, since that's most of its time.
+  // On this shape, checking the result would take a time that grows with the square of its size.
   check_growth("dropping from a slanted comb", 300, size => {
     times_to_drop(straight.polygon(:slanted_comb, size)).1
   })
