@@ -5,9 +5,9 @@ pub module
 import ./geometry/area { doubled_area }
 import ./geometry/fraction
 import ./geometry/junctions { is_junction, junctions }
-import ./geometry/polygon_map as maps
 import ./geometry/point
 import ./geometry/polygon as polygons
+import ./geometry/polygon_map as maps
 import ./geometry/ratio
 import ./reduce/corners { are_same_lines, is_trimmed, trimmed, vertices_to_keep }
 import ./reduce/greedy
@@ -254,6 +254,8 @@ pub proof fn dropping_again_changes_nothing(polygon: Polygon, pins: [Point]) {
   if drop_straight_vertices(polygon, pins) returns once {
     // The corners are the same, so the same vertices are kept.
     corners.same_lines_have_same_corners(once.rings, polygon.rings)
+
+    // So trimming again keeps everything.
     corners.trimming_settles(once.rings, polygon.rings, once.rings, polygon.rings, pins)
   }
 }

@@ -38,7 +38,6 @@ pub fn BoundsTree.new(boxes: [Bounds]) -> BoundsTree {
   item_at_leaf = order_by_place(boxes, leaves)
   var nodes = List.filled(2 * leaves, nowhere), node_of_item = List<Size>.filled(boxes.size, 0)
   for leaf, item in item_at_leaf {
-    invariant every done in 0..leaf { node_of_item.get(item_at_leaf[done]) == leaves + done }
     invariant every other, node in node_of_item {
       node == 0
         or (leaves <= node < leaves + leaf

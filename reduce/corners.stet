@@ -7,11 +7,11 @@ import ../geometry/around { following, preceding }
 import ../geometry/line {
   dropping_keeps_the_line, has_corner, is_corner, is_same_line, is_straight, straight_means_no_turn,
 }
-import ../geometry/polygon_map { rings_of }
 import ../geometry/plane { place, triangle }
 import ../geometry/moves { path_at }
 import ../geometry/point { Point }
 import ../geometry/polygon { Polygon, Position, from_proved_rings }
+import ../geometry/polygon_map { rings_of }
 import ../geometry/ratio { equality_chains }
 import ../geometry/segments { turn }
 import ../geometry/shape { are_rings, is_polygon }

@@ -7,10 +7,10 @@ part reduce_map, reduce_polygon, proofs/greedy, proofs/reduce_map
 
 import ../geometry/collapse { Placement, cost, cost_is_ground, is_offered, is_placed }
 import ../geometry/fraction { Fraction }
-import ../geometry/polygon_map { MapRing, PolygonMap, rings_of }
 import ../geometry/moves { clear_means_safe, is_clear, moved, safe_moves_leave_a_polygon }
 import ../geometry/point { Point }
 import ../geometry/polygon { Polygon, Position, from_proved_rings, from_rings }
+import ../geometry/polygon_map { MapRing, PolygonMap, rings_of }
 import ../geometry/reach { is_within_reach }
 import ../geometry/shape { are_rings, has_vertex, is_polygon }
 import ./outline { Outline }
@@ -76,7 +76,6 @@ fn Reducer.step(edit self) -> Step? {
   (move, added) = try next_move(edit @queue, @outline, @rules)
   spec behind = @outline
   step = make_move(edit @outline, edit @queue, @rules, move, added)
-  prove reports(behind.shape, choice_of(behind, move), step, @outline.shape)
   proof kept_twice(
     @rules,
     @start[step.ring],

@@ -35,5 +35,6 @@ pub fn reduce_polygon(polygon: Polygon, target: Size, rules: Rules) -> Simplifie
     steps.push(step)
   }
 
+  // Each step is proved to leave a polygon, so the result needs no check.
   Simplified { polygon: from_proved_rings(reducer.rings()), steps, stop: reducer.stop() }
 }

@@ -39,6 +39,7 @@ pub fn why_stuck(outline: Outline, rules: Rules) -> Stop {
 
   var furthest = Hurdle.pins
   for done, at in outline.edges {
+    // Some move comes this far, and none so far gets further.
     invariant some_move_comes_to(outline, rules, furthest)
     invariant every each in outline.edges[..done] { no_move_passes(outline, rules, each, furthest) }
 

@@ -242,6 +242,5 @@ proof fn nothing_is_in_the_way_of_dropping(rings: [List<Point>], at: Position, e
     // The edge after d can't double back along bd either.
     straight_sides_meet_alike(path.b, path.c, path.d, beside.to, beside.to)
     ends_lead_on(path.b, path.c, beside.to, path.d)
-    ends_lead_on(path.d, beside.to, path.b, path.c)
   }
 }
